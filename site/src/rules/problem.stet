@@ -1,0 +1,70 @@
+// What a problem is, and which chains solve it.
+import json { Json }
+import ./chain { Tile, denominator, numerator, power_of, value_of }
+import ./facts { Fact }
+import ./fraction { Fraction, Places }
+import ./medicines { Medicine }
+import ./units { Unit }
+
+// The unit that an answer is asked for in.
+pub table Goal | unit: Unit | per: Unit? {
+  tablets      | :tablet    | none
+  volume       | :ml        | none
+  mass         | :mg        | none
+  pump_rate    | :ml        | some(:hour)
+  drip_rate    | :drop      | some(:minute)
+}
+
+pub fn Goal.written(self, is_plural: Bool = true) -> Text {
+  unit = if is_plural { @unit.plural } else { @unit.symbol }
+  if @per is some(per) { "{unit}/{per.symbol}" } else { unit }
+}
+
+pub fn Goal.power_of(self, unit: Unit) -> Int {
+  if unit == @unit { 1 } else if unit == @per { -1 } else { 0 }
+}
+
+// The kinds of problem, from the easiest. An answer is rounded to `places`.
+pub table Kind | title: Str        | goal: Goal | places: Places | container: Unit {
+  tablets      | "Tablets"         | :tablets   | 1              | :bottle
+  liquid       | "Oral liquids"    | :volume    | 1              | :bottle
+  pump         | "Pump rates"      | :pump_rate | 0              | :bag
+  injection    | "Injections"      | :volume    | 2              | :vial
+  drip         | "Gravity drips"   | :drip_rate | 0              | :bag
+  amount_given | "Amount given"    | :mass      | 2              | :vial
+  by_weight    | "Doses by weight" | :volume    | 1              | :bottle
+  dose_rate    | "Dose rates"      | :pump_rate | 1              | :bag
+}
+
+pub Kind is Json
+
+// Every one of the facts is true, and `solution` is one of the chains that solve it.
+pub data Problem is Json { kind: Kind, medicine: Medicine, facts: List<Fact>, solution: List<Tile> }
+
+pub fn Problem.exact(self) -> Fraction { value_of(@solution) }
+pub fn Problem.rounded(self) -> Fraction { @exact().rounded(@kind.places) }
+
+pub fn Problem.answer_unit(self) -> Text {
+  @kind.goal.written(is_plural: Fraction(1).is_below(@rounded()))
+}
+
+pub fn Problem.answer(self) -> Text { "{@rounded().written()} {@answer_unit()}" }
+
+pub fn Problem.is_solved_by(self, chain: [Tile]) -> Bool {
+  spec has_true_facts = every tile in chain { @facts.has(tile.fact) }
+  spec has_right_unit = every unit in Unit.all {
+    power_of(unit, chain) == @kind.goal.power_of(unit)
+  }
+
+  spec has_right_quantity =
+    numerator(chain) * denominator(@solution) == numerator(@solution) * denominator(chain)
+  claim result == (has_true_facts and has_right_unit and has_right_quantity)
+
+  chain.all(tile => @facts.has(tile.fact))
+    and @has_goal_units(chain)
+    and value_of(chain).equals(@exact())
+}
+
+pub fn Problem.has_goal_units(self, chain: [Tile]) -> Bool {
+  Unit.all.all(unit => power_of(unit, chain) == @kind.goal.power_of(unit))
+}

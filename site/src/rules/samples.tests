@@ -1,0 +1,34 @@
+// Problems that were worked out by hand, for other tests to share.
+import ./chain { flipped, upright }
+import ./facts { Fact, Quantity, conversions, grams, hours, liters }
+import ./problem { Problem }
+
+pub const dose = Fact(:dose, Quantity(0.37, :g))
+pub const weight = Fact(:weight, Quantity(70, :kg))
+pub const strength = Fact(:strength, Quantity(150, :mg), Quantity(1, :ml))
+pub const contents = Fact(:contents, Quantity(100, :ml), Quantity(1, :bottle))
+pub const total = Fact(:total, Quantity(15, :g), Quantity(1, :bottle))
+
+// 370 mg ÷ 150 mg/mL is 2.4666… mL, which rounds to 2.5.
+pub fn liquid() -> Problem {
+  Problem {
+    kind: :liquid,
+    medicine: :quibblewisp,
+    facts: [dose, weight, strength, contents, total] + conversions,
+    solution: [upright(dose), flipped(grams), flipped(strength)],
+  }
+}
+
+pub const infusion = Fact(:infusion, Quantity(1, :bag), Quantity(8, :hour))
+pub const tubing = Fact(:tubing, Quantity(20, :drop), Quantity(1, :ml))
+pub const bag = Fact(:contents, Quantity(1, :liter), Quantity(1, :bag))
+
+// 20,000 drops in 480 minutes is 41.666… gtt/min, which rounds to 42.
+pub fn drip() -> Problem {
+  Problem {
+    kind: :drip,
+    medicine: :snorkelfen,
+    facts: [infusion, tubing, bag, weight] + conversions,
+    solution: [upright(infusion), upright(bag), flipped(liters), upright(hours), upright(tubing)],
+  }
+}
