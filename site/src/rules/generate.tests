@@ -1,0 +1,65 @@
+import ./facts { Role }
+
+// A quantity in mg, mL, minutes or kg, by factors that don't come from the conversion card.
+fn in_base_units(quantity: Quantity) -> F64 {
+  var amount = F64(quantity.thousandths()) / 1000.0
+  for unit in quantity.units {
+    amount *= match unit {
+      :mcg => 0.001
+      :g | :liter => 1000.0
+      :hour => 60.0
+      :lb => 1.0 / 2.2
+      else => 1.0
+    }
+  }
+
+  amount
+}
+
+fn read(problem: Problem, role: Role) -> F64 {
+  fact = problem.facts.first_where(fact => fact.role == role) else panic("it isn't printed")
+  in_base_units(fact.top) / in_base_units(fact.bottom)
+}
+
+// The formulas from a nursing textbook, which use no chain.
+fn by_formula(problem: Problem) -> F64 {
+  match problem.kind {
+    :tablets | :liquid | :injection => read(problem, :dose) / read(problem, :strength)
+    :amount_given => read(problem, :given) * read(problem, :strength)
+    :by_weight => read(problem, :dose) * read(problem, :weight) / read(problem, :strength)
+    :pump => read(problem, :contents) * read(problem, :infusion) * 60.0
+    :drip => read(problem, :contents) * read(problem, :infusion) * read(problem, :tubing)
+    :dose_rate => {
+      is_by_weight = problem.facts.any(fact => fact.role == :dose and fact.bottom.units.has(:kg))
+      kg = if is_by_weight { read(problem, :weight) } else { 1.0 }
+      read(problem, :dose) * kg * 60.0 / read(problem, :strength)
+    }
+  }
+}
+
+fn agree(a: F64, b: F64) -> Bool { (a - b).abs() < 0.000001 }
+
+test "every answer agrees with the textbook's formula" (seed: Int) {
+  for kind in Kind.all {
+    problem = generate(kind, seed)
+    exact = problem.exact().cut_to(8).written(places: 8).to_float() else panic("it's a number")
+    expect agree(exact, by_formula(problem))
+    expect problem.is_solved_by(problem.solution)
+  }
+}
+
+test "a label's facts agree with each other" (seed: Int) {
+  problem = generate(each(Kind.liquid, Kind.injection, Kind.amount_given, Kind.by_weight), seed)
+  expect agree(read(problem, :total), read(problem, :strength) * read(problem, :contents))
+}
+
+test "rounding moves an answer by no more than a twentieth" (kind: Kind, seed: Int) {
+  problem = generate(kind, seed)
+  change = problem.rounded().distance_to(problem.exact())
+  expect not problem.exact().is_below(change.times(Fraction(20)))
+}
+
+test "tablets come in wholes and halves" (seed: Int) {
+  halves = generate(:tablets, seed).exact().times(Fraction(2))
+  expect halves.equals(halves.cut_to(0))
+}
