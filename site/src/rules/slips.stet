@@ -12,12 +12,15 @@ pub table Mark | title: Str {
 
 pub Mark is Json
 
-pub table Slip | mark: Mark | title: Str {
-  inverted     | :mistake   | "Inverted factor"
-  irrelevant   | :mistake   | "Irrelevant fact"
-  repeated     | :mistake   | "Fact used twice"
-  missing      | :mistake   | "Missing link"
-  thousandfold | :dangerous | "Thousandfold slip"
+pub table Slip  | mark: Mark | title: Str {
+  inverted      | :mistake   | "Inverted factor"
+  irrelevant    | :mistake   | "Irrelevant fact"
+  repeated      | :mistake   | "Fact used twice"
+  missing       | :mistake   | "Missing link"
+  thousandfold  | :dangerous | "Thousandfold slip"
+  tenfold       | :dangerous | "Tenfold error"
+  miscalculated | :mistake   | "Miscalculation"
+  rounded_early | :near_miss | "Rounded too early"
 }
 
 pub Slip is Json

@@ -1,0 +1,45 @@
+// Judges the second stage of a problem, which is multiplying the chain out. Nothing is rounded yet.
+import ./fraction { Fraction, Places }
+import ./numerals { read_numeral }
+import ./size { agrees_to, is_tenfold_off, is_within_percent, slip_of_size }
+import ./slips { Slip }
+
+// A calculator's last digits are noise, so no more than this many places are compared.
+const trusted_places = 6
+
+// Rounding a factor early, such as 1/60 to 0.017, moves a result by about this much at most.
+const early_rounding_percent = 3
+
+// What a student got. `places` is none if she left it as a fraction.
+pub data Working { value: Fraction, places: Places? }
+
+// `:already_rounded` isn't held against her. She's just asked for more digits.
+pub type Verdict = right | already_rounded | wrong(Slip)
+
+// Reads a decimal such as "41.67", or a fraction such as "125/3".
+pub fn read_working(text: Str) -> Working? {
+  (before, after) = text.cut('/')
+  top = try read_numeral(before)
+  bottom = after else return Working { value: top.value, places: top.places }
+  Working { value: try top.value.over((try read_numeral(bottom)).value), places: none }
+}
+
+// `final_places` is what the answer will be rounded to in the next stage.
+pub fn judge(working: Working, exact: Fraction, final_places: Places) -> Verdict {
+  claim if is_tenfold_off(working.value, exact) {
+    result is :wrong(slip) and slip.mark == :dangerous
+  }
+
+  claim if exact.top.value() > 0 and working.value.equals(exact) { result == :right }
+
+  if slip_of_size(working.value, exact) is some(slip) { return :wrong(slip) }
+  if working.value.equals(exact) { return :right }
+  if working.places is some(places)
+      and agrees_to(min(places, trusted_places), working.value, exact) {
+    if places > final_places { return :right }
+    if places == final_places { return :already_rounded }
+  }
+
+  is_close = is_within_percent(early_rounding_percent, working.value, exact)
+  :wrong(if is_close { :rounded_early } else { :miscalculated })
+}
