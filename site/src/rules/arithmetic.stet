@@ -1,7 +1,9 @@
 // Judges the second stage of a problem, which is multiplying the chain out. Nothing is rounded yet.
 import ./fraction { Fraction, Places }
 import ./numerals { read_numeral }
-import ./size { agrees_to, is_tenfold_off, is_within_percent, slip_of_size }
+import ./size {
+  agrees_to, is_near, is_tenfold_off, is_within_percent, near_miss_percent, slip_of_size,
+}
 import ./slips { Slip }
 
 // A calculator's last digits are noise, so no more than this many places are compared.
@@ -32,8 +34,15 @@ pub fn judge(working: Working, exact: Fraction, final_places: Places) -> Verdict
 
   claim if exact.top.value() > 0 and working.value.equals(exact) { result == :right }
 
+  // A number that's a tenth out or more is never let through, or called a near miss.
+  claim is_near(working.value, exact) or (result is :wrong(slip) and slip.mark != :near_miss)
+
   if slip_of_size(working.value, exact) is some(slip) { return :wrong(slip) }
   if working.value.equals(exact) { return :right }
+  if not is_within_percent(near_miss_percent, working.value, exact) {
+    return :wrong(:miscalculated)
+  }
+
   if working.places is some(places)
       and agrees_to(min(places, trusted_places), working.value, exact) {
     if places > final_places { return :right }

@@ -2,16 +2,50 @@
 import ./fraction { Fraction, Places }
 import ./slips { Slip }
 
+// A number that's out by this much is more than a near miss, whatever the cause.
+pub const near_miss_percent = 10
+
 // Whether one of two numbers is at least ten times the other.
 pub spec fn is_tenfold_off(value: Fraction, right: Fraction) -> Bool {
   value.against(right) >= 10 * right.against(value)
     or right.against(value) >= 10 * value.against(right)
 }
 
+// Whether a number is less than a tenth away from the right one.
+pub spec fn is_near(value: Fraction, right: Fraction) -> Bool {
+  10 * (value.against(right) - right.against(value)).abs() < right.against(value)
+}
+
+pub spec fn is_within_double(value: Fraction, right: Fraction) -> Bool {
+  0 < value.against(right) <= 2 * right.against(value) <= 4 * value.against(right)
+}
+
+// So a rounded answer can't itself be taken for a tenfold error.
+pub proof fn rounding_stays_within_double(value: Fraction, exact: Fraction, places: Places) {
+  spec rounded = exact.rounded(places)
+  claim if value.equals(rounded) and value.top.value() > 0 { is_within_double(value, exact) } by {
+    prove rounded.top.value() > 0
+    prove is_within_double(rounded, exact)
+    equal_fractions_compare_alike(value, rounded, exact, 1, 2)
+    equal_fractions_compare_alike(value, rounded, exact, -2, -1)
+  }
+}
+
+proof fn equal_fractions_compare_alike(a: Fraction, b: Fraction, other: Fraction, m: Int, n: Int) {
+  require a.against(b) == b.against(a), m * b.against(other) <= n * other.against(b)
+  claim m * a.against(other) <= n * other.against(a)
+
+  spec margin_of_a = n * other.against(a) - m * a.against(other)
+  spec margin_of_b = n * other.against(b) - m * b.against(other)
+  prove margin_of_a * b.bottom.value() == margin_of_b * a.bottom.value()
+  prove margin_of_b * a.bottom.value() >= 0
+}
+
 // A slipped decimal point often comes with some rounding, as in 13 for 1.33. So each band reaches
 // well to either side of its power of ten.
 pub fn slip_of_size(value: Fraction, exact: Fraction) -> Slip? {
   claim if is_tenfold_off(value, exact) { result is not none }
+  claim if is_within_double(value, exact) { result is none }
   claim if result is some(slip) { slip.mark == :dangerous }
 
   if not is_off_by(7, value, exact) { return none }
@@ -28,6 +62,8 @@ fn is_off_by(factor: Size, value: Fraction, exact: Fraction) -> Bool {
 }
 
 pub fn is_within_percent(percent: Size, value: Fraction, exact: Fraction) -> Bool {
+  claim if result and percent <= 10 { is_near(value, exact) }
+
   value.distance_to(exact).is_below(exact.times(Fraction(percent, 100)))
 }
 

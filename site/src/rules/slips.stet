@@ -21,6 +21,14 @@ pub table Slip  | mark: Mark | title: Str {
   tenfold       | :dangerous | "Tenfold error"
   miscalculated | :mistake   | "Miscalculation"
   rounded_early | :near_miss | "Rounded too early"
+  misrounded    | :near_miss | "Faulty rounding"
+  over_rounded  | :mistake   | "Rounded too far"
+  miscopied     | :mistake   | "Wrong number"
+  bare_point    | :mistake   | "No leading zero"
+  stray_zero    | :mistake   | "Needless zero"
+  no_unit       | :mistake   | "No unit"
+  wrong_unit    | :mistake   | "Wrong unit"
+  abbreviation  | :mistake   | "Unsafe abbreviation"
 }
 
 pub Slip is Json

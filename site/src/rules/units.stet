@@ -1,17 +1,18 @@
 // The units that a fact can have.
 import json { Json }
+import ./fraction { Fraction }
 
 pub type Family = mass | volume | time | body | count
 
-// Two units that have a `metric_size` and the same family differ only by their prefix.
-pub table Unit | symbol: Str | plural: Str | family: Family | metric_size: Int? {
+// `size` compares a unit with the smallest in its family, where a wrong one can change an answer.
+pub table Unit | symbol: Str | plural: Str | family: Family | size: Int? {
   mcg          | "mcg"       | "mcg"       | :mass          | 1
   mg           | "mg"        | "mg"        | :mass          | 1000
   g            | "g"         | "g"         | :mass          | 1_000_000
   ml           | "mL"        | "mL"        | :volume        | 1
   liter        | "L"         | "L"         | :volume        | 1000
-  minute       | "min"       | "min"       | :time          | none
-  hour         | "hr"        | "hr"        | :time          | none
+  minute       | "min"       | "min"       | :time          | 1
+  hour         | "hr"        | "hr"        | :time          | 60
   kg           | "kg"        | "kg"        | :body          | none
   lb           | "lb"        | "lb"        | :body          | none
   drop         | "gtt"       | "gtt"       | :count         | none
@@ -23,3 +24,24 @@ pub table Unit | symbol: Str | plural: Str | family: Family | metric_size: Int? 
 }
 
 pub Unit is Json
+
+// How many of `other` there are in one of this unit, or none if they measure different things.
+pub fn Unit.in_terms_of(self, other: Unit) -> Fraction? {
+  if @family != other.family { return none }
+  Fraction(try @size, try other.size)
+}
+
+// Reads a unit that's in lower case, however it's usually spelled.
+pub table read_unit(word: Str) -> Unit? {
+  "mcg" or "microgram" or "micrograms" or "ug" or "µg" or "μg" => :mcg
+  "mg" or "milligram" or "milligrams"      => :mg
+  "g" or "gram" or "grams"                 => :g
+  "ml" or "milliliter" or "milliliters" or "cc" => :ml
+  "l" or "liter" or "liters"               => :liter
+  "min" or "minute"                        => :minute
+  "hr" or "h" or "hour"                    => :hour
+  "kg"                                     => :kg
+  "gtt" or "gtts" or "drop" or "drops"     => :drop
+  "tablet" or "tablets" or "tab" or "tabs" => :tablet
+  else                                     => none
+}

@@ -1,0 +1,88 @@
+// Judges the last stage of a problem, which is rounding the answer and writing it safely.
+import ./fraction { Fraction, Places }
+import ./numerals { Numeral, read_numeral }
+import ./problem { Goal }
+import ./size {
+  agrees_to, is_near, is_tenfold_off, is_within_percent, near_miss_percent,
+  rounding_stays_within_double, slip_of_size,
+}
+import ./slips { Slip }
+import ./units { Unit, read_unit }
+
+const number_characters = ascii_set("0123456789.,")
+
+pub data Answer { numeral: Numeral, unit: Unit? = none, per: Unit? = none, says_cc: Bool = false }
+
+// Reads an answer such as "2.5 mL" or "42 drops per minute".
+pub fn read_answer(text: Str) -> Answer? {
+  line = text.trim().lower_ascii().replace(" per ", "/")
+  number_end = line.bytes.skip(0, number_characters)
+  numeral = try read_numeral(line[..number_end])
+  if number_end == line.size { return Answer { numeral } }
+
+  (top, bottom) = line[number_end..].cut('/')
+  per = if bottom is some(word) { some(try read_unit(word.trim())) } else { none }
+  Answer { numeral, unit: try read_unit(top.trim()), per, says_cc: top.trim() == "cc" }
+}
+
+// What someone who followed the answer would give, in the goal's unit. So "2.5 L" is 2,500 mL.
+pub fn Answer.amount_in(self, goal: Goal) -> Fraction {
+  if @unit == goal.unit and @per == goal.per { return @numeral.value }
+  @numeral.value.times(conversion(@unit, goal.unit)).times(conversion(goal.per, @per))
+}
+
+// If one unit can't be turned into the other, the number is judged as it stands.
+fn conversion(from: Unit?, to: Unit?) -> Fraction {
+  (some(written), some(wanted)) = (from, to) else return Fraction(1)
+  written.in_terms_of(wanted) else Fraction(1)
+}
+
+// Returns none if the answer is accepted.
+pub fn judge(answer: Answer, exact: Fraction, goal: Goal, places: Places) -> Slip? {
+  spec amount = answer.amount_in(goal)
+  spec has_right_unit = answer.unit == goal.unit and answer.per == goal.per and not answer.says_cc
+  spec is_right = has_right_unit
+    and answer.numeral.notation == :plain
+    and answer.numeral.value.equals(exact.rounded(places))
+  claim if result is none { is_right }
+
+  // A right answer is accepted, unless the dose is so small that it rounds to nothing.
+  claim if is_right and answer.numeral.value.top.value() > 0 { result is none }
+  claim if is_tenfold_off(amount, exact) { result is some(slip) and slip.mark == :dangerous }
+
+  // Whatever is called a near miss has the right unit, and is less than a tenth out.
+  claim if result is some(slip) and slip.mark == :near_miss {
+    has_right_unit and is_near(answer.numeral.value, exact)
+  }
+
+  rounded = exact.rounded(places)
+  proof rounding_stays_within_double(answer.numeral.value, exact, places)
+
+  if slip_of_size(answer.amount_in(goal), exact) is some(slip) { return slip }
+  if answer.unit is none { return :no_unit }
+  if answer.unit != goal.unit or answer.per != goal.per { return :wrong_unit }
+
+  number_slip = if answer.numeral.value.equals(rounded) {
+    none
+  } else {
+    some(slip_of_number(answer.numeral, exact, places))
+  }
+
+  if number_slip is some(slip) and slip.mark != :near_miss { return slip }
+
+  // Unsafe writing comes before a near miss, which would otherwise hide it.
+  match answer.numeral.notation {
+    :bare_point => :bare_point
+    :trailing_zero | :padded => :stray_zero
+    :plain => if answer.says_cc { :abbreviation } else { number_slip }
+  }
+}
+
+fn slip_of_number(numeral: Numeral, exact: Fraction, places: Places) -> Slip {
+  if not agrees_to(min(numeral.places, places), numeral.value, exact) { return :miscopied }
+  if is_within_percent(near_miss_percent, numeral.value, exact) {
+    :misrounded
+  } else {
+    :over_rounded
+  }
+}

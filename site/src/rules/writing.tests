@@ -1,0 +1,44 @@
+fn judged(text: Str, exact: Fraction, goal: Goal, places: Places) -> Slip? {
+  judge(read_answer(text) else panic("it couldn't be read"), exact, goal, places)
+}
+
+// These are 2.4666… mL, 0.4666… mL and 41.666… gtt/min.
+fn liquid(text: Str) -> Slip? { judged(text, Fraction(37, 15), :volume, 1) }
+fn injection(text: Str) -> Slip? { judged(text, Fraction(7, 15), :volume, 2) }
+fn drip(text: Str) -> Slip? { judged(text, Fraction(125, 3), :drip_rate, 0) }
+
+expect liquid(each("2.5 mL", "2.5ml", " 2.5 Milliliters ")) is none
+expect drip(each("42 gtt/min", "42 drops per minute", "42 gtts / min")) is none
+expect read_answer(each("", "mL", "2.5 spoons", "2,5 mL", "1/2 tablet", "42 gtt/", "-2 mL")) is none
+
+test "faulty rounding is a near miss only while it's small" {
+  expect liquid(each("2.4 mL", "2.47 mL", "2.4666 mL")) == :misrounded
+  expect drip(each("41 gtt/min", "41.7 gtt/min")) == :misrounded
+  expect liquid("2 mL") == :over_rounded
+  expect liquid("2.6 mL") == :miscopied
+}
+
+test "a tenfold error is reported ahead of anything else that's wrong" {
+  expect liquid(each("25 mL", "0.25 mL", "24 mL", ".25 mL", "25.0 mL", "25", "25 mg", "0 mL"))
+    == :tenfold
+  expect injection(each("0 mL", "0.047 mL", "5 mL")) == :tenfold
+}
+
+test "a unit can make the right number dangerous" {
+  expect liquid(each("2.5 L", "2500 mL")) == :thousandfold
+  expect judged("0.3 mcg", Fraction(3, 10), :mass, 2) == :thousandfold
+  expect judged("125 mL/min", Fraction(125), :pump_rate, 0) == :tenfold
+}
+
+test "the right amount can still be written wrongly" {
+  expect injection(".47 mL") == :bare_point
+  expect liquid(each("2.50 mL", "02.5 mL")) == :stray_zero
+  expect liquid("2.5") == :no_unit
+  expect liquid(each("2.5 mg", "2.5 mL/hr", "0.0025 L")) == :wrong_unit
+  expect liquid("2.5 cc") == :abbreviation
+}
+
+test "faulty rounding doesn't hide unsafe writing" {
+  expect injection(".46 mL") == :bare_point
+  expect liquid("2.40 mL") == :stray_zero
+}
