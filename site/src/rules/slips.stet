@@ -6,6 +6,7 @@ pub table Mark | title: Str {
   clean        | "Right first time"
   near_miss    | "Near miss"
   helped       | "Asked for help"
+  shown        | "Shown the answer"
   mistake      | "Mistake"
   dangerous    | "Dangerous error"
 }

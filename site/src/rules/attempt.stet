@@ -1,0 +1,148 @@
+// One student's work on one problem, from the first tile to the written answer.
+import json { Json }
+import ./arithmetic { Verdict, Working }
+import ./chain { Tile, upright }
+import ./facts { Fact }
+import ./problem { Problem }
+import ./setup { Diagnosis }
+import ./size { is_tenfold_off }
+import ./slips { Mark, Slip }
+import ./support { Help, Stage }
+import ./writing { Answer }
+
+// How one stage is going. Its mark is the worst thing that's happened in it, so putting a slip
+// right doesn't wipe it out.
+pub type Effort {
+  pub readonly help: Help,
+  pub readonly mark: Mark = :clean,
+  pub readonly slips: List<Slip> = [],
+}
+  claim every slip in @slips { Int(slip.mark) <= Int(@mark) }
+
+pub Effort is Json
+
+fn Effort.lower_to(edit self, mark: Mark) {
+  if Int(mark) > Int(@mark) { @mark = mark }
+}
+
+fn Effort.note(edit self, slip: Slip) {
+  @lower_to(slip.mark)
+  if not @slips.has(slip) { @slips.push(slip) }
+}
+
+// `stage` is the one that she's working on, or none once the problem is finished.
+pub type Attempt {
+  pub readonly problem: Problem,
+  pub readonly stage: Stage?,
+  pub readonly chain: List<Tile>,
+  efforts: [Effort; 3],
+}
+
+pub Attempt is Json
+
+pub fn Attempt.new(problem: Problem, helps: [Help; 3]) -> Attempt {
+  claim every stage: Stage { result.effort(stage).help == helps[Int(stage)] }
+
+  efforts = [Effort { help: helps[0] }, Effort { help: helps[1] }, Effort { help: helps[2] }]
+  chain = problem.solution[..tiles_given(problem, helps[Int(Stage.setup)])]
+  Attempt { problem, stage: :setup, chain, efforts }
+}
+
+fn tiles_given(problem: Problem, help: Help) -> Int {
+  all_but_one = problem.solution.size - 1
+  match help {
+    :mostly_worked => all_but_one
+    :partly_worked => all_but_one / 2
+    :hints | :alone => 0
+  }
+}
+
+pub fn Attempt.effort(self, stage: Stage) -> Effort { @efforts[Int(stage)] }
+pub fn Attempt.is_finished(self) -> Bool { @stage is none }
+
+pub fn Attempt.has_passed(self, stage: Stage) -> Bool {
+  current = @stage else return true
+  Int(stage) < Int(current)
+}
+
+pub fn Attempt.add_tile(edit self, fact: Fact) {
+  if @stage == :setup and @problem.facts.has(fact) { @chain.push(upright(fact)) }
+}
+
+pub fn Attempt.flip_tile(edit self, at: Size) {
+  if @stage == :setup and at < @chain.size { @chain[at].is_flipped = not @chain[at].is_flipped }
+}
+
+pub fn Attempt.remove_tile(edit self, at: Size) {
+  if @stage == :setup and at < @chain.size { _ = @chain.remove(at) }
+}
+
+pub fn Attempt.check_setup(edit self) -> Diagnosis? {
+  claim if old @stage == :setup { @has_passed(:setup) == @problem.is_solved_by(@chain) }
+
+  diagnosis = setup.judge(@problem, @chain)
+  @record(:setup, diagnosis?.slip)
+  diagnosis
+}
+
+pub fn Attempt.check_arithmetic(edit self, working: Working) -> Verdict {
+  claim if old @stage == :arithmetic and is_tenfold_off(working.value, @problem.exact()) {
+    @stage == :arithmetic and @effort(:arithmetic).mark == :dangerous
+  }
+
+  verdict = arithmetic.judge(working, @problem.exact(), @problem.kind.places)
+  match verdict {
+    :right => @record(:arithmetic, none)
+    :wrong(slip) => @record(:arithmetic, slip)
+    :already_rounded => {}
+  }
+
+  verdict
+}
+
+pub fn Attempt.check_writing(edit self, answer: Answer) -> Slip? {
+  claim if old @stage == :writing
+      and is_tenfold_off(answer.amount_in(@problem.kind.goal), @problem.exact()) {
+    @stage == :writing and @effort(:writing).mark == :dangerous
+  }
+
+  slip = writing.judge(answer, @problem.exact(), @problem.kind.goal, @problem.kind.places)
+  @record(:writing, slip)
+  slip
+}
+
+// A check of any stage but the current one is ignored, since another tab may have moved on.
+fn Attempt.record(edit self, stage: Stage, slip: Slip?) {
+  if @stage != stage { return }
+  if slip is some(made) { @efforts[Int(stage)].note(made) } else { @stage = stage_after(stage) }
+}
+
+table stage_after(stage: Stage) -> Stage? {
+  :setup      => :arithmetic
+  :arithmetic => :writing
+  :writing    => none
+}
+
+// Gives one more step of help, for this problem only. The step after the last is to do the stage.
+pub fn Attempt.ask_for_help(edit self) {
+  stage = @stage else return
+  edit effort = @efforts[Int(stage)]
+  if effort.help == :mostly_worked {
+    effort.lower_to(:shown)
+    if stage == :setup { @chain = @problem.solution }
+    @stage = stage_after(stage)
+    return
+  }
+
+  help = effort.help.more()
+  effort.help = help
+  effort.lower_to(:helped)
+  if stage == :setup { @give_tiles(tiles_given(@problem, help)) }
+}
+
+// Lays the solution's first tiles, and keeps any of its others that she had already placed.
+fn Attempt.give_tiles(edit self, count: Int) {
+  if count == 0 { return }
+  placed = @problem.solution[count..].filter(tile => @chain.has(tile))
+  @chain = @problem.solution[..count] + placed
+}
