@@ -1,0 +1,111 @@
+// A student's whole practice: where she stands, what she's done, and the problem in front of her.
+import json { Json }
+import ./attempt { Attempt }
+import ./generate { generate }
+import ./medicines { Medicine }
+import ./problem { Kind }
+import ./slips { Slip }
+import ./support { Stage, Standing }
+
+pub const history_size = 30
+
+// Everyone's first problem is this one, which is short but still has a unit to convert.
+const first_seed = 7
+
+// `answer` is none for a problem that was left unfinished.
+pub data Outcome is Json {
+  number: Int,
+  kind: Kind,
+  medicine: Medicine,
+  answer: Text?,
+  slips: List<Slip>,
+}
+
+pub data Progress is Json {
+  standings: [Standing; 3] = [Standing {}, Standing {}, Standing {}],
+  finished: Int = 0,
+  history: List<Outcome> = [],
+}
+
+pub fn Progress.standing(self, stage: Stage) -> Standing { @standings[Int(stage)] }
+
+// A stage is weak if none has more help than it does, and another has less.
+pub fn Progress.is_weak(self, stage: Stage) -> Bool {
+  level = Int(@standing(stage).help)
+  @standings.all(other => Int(other.help) >= level)
+    and @standings.any(other => Int(other.help) > level)
+}
+
+// How many of the recent problems had each slip, with the commonest first.
+pub fn Progress.slip_counts(self) -> List<(Slip, Int)> {
+  counts = Slip.all.map(slip => (slip, Int(@history.count(outcome => outcome.slips.has(slip)))))
+  counts.filter(((_, count)) => count > 0).sorted_by(((_, count)) => -count)
+}
+
+// `before` is her progress when the problem was dealt, and `topic` is none for a mix of kinds.
+pub type Drill {
+  pub readonly before: Progress = Progress {},
+  pub readonly topic: Kind? = none,
+  pub readonly number: Int = 1,
+  pub attempt: Attempt,
+}
+
+pub Drill is Json
+
+pub fn Drill.new() -> Drill { Drill { attempt: deal(Progress {}, :tablets, first_seed) } }
+
+fn deal(progress: Progress, kind: Kind, seed: Int) -> Attempt {
+  [setup, arithmetic, writing] = progress.standings
+  Attempt(generate(kind, seed), [setup.help, arithmetic.help, writing.help])
+}
+
+// A stage that she hasn't finished earns nothing, but a slip in it still counts.
+fn Drill.standing(self, stage: Stage) -> Standing {
+  (standing, mark) = (@before.standing(stage), @attempt.effort(stage).mark)
+  if @attempt.has_passed(stage) or mark != :clean { standing.after(mark) } else { standing }
+}
+
+// Her progress, with the current problem counted as far as it has gone.
+pub fn Drill.progress(self) -> Progress {
+  var history = @before.history
+  if @outcome() is some(outcome) { history.insert(0, outcome) }
+  if history.size > history_size { history.truncate(history_size) }
+  Progress {
+    standings: [@standing(:setup), @standing(:arithmetic), @standing(:writing)],
+    finished: @before.finished + if @attempt.is_finished() { 1 } else { 0 },
+    history,
+  }
+}
+
+// A problem that has no slips and no answer isn't worth remembering.
+fn Drill.outcome(self) -> Outcome? {
+  problem = @attempt.problem
+  slips = Slip.all.filter(slip => Stage.all.any(stage => @attempt.effort(stage).slips.has(slip)))
+  answer = if @attempt.is_finished() { some(problem.answer()) } else { none }
+  if slips.is_empty() and answer is none { return none }
+  Outcome { number: @number, kind: problem.kind, medicine: problem.medicine, answer, slips }
+}
+
+// Moves on to a new problem, whether or not this one was finished. A mix takes the kinds in turn.
+pub fn Drill.move_on(edit self, topic: Kind?, seed: Int) {
+  // Each stage's standing moves by that stage's own mark, if it moves at all.
+  claim every stage: Stage {
+    standing = (old @before).standing(stage)
+    mark = (old @attempt).effort(stage).mark
+    is_untried = mark == :clean and not (old @attempt).has_passed(stage)
+    @before.standing(stage) == if is_untried { standing } else { standing.after(mark) }
+  }
+
+  claim every stage: Stage { @attempt.effort(stage).help == @before.standing(stage).help }
+
+  // Skipping the problem is no way out of a dangerous error.
+  claim every stage: Stage {
+    if (old @attempt).effort(stage).mark == :dangerous {
+      @attempt.effort(stage).help == :mostly_worked
+    }
+  }
+
+  before = @progress()
+  kind = topic else Kind.all[@number.floor_mod(Kind.all.size)]
+  self = Drill { before, topic, number: @number + 1, attempt: deal(before, kind, seed) }
+}

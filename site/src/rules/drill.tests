@@ -1,0 +1,68 @@
+import ./arithmetic { Working }
+import ./fraction { Fraction }
+import ./support { Help }
+import ./writing { read_answer }
+
+fn set_up(edit attempt: Attempt) {
+  solution = copy attempt.problem.solution
+  for at in attempt.chain.size..solution.size {
+    attempt.add_tile(solution[at].fact)
+    if solution[at].is_flipped { attempt.flip_tile(at) }
+  }
+
+  _ = attempt.check_setup()
+}
+
+fn multiply(edit attempt: Attempt, off_by: Int = 1) {
+  _ = attempt.check_arithmetic(Working {
+    value: attempt.problem.exact().times(Fraction(off_by)),
+    places: none,
+  })
+}
+
+fn finish(edit attempt: Attempt) {
+  set_up(edit attempt)
+  multiply(edit attempt)
+  _ = attempt.check_writing(read_answer(attempt.problem.answer()) else panic("it's unreadable"))
+}
+
+fn helps(drill: Drill) -> List<Help> { Stage.all.map(stage => drill.attempt.effort(stage).help) }
+
+test "only the weak stage keeps its help" (seed: u32) {
+  var drill = Drill()
+  for round in 0..6 {
+    set_up(edit drill.attempt)
+    multiply(edit drill.attempt, off_by: 2)
+    finish(edit drill.attempt)
+    drill.move_on(none, Int(seed) + round)
+  }
+
+  expect helps(drill) == [:alone, :mostly_worked, :alone]
+  expect Stage.all.filter(stage => drill.progress().is_weak(stage)) == [:arithmetic]
+  expect drill.progress().slip_counts() == [(:miscalculated, 6)]
+}
+
+test "the answer that the page shows is always one that it accepts" (kind: Kind, seed: Int) {
+  var attempt = deal(Progress {}, kind, seed)
+  finish(edit attempt)
+  expect attempt.is_finished()
+}
+
+test "skipping earns nothing" {
+  var drill = Drill()
+  for seed in 0..5 { drill.move_on(none, seed) }
+  expect drill.progress() == Progress {}
+}
+
+test "a mix goes through every kind, and only recent problems are kept" {
+  var drill = Drill()
+  for seed in 0..32 {
+    finish(edit drill.attempt)
+    drill.move_on(none, seed)
+  }
+
+  progress = drill.progress()
+  expect progress.finished == 32 and progress.history.size == 30
+  expect progress.history[..8].map(outcome => outcome.kind) == Kind.all.reversed()
+  expect json.try_decode<Drill>(json.encode(drill)) == drill
+}
