@@ -1,0 +1,13 @@
+.practice {
+  display: grid;
+  grid-template-columns: 24.5rem minmax(0, 1fr);
+  gap: 1rem 1.5rem;
+  align-items: start;
+}
+
+hgroup { grid-column: 1 / -1 }
+h1 { margin: 0.15rem 0 0; font-size: clamp(1.35rem, 3vw, 1.9rem); line-height: 1.15; outline: none }
+
+@media (max-width: 58rem) {
+  .practice { display: flex; flex-direction: column; align-items: stretch; gap: 0.7rem }
+}
