@@ -20,9 +20,13 @@ pub fn Quantity.name_of(self, unit: Unit) -> Str {
   if @amount > 1 { unit.plural } else { unit.symbol }
 }
 
-pub fn Quantity.written(self) -> Text { "{@value().written()} {@written_units()}" }
+pub fn Quantity.written(self) -> Text {
+  if @units.is_empty() { @value().written() } else { "{@value().written()} {@written_units("·")}" }
+}
 
-fn Quantity.written_units(self) -> Text { @units.map(unit => Text(@name_of(unit))).join("/") }
+fn Quantity.written_units(self, separator: Str) -> Text {
+  @units.map(unit => Text(@name_of(unit))).join(separator)
+}
 
 pub type Source = order | label | card
 
@@ -57,8 +61,8 @@ pub fn Fact.written(self) -> Text {
     :frequency => "every {bottom}"
     :infusion => "{top} over {bottom}"
     _ if @bottom == one => top
-    :dose | :tubing if @bottom.amount == 1 => "{top}/{@bottom.written_units()}"
-    _ if @bottom.amount == 1 => "{top} per {@bottom.written_units()}"
+    :dose | :tubing if @bottom.amount == 1 => "{top}/{@bottom.written_units("/")}"
+    _ if @bottom.amount == 1 => "{top} per {@bottom.written_units("/")}"
     else => "{top} per {bottom}"
   }
 }

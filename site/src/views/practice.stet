@@ -2,6 +2,7 @@
 import ../rules/problem { Problem }
 import ../session
 import ./sources { Sources }
+import ./tiles { Chain }
 
 pub view Practice() {
   <div class="practice" key={session.drill.number}>
@@ -10,6 +11,7 @@ pub view Practice() {
       <h1 id="question" tabindex="-1">{question(session.problem)}</h1>
     </hgroup>
     <Sources problem={session.problem}/>
+    <Chain shows_canceling={session.attempt.effort(:setup).help != :alone}/>
   </div>
 }
 

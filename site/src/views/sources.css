@@ -24,6 +24,9 @@
 .fact:disabled { border: 1.5px solid var(--rule); cursor: default }
 .fact:enabled:hover { translate: 0 -1px; border-style: solid; border-color: var(--ink) }
 .fact.used { border: 1.5px solid var(--ink); background: color-mix(in srgb, var(--ink) 11%, var(--paper)) }
+.fact.suggested { border: 1.5px solid var(--caution); box-shadow: 0 0 0 3px #ffb34788; animation: beckon 1.6s 4 }
+
+@keyframes beckon { 50% { box-shadow: 0 0 0 7px #ffb34744 } }
 
 .order { padding: 0.8rem 0.9rem 0.9rem }
 .order p { margin: 0.15rem 0 0.55rem; font: italic 1.15rem var(--font-heading) }

@@ -47,9 +47,12 @@ view Facts(problem: Problem, source: Source) {
 }
 
 view FactButton(fact: Fact) {
+  live is_guided = session.attempt.effort(:setup).help == :mostly_worked
+
   <button
     class="plain fact"
     class.used={session.attempt.chain.any(tile => tile.fact == fact)}
+    class.suggested={@is_guided and session.gaps.any(tile => tile.fact == fact)}
     aria-label="{fact.role.caption}: {fact.written()}"
     disabled={session.attempt.stage != :setup}
     on.click={session.add_tile(fact)}

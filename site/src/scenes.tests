@@ -1,0 +1,21 @@
+// Opens the page on a problem whose answer was worked out by hand, for the page tests to share.
+import json
+import test_tabs { BrowserTab, open_blank_tab }
+import ./rules/attempt { Attempt }
+import ./rules/drill { Drill }
+import ./rules/problem { Problem }
+import ./rules/support { Help }
+
+pub fn open_on(
+  problem: Problem,
+  setup: Help = :alone,
+  arithmetic: Help = :alone,
+  writing: Help = :alone,
+) -> BrowserTab {
+  var drill = Drill()
+  drill.attempt = Attempt(problem, [setup, arithmetic, writing])
+  tab = open_blank_tab()
+  tab.store(:local, "drill", json.encode(drill))
+  tab.visit("/")
+  tab
+}
