@@ -32,6 +32,8 @@ body { background: var(--desk) }
   color: var(--muted-foreground);
 }
 
+.prompt { margin: 0; color: var(--muted-foreground) }
+
 @media (prefers-reduced-motion: reduce) {
   *, ::before, ::after { animation: none !important; transition: none !important }
 }

@@ -3,9 +3,13 @@ import storage
 import ./rules/chain { Tile }
 import ./rules/drill { Drill }
 import ./rules/facts { Fact }
+import ./rules/feedback { Feedback, on_setup }
 import ./rules/routes { missing_from, nearest_route }
 
-live saved = storage.slot("drill", Drill())
+// What the last check found. It goes as soon as the work changes, here or in another tab.
+pub var last_feedback: Feedback? = none
+
+live saved = storage.slot("drill", Drill(), on.outside_change: @last_feedback = none)
 
 pub live drill = @saved.value
 pub live attempt = @drill.attempt
@@ -18,6 +22,23 @@ pub live gaps: List<Tile> = if @attempt.effort(:setup).help is :mostly_worked | 
   []
 }
 
-pub fn add_tile(fact: Fact) { @saved.change(it => it.attempt.add_tile(fact)) }
-pub fn flip_tile(at: Size) { @saved.change(it => it.attempt.flip_tile(at)) }
-pub fn remove_tile(at: Size) { @saved.change(it => it.attempt.remove_tile(at)) }
+pub fn add_tile(fact: Fact) { change(drill => drill.attempt.add_tile(fact)) }
+pub fn flip_tile(at: Size) { change(drill => drill.attempt.flip_tile(at)) }
+pub fn remove_tile(at: Size) { change(drill => drill.attempt.remove_tile(at)) }
+pub fn ask_for_help() { change(drill => drill.attempt.ask_for_help()) }
+
+fn change(make_change: pure fn(edit Drill)) {
+  @last_feedback = none
+  @saved.change(make_change)
+}
+
+pub fn check_setup() {
+  if @attempt.chain.is_empty() {
+    return nudge("Pick a fact from the order or the label first.")
+  }
+
+  diagnosis = @saved.change(drill => drill.attempt.check_setup())
+  @last_feedback = diagnosis.map(found => on_setup(found, @problem, @attempt.chain))
+}
+
+fn nudge(text: Str) { @last_feedback = Feedback { text } }

@@ -30,19 +30,18 @@ fn Quantity.written_units(self, separator: Str) -> Text {
 
 pub type Source = order | label | card
 
-// `meaning` finishes a sentence such as "Every 8 hr tells you …".
-pub table Role | source: Source | caption: Str | meaning: Str {
-  dose         | :order         | "Dose"       | "how much is ordered"
-  given        | :order         | "Given"      | "how much liquid was given"
-  infusion     | :order         | "Infuse"     | "how long the infusion should take"
-  frequency    | :order         | "How often"  | "how often a dose is due"
-  weight       | :order         | "Weight"     | "what the patient weighs"
-  tubing       | :order         | "Tubing"     | "how many drops this tubing makes from each mL"
-  strength     | :label         | "Strength"   | "how strong the medicine is"
-  contents     | :label         | "Contents"   | "how much the container holds"
-  total        | :label         | "Total"      | "how much medicine is in the whole container"
-  metric       | :card          | "Conversion" | "how to change a metric prefix"
-  conversion   | :card          | "Conversion" | "how to change one unit into another"
+pub table Role | source: Source | caption: Str {
+  dose         | :order         | "Dose"
+  given        | :order         | "Given"
+  infusion     | :order         | "Infuse"
+  frequency    | :order         | "How often"
+  weight       | :order         | "Weight"
+  tubing       | :order         | "Tubing"
+  strength     | :label         | "Strength"
+  contents     | :label         | "Contents"
+  total        | :label         | "Total"
+  metric       | :card          | "Conversion"
+  conversion   | :card          | "Conversion"
 }
 
 pub Role is Json

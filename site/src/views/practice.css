@@ -7,7 +7,11 @@
 
 hgroup { grid-column: 1 / -1 }
 h1 { margin: 0.15rem 0 0; font-size: clamp(1.35rem, 3vw, 1.9rem); line-height: 1.15; outline: none }
+.steps { display: grid; grid-template-columns: minmax(0, 1fr); gap: 0.7rem }
 
 @media (max-width: 58rem) {
   .practice { display: flex; flex-direction: column; align-items: stretch; gap: 0.7rem }
+
+  /* The steps become siblings of the facts, so that the setup can stick while those scroll by. */
+  .steps { display: contents }
 }

@@ -1,8 +1,8 @@
 // The main screen: a question, the facts to pick from, and the three stages of the work.
 import ../rules/problem { Problem }
 import ../session
+import ./setup_step { SetupStep }
 import ./sources { Sources }
-import ./tiles { Chain }
 
 pub view Practice() {
   <div class="practice" key={session.drill.number}>
@@ -11,7 +11,9 @@ pub view Practice() {
       <h1 id="question" tabindex="-1">{question(session.problem)}</h1>
     </hgroup>
     <Sources problem={session.problem}/>
-    <Chain shows_canceling={session.attempt.effort(:setup).help != :alone}/>
+    <div class="steps">
+      <SetupStep attempt={session.attempt}/>
+    </div>
   </div>
 }
 

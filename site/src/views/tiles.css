@@ -11,6 +11,7 @@
 }
 
 .chain.editable {
+  justify-content: center;
   min-height: 9.5em;
   padding: 1.1em 0.9em;
   border-radius: 0.7rem;
@@ -41,6 +42,7 @@ li.muted { margin: auto; font-size: 0.95rem }
 }
 
 .flip:hover { border-color: var(--primary) }
+.at-fault .flip { border-color: var(--harm); box-shadow: 0 3px 0 var(--harm), 0 0 0 1px var(--harm) }
 .flip .face { animation: turn 0.3s ease-out }
 
 .flip small {
@@ -86,14 +88,12 @@ li.muted { margin: auto; font-size: 0.95rem }
 .unit[data-family="time"] { color: light-dark(#9a5200, #f2bd63) }
 .unit[data-family="body"] { color: light-dark(#b32463, #ff9cc4) }
 .unit[data-family="count"] { color: light-dark(#17703c, #74d69a) }
-.canceled { font-weight: 400 }
 
 .canceled::after {
   content: "";
   position: absolute;
-  inset: 55% -0.2em auto;
-  border-top: 2px solid;
-  border-radius: 1px;
+  inset: 58% -0.15em auto;
+  border-top: 1.5px solid var(--foreground);
   rotate: -24deg;
   animation: strike 0.3s 0.2s ease-out backwards;
 }

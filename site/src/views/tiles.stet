@@ -31,7 +31,7 @@ pub view Chain(shows_canceling: Bool) {
 }
 
 view TileControls(tile: Tile, at: Size, children: view()) {
-  <div class="tile">
+  <div class="tile" class.at-fault={session.last_feedback?.fact == tile.fact}>
     <button
       type="button"
       class="plain flip"

@@ -1,0 +1,63 @@
+import test_tabs { css }
+import ../rules/samples { liquid }
+import ../scenes { open_on }
+
+with test_tabs
+
+test "each slip in a chain is named and explained, until it's right" {
+  tab = open_on(liquid())
+  for step in ["Dose: 0.37 g", "Strength: 150 mg per mL", "Check the chain"] { tab.click(step) }
+  expect tab.texts(css(".note strong, .note .badge")) == ["Inverted factor", "Mistake"]
+  expect tab.texts(css(".at-fault .term")) == ["150 mg", "1 mL"]
+
+  tab.click("Flip 150 mg over 1 mL")
+  expect tab.count(css(".note, .at-fault")) == 0
+  tab.click("Check the chain")
+  expect tab.texts(css(".note strong, .note .badge")) == ["Thousandfold slip", "Dangerous error"]
+  expect tab.has_text(css(".note"), "1,000 times too small. Look again at “1 g = 1,000 mg”.")
+  expect tab.has_text(css(".note"), "Your chain leaves g·mL/mg, and you want mL.")
+
+  for step in ["Conversion: 1 g = 1,000 mg", "Flip 1 g over 1,000 mg", "Weight: 70 kg"] {
+    tab.click(step)
+  }
+
+  tab.click("Check the chain")
+  expect tab.texts(css(".note strong")) == ["Irrelevant fact"]
+  expect tab.has_text(css(".note"), "“70 kg” tells you what the patient weighs.")
+
+  tab.click("Remove 70 kg over 1")
+  tab.click("Check the chain")
+  expect tab.texts(css(".passed .badge")) == ["Dangerous error"]
+  expect tab.is_disabled("Weight: 70 kg")
+}
+
+test "a route through the whole bottle is right first time" {
+  tab = open_on(liquid())
+  for step in ["Contents: 100 mL per bottle", "Total: 15 g per bottle", "Dose: 0.37 g"] {
+    tab.click(step)
+  }
+
+  tab.click("Flip 15 g over 1 bottle")
+  tab.click("Check the chain")
+  expect tab.texts(css(".passed .badge")) == ["Right first time"]
+}
+
+test "checking an empty chain costs nothing" {
+  tab = open_on(liquid())
+  saved = tab.stored(:local, "drill")
+  tab.click("Check the chain")
+  expect tab.has_text(css(".note"), "Pick a fact") and tab.stored(:local, "drill") == saved
+}
+
+test "help comes one step at a time" {
+  tab = open_on(liquid())
+  expect tab.count(css(".tally, .step-setup .lit")) == 0
+  tab.click("More help")
+  expect tab.texts(css(".tally b")) == ["no units", "mL"]
+  tab.click("More help")
+  expect tab.texts(css(".tally b")) == ["g", "mL"] and tab.count(css(".step-setup .lit")) == 2
+  tab.click("More help")
+  expect tab.texts(css(".tally b")) == ["mg", "mL"]
+  tab.click("Show me")
+  expect tab.texts(css(".passed .badge")) == ["Shown the answer"] and tab.count(css(".tile")) == 3
+}
