@@ -34,6 +34,10 @@ body { background: var(--desk) }
 
 .prompt { margin: 0; color: var(--muted-foreground) }
 
+/* The line that a result or an answer is written on. */
+.entry { display: flex; flex-wrap: wrap; align-items: center; gap: 0.5rem 0.7rem; margin: 0; font-size: 1.15rem; font-weight: 650 }
+.entry input { width: 9.5rem; height: 2.9rem; font: inherit }
+
 @media (prefers-reduced-motion: reduce) {
   *, ::before, ::after { animation: none !important; transition: none !important }
 }

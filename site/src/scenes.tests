@@ -19,3 +19,15 @@ pub fn open_on(
   tab.visit("/")
   tab
 }
+
+// Gets past the setup by asking to be shown it.
+pub fn open_at_arithmetic(problem: Problem, help: Help = :alone) -> BrowserTab {
+  tab = open_on(problem, setup: :mostly_worked, arithmetic: help)
+  tab.click("Show me")
+  tab
+}
+
+pub fn enter(tab: BrowserTab, field: Str, text: Str) {
+  tab.type(field, text)
+  tab.press_in(field, "enter")
+}

@@ -1,12 +1,13 @@
 // The drill, which is saved at every change so that a problem can be picked up after a shift.
 import storage
+import ./rules/arithmetic { read_working }
 import ./rules/chain { Tile }
 import ./rules/drill { Drill }
 import ./rules/facts { Fact }
-import ./rules/feedback { Feedback, on_setup }
+import ./rules/feedback { Feedback, on_arithmetic, on_setup }
 import ./rules/routes { missing_from, nearest_route }
 
-// What the last check found. It goes as soon as the work changes, here or in another tab.
+// What the last check found. It goes when the chain changes, or another tab saves its work.
 pub var last_feedback: Feedback? = none
 
 live saved = storage.slot("drill", Drill(), on.outside_change: @last_feedback = none)
@@ -39,6 +40,14 @@ pub fn check_setup() {
 
   diagnosis = @saved.change(drill => drill.attempt.check_setup())
   @last_feedback = diagnosis.map(found => on_setup(found, @problem, @attempt.chain))
+}
+
+pub fn check_arithmetic(text: Str) {
+  working = read_working(text)
+    else return nudge("Enter just a number, such as 12.75, or a fraction, such as 51/4.")
+
+  verdict = @saved.change(drill => drill.attempt.check_arithmetic(working))
+  @last_feedback = on_arithmetic(verdict, working.value, @problem.exact())
 }
 
 fn nudge(text: Str) { @last_feedback = Feedback { text } }

@@ -1,10 +1,12 @@
 // What the page says about work that it doesn't accept.
+import ./arithmetic { Verdict }
 import ./chain { Tile, units_left, value_of }
 import ./facts { Fact }
 import ./fraction { Fraction }
 import ./problem { Problem }
 import ./setup { Diagnosis }
 import ./slips { Slip }
+import ./worked { decade_of }
 
 // `slip` is none for a nudge that costs nothing, and `fact` is the one whose tiles are at fault.
 pub data Feedback { slip: Slip? = none, fact: Fact? = none, text: Text }
@@ -38,6 +40,38 @@ fn meaning_of(fact: Fact) -> Text {
     :total => "how much medicine is in the whole container"
     :metric | :conversion => "how many {fact.bottom.units[0].symbol} make {fact.top.written()}"
   }
+}
+
+pub fn on_arithmetic(verdict: Verdict, value: Fraction, exact: Fraction) -> Feedback? {
+  slip = match verdict {
+    :right => return none
+    :already_rounded => return Feedback {
+      text: "Don't round yet. Give at least one more decimal place.",
+    }
+    :wrong(slip) => slip
+  }
+
+  text: Text = match slip {
+    :thousandfold => "{size_of_error(value, exact)} Check that each 1,000 was used once, on its own side of the line."
+    :tenfold =>
+      "{size_of_error(value, exact)} Check the decimal point, and that you used every number."
+    :rounded_early => "That's close, but not exact. Did you round on the way? Multiply everything first, and divide once."
+    else => "That isn't what the chain comes to. Multiply across the top, then across the bottom, and divide the top by the bottom."
+  }
+
+  Feedback { slip, text }
+}
+
+fn size_of_error(value: Fraction, exact: Fraction) -> Text {
+  ratio = if value.is_below(exact) { exact.over(value) } else { value.over(exact) }
+  times = ratio else return "That would be no medicine at all."
+  "That's about {to_one_figure(times).written()} times too {direction(value, exact)}."
+}
+
+fn to_one_figure(number: Fraction) -> Fraction {
+  (unit, _) = decade_of(number)
+  figure = number.over(unit) else panic("a power of ten isn't zero")
+  figure.rounded(0).times(unit)
 }
 
 fn direction(value: Fraction, exact: Fraction) -> Str {

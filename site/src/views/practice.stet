@@ -1,6 +1,7 @@
 // The main screen: a question, the facts to pick from, and the three stages of the work.
 import ../rules/problem { Problem }
 import ../session
+import ./arithmetic_step { ArithmeticStep }
 import ./setup_step { SetupStep }
 import ./sources { Sources }
 
@@ -13,6 +14,7 @@ pub view Practice() {
     <Sources problem={session.problem}/>
     <div class="steps">
       <SetupStep attempt={session.attempt}/>
+      <ArithmeticStep attempt={session.attempt}/>
     </div>
   </div>
 }

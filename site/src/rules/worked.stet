@@ -1,0 +1,19 @@
+// The working that's shown to a student who still has help.
+import ./facts { Quantity }
+import ./fraction { Fraction }
+
+// Writes one row of a chain as a product. Its ones are left out, since they change nothing.
+pub fn factors_of(row: [Quantity]) -> Text {
+  factors = row.filter(quantity => quantity.amount != 1).map(quantity => quantity.value().written())
+  if factors.is_empty() { "1" } else { factors.join(" × ") }
+}
+
+// The powers of ten on either side of a positive number. The first may be the number itself.
+pub fn decade_of(exact: Fraction) -> (Fraction, Fraction) {
+  require not exact.top.is_zero()
+
+  var high = Fraction(1)
+  while exact.is_below(high) { high = high.times(Fraction(1, 10)) }
+  while not exact.is_below(high) { high = high.times(Fraction(10)) }
+  (high.times(Fraction(1, 10)), high)
+}

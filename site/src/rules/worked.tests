@@ -1,0 +1,8 @@
+fn decade(exact: Fraction) -> Text {
+  (low, high) = decade_of(exact)
+  "{low.written()} to {high.written()}"
+}
+
+expect decade(Fraction(7, 15)) == "0.1 to 1"
+expect decade(Fraction(10)) == "10 to 100"
+expect factors_of([Quantity(1, :g), Quantity(1, :ml)]) == "1"

@@ -1,0 +1,54 @@
+import test_tabs { css }
+import ../rules/samples { drip, liquid }
+import ../scenes { enter, open_at_arithmetic, open_on }
+
+with test_tabs
+
+test "each step of help shows more of the working" {
+  tab = open_at_arithmetic(drip())
+  expect tab.is_focused("Unrounded result") and tab.count(css(".quotient, .prompt b")) == 0
+  expect tab.has_text(css(".prompt"), "keep 1 decimal place or more")
+  tab.click("More help")
+  expect tab.texts(css(".prompt b")) == ["Expect at least 10, and under 100."]
+  tab.click("More help")
+  expect tab.texts(css(".quotient span")) == ["1,000 × 20", "8 × 60"]
+  tab.click("More help")
+  expect tab.texts(css(".quotient span")) == ["1,000 × 20", "8 × 60", "20,000", "480"]
+}
+
+test "the working is that of her own chain" {
+  tab = open_on(liquid(), arithmetic: :mostly_worked)
+  for step in ["Dose: 0.37 g", "Contents: 100 mL per bottle", "Total: 15 g per bottle"] {
+    tab.click(step)
+  }
+
+  tab.click("Flip 15 g over 1 bottle")
+  tab.click("Check the chain")
+  expect tab.texts(css(".quotient span")) == ["0.37 × 100", "15", "37", "15"]
+}
+
+test "a wrong result is told apart by its size" {
+  tab = open_at_arithmetic(liquid())
+  enter(tab, "Unrounded result", "2.479")
+  expect tab.texts(css(".note strong, .note .badge")) == ["Rounded too early", "Near miss"]
+  enter(tab, "Unrounded result", "24.67")
+  expect tab.texts(css(".note strong, .note .badge")) == ["Tenfold error", "Dangerous error"]
+  expect tab.has_text(css(".note"), "about 10 times too large")
+  enter(tab, "Unrounded result", "0.0025")
+  expect tab.texts(css(".note strong")) == ["Thousandfold slip"]
+  expect tab.has_text(css(".note"), "about 1,000 times too small")
+  enter(tab, "Unrounded result", "0")
+  expect tab.has_text(css(".note"), "no medicine at all")
+}
+
+test "a blank, a typo or a rounded result costs nothing" {
+  tab = open_at_arithmetic(liquid())
+  for text in ["", "2..4", "2,47", "2.5"] {
+    enter(tab, "Unrounded result", text)
+    expect tab.count(css(".note")) == 1 and tab.count(css(".note .badge")) == 0
+  }
+
+  enter(tab, "Unrounded result", "37/15")
+  expect tab.texts(css(".step-arithmetic .badge, .step-arithmetic .entry"))
+    == ["Right first time", "= 2.4666… mL"]
+}
