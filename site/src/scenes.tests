@@ -27,6 +27,13 @@ pub fn open_at_arithmetic(problem: Problem, help: Help = :alone) -> BrowserTab {
   tab
 }
 
+pub fn open_at_writing(problem: Problem, help: Help = :alone) -> BrowserTab {
+  tab = open_on(problem, setup: :mostly_worked, arithmetic: :mostly_worked, writing: help)
+  tab.click("Show me")
+  tab.click("Show me")
+  tab
+}
+
 pub fn enter(tab: BrowserTab, field: Str, text: Str) {
   tab.type(field, text)
   tab.press_in(field, "enter")

@@ -3,10 +3,11 @@ import ./arithmetic { Verdict }
 import ./chain { Tile, units_left, value_of }
 import ./facts { Fact }
 import ./fraction { Fraction }
-import ./problem { Problem }
+import ./problem { Kind, Problem }
 import ./setup { Diagnosis }
 import ./slips { Slip }
 import ./worked { decade_of }
+import ./writing { Answer }
 
 // `slip` is none for a nudge that costs nothing, and `fact` is the one whose tiles are at fault.
 pub data Feedback { slip: Slip? = none, fact: Fact? = none, text: Text }
@@ -60,6 +61,39 @@ pub fn on_arithmetic(verdict: Verdict, value: Fraction, exact: Fraction) -> Feed
   }
 
   Feedback { slip, text }
+}
+
+pub fn on_writing(slip: Slip, answer: Answer, problem: Problem) -> Feedback {
+  (goal, exact) = (problem.kind.goal, problem.exact())
+  rule = rounding_rule(problem.kind)
+  amount = answer.amount_in(goal)
+  suspect = if amount.equals(answer.numeral.value) { "the decimal point" } else { "your unit" }
+  text: Text = match slip {
+    :tenfold | :thousandfold => "{size_of_error(amount, exact)} Look at {suspect}."
+    :bare_point => "Put a zero before the point. If the point is missed, .5 is read as 5."
+    :stray_zero => "Leave off a zero that isn't needed. If the point is missed, 5.0 is read as 50."
+    :no_unit => "A number alone isn't an answer. Write its unit after it."
+    :wrong_unit => "The question asks for {goal.written()}, which is what your chain left."
+    :abbreviation => "Write mL. In handwriting, cc can be read as 00, or as U for units."
+    :misrounded if answer.numeral.places == problem.kind.places => "You rounded the wrong way. Look only at the next digit: 5 or more rounds up, and 4 or less rounds down."
+    :misrounded => "You rounded to the wrong place. {rule}"
+    :over_rounded => "That changes the amount by a tenth or more. {rule}"
+    else => "The chain came to {exact.written()}, so start from that. {rule}"
+  }
+
+  Feedback { slip, text }
+}
+
+pub fn rounding_rule(kind: Kind) -> Str {
+  if kind == :tablets {
+    return "These tablets are scored, so a half is written as 0.5."
+  }
+
+  match kind.places {
+    0 => "Round to the nearest whole number."
+    1 => "Round to the nearest tenth."
+    else => "Round to the nearest hundredth."
+  }
 }
 
 fn size_of_error(value: Fraction, exact: Fraction) -> Text {

@@ -93,6 +93,11 @@ pub fn Fraction.rounded(self, places: Places) -> Fraction {
   if is_under_half { @cut_to(places) } else { @next_above(places) }
 }
 
+// How many whole tenths, hundredths or the like this has. It's for drawing a dose, which is small.
+pub fn Fraction.count_of_steps(self, places: Places) -> Int {
+  Int(@shifted(places).quotient.to_u64() else panic("it's too large to draw"))
+}
+
 // Moves the decimal point to the right, and then divides.
 fn Fraction.shifted(self, places: Places) -> big.NatDivision {
   @top.mul(natural(10).pow(places)).div_rem(@bottom) else panic("a denominator is never zero")

@@ -28,13 +28,15 @@ pub fn read_answer(text: Str) -> Answer? {
 // What someone who followed the answer would give, in the goal's unit. So "2.5 L" is 2,500 mL.
 pub fn Answer.amount_in(self, goal: Goal) -> Fraction {
   if @unit == goal.unit and @per == goal.per { return @numeral.value }
-  @numeral.value.times(conversion(@unit, goal.unit)).times(conversion(goal.per, @per))
+
+  // If one unit can't be turned into the other, the number is judged as it stands.
+  top = conversion(@unit, goal.unit) else return @numeral.value
+  bottom = conversion(goal.per, @per) else return @numeral.value
+  @numeral.value.times(top).times(bottom)
 }
 
-// If one unit can't be turned into the other, the number is judged as it stands.
-fn conversion(from: Unit?, to: Unit?) -> Fraction {
-  (some(written), some(wanted)) = (from, to) else return Fraction(1)
-  written.in_terms_of(wanted) else Fraction(1)
+fn conversion(from: Unit?, to: Unit?) -> Fraction? {
+  if from == to { Fraction(1) } else { (try from).in_terms_of(try to) }
 }
 
 // Returns none if the answer is accepted.

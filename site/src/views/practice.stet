@@ -4,6 +4,7 @@ import ../session
 import ./arithmetic_step { ArithmeticStep }
 import ./setup_step { SetupStep }
 import ./sources { Sources }
+import ./writing_step { WritingStep }
 
 pub view Practice() {
   <div class="practice" key={session.drill.number}>
@@ -15,6 +16,7 @@ pub view Practice() {
     <div class="steps">
       <SetupStep attempt={session.attempt}/>
       <ArithmeticStep attempt={session.attempt}/>
+      <WritingStep attempt={session.attempt}/>
     </div>
   </div>
 }

@@ -1,0 +1,48 @@
+import test_tabs { css }
+import ../rules/samples { drip, liquid }
+import ../scenes { enter, open_at_writing }
+
+with test_tabs
+
+test "each step of help says more about how to write it" {
+  tab = open_at_writing(liquid())
+  expect tab.is_focused("Your answer") and tab.count(css(".reminders, .ruler")) == 0
+  expect tab.is_visible("Round to the nearest tenth.")
+  tab.click("More help")
+  expect tab.count(css(".reminders")) == 1 and tab.count(css(".ruler")) == 0
+  tab.click("More help")
+  expect tab.texts(css(".ruler > *")) == ["2.4666…", "2.4", "halfway", "2.5"]
+  expect tab.attribute(css(".pointer"), "style")?.contains("66%") == true
+  expect tab.count(css(".direction, .given-unit")) == 0
+  tab.click("More help")
+  expect tab.texts(css(".direction, .given-unit"))
+    == ["It has reached halfway, so it rounds up.", "mL"]
+}
+
+test "a unit that's given needn't be typed, but one that's typed is judged" {
+  tab = open_at_writing(liquid(), help: :mostly_worked)
+  enter(tab, "Your answer", "2.5 L")
+  expect tab.texts(css(".note p")) == ["That's about 1,000 times too large. Look at your unit."]
+  enter(tab, "Your answer", "2.5")
+  expect tab.texts(css(".answer")) == ["2.5 mL"]
+}
+
+test "each slip in an answer is named" {
+  tab = open_at_writing(drip())
+  for (answer, title, mark, advice) in [
+    ("41 gtt/min", "Faulty rounding", "Near miss", "the wrong way"),
+    ("41.7 gtt/min", "Faulty rounding", "Near miss", "nearest whole number"),
+    ("417 gtt/min", "Tenfold error", "Dangerous error", "10 times too large"),
+    ("42.0 gtt/min", "Needless zero", "Mistake", "read as 50"),
+    ("42", "No unit", "Mistake", "its unit"),
+    ("42 mL/hr", "Wrong unit", "Mistake", "asks for gtt/min"),
+    ("24 gtt/min", "Wrong number", "Mistake", "41.6666…"),
+  ] {
+    enter(tab, "Your answer", answer)
+    expect tab.texts(css(".note strong, .note .badge")) == [title, mark]
+    expect tab.has_text(css(".note p"), advice)
+  }
+
+  enter(tab, "Your answer", "42 drops per minute")
+  expect tab.texts(css(".step-writing .badge, .answer")) == ["Dangerous error", "42 gtt/min"]
+}
