@@ -1,4 +1,7 @@
-import test_tabs { css, open_tab }
+import json
+import test_tabs { BrowserTab, css, open_blank_tab, open_tab }
+import ./rules/drill { Drill }
+import ./scenes { enter }
 
 with test_tabs
 
@@ -8,4 +11,88 @@ test "the first visit opens on a short problem, with its facts where they belong
   expect tab.texts(css(".order .fact span")) == ["0.9 g", "every 4 hr", "56 kg"]
   expect tab.texts(css(".label .fact span")) == ["300 mg per tablet", "90 tablets per bottle"]
   expect tab.count(css(".conversions .fact")) == 5
+}
+
+// Works whatever problem is showing, after first entering `wrong_result` if there is one.
+fn solve(tab: BrowserTab, wrong_result: Str? = none) {
+  attempt = (json.try_decode<Drill>(tab.stored(:local, "drill") else "") else Drill()).attempt
+  for tile in attempt.problem.solution[attempt.chain.size..] {
+    fact = tile.fact
+    tab.click("{fact.role.caption}: {fact.written()}")
+    if tile.is_flipped {
+      tab.click("Flip {fact.top.written()} over {fact.bottom.written()}")
+    }
+  }
+
+  tab.click("Check the chain")
+  if wrong_result is some(wrong) { enter(tab, "Unrounded result", wrong) }
+  enter(tab, "Unrounded result", attempt.problem.exact().cut_to(4).written())
+  enter(tab, "Your answer", attempt.problem.answer())
+}
+
+fn helps(tab: BrowserTab) -> List<Text> { tab.texts(css(".gauge")) }
+
+test "help fades until she works from the label alone, and comes back for just one stage" {
+  set_time_limit(120s)
+  tab = open_tab("/")
+  for level in ["Mostly worked", "Partly worked", "Hints only"] {
+    for news in ["1 more right to move up", "You need less help now"] {
+      expect helps(tab) == [level, level, level]
+      solve(tab)
+      expect tab.texts(css(".debrief small")) == [news, news, news]
+      tab.click("Next problem")
+    }
+  }
+
+  expect helps(tab) == ["On your own", "On your own", "On your own"]
+  solve(tab, wrong_result: "999")
+  expect tab.texts(css(".debrief b")) == ["On your own", "Mostly worked", "On your own"]
+  expect tab.is_visible("Help is back for a while")
+  tab.click("Next problem")
+  expect helps(tab) == ["On your own", "Mostly worked", "On your own"]
+}
+
+test "Enter moves on, and nothing that was typed carries over" {
+  tab = open_tab("/")
+  solve(tab)
+  tab.press("enter")
+  expect tab.is_visible("Problem 2 · Oral liquids") and tab.is_focused(css("h1"))
+  tab.click("Show me")
+  expect tab.value("Unrounded result") == ""
+}
+
+test "a topic lasts until it's changed" {
+  tab = open_tab("/")
+  tab.type("Topic", "Gravity drips")
+  tab.reload()
+  tab.click("Skip")
+  expect tab.is_visible("Problem 3 · Gravity drips")
+  tab.type("Topic", "A mix of topics")
+  expect tab.is_visible("Problem 4 · Injections")
+}
+
+test "two tabs share one problem, and it counts once" {
+  (first, second) = (open_tab("/"), open_tab("/"))
+  second.click("Check the chain")
+  expect second.is_visible("Missing link")
+  solve(first)
+  expect not second.is_visible("Missing link")
+  second.click("Next problem")
+  expect first.is_visible("Problem 2 · Oral liquids")
+  solve(first)
+  expect second.texts(css(".debrief b")) == ["Mostly worked", "Partly worked", "Partly worked"]
+}
+
+test "saved work that's damaged gives a fresh start" {
+  tab = open_blank_tab()
+  tab.store(:local, "drill", `{"attempt": 3}`)
+  tab.visit("/")
+  expect tab.is_visible("Problem 1 · Tablets")
+}
+
+test "she can still practice when nothing can be saved" {
+  tab = open_tab("/")
+  tab.set_storage_full(true)
+  solve(tab)
+  expect tab.texts(css(".answer")) == ["3 tablets"]
 }

@@ -5,6 +5,7 @@ import ./rules/chain { Tile }
 import ./rules/drill { Drill }
 import ./rules/facts { Fact }
 import ./rules/feedback { Feedback, on_arithmetic, on_setup, on_writing }
+import ./rules/problem { Kind }
 import ./rules/routes { missing_from, nearest_route }
 import ./rules/writing { Answer, read_answer }
 
@@ -15,6 +16,7 @@ live saved = storage.slot("drill", Drill(), on.outside_change: @last_feedback = 
 
 pub live drill = @saved.value
 pub live attempt = @drill.attempt
+pub live progress = @drill.progress()
 pub live problem = @attempt.problem
 
 // A partly worked chain outlines the tiles that it still needs.
@@ -31,6 +33,11 @@ pub fn add_tile(fact: Fact) { change(drill => drill.attempt.add_tile(fact)) }
 pub fn flip_tile(at: Size) { change(drill => drill.attempt.flip_tile(at)) }
 pub fn remove_tile(at: Size) { change(drill => drill.attempt.remove_tile(at)) }
 pub fn ask_for_help() { change(drill => drill.attempt.ask_for_help()) }
+
+pub fn move_on(topic: Kind?) {
+  seed = Random.below(1_000_000_000)
+  change(drill => drill.move_on(topic, seed))
+}
 
 fn change(make_change: pure fn(edit Drill)) {
   @last_feedback = none

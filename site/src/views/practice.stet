@@ -1,24 +1,48 @@
 // The main screen: a question, the facts to pick from, and the three stages of the work.
-import ../rules/problem { Problem }
+import ../rules/problem { Kind, Problem }
 import ../session
 import ./arithmetic_step { ArithmeticStep }
+import ./debrief { Debrief }
 import ./setup_step { SetupStep }
 import ./sources { Sources }
 import ./writing_step { WritingStep }
 
 pub view Practice() {
-  <div class="practice" key={session.drill.number}>
-    <hgroup>
-      <p class="eyebrow">"Problem {session.drill.number} · {session.problem.kind.title}"</p>
-      <h1 id="question" tabindex="-1">{question(session.problem)}</h1>
-    </hgroup>
+  <div class="practice">
+    <header>
+      <hgroup>
+        <p class="eyebrow">"Problem {session.drill.number} · {session.problem.kind.title}"</p>
+        <h1 id="question" tabindex="-1">{question(session.problem)}</h1>
+      </hgroup>
+      <div class="controls">
+        <TopicPicker/>
+        <button disabled={session.attempt.is_finished()} on.click={next_problem()}>"Skip"</button>
+      </div>
+    </header>
     <Sources problem={session.problem}/>
-    <div class="steps">
+    <div class="steps" key={session.drill.number}>
       <SetupStep attempt={session.attempt}/>
       <ArithmeticStep attempt={session.attempt}/>
       <WritingStep attempt={session.attempt}/>
+      if session.attempt.is_finished() { <Debrief on.next={next_problem()}/> }
     </div>
   </div>
+}
+
+fn next_problem() {
+  session.move_on(session.drill.topic)
+  Window.focus("question")
+}
+
+view TopicPicker() {
+  <select
+    aria-label="Topic"
+    value={Text(session.drill.topic?.name else "mix")}
+    on.change={session.move_on(Kind.from_name(value))}
+  >
+    <option value="mix">"A mix of topics"</option>
+    for kind in Kind.all { <option value={kind.name}>{kind.title}</option> }
+  </select>
 }
 
 fn question(problem: Problem) -> Text {

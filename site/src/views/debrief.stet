@@ -1,0 +1,33 @@
+// After a problem, this says what becomes of each stage's help.
+import icons { Icon }
+import ../rules/support { Stage, Standing, streak_to_advance }
+import ../session
+
+pub view Debrief(on.next) {
+  <section class="sheet debrief" aria-label="Your help for the next problem">
+    <dl>
+      for stage in Stage.all {
+        before = session.drill.before.standing(stage)
+        after = session.progress.standing(stage)
+        <div class.advanced={Int(after.help) > Int(before.help)}>
+          <dt class="eyebrow">{stage.title}</dt>
+          <dd><b>{after.help.title}</b><small>{news(before, after)}</small></dd>
+        </div>
+      }
+    </dl>
+    <button class="primary" autofocus on.click={on.next()}>
+      "Next problem"<Icon name={icons.arrow_right}/>
+    </button>
+  </section>
+}
+
+fn news(before: Standing, after: Standing) -> Text {
+  if Int(after.help) > Int(before.help) { return "You need less help now" }
+  if Int(after.help) < Int(before.help) { return "Help is back for a while" }
+  outlook(after)
+}
+
+pub fn outlook(standing: Standing) -> Text {
+  if standing.help == :alone { return "No help left to remove" }
+  "{streak_to_advance - standing.streak} more right to move up"
+}
