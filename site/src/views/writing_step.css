@@ -1,4 +1,5 @@
 .entry input { width: 11rem }
+.outcome { display: flex; flex-wrap: wrap; align-items: center; justify-content: space-between; gap: 0.3rem 2rem }
 .answer { margin: 0; font: 700 2.4rem/1.1 var(--font-heading); color: var(--good); white-space: nowrap }
 
 .ruler {

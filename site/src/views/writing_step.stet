@@ -4,6 +4,7 @@ import ../rules/feedback { rounding_rule }
 import ../rules/problem { Problem }
 import ../rules/worked { bracket_of }
 import ../session
+import ./dose_picture { DosePicture }
 import ./step { Step }
 
 pub view WritingStep(attempt: Attempt) {
@@ -17,7 +18,10 @@ pub view WritingStep(attempt: Attempt) {
     on.check={session.check_writing(@typed)}
   >
     if attempt.is_finished() {
-      <p class="answer">{attempt.problem.answer()}</p>
+      <div class="outcome">
+        <p class="answer">{attempt.problem.answer()}</p>
+        <DosePicture problem={attempt.problem}/>
+      </div>
     } else {
       <p class="prompt">
         <b>{rounding_rule(attempt.problem.kind)}</b>
