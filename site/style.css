@@ -16,6 +16,7 @@
 }
 
 body { background: var(--desk) }
+h1 { margin: 0.15rem 0 0; font-size: clamp(1.35rem, 3vw, 1.9rem); line-height: 1.15 }
 
 .sheet {
   background: var(--paper);

@@ -25,3 +25,4 @@ header {
 }
 
 footer { text-align: center; font-size: 0.82rem; color: var(--muted-foreground) }
+main :global([role="tabpanel"]) { margin: 0; padding: 0 }

@@ -1,13 +1,40 @@
+import widgets/dialog
+import widgets/tabs
+import ./session
 import ./views/practice { Practice }
+import ./views/report { Report }
+
+table Screen | title: Str {
+  practice   | "Practice"
+  progress   | "Progress"
+}
 
 view Page() {
+  var screen = Screen.practice
+
   <div class="page">
     <header>
       <p class="name">
         <img src="/icon.svg" alt="" width="30" height="30"/>"Making the Units Cancel"
       </p>
+      <tabs.Tabs
+        id="screens"
+        aria-label="Screens"
+        items={Screen.all}
+        selected={@screen}
+        on.select={@screen = value}
+      >
+        view label(tab) { {tab.title} }
+      </tabs.Tabs>
     </header>
-    <main><Practice/></main>
+    <main>
+      <tabs.Panel id="screens">
+        // This is only hidden, so that a half-typed answer is still there when she comes back.
+        <div hidden={@screen != :practice}><Practice/></div>
+        if @screen == :progress { <Report progress={session.progress}/> }
+      </tabs.Panel>
+    </main>
     <footer>"For practice only. Every medicine, dose and patient here is invented."</footer>
+    <dialog.ConfirmDialog/>
   </div>
 }

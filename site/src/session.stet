@@ -39,6 +39,8 @@ pub fn move_on(topic: Kind?) {
   change(drill => drill.move_on(topic, seed))
 }
 
+pub fn start_over() { change(drill => drill = Drill()) }
+
 fn change(make_change: pure fn(edit Drill)) {
   @last_feedback = none
   @saved.change(make_change)

@@ -7,7 +7,8 @@ import ./problem { Kind }
 import ./slips { Slip }
 import ./support { Stage, Standing }
 
-pub const history_size = 30
+// Only this many problems are remembered, so that old slips stop counting.
+const history_size = 20
 
 // Everyone's first problem is this one, which is short but still has a unit to convert.
 const first_seed = 7

@@ -62,7 +62,7 @@ test "a mix goes through every kind, and only recent problems are kept" {
   }
 
   progress = drill.progress()
-  expect progress.finished == 32 and progress.history.size == 30
+  expect progress.finished == 32 and progress.history.size == 20
   expect progress.history[..8].map(outcome => outcome.kind) == Kind.all.reversed()
   expect json.try_decode<Drill>(json.encode(drill)) == drill
 }

@@ -8,7 +8,7 @@
 header { grid-column: 1 / -1; display: flex; align-items: end; justify-content: space-between; gap: 1.5rem }
 .controls { display: flex; flex: none; gap: 0.5rem }
 select { width: 11.5rem }
-h1 { margin: 0.15rem 0 0; font-size: clamp(1.35rem, 3vw, 1.9rem); line-height: 1.15; outline: none; scroll-margin-top: 10rem }
+h1 { outline: none; scroll-margin-top: 10rem }
 .steps { display: grid; grid-template-columns: minmax(0, 1fr); gap: 0.7rem }
 
 @media (max-width: 58rem) {

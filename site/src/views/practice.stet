@@ -22,8 +22,9 @@ pub view Practice() {
     <Sources problem={session.problem}/>
     <div class="steps" key={session.drill.number}>
       <SetupStep attempt={session.attempt}/>
-      <ArithmeticStep attempt={session.attempt}/>
-      <WritingStep attempt={session.attempt}/>
+      // These keys empty a step's field whenever its turn comes again.
+      <ArithmeticStep attempt={session.attempt} key={session.attempt.has_passed(:setup)}/>
+      <WritingStep attempt={session.attempt} key={session.attempt.has_passed(:arithmetic)}/>
       if session.attempt.is_finished() { <Debrief on.next={next_problem()}/> }
     </div>
   </div>

@@ -1,0 +1,67 @@
+import test_tabs { BrowserTab, css, open_tab }
+import ../scenes { enter }
+
+with test_tabs
+
+// The first problem's answer is 3 tablets.
+fn finish_with_slips(tab: BrowserTab) {
+  for step in ["Strength: 300 mg per tablet", "Flip 300 mg over 1 tablet", "Check the chain"] {
+    tab.click(step)
+  }
+
+  for result in ["30", "3"] { enter(tab, "Unrounded result", result) }
+  for answer in ["3.0", "3"] { enter(tab, "Your answer", answer) }
+}
+
+test "before any work, the report says what will go in it" {
+  tab = open_tab("/")
+  tab.click("Progress")
+  expect tab.texts(css(".report hgroup > *"))
+    == ["0 problems finished", "All three stages are level."]
+  expect tab.is_visible("Finish a problem, and it will be listed here.")
+}
+
+test "slips are counted by problem, whether or not it was finished" {
+  tab = open_tab("/")
+  finish_with_slips(tab)
+  for step in ["Next problem", "Skip", "Show me"] { tab.click(step) }
+  enter(tab, "Unrounded result", "0")
+  tab.click("Progress")
+  expect tab.is_visible("1 problem finished")
+  expect tab.texts(css(".slip b, .slip span"))
+    == ["Tenfold error", "in 2 of 2", "Needless zero", "in 1 of 2"]
+  expect tab.attribute(css("[data-mark=mistake] .track div"), "style")?.contains("50%") == true
+  cells = tab.texts(css("td"))
+  expect cells[..2] == ["3", "Pump rates"] and cells[3..5] == ["Not finished", "Tenfold error"]
+  expect cells[5..] == ["1", "Tablets", "Drizzlepuff", "3 tablets", "Tenfold error, Needless zero"]
+}
+
+test "the weak stages are the ones that are left behind" {
+  tab = open_tab("/")
+  finish_with_slips(tab)
+  tab.click("Next problem")
+  for step in [css(".suggested"), css(".chain li:last-child .flip")] { tab.click(step) }
+  for step in ["Check the chain", "Progress"] { tab.click(step) }
+  expect tab.is_visible("You're getting the most help with arithmetic and writing.")
+  expect tab.texts(css("[aria-current=step]"))
+    == ["Partly worked", "Mostly worked", "Mostly worked"]
+}
+
+test "starting over asks first, and leaves nothing behind" {
+  tab = open_tab("/")
+  finish_with_slips(tab)
+  for step in ["Progress", "Start over", "Cancel"] { tab.click(step) }
+  expect tab.is_visible("1 problem finished")
+  for step in ["Start over", "Erase my progress"] { tab.click(step) }
+  expect tab.is_visible("0 problems finished") and tab.count(css(".slip")) == 0
+  for step in ["Practice", "Show me"] { tab.click(step) }
+  expect tab.value("Unrounded result") == ""
+}
+
+test "a half-typed result survives a look at the report" {
+  tab = open_tab("/")
+  tab.click("Show me")
+  tab.type("Unrounded result", "900/")
+  for step in ["Progress", "Practice"] { tab.click(step) }
+  expect tab.value("Unrounded result") == "900/"
+}
