@@ -1,12 +1,14 @@
 import widgets/dialog
 import widgets/tabs
 import ./session
+import ./views/guide { Guide }
 import ./views/practice { Practice }
 import ./views/report { Report }
 
 table Screen | title: Str {
   practice   | "Practice"
   progress   | "Progress"
+  guide      | "How it works"
 }
 
 view Page() {
@@ -32,6 +34,7 @@ view Page() {
         // This is only hidden, so that a half-typed answer is still there when she comes back.
         <div hidden={@screen != :practice}><Practice/></div>
         if @screen == :progress { <Report progress={session.progress}/> }
+        if @screen == :guide { <Guide/> }
       </tabs.Panel>
     </main>
     <footer>"For practice only. Every medicine, dose and patient here is invented."</footer>

@@ -96,3 +96,11 @@ test "she can still practice when nothing can be saved" {
   solve(tab)
   expect tab.texts(css(".answer")) == ["3 tablets"]
 }
+
+test "the guide takes the problem's place, and covers every stage" {
+  tab = open_tab("/")
+  expect tab.is_visible("Check the chain")
+  tab.click("How it works")
+  expect tab.texts(css(".stages h2")) == ["1. Setup", "2. Arithmetic", "3. Writing"]
+  expect not tab.is_visible("Check the chain")
+}

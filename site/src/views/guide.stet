@@ -1,0 +1,66 @@
+// The screen that explains the method, and how help comes and goes.
+import ../rules/slips { Mark }
+import ../rules/support { Help, Stage, streak_to_advance }
+import ./step { MarkBadge }
+
+pub view Guide() {
+  <div class="guide">
+    <hgroup>
+      <p class="eyebrow">"Dimensional analysis"</p>
+      <h1>"There's no formula to remember. The units tell you what to do."</h1>
+    </hgroup>
+    <div class="stages">
+      for stage in Stage.all {
+        <section class="sheet">
+          <h2>"{Int(stage) + 1}. {stage.title}"</h2>
+          <p>{method(stage)}</p>
+          <dl>
+            for help in Help.all {
+              <dt>{help.title}</dt><dd>{what_is_given(stage, help)}</dd>
+            }
+          </dl>
+        </section>
+      }
+    </div>
+    <section class="sheet marks">
+      <h2>"Each stage earns its own way out of help"</h2>
+      <dl>
+        for mark in Mark.all {
+          <dt><MarkBadge mark={mark}/></dt><dd>{consequence(mark)}</dd>
+        }
+      </dl>
+    </section>
+  </div>
+}
+
+table method(stage: Stage) -> Str {
+  :setup      => "Turn facts into tiles, and flip them until only the unit that you want is left. Any order and any true route will do. Some facts aren't needed."
+  :arithmetic => "Multiply across the top and across the bottom, and divide once. Use paper or a calculator, and don't round on the way."
+  :writing    => "Round once, at the very end, with a half going up. Write the number so that it can't be misread, and add its unit."
+}
+
+table what_is_given(stage: Stage, help: Help) -> Str {
+  :setup      | :mostly_worked => "Every tile but the last"
+  :setup      | :partly_worked => "Outlines of the missing tiles"
+  :setup      | :hints         => "Units struck out as you go"
+  :setup      | :alone         => "Just the facts"
+  :arithmetic | :mostly_worked => "Both products"
+  :arithmetic | :partly_worked => "The numbers, gathered up"
+  :arithmetic | :hints         => "The size to expect"
+  :arithmetic | :alone         => "Just your chain"
+  :writing    | :mostly_worked => "Up or down, and the unit"
+  :writing    | :partly_worked => "A number line"
+  :writing    | :hints         => "Reminders about zeros"
+  :writing    | :alone         => "Just the place to round to"
+}
+
+fn consequence(mark: Mark) -> Text {
+  match mark {
+    :clean => "Get {streak_to_advance} in a row, and one step of help is taken away."
+    :near_miss => "Faulty rounding that's less than 10% out. You keep your place and your streak."
+    :helped => "You get more help for this problem only, and your streak starts again."
+    :shown => "The stage is done for you, and one step of help comes back."
+    :mistake => "An inverted factor, say, or an irrelevant fact. One step of help comes back."
+    :dangerous => "A tenfold error or a thousandfold slip is never a near miss. All of that stage's help comes back."
+  }
+}
