@@ -1,5 +1,5 @@
 import json
-import test_tabs { BrowserTab, css, open_blank_tab, open_tab }
+import test_tabs { BrowserTab, css, open_blank_tab, open_tab, wait }
 import ./rules/drill { Drill }
 import ./scenes { enter }
 
@@ -103,4 +103,19 @@ test "the guide takes the problem's place, and covers every stage" {
   tab.click("How it works")
   expect tab.texts(css(".stages h2")) == ["1. Setup", "2. Arithmetic", "3. Writing"]
   expect not tab.is_visible("Check the chain")
+}
+
+test "every screen fits a small phone, and feedback comes into view" {
+  set_time_limit(120s)
+  tab = open_tab("/")
+  tab.resize(340, 640)
+  tab.type("Topic", "Dose rates")
+  tab.click("Check the chain")
+  wait(1s)
+  note = tab.bounding_box(css(".note"))
+  expect note.y >= 0.0 and note.y + note.height <= 640.0
+  for step in ["Show me", "Show me", "Show me", "Next problem", "Progress", "How it works"] {
+    tab.click(step)
+    expect not tab.overflows_horizontally(css("html"))
+  }
 }

@@ -8,13 +8,14 @@
 header { grid-column: 1 / -1; display: flex; align-items: end; justify-content: space-between; gap: 1.5rem }
 .controls { display: flex; flex: none; gap: 0.5rem }
 select { width: 11.5rem }
+select, button { border: 1px solid var(--input); background-color: var(--paper) }
 h1 { outline: none; scroll-margin-top: 10rem }
 .steps { display: grid; grid-template-columns: minmax(0, 1fr); gap: 0.7rem }
 
 @media (max-width: 58rem) {
   .practice { display: flex; flex-direction: column; align-items: stretch; gap: 0.7rem }
 
-  /* The steps become siblings of the facts, so that the setup can stick while those scroll by. */
-  .steps, header { display: contents }
+  /* The controls move below the work, to keep the question close to its facts. */
+  header { display: contents }
   .controls { order: 1; justify-content: center }
 }

@@ -28,6 +28,7 @@ test "each slip in a chain is named and explained, until it's right" {
   tab.click("Remove 70 kg over 1")
   tab.click("Check the chain")
   expect tab.texts(css(".passed .badge")) == ["Dangerous error"]
+  expect tab.is_visible("On the way: inverted factor, thousandfold slip, irrelevant fact.")
   expect tab.is_disabled("Weight: 70 kg")
 }
 

@@ -34,10 +34,13 @@ h2 { flex: 1; margin: 0; font-size: 1.2rem; letter-spacing: 0; color: inherit }
 .gauge i:first-of-type { margin-left: 0.3rem }
 .gauge .lit { background: var(--primary-text) }
 
+.mended { margin: 0; font-size: 0.85rem; color: var(--muted-foreground) }
+
 .note {
   --tone: var(--primary-text);
   display: grid;
   gap: 0.2rem;
+  scroll-margin-bottom: 4.5rem;
   padding: 0.65rem 0.9rem;
   border: 1px solid color-mix(in srgb, var(--tone) 45%, transparent);
   border-radius: 0.6rem;
@@ -51,17 +54,6 @@ h2 { flex: 1; margin: 0; font-size: 1.2rem; letter-spacing: 0; color: inherit }
 
 @media (max-width: 58rem) {
   .step { gap: 0.5rem; padding: 0.7rem 0.8rem; font-size: 0.92rem }
-  h2 { font-size: 1.05rem }
-}
-
-/* On a phone, the chain stays in view while she scrolls through the facts above it. */
-@media (max-width: 58rem) and (min-height: 36rem) {
-  .step-setup.current {
-    position: sticky;
-    bottom: 0.3rem;
-    max-height: 55dvh;
-    overflow-y: auto;
-    grid-auto-rows: max-content;
-    box-shadow: 0 -6px 24px -6px #0005;
-  }
+  h2 { font-size: 1rem }
+  .badge { font-size: 0.78rem }
 }

@@ -25,6 +25,11 @@ pub view Step(stage: Stage, title: Str, check_label: Str, children: view(), on.c
       if @has_passed { <MarkBadge mark={@effort.mark}/> } else { <HelpGauge help={@effort.help}/> }
     </header>
     if @is_current or @has_passed { children() }
+    if @has_passed and not @effort.slips.is_empty() {
+      <p class="mended">
+        "On the way: {@effort.slips.map(slip => slip.title.lower_ascii()).join(", ")}."
+      </p>
+    }
     if @is_current {
       if session.last_feedback is some(feedback) { <Note feedback={feedback}/> }
       <div class="row">
@@ -39,7 +44,9 @@ pub view Step(stage: Stage, title: Str, check_label: Str, children: view(), on.c
 }
 
 view Note(feedback: Feedback) {
-  <div class="note" role="alert" data-mark={feedback.slip?.mark}>
+  task bring_into_view { Window.scroll_into_view("feedback") }
+
+  <div id="feedback" class="note" role="alert" data-mark={feedback.slip?.mark}>
     if feedback.slip is some(slip) {
       <div class="row"><strong>{slip.title}</strong><MarkBadge mark={slip.mark}/></div>
     }

@@ -42,3 +42,4 @@
 }
 
 .reminders li { margin: 0 }
+.unsafe { color: var(--harm) }

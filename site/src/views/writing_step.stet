@@ -63,7 +63,7 @@ view Ruler(problem: Problem, gives_direction: Bool) {
         if bracket.percent < 50 {
           "It's short of halfway, so it rounds down."
         } else {
-          "It has reached halfway, so it rounds up."
+          "It's halfway or beyond, so it rounds up."
         }
       </p>
     }
@@ -74,7 +74,7 @@ view Ruler(problem: Problem, gives_direction: Bool) {
 
 view Reminders() {
   <ul class="reminders">
-    <li>"Lead with a zero: " <b>"0.7"</b> ", never " <s>".7"</s></li>
-    <li>"Don't trail one: " <b>"7"</b> ", never " <s>"7.0"</s></li>
+    <li>"Lead with a zero: " <b>"0.7"</b> ", never " <b class="unsafe">".7"</b></li>
+    <li>"Don't trail one: " <b>"7"</b> ", never " <b class="unsafe">"7.0"</b></li>
   </ul>
 }

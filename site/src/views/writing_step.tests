@@ -16,7 +16,7 @@ test "each step of help says more about how to write it" {
   expect tab.count(css(".direction, .given-unit")) == 0
   tab.click("More help")
   expect tab.texts(css(".direction, .given-unit"))
-    == ["It has reached halfway, so it rounds up.", "mL"]
+    == ["It's halfway or beyond, so it rounds up.", "mL"]
 }
 
 test "a unit that's given needn't be typed, but one that's typed is judged" {
