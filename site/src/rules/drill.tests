@@ -66,3 +66,16 @@ test "a mix goes through every kind, and only recent problems are kept" {
   expect progress.history[..8].map(outcome => outcome.kind) == Kind.all.reversed()
   expect json.try_decode<Drill>(json.encode(drill)) == drill
 }
+
+test "moving the point in any problem's answer is dangerous" (kind: Kind, seed: Int) {
+  var attempt = deal(Progress {}, kind, seed)
+  set_up(edit attempt)
+  multiply(edit attempt)
+  for (factor, slip) in [(10, Slip.tenfold), (100, Slip.tenfold), (1000, Slip.thousandfold)] {
+    for shift in [Fraction(factor), Fraction(1, factor)] {
+      number = attempt.problem.rounded().times(shift).written(places: 5)
+      answer = read_answer("{number} {kind.goal.written()}") else panic("it's unreadable")
+      expect attempt.check_writing(answer) == slip
+    }
+  }
+}
