@@ -49,6 +49,7 @@ pub fn judge(working: Working, exact: Fraction, final_places: Places) -> Verdict
     if places == final_places { return :already_rounded }
   }
 
+  if working.value.equals(exact.rounded(final_places)) { return :already_rounded }
   is_close = is_within_percent(early_rounding_percent, working.value, exact)
   :wrong(if is_close { :rounded_early } else { :miscalculated })
 }

@@ -12,3 +12,8 @@ expect verdict_on(each("2", "2.66", "0.405", "12.33")) == :wrong(:miscalculated)
 expect verdict_on(each("24.67", "25", "0.246", "0.2", "246.7", "0")) == :wrong(:tenfold)
 expect verdict_on(each("2,466.7", "2500", "0.002", "0.37/150")) == :wrong(:thousandfold)
 expect verdict_on(each("", "5/0", "5/", "1/2/3", "two")) is none
+
+test "the final answer isn't a slip even if rounding made it shorter" {
+  working = read_working("3") else panic("it's a number")
+  expect judge(working, Fraction(298, 100), 1) == :already_rounded
+}
