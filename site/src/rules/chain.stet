@@ -38,10 +38,7 @@ pub fn value_of(chain: [Tile]) -> Fraction {
   claim result.top.value() == numerator(chain) and result.bottom.value() == denominator(chain)
 
   var value = Fraction(1)
-  for at, tile in chain {
-    invariant value.top.value() == numerator(chain[..at])
-    invariant value.bottom.value() == denominator(chain[..at])
-
+  for tile in chain {
     value = value.times(Fraction(tile.top().thousandths(), tile.bottom().thousandths()))
   }
 

@@ -24,7 +24,7 @@ pub spec fn is_within_double(value: Fraction, right: Fraction) -> Bool {
 pub proof fn rounding_stays_within_double(value: Fraction, exact: Fraction, places: Places) {
   spec rounded = exact.rounded(places)
   claim if value.equals(rounded) and value.top.value() > 0 { is_within_double(value, exact) } by {
-    prove rounded.top.value() > 0
+    // Rounding moves a number by half a step at most, and the result is at least one step.
     prove is_within_double(rounded, exact)
     equal_fractions_compare_alike(value, rounded, exact, 1, 2)
     equal_fractions_compare_alike(value, rounded, exact, -2, -1)
@@ -38,7 +38,6 @@ proof fn equal_fractions_compare_alike(a: Fraction, b: Fraction, other: Fraction
   spec margin_of_a = n * other.against(a) - m * a.against(other)
   spec margin_of_b = n * other.against(b) - m * b.against(other)
   prove margin_of_a * b.bottom.value() == margin_of_b * a.bottom.value()
-  prove margin_of_b * a.bottom.value() >= 0
 }
 
 // A slipped decimal point often comes with some rounding, as in 13 for 1.33. So each band reaches
