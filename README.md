@@ -33,7 +33,7 @@ Each stage has its own help, which goes from mostly worked to partly worked, to 
 
 **Help is withdrawn gradually, and separately for each stage.**
 - Proved: a stage loses one step of help at a time, and only by being right first time twice running. A near miss in between changes nothing. One stage's mark never moves another's help.
-- Only tested: that an ordinary mistake brings back one step, and what each step shows.
+- Only tested: that every slip and request for help reaches its stage's mark, that an ordinary mistake brings back one step, and what each step shows.
 
 **Slips are told apart.** An inverted factor, an irrelevant fact, a thousandfold slip, faulty rounding and a dozen others each get their own name and advice. A wrong chain is compared with the valid route that it's closest to. This is only tested.
 

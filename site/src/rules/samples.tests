@@ -1,7 +1,7 @@
 // Problems that were worked out by hand, for other tests to share.
-import ./chain { flipped, upright }
+import ./chain { Tile, flipped, upright }
 import ./facts { Fact, Quantity, conversions, grams, hours, liters }
-import ./problem { Problem }
+import ./problem { Kind, Problem }
 
 pub const dose = Fact(:dose, Quantity(0.37, :g))
 pub const weight = Fact(:weight, Quantity(70, :kg))
@@ -31,4 +31,8 @@ pub fn drip() -> Problem {
     facts: [infusion, tubing, bag, weight] + conversions,
     solution: [upright(infusion), upright(bag), flipped(liters), upright(hours), upright(tubing)],
   }
+}
+
+pub fn solved_by(kind: Kind, solution: List<Tile>) -> Problem {
+  Problem { kind, medicine: :noodlewick, facts: solution.map(tile => tile.fact), solution }
 }

@@ -1,8 +1,7 @@
 import test_tabs { BrowserTab, css }
-import ../rules/chain { Tile, flipped, upright }
+import ../rules/chain { flipped, upright }
 import ../rules/facts { Fact, Quantity }
-import ../rules/problem { Kind }
-import ../rules/samples { drip, liquid, strength }
+import ../rules/samples { drip, liquid, solved_by, strength }
 import ../scenes { open_at_writing }
 
 with test_tabs
@@ -11,10 +10,6 @@ fn finished(problem: Problem) -> BrowserTab {
   tab = open_at_writing(problem, help: :mostly_worked)
   tab.click("Show me")
   tab
-}
-
-fn solved_by(kind: Kind, solution: List<Tile>) -> Problem {
-  Problem { kind, medicine: :noodlewick, facts: solution.map(tile => tile.fact), solution }
 }
 
 test "2.5 mL fills five sixths of a 3 mL syringe" {

@@ -43,6 +43,7 @@ test "the weak stages are the ones that are left behind" {
   for step in [css(".suggested"), css(".chain li:last-child .flip")] { tab.click(step) }
   for step in ["Check the chain", "Progress"] { tab.click(step) }
   expect tab.is_visible("You're getting the most help with arithmetic and writing.")
+  expect tab.count(css(".reached")) == 4 and tab.count(css(".ladders .badge")) == 2
   expect tab.texts(css("[aria-current=step]"))
     == ["Partly worked", "Mostly worked", "Mostly worked"]
 }

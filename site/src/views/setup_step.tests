@@ -62,3 +62,11 @@ test "help comes one step at a time" {
   tab.click("Show me")
   expect tab.texts(css(".passed .badge")) == ["Shown the answer"] and tab.count(css(".tile")) == 3
 }
+
+test "the tally lights up only once the units match" {
+  tab = open_on(liquid(), setup: :mostly_worked)
+  tab.click("Strength: 150 mg per mL")
+  expect tab.texts(css(".tally b")) == ["mg·mg/mL", "mL"] and tab.count(css(".matched")) == 0
+  tab.click("Flip 150 mg over 1 mL")
+  expect tab.texts(css(".matched b")) == ["mL", "mL"]
+}

@@ -1,5 +1,7 @@
 import test_tabs { css }
-import ../rules/samples { drip, liquid }
+import ../rules/chain { flipped, upright }
+import ../rules/facts { Amount, Fact, Quantity }
+import ../rules/samples { drip, liquid, solved_by }
 import ../scenes { enter, open_at_writing }
 
 with test_tabs
@@ -45,4 +47,17 @@ test "each slip in an answer is named" {
 
   enter(tab, "Your answer", "42 drops per minute")
   expect tab.texts(css(".step-writing .badge, .answer")) == ["Dangerous error", "42 gtt/min"]
+}
+
+fn advice_for_injecting(mg: Amount) -> List<Text> {
+  strength = Fact(:strength, Quantity(1000, :mg), Quantity(1, :ml))
+  problem = solved_by(:injection, [upright(Fact(:dose, Quantity(mg, :mg))), flipped(strength)])
+  open_at_writing(problem, help: :mostly_worked).texts(css(".prompt"))
+}
+
+test "the advice on rounding is right on either side of a tie" {
+  rule = "Round to the nearest hundredth."
+  expect advice_for_injecting(874) == [rule, "It's short of halfway, so it rounds down."]
+  expect advice_for_injecting(875) == [rule, "It's halfway or beyond, so it rounds up."]
+  expect advice_for_injecting(870) == [rule, "It comes out exactly, so there's nothing to round."]
 }
