@@ -33,13 +33,16 @@ pub fn judge(problem: Problem, chain: [Tile]) -> Diagnosis? {
 fn slip_with(fact: Fact, chain: [Tile], route: [Tile]) -> Slip? {
   (used, wanted) = (uses_of(fact, chain), uses_of(fact, route))
   if used == wanted { return none }
-  if used * wanted < 0 { return :inverted }
+
+  // If a fact has several tiles, "flip it" wouldn't say which, so the spare ones have to go first.
+  copies = chain.count(tile => tile.fact == fact)
+  if used * wanted < 0 and copies == 1 { return :inverted }
   if fact.role == :metric and is_a_thousandfold_off(value_of(chain), value_of(route)) {
     return :thousandfold
   }
 
   if wanted == 0 { return :irrelevant }
-  if chain.any(tile => tile.fact == fact) { :repeated } else { :missing }
+  if copies > 0 { :repeated } else { :missing }
 }
 
 fn is_a_thousandfold_off(value: Fraction, exact: Fraction) -> Bool {

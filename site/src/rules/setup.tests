@@ -18,6 +18,11 @@ test "a fact that's used twice" {
   expect judge(liquid(), liquid().solution + [upright(strength)]) == found(:repeated, strength)
 }
 
+test "a fact that's laid both ways up is repeated, and not inverted" {
+  chain = liquid().solution + [flipped(dose), flipped(dose)]
+  expect judge(liquid(), chain) == found(:repeated, dose)
+}
+
 test "a metric conversion that isn't needed is a thousandfold slip" {
   expect judge(liquid(), liquid().solution + [flipped(liters)]) == found(:thousandfold, liters)
 }

@@ -16,7 +16,7 @@ pub Mark is Json
 pub table Slip  | mark: Mark | title: Str {
   inverted      | :mistake   | "Inverted factor"
   irrelevant    | :mistake   | "Irrelevant fact"
-  repeated      | :mistake   | "Fact used twice"
+  repeated      | :mistake   | "Repeated fact"
   missing       | :mistake   | "Missing link"
   thousandfold  | :dangerous | "Thousandfold slip"
   tenfold       | :dangerous | "Tenfold error"
