@@ -39,6 +39,13 @@ pub fn Standing.after(self, mark: Mark) -> Standing {
   claim if mark == :near_miss { result == self }
   claim if mark is not (:clean | :near_miss) { result.streak == 0 }
   claim if mark == :dangerous { result.help == :mostly_worked }
+  claim if mark is :shown | :mistake { Int(result.help) == max(Int(@help) - 1, 0) }
+
+  // Help never comes back for work that was right or nearly so, or just because she asked for it.
+  claim if mark is :clean | :near_miss | :helped { steps_withdrawn >= 0 }
+
+  // Each step is earned afresh, so she never loses help in two problems running.
+  claim if steps_withdrawn != 0 { result.streak == 0 }
 
   match mark {
     :clean if @help == :alone => self

@@ -23,3 +23,7 @@ test "a mistake brings back one step of help, and asking for it brings back none
   expect alone.after(each(Mark.mistake, Mark.shown)).help == :hints
   expect alone.after(:helped).help == :alone
 }
+
+test "she stays on her own for as long as she's right" {
+  expect help_along(List.filled(20, Mark.clean))[5..].all(help => help == :alone)
+}
