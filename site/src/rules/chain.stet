@@ -18,19 +18,35 @@ pub fn Tile.bottom(self) -> Quantity {
   if @is_flipped { @fact.top } else { @fact.bottom }
 }
 
+// The spec functions say what a chain means, for the claims. They call none of the code that's
+// checked against them, so that one slip can't change both.
+spec fn above_line(tile: Tile) -> Quantity {
+  if tile.is_flipped { tile.fact.bottom } else { tile.fact.top }
+}
+
+spec fn below_line(tile: Tile) -> Quantity {
+  if tile.is_flipped { tile.fact.top } else { tile.fact.bottom }
+}
+
 // Everything above the line, multiplied together with no limit on its size.
 pub spec fn numerator(chain: [Tile]) -> Int {
   claim result > 0
 
   last = chain.last() else return 1
-  numerator(chain[..chain.size - 1]) * last.top().thousandths()
+  numerator(chain[..chain.size - 1]) * above_line(last).amount.units
 }
 
 pub spec fn denominator(chain: [Tile]) -> Int {
   claim result > 0
 
   last = chain.last() else return 1
-  denominator(chain[..chain.size - 1]) * last.bottom().thousandths()
+  denominator(chain[..chain.size - 1]) * below_line(last).amount.units
+}
+
+// Each time that a unit is written above the line counts 1, and each time below it counts -1.
+pub spec fn net_count(unit: Unit, chain: [Tile]) -> Int {
+  chain.sum(tile => above_line(tile).units.count_of(unit))
+    - chain.sum(tile => below_line(tile).units.count_of(unit))
 }
 
 pub fn value_of(chain: [Tile]) -> Fraction {
@@ -54,13 +70,17 @@ pub fn product_of(row: [Quantity]) -> Fraction {
 
 // How many more times the unit is above the line than below it. At zero, it has canceled.
 pub fn power_of(unit: Unit, chain: [Tile]) -> Int {
+  claim result == net_count(unit, chain)
+
   count_above(unit, chain) - count_below(unit, chain)
 }
 
-fn count_above(unit: Unit, chain: [Tile]) -> Int { chain.count(tile => tile.top().units.has(unit)) }
+fn count_above(unit: Unit, chain: [Tile]) -> Int {
+  chain.sum(tile => Int(tile.top().units.count(other => other == unit)))
+}
 
 fn count_below(unit: Unit, chain: [Tile]) -> Int {
-  chain.count(tile => tile.bottom().units.has(unit))
+  chain.sum(tile => Int(tile.bottom().units.count(other => other == unit)))
 }
 
 // Units cancel in pairs from the left, so the first mg above the line goes with the first below it.

@@ -21,3 +21,9 @@ test "one unit below the line cancels only one above it" {
   expect is_canceled_above(:g, chain, 0) and not is_canceled_above(:g, chain, 1)
   expect is_canceled_below(:g, chain, 2) and not is_canceled_above(:mg, chain, 2)
 }
+
+test "a unit that's twice on one side of a tile counts twice" {
+  squared = Fact(:dose, Quantity { amount: 2, units: [:mg, :mg] })
+  expect units_left([upright(squared), flipped(strength)]) == "mg·mL"
+  expect units_left([flipped(squared)]) == "1/(mg·mg)"
+}

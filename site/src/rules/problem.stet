@@ -1,6 +1,6 @@
 // What a problem is, and which chains solve it.
 import json { Json }
-import ./chain { Tile, denominator, numerator, power_of, value_of }
+import ./chain { Tile, denominator, net_count, numerator, power_of, value_of }
 import ./facts { Fact }
 import ./fraction { Fraction, Places }
 import ./medicines { Medicine }
@@ -22,6 +22,18 @@ pub fn Goal.written(self, is_plural: Bool = true) -> Text {
 
 pub fn Goal.power_of(self, unit: Unit) -> Int {
   if unit == @unit { 1 } else if unit == @per { -1 } else { 0 }
+}
+
+// Whether the goal's units are all that a chain leaves. It spells them out again, so that a slip in
+// the table above is caught.
+spec fn cancels_to(goal: Goal, chain: [Tile]) -> Bool {
+  every unit in Unit.all {
+    net_count(unit, chain) == match (goal, unit) {
+      (:tablets, :tablet) | (:volume | :pump_rate, :ml) | (:mass, :mg) | (:drip_rate, :drop) => 1
+      (:pump_rate, :hour) | (:drip_rate, :minute) => -1
+      else => 0
+    }
+  }
 }
 
 // The kinds of problem, from the easiest. An answer is rounded to `places`.
@@ -52,10 +64,7 @@ pub fn Problem.answer(self) -> Text { "{@rounded().written()} {@answer_unit()}" 
 
 pub fn Problem.is_solved_by(self, chain: [Tile]) -> Bool {
   spec has_true_facts = every tile in chain { @facts.has(tile.fact) }
-  spec has_right_unit = every unit in Unit.all {
-    power_of(unit, chain) == @kind.goal.power_of(unit)
-  }
-
+  spec has_right_unit = cancels_to(@kind.goal, chain)
   spec has_right_quantity =
     numerator(chain) * denominator(@solution) == numerator(@solution) * denominator(chain)
   claim result == (has_true_facts and has_right_unit and has_right_quantity)
@@ -66,5 +75,7 @@ pub fn Problem.is_solved_by(self, chain: [Tile]) -> Bool {
 }
 
 pub fn Problem.has_goal_units(self, chain: [Tile]) -> Bool {
+  claim result == cancels_to(@kind.goal, chain)
+
   Unit.all.all(unit => power_of(unit, chain) == @kind.goal.power_of(unit))
 }

@@ -1,9 +1,10 @@
-import ./chain { flipped, upright }
-import ./facts { Quantity, grams, milligrams }
-import ./samples { contents, dose, drip, liquid, strength, total, weight }
+import ./chain { flipped, units_left, upright }
+import ./facts { Quantity, grams, hours, kilograms, milligrams }
+import ./samples { contents, dose, dose_rate, drip, liquid, pounds, strength, total, weight }
 
 expect liquid().answer() == "2.5 mL"
 expect drip().answer() == "42 gtt/min"
+expect dose_rate().answer() == "15 mL/hr"
 
 test "the order of the tiles doesn't matter" {
   expect drip().is_solved_by(drip().solution.reversed())
@@ -32,4 +33,13 @@ test "the right units are refused if the quantity only rounds to the answer" {
 test "a fact that isn't the problem's is refused" {
   made_up = Fact(:dose, Quantity(370, :mg))
   expect not liquid().is_solved_by([upright(made_up), flipped(strength)])
+}
+
+test "both the kg and the min of mcg/kg/min have to cancel" {
+  problem = dose_rate()
+  expect problem.is_solved_by(problem.solution)
+  unweighed = problem.solution.filter(tile => tile.fact != pounds and tile.fact != kilograms)
+  expect units_left(unweighed) == "mL/(hr·kg)" and not problem.has_goal_units(unweighed)
+  by_the_minute = problem.solution.filter(tile => tile.fact != hours)
+  expect units_left(by_the_minute) == "mL/min" and not problem.has_goal_units(by_the_minute)
 }

@@ -1,6 +1,6 @@
 // Problems that were worked out by hand, for other tests to share.
 import ./chain { Tile, flipped, upright }
-import ./facts { Fact, Quantity, conversions, grams, hours, liters }
+import ./facts { Fact, Quantity, conversions, grams, hours, kilograms, liters, milligrams }
 import ./problem { Kind, Problem }
 
 pub const dose = Fact(:dose, Quantity(0.37, :g))
@@ -30,6 +30,23 @@ pub fn drip() -> Problem {
     medicine: :snorkelfen,
     facts: [infusion, tubing, bag, weight] + conversions,
     solution: [upright(infusion), upright(bag), flipped(liters), upright(hours), upright(tubing)],
+  }
+}
+
+pub const rate = Fact(:dose, Quantity(5, :mcg), Quantity { amount: 1, units: [:kg, :minute] })
+pub const pounds = Fact(:weight, Quantity(176, :lb))
+const mixture = Fact(:strength, Quantity(400, :mg), Quantity(250, :ml))
+
+// 5 mcg/kg/min for 80 kg is 24 mg/hr, and at 1.6 mg/mL that's 15 mL/hr.
+pub fn dose_rate() -> Problem {
+  Problem {
+    kind: :dose_rate,
+    medicine: :mossglimmer,
+    facts: [rate, pounds, mixture] + conversions,
+    solution: [
+      upright(rate), upright(pounds), upright(kilograms), upright(milligrams), flipped(mixture),
+      flipped(hours),
+    ],
   }
 }
 

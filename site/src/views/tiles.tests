@@ -1,5 +1,5 @@
 import test_tabs { css }
-import ../rules/samples { drip, liquid }
+import ../rules/samples { dose_rate, drip, liquid }
 import ../scenes { open_on }
 
 with test_tabs
@@ -37,4 +37,13 @@ test "on her own, nothing is outlined or struck out" {
   tab.click("Infuse: 1 bag over 8 hr")
   tab.click("Contents: 1 L per bag")
   expect tab.count(css(".tile")) == 2 and tab.count(css(".gap, .canceled, .suggested")) == 0
+}
+
+test "two units on one side of a tile are struck out one at a time" {
+  tab = open_on(dose_rate(), setup: :hints)
+  for step in ["Dose: 5 mcg/kg/min", "Conversion: 1 kg = 2.2 lb"] { tab.click(step) }
+  expect tab.texts(css(".tile .term")) == ["5 mcg", "1 kg·min", "1 kg", "2.2 lb"]
+  expect tab.texts(css(".canceled")) == ["kg", "kg"]
+  for step in ["Conversion: 1 hr = 60 min", "Flip 1 hr over 60 min"] { tab.click(step) }
+  expect tab.texts(css(".canceled")) == ["kg", "min", "kg", "min"]
 }
