@@ -90,6 +90,45 @@ test "saved work that's damaged gives a fresh start" {
   expect tab.is_visible("Problem 1 · Tablets")
 }
 
+// Opens the page on the first problem, with one piece of its saved text changed throughout.
+fn open_altered(from: Str, to: Str) -> BrowserTab {
+  saved = json.encode(Drill())
+  expect saved.contains(from)
+  tab = open_blank_tab()
+  tab.store(:local, "drill", saved.replace(from, to))
+  tab.visit("/")
+  tab
+}
+
+test "a saved problem whose solution doesn't solve it is never shown" {
+  for (from, to) in [
+    (`"is_flipped":true`, `"is_flipped":false`),
+    (`"kind":"tablets"`, `"kind":"liquid"`),
+    (`{"fact":{"role":"dose","top":{"amount":0.9`, `{"fact":{"role":"dose","top":{"amount":9.0`),
+    (`"amount":1000`, `"amount":100`),
+  ] {
+    tab = open_altered(from, to)
+    for _ in 0..3 { tab.click("Show me") }
+    expect tab.texts(css(".answer")) == ["3 tablets"]
+    tab.close()
+  }
+}
+
+// Two problems were right, and the third has a tenfold error in its arithmetic.
+const first_release_save: [u8] = embed "first_release_save.json"
+
+test "work that the first release saved is picked up where it was left" {
+  tab = open_blank_tab()
+  tab.store(:local, "drill", first_release_save.utf8_lossy())
+  tab.visit("/")
+  expect tab.is_visible("Problem 3 · Dose rates")
+
+  // 5 mcg/kg/min for 70 kg is 21 mg/hr, and there are 0.3 mg in each mL.
+  enter(tab, "Unrounded result", "70")
+  enter(tab, "Your answer", "70 mL/hr")
+  expect tab.texts(css(".debrief b")) == ["Partly worked", "Mostly worked", "Partly worked"]
+}
+
 test "she can still practice when nothing can be saved" {
   tab = open_tab("/")
   tab.set_storage_full(true)

@@ -68,19 +68,28 @@ pub fn product_of(row: [Quantity]) -> Fraction {
   product
 }
 
-// How many more times the unit is above the line than below it. At zero, it has canceled.
-pub fn power_of(unit: Unit, chain: [Tile]) -> Int {
+// How many more times the unit is above the line than below it. At zero, it has canceled. It's an
+// i128 because it checks saved chains as they're read, so no chain may make it overflow.
+pub fn power_of(unit: Unit, chain: [Tile]) -> i128 {
   claim result == net_count(unit, chain)
 
   count_above(unit, chain) - count_below(unit, chain)
 }
 
-fn count_above(unit: Unit, chain: [Tile]) -> Int {
-  chain.sum(tile => Int(tile.top().units.count(other => other == unit)))
+fn count_above(unit: Unit, chain: [Tile]) -> i128 {
+  claim result == chain.sum(tile => above_line(tile).units.count_of(unit))
+
+  var count: i128 = 0
+  for tile in chain { count += tile.top().units.count(other => other == unit) }
+  count
 }
 
-fn count_below(unit: Unit, chain: [Tile]) -> Int {
-  chain.sum(tile => Int(tile.bottom().units.count(other => other == unit)))
+fn count_below(unit: Unit, chain: [Tile]) -> i128 {
+  claim result == chain.sum(tile => below_line(tile).units.count_of(unit))
+
+  var count: i128 = 0
+  for tile in chain { count += tile.bottom().units.count(other => other == unit) }
+  count
 }
 
 // Units cancel in pairs from the left, so the first mg above the line goes with the first below it.
@@ -96,7 +105,7 @@ pub fn is_canceled_below(unit: Unit, chain: [Tile], at: Size) -> Bool {
 pub fn units_left(chain: [Tile]) -> Text {
   var above = List<Text>(), below = List<Text>()
   for unit in Unit.all {
-    power = power_of(unit, chain)
+    power = Int(power_of(unit, chain))
     for _ in 0..power.abs() {
       if power > 0 { above.push(unit.plural) } else { below.push(unit.symbol) }
     }

@@ -18,8 +18,8 @@ pub fn generate(kind: Kind, seed: Int) -> Problem {
     printed = solution.map(tile => tile.fact).filter(fact => fact.role.source != :card) + others
 
     // Sorting hides which of the facts came from the solution.
-    facts = printed.sorted_by(fact => Int(fact.role)) + conversions
-    problem = Problem { kind, medicine, facts, solution }
+    facts = printed.sorted_by(fact => Int(fact.role)) + copy conversions
+    problem = Problem(kind, medicine, facts, solution) else panic("a draft's solution solves it")
     (least, most) = plausible_answers(kind)
     if not problem.exact().is_below(least) and problem.exact().is_below(most) { return problem }
   }

@@ -1,7 +1,7 @@
 // What a problem is, and which chains solve it.
 import json { Json }
 import ./chain { Tile, denominator, net_count, numerator, power_of, value_of }
-import ./facts { Fact }
+import ./facts { Fact, conversions }
 import ./fraction { Fraction, Places }
 import ./medicines { Medicine }
 import ./units { Unit }
@@ -36,6 +36,12 @@ spec fn cancels_to(goal: Goal, chain: [Tile]) -> Bool {
   }
 }
 
+fn Goal.is_left_by(self, chain: [Tile]) -> Bool {
+  claim result == cancels_to(self, chain)
+
+  Unit.all.all(unit => power_of(unit, chain) == @power_of(unit))
+}
+
 // The kinds of problem, from the easiest. An answer is rounded to `places`.
 pub table Kind | title: Str        | goal: Goal | places: Places | container: Unit {
   tablets      | "Tablets"         | :tablets   | 1              | :bottle
@@ -50,10 +56,57 @@ pub table Kind | title: Str        | goal: Goal | places: Places | container: Un
 
 pub Kind is Json
 
-// Every one of the facts is true, and `solution` is one of the chains that solve it.
-pub data Problem is Json { kind: Kind, medicine: Medicine, facts: List<Fact>, solution: List<Tile> }
+// Every one of the facts is true, and `solution` is one of the chains that solve it. A saved
+// problem that breaks one of these claims can't be read, so it's never put in front of her.
+pub type Problem {
+  pub readonly kind: Kind,
+  pub readonly medicine: Medicine,
+  pub readonly facts: List<Fact>,
+  pub readonly solution: List<Tile>,
+}
+  // allow(slow-guard): A problem has about ten facts.
+  claim uses_only(@facts, @solution)
+  claim @kind.goal.is_left_by(@solution)
+  claim has_true_conversions(@facts)
 
-pub fn Problem.exact(self) -> Fraction { value_of(@solution) }
+pub Problem is Json
+
+pub spec fn uses_only(facts: [Fact], chain: [Tile]) -> Bool {
+  every tile in chain { facts.has(tile.fact) }
+}
+
+spec fn has_true_conversions(facts: [Fact]) -> Bool {
+  every fact in facts { fact.role.source != :card or conversions.has(fact) }
+}
+
+// Returns none unless `solution` really is one.
+pub fn Problem.new(
+  kind: Kind,
+  medicine: Medicine,
+  facts: List<Fact>,
+  solution: List<Tile>,
+) -> Problem? {
+  claim (result is not none)
+    == (uses_only(facts, solution)
+      and cancels_to(kind.goal, solution)
+      and has_true_conversions(facts))
+
+  if facts.any(fact => fact.role.source == :card and not conversions.has(fact)) { return none }
+  if solution.any(tile => not facts.has(tile.fact)) { return none }
+  if not kind.goal.is_left_by(solution) { return none }
+  Problem { kind, medicine, facts, solution }
+}
+
+// So the chain that "Show me" lays is always one that would be accepted.
+pub proof fn solution_solves(problem: Problem) { claim problem.is_solved_by(problem.solution) }
+
+pub fn Problem.exact(self) -> Fraction {
+  claim result.top.value() == numerator(@solution)
+  claim result.bottom.value() == denominator(@solution)
+
+  value_of(@solution)
+}
+
 pub fn Problem.rounded(self) -> Fraction { @exact().rounded(@kind.places) }
 
 pub fn Problem.answer_unit(self) -> Text {
@@ -63,7 +116,7 @@ pub fn Problem.answer_unit(self) -> Text {
 pub fn Problem.answer(self) -> Text { "{@rounded().written()} {@answer_unit()}" }
 
 pub fn Problem.is_solved_by(self, chain: [Tile]) -> Bool {
-  spec has_true_facts = every tile in chain { @facts.has(tile.fact) }
+  spec has_true_facts = uses_only(@facts, chain)
   spec has_right_unit = cancels_to(@kind.goal, chain)
   spec has_right_quantity =
     numerator(chain) * denominator(@solution) == numerator(@solution) * denominator(chain)
@@ -74,8 +127,4 @@ pub fn Problem.is_solved_by(self, chain: [Tile]) -> Bool {
     and value_of(chain).equals(@exact())
 }
 
-pub fn Problem.has_goal_units(self, chain: [Tile]) -> Bool {
-  claim result == cancels_to(@kind.goal, chain)
-
-  Unit.all.all(unit => power_of(unit, chain) == @kind.goal.power_of(unit))
-}
+pub fn Problem.has_goal_units(self, chain: [Tile]) -> Bool { @kind.goal.is_left_by(chain) }

@@ -2,6 +2,10 @@ import ./chain { flipped, units_left, upright }
 import ./facts { Quantity, grams, hours, kilograms, milligrams }
 import ./samples { contents, dose, dose_rate, drip, liquid, pounds, strength, total, weight }
 
+fn liquid_with(solution: List<Tile>, more_facts: List<Fact> = []) -> Problem? {
+  Problem(:liquid, :quibblewisp, liquid().facts + more_facts, solution)
+}
+
 expect liquid().answer() == "2.5 mL"
 expect drip().answer() == "42 gtt/min"
 expect dose_rate().answer() == "15 mL/hr"
@@ -26,7 +30,8 @@ test "the right number in the wrong units is refused" {
 
 test "the right units are refused if the quantity only rounds to the answer" {
   nearly = Fact(:given, Quantity(2.5, :ml))
-  problem = Problem { ..liquid(), facts: liquid().facts + [nearly] }
+  problem =
+    liquid_with(liquid().solution, more_facts: [nearly]) else panic("its solution is the same")
   expect problem.has_goal_units([upright(nearly)]) and not problem.is_solved_by([upright(nearly)])
 }
 
@@ -42,4 +47,16 @@ test "both the kg and the min of mcg/kg/min have to cancel" {
   expect units_left(unweighed) == "mL/(hr·kg)" and not problem.has_goal_units(unweighed)
   by_the_minute = problem.solution.filter(tile => tile.fact != hours)
   expect units_left(by_the_minute) == "mL/min" and not problem.has_goal_units(by_the_minute)
+}
+
+test "a problem can't be made with a solution that doesn't solve it" {
+  expect liquid_with([]) is none
+  expect liquid_with([upright(dose), upright(grams), flipped(strength)]) is none
+  expect liquid_with([upright(Fact(:dose, Quantity(37, :mg))), flipped(strength)]) is none
+}
+
+test "a problem can't be made with a false conversion" {
+  slipped = Fact(:metric, Quantity(1, :g), Quantity(100, :mg))
+  solution = [upright(dose), flipped(slipped), flipped(strength)]
+  expect liquid_with(solution, more_facts: [slipped]) is none
 }

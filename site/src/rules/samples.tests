@@ -11,12 +11,9 @@ pub const total = Fact(:total, Quantity(15, :g), Quantity(1, :bottle))
 
 // 370 mg ÷ 150 mg/mL is 2.4666… mL, which rounds to 2.5.
 pub fn liquid() -> Problem {
-  Problem {
-    kind: :liquid,
-    medicine: :quibblewisp,
-    facts: [dose, weight, strength, contents, total] + conversions,
-    solution: [upright(dose), flipped(grams), flipped(strength)],
-  }
+  facts = [dose, weight, strength, contents, total] + conversions
+  solution = [upright(dose), flipped(grams), flipped(strength)]
+  Problem(:liquid, :quibblewisp, facts, solution) else panic("that doesn't solve it")
 }
 
 pub const infusion = Fact(:infusion, Quantity(1, :bag), Quantity(8, :hour))
@@ -25,12 +22,9 @@ pub const bag = Fact(:contents, Quantity(1, :liter), Quantity(1, :bag))
 
 // 20,000 drops in 480 minutes is 41.666… gtt/min, which rounds to 42.
 pub fn drip() -> Problem {
-  Problem {
-    kind: :drip,
-    medicine: :snorkelfen,
-    facts: [infusion, tubing, bag, weight] + conversions,
-    solution: [upright(infusion), upright(bag), flipped(liters), upright(hours), upright(tubing)],
-  }
+  facts = [infusion, tubing, bag, weight] + conversions
+  solution = [upright(infusion), upright(bag), flipped(liters), upright(hours), upright(tubing)]
+  Problem(:drip, :snorkelfen, facts, solution) else panic("that doesn't solve it")
 }
 
 pub const rate = Fact(:dose, Quantity(5, :mcg), Quantity { amount: 1, units: [:kg, :minute] })
@@ -39,17 +33,19 @@ const mixture = Fact(:strength, Quantity(400, :mg), Quantity(250, :ml))
 
 // 5 mcg/kg/min for 80 kg is 24 mg/hr, and at 1.6 mg/mL that's 15 mL/hr.
 pub fn dose_rate() -> Problem {
-  Problem {
-    kind: :dose_rate,
-    medicine: :mossglimmer,
-    facts: [rate, pounds, mixture] + conversions,
-    solution: [
-      upright(rate), upright(pounds), upright(kilograms), upright(milligrams), flipped(mixture),
-      flipped(hours),
-    ],
-  }
+  facts = [rate, pounds, mixture] + conversions
+  solution = [
+    upright(rate),
+    upright(pounds),
+    upright(kilograms),
+    upright(milligrams),
+    flipped(mixture),
+    flipped(hours),
+  ]
+  Problem(:dose_rate, :mossglimmer, facts, solution) else panic("that doesn't solve it")
 }
 
 pub fn solved_by(kind: Kind, solution: List<Tile>) -> Problem {
-  Problem { kind, medicine: :noodlewick, facts: solution.map(tile => tile.fact), solution }
+  Problem(kind, :noodlewick, solution.map(tile => tile.fact), solution)
+    else panic("that doesn't solve it")
 }
