@@ -5,6 +5,9 @@ import ./views/guide { Guide }
 import ./views/practice { Practice }
 import ./views/report { Report }
 
+// Starting over is the one way to be rid of a mark, and no handler does it without asking her.
+claim before session.start_over() { dialog.confirm returned true }
+
 table Screen | title: Str {
   practice   | "Practice"
   progress   | "Progress"

@@ -114,6 +114,26 @@ test "a saved problem whose solution doesn't solve it is never shown" {
   }
 }
 
+test "a tenfold error brings all the help back, whatever she does after it" {
+  set_time_limit(120s)
+  for way_out in ["Next problem", "Skip", "Topic"] {
+    tab = open_altered("mostly_worked", "alone")
+    for step in ["Strength: 300 mg per tablet", "Flip 300 mg over 1 tablet", "Check the chain"] {
+      tab.click(step)
+    }
+
+    enter(tab, "Unrounded result", "3")
+    for answer in ["30 tablets", "3.05 tablets"] { enter(tab, "Your answer", answer) }
+    expect tab.texts(css(".note .badge")) == ["Near miss"]
+    tab.click("More help")
+    tab.reload()
+    if way_out == "Next problem" { enter(tab, "Your answer", "3 tablets") }
+    if way_out == "Topic" { tab.type("Topic", "Injections") } else { tab.click(way_out) }
+    expect helps(tab) == ["On your own", "On your own", "Mostly worked"]
+    tab.close()
+  }
+}
+
 // Two problems were right, and the third has a tenfold error in its arithmetic.
 const first_release_save: [u8] = embed "first_release_save.json"
 

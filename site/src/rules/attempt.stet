@@ -6,7 +6,7 @@ import ./facts { Fact }
 import ./problem { Problem }
 import ./setup { Diagnosis }
 import ./size { is_tenfold_off }
-import ./slips { Mark, Slip }
+import ./slips { Mark, Slip, worse_of }
 import ./support { Help, Stage }
 import ./writing { Answer }
 
@@ -37,11 +37,40 @@ pub type Attempt {
   pub readonly chain: List<Tile>,
   efforts: [Effort; 3],
 }
+  // A stage's mark never gets better, and its slips are never forgotten.
+  claim every method {
+    every stage: Stage {
+      (before, after) = ((old self).effort(stage), @effort(stage))
+      Int(before.mark) <= Int(after.mark) and every slip in before.slips { after.slips.has(slip) }
+    }
+  }
+  // However the marks are ranked, nothing that she does next softens a dangerous error.
+  claim every method {
+    every stage: Stage {
+      if (old self).effort(stage).mark == :dangerous { @effort(stage).mark == :dangerous }
+    }
+  }
+  // Only the stage that she's on can change, and it's left only for the next.
+  claim every method {
+    every stage: Stage {
+      stage == old @stage or @effort(stage) == (old self).effort(stage)
+    }
+  }
+  claim every method {
+    @stage == old @stage or (old @stage is some(left) and @stage == stage_after(left))
+  }
+  claim every method { @problem == old @problem }
+  // Nothing but a check or a request for help passes a stage or marks it.
+  claim every pub method except [check_setup, check_arithmetic, check_writing, ask_for_help] {
+    @stage == old @stage and @efforts == old @efforts
+  }
 
 pub Attempt is Json
 
 pub fn Attempt.new(problem: Problem, helps: [Help; 3]) -> Attempt {
   claim every stage: Stage { result.effort(stage).help == helps[Int(stage)] }
+  claim every stage: Stage { result.effort(stage).mark == :clean }
+  claim result.problem == problem and result.stage == :setup
 
   efforts = [Effort { help: helps[0] }, Effort { help: helps[1] }, Effort { help: helps[2] }]
   chain = problem.solution[..tiles_given(problem, helps[Int(Stage.setup)])]
@@ -77,7 +106,18 @@ pub fn Attempt.remove_tile(edit self, at: Size) {
   if @stage == :setup and at < @chain.size { _ = @chain.remove(at) }
 }
 
+// What a check does: with no slip it passes the stage at no cost, and otherwise the slip reaches
+// the stage's mark. A check that's out of turn does nothing.
+spec fn records(before: Attempt, after: Attempt, stage: Stage, slip: Slip?) -> Bool {
+  if before.stage != stage { return after == before }
+  (was, now) = (before.effort(stage), after.effort(stage))
+  made = slip else return after.has_passed(stage) and now == was
+  after.stage == stage and now.mark == worse_of(was.mark, made.mark) and now.slips.has(made)
+}
+
 pub fn Attempt.check_setup(edit self) -> Diagnosis? {
+  claim records(old self, self, :setup, result?.slip)
+  claim if result is some(found) { found.slip.mark is :mistake | :dangerous }
   claim if old @stage == :setup { @has_passed(:setup) == @problem.is_solved_by(@chain) }
 
   diagnosis = setup.judge(@problem, @chain)
@@ -86,6 +126,12 @@ pub fn Attempt.check_setup(edit self) -> Diagnosis? {
 }
 
 pub fn Attempt.check_arithmetic(edit self, working: Working) -> Verdict {
+  claim match result {
+    :right => records(old self, self, :arithmetic, none)
+    :wrong(slip) => records(old self, self, :arithmetic, slip)
+    :already_rounded => self == old self
+  }
+
   claim if old @stage == :arithmetic and is_tenfold_off(working.value, @problem.exact()) {
     @stage == :arithmetic and @effort(:arithmetic).mark == :dangerous
   }
@@ -101,6 +147,7 @@ pub fn Attempt.check_arithmetic(edit self, working: Working) -> Verdict {
 }
 
 pub fn Attempt.check_writing(edit self, answer: Answer) -> Slip? {
+  claim records(old self, self, :writing, result)
   claim if old @stage == :writing
       and is_tenfold_off(answer.amount_in(@problem.kind.goal), @problem.exact()) {
     @stage == :writing and @effort(:writing).mark == :dangerous
@@ -125,6 +172,17 @@ table stage_after(stage: Stage) -> Stage? {
 
 // Gives one more step of help, for this problem only. The step after the last is to do the stage.
 pub fn Attempt.ask_for_help(edit self) {
+  claim if old @stage is some(asked) {
+    (was, now) = ((old self).effort(asked), @effort(asked))
+    if was.help == :mostly_worked {
+      @has_passed(asked) and now.mark == worse_of(was.mark, :shown)
+    } else {
+      @stage == asked
+        and now.mark == worse_of(was.mark, :helped)
+        and Int(now.help) == Int(was.help) - 1
+    }
+  }
+
   stage = @stage else return
   edit effort = @efforts[Int(stage)]
   if effort.help == :mostly_worked {

@@ -13,6 +13,10 @@ pub table Mark | title: Str {
 
 pub Mark is Json
 
+pub spec fn worse_of(a: Mark, b: Mark) -> Mark {
+  if Int(a) < Int(b) { b } else { a }
+}
+
 pub table Slip  | mark: Mark | title: Str {
   inverted      | :mistake   | "Inverted factor"
   irrelevant    | :mistake   | "Irrelevant fact"
