@@ -7,7 +7,7 @@ import ./rules/facts { Fact }
 import ./rules/feedback { Feedback, on_arithmetic, on_setup, on_writing }
 import ./rules/problem { Kind }
 import ./rules/routes { missing_from, nearest_route }
-import ./rules/writing { Answer, read_answer }
+import ./rules/writing { read_answer }
 
 // What the last check found. It goes when the chain changes, or another tab saves its work.
 pub var last_feedback: Feedback? = none
@@ -25,9 +25,6 @@ pub live gaps: List<Tile> = if @attempt.effort(:setup).help is :mostly_worked | 
 } else {
   []
 }
-
-// A mostly worked answer has its unit written already.
-pub live is_unit_given = @attempt.effort(:writing).help == :mostly_worked
 
 pub fn add_tile(fact: Fact) { change(drill => drill.attempt.add_tile(fact)) }
 pub fn flip_tile(at: Size) { change(drill => drill.attempt.flip_tile(at)) }
@@ -64,13 +61,8 @@ pub fn check_arithmetic(text: Str) {
 }
 
 pub fn check_writing(text: Str) {
-  var answer = read_answer(text)
+  answer = read_answer(text)
     else return nudge("Write a decimal number and then its unit, such as 12.5 mg.")
-
-  goal = @problem.kind.goal
-  if @is_unit_given and answer.unit is none {
-    answer = Answer { ..answer, unit: goal.unit, per: goal.per }
-  }
 
   slip = @saved.change(drill => drill.attempt.check_writing(answer))
   @last_feedback = slip.map(found => on_writing(found, answer, @problem))

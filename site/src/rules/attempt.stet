@@ -5,7 +5,7 @@ import ./chain { Tile, upright }
 import ./facts { Fact }
 import ./problem { Problem }
 import ./setup { Diagnosis }
-import ./size { is_tenfold_off }
+import ./size { is_near, is_tenfold_off }
 import ./slips { Mark, Slip, worse_of }
 import ./support { Help, Stage }
 import ./writing { Answer }
@@ -146,14 +146,42 @@ pub fn Attempt.check_arithmetic(edit self, working: Working) -> Verdict {
   verdict
 }
 
+// A mostly worked answer has its unit written already.
+pub fn Attempt.is_unit_given(self) -> Bool { @effort(:writing).help == :mostly_worked }
+
 pub fn Attempt.check_writing(edit self, answer: Answer) -> Slip? {
   claim records(old self, self, :writing, result)
+
+  spec asked = old @problem
+  spec has_right_unit = not answer.says_cc
+    and if answer.unit is none {
+      (old self).effort(:writing).help == :mostly_worked
+    } else {
+      answer.unit == asked.kind.goal.unit and answer.per == asked.kind.goal.per
+    }
+
+  spec is_right = has_right_unit
+    and answer.numeral.notation == :plain
+    and answer.numeral.value.equals(asked.rounded())
+  claim if result is none { is_right }
+  claim if is_right and answer.numeral.value.top.value() > 0 { result is none }
+  claim if result is some(slip) and slip.mark == :near_miss {
+    has_right_unit and is_near(answer.numeral.value, asked.exact())
+  }
+
   claim if old @stage == :writing
       and is_tenfold_off(answer.amount_in(@problem.kind.goal), @problem.exact()) {
     @stage == :writing and @effort(:writing).mark == :dangerous
   }
 
-  slip = writing.judge(answer, @problem.exact(), @problem.kind.goal, @problem.kind.places)
+  goal = @problem.kind.goal
+  as_shown = if @is_unit_given() and answer.unit is none {
+    Answer { ..answer, unit: goal.unit, per: goal.per }
+  } else {
+    answer
+  }
+
+  slip = writing.judge(as_shown, @problem.exact(), goal, @problem.kind.places)
   @record(:writing, slip)
   slip
 }

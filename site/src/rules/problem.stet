@@ -107,7 +107,15 @@ pub fn Problem.exact(self) -> Fraction {
   value_of(@solution)
 }
 
-pub fn Problem.rounded(self) -> Fraction { @exact().rounded(@kind.places) }
+pub fn Problem.rounded(self) -> Fraction {
+  spec exact = @exact()
+  claim result.bottom.value() == 10.power(@kind.places)
+  claim -exact.bottom.value()
+    < 2 * (result.against(exact) - exact.against(result))
+    <= exact.bottom.value()
+
+  @exact().rounded(@kind.places)
+}
 
 pub fn Problem.answer_unit(self) -> Text {
   @kind.goal.written(is_plural: Fraction(1).is_below(@rounded()))

@@ -25,7 +25,7 @@ pub view WritingStep(attempt: Attempt) {
     } else {
       <p class="prompt">
         <b>{rounding_rule(attempt.problem.kind)}</b>
-        if not session.is_unit_given { " Write it with its unit, as you would on a chart." }
+        if not attempt.is_unit_given() { " Write it with its unit, as you would on a chart." }
       </p>
       if @help is :mostly_worked | :partly_worked {
         <Ruler problem={attempt.problem} gives_direction={@help == :mostly_worked}/>
@@ -40,7 +40,7 @@ pub view WritingStep(attempt: Attempt) {
           autofocus
           value={edit @typed}
         />
-        if session.is_unit_given {
+        if attempt.is_unit_given() {
           <span class="given-unit">{attempt.problem.kind.goal.written()}</span>
         }
         if @help != :alone { <Reminders/> }

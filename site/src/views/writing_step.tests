@@ -2,6 +2,7 @@ import test_tabs { css }
 import ../rules/chain { flipped, upright }
 import ../rules/facts { Amount, Fact, Quantity }
 import ../rules/samples { drip, liquid, solved_by }
+import ../rules/support { Help }
 import ../scenes { enter, open_at_writing }
 
 with test_tabs
@@ -60,4 +61,16 @@ test "the advice on rounding is right on either side of a tie" {
   expect advice_for_injecting(874) == [rule, "It's short of halfway, so it rounds down."]
   expect advice_for_injecting(875) == [rule, "It's halfway or beyond, so it rounds up."]
   expect advice_for_injecting(870) == [rule, "It comes out exactly, so there's nothing to round."]
+}
+
+test "a bare number is accepted just when the unit is printed beside it" {
+  for help in Help.all {
+    tab = open_at_writing(drip(), help: help)
+    is_printed = tab.texts(css(".given-unit")) == ["gtt/min"]
+    enter(tab, "Your answer", "42")
+    expect is_printed == (help == :mostly_worked)
+    expect tab.texts(css(".answer, .note strong"))
+      == [if is_printed { "42 gtt/min" } else { "No unit" }]
+    tab.close()
+  }
 }
