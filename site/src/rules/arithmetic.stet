@@ -26,6 +26,16 @@ pub fn read_working(text: Str) -> Working? {
   Working { value: try top.value.over((try read_numeral(bottom)).value), places: none }
 }
 
+// A result is right if it's exact. So is a decimal with a place to spare that's within one of its
+// last digit, or of its sixth, and is less than a tenth out.
+pub spec fn is_right(working: Working, exact: Fraction, final_places: Places) -> Bool {
+  value = working.value
+  gap = (value.against(exact) - exact.against(value)).abs()
+  places = working.places else return gap == 0
+  is_within_a_digit = gap * 10.power(min(places, 6)) < value.bottom.value() * exact.bottom.value()
+  gap == 0 or (places > final_places and is_within_a_digit and is_near(value, exact))
+}
+
 // `final_places` is what the answer will be rounded to in the next stage.
 pub fn judge(working: Working, exact: Fraction, final_places: Places) -> Verdict {
   claim if is_tenfold_off(working.value, exact) {
@@ -33,6 +43,7 @@ pub fn judge(working: Working, exact: Fraction, final_places: Places) -> Verdict
   }
 
   claim if exact.top.value() > 0 and working.value.equals(exact) { result == :right }
+  claim if exact.top.value() > 0 { (result == :right) == is_right(working, exact, final_places) }
 
   // A number that's a tenth out or more is never let through, or called a near miss.
   claim is_near(working.value, exact) or (result is :wrong(slip) and slip.mark != :near_miss)

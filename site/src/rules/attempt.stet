@@ -132,6 +132,9 @@ pub fn Attempt.check_arithmetic(edit self, working: Working) -> Verdict {
     :already_rounded => self == old self
   }
 
+  claim (result == :right) == arithmetic.is_right(working, @problem.exact(), @problem.kind.places)
+  claim is_near(working.value, @problem.exact())
+    or (result is :wrong(slip) and slip.mark is :mistake | :dangerous)
   claim if old @stage == :arithmetic and is_tenfold_off(working.value, @problem.exact()) {
     @stage == :arithmetic and @effort(:arithmetic).mark == :dangerous
   }

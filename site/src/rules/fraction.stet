@@ -38,6 +38,11 @@ pub fn Fraction.times(self, other: Fraction) -> Fraction {
 
 // Returns none if `divisor` is zero.
 pub fn Fraction.over(self, divisor: Fraction) -> Fraction? {
+  claim (result is none) == (divisor.top.value() == 0)
+  claim if result is some(quotient) {
+    quotient.top.value() == @against(divisor) and quotient.bottom.value() == divisor.against(self)
+  }
+
   if divisor.top.is_zero() { return none }
   @times(Fraction { top: divisor.bottom, bottom: divisor.top })
 }

@@ -62,11 +62,15 @@ fn is_off_by(factor: Size, value: Fraction, exact: Fraction) -> Bool {
 
 pub fn is_within_percent(percent: Size, value: Fraction, exact: Fraction) -> Bool {
   claim if result and percent <= 10 { is_near(value, exact) }
+  claim if is_near(value, exact) and percent >= 10 { result }
 
   value.distance_to(exact).is_below(exact.times(Fraction(percent, 100)))
 }
 
 // Whether rounding `exact` up or down to this many places could account for the difference.
 pub fn agrees_to(places: Places, value: Fraction, exact: Fraction) -> Bool {
+  spec gap = (value.against(exact) - exact.against(value)).abs()
+  claim result == (gap * 10.power(places) < value.bottom.value() * exact.bottom.value())
+
   value.distance_to(exact).is_below(Fraction(0).next_above(places))
 }
