@@ -47,6 +47,11 @@ pub fn slip_of_size(value: Fraction, exact: Fraction) -> Slip? {
   claim if is_within_double(value, exact) { result is none }
   claim if result is some(slip) { slip.mark == :dangerous }
 
+  spec larger = max(value.against(exact), exact.against(value))
+  spec smaller = min(value.against(exact), exact.against(value))
+  claim (result is none) == (larger < 7 * smaller)
+  claim (result == :thousandfold) == (700 * smaller <= larger < 1500 * smaller)
+
   if not is_off_by(7, value, exact) { return none }
   if is_off_by(700, value, exact) and not is_off_by(1500, value, exact) {
     :thousandfold

@@ -25,8 +25,24 @@ pub fn read_answer(text: Str) -> Answer? {
   Answer { numeral, unit: try read_unit(top.trim()), per, says_cc: top.trim() == "cc" }
 }
 
+// Every unit that changes what an answer's number means, with what it multiplies and divides it by.
+spec fn scale_of(answer: Answer, goal: Goal) -> (Int, Int) {
+  match (goal, answer.unit, answer.per) {
+    (:mass, some(:g), none) | (:volume, some(:liter), none) => (1000, 1)
+    (:mass, some(:mcg), none) => (1, 1000)
+    (:pump_rate, some(:liter), some(:hour)) => (1000, 1)
+    (:pump_rate, some(:ml), some(:minute)) => (60, 1)
+    (:pump_rate, some(:liter), some(:minute)) => (60_000, 1)
+    (:drip_rate, some(:drop), some(:hour)) => (1, 60)
+    else => (1, 1)
+  }
+}
+
 // What someone who followed the answer would give, in the goal's unit. So "2.5 L" is 2,500 mL.
 pub fn Answer.amount_in(self, goal: Goal) -> Fraction {
+  spec scale = scale_of(self, goal)
+  claim result.against(@numeral.value) * scale.1 == @numeral.value.against(result) * scale.0
+
   if @unit == goal.unit and @per == goal.per { return @numeral.value }
 
   // If one unit can't be turned into the other, the number is judged as it stands.
