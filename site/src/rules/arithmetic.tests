@@ -17,3 +17,13 @@ test "the final answer isn't a slip even if rounding made it shorter" {
   working = read_working("3") else panic("it's a number")
   expect judge(working, Fraction(298, 100), 1) == :already_rounded
 }
+
+test "a fraction is read as its top over its bottom" (top: u16, tenths: u16) {
+  working = read_working("{top}/{tenths / 10}.{tenths % 10}")
+  if tenths == 0 {
+    expect working is none
+  } else {
+    expect working?.value.equals(Fraction(10 * Int(top), tenths)) == true
+    expect working?.places is none
+  }
+}

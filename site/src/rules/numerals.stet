@@ -7,11 +7,56 @@ pub type Notation = plain | bare_point | trailing_zero | padded
 
 pub data Numeral { value: Fraction, places: Places, notation: Notation }
 
+spec fn digits_in(text: [u8]) -> [u8] { text.filter(c => '0' <= c <= '9') }
+
+proof fn commas_are_not_digits(text: [u8]) {
+  claim digits_in(text.replace(",", "")) == digits_in(text)
+
+  if text.find_bytes(",") is some(at) {
+    commas_are_not_digits(text[at + 1..])
+    digits_around(text, at)
+  }
+}
+
+proof fn digits_around(text: [u8], at: Int) {
+  require 0 <= at < text.size, text[at] is ',' | '.'
+  claim digits_in(text) == digits_in(text[..at]) + digits_in(text[at + 1..])
+
+  prove text == text[..at] + [text[at]] + text[at + 1..]
+}
+
 pub fn read_numeral(text: Str) -> Numeral? {
+  // The number has just the digits that she typed, with its point where she put it.
+  spec typed = text.bytes.trim()
+  spec point = typed.find_where(c => c == '.')
+  claim if result is some(numeral) {
+    numeral.value.top.value() == value_of_digits(digits_in(typed), 10)
+  }
+
+  claim if result is some(numeral) {
+    numeral.value.bottom.value() == 10.power(numeral.places)
+      and numeral.places == if point is some(at) { typed.size - at - 1 } else { 0 }
+  }
+
+  // Nothing like ".5", "5.0" or "05" is called plain.
+  claim if result is some(numeral) and numeral.notation == :plain {
+    point != 0
+      and (point is none or typed.last() != '0')
+      and (typed.first() != '0' or typed.size == 1 or point == 1)
+  }
+
   (before, after) = text.trim().cut('.')
   if after == "" { return none }
   (whole, decimals) = (before.replace(",", ""), after else "")
   digits = try Nat.parse_decimal(whole + decimals)
+  proof commas_are_not_digits(before)
+  prove if point is not none { digits_in(typed) == digits_in(before) + digits_in(decimals) } by {
+    digits_around(typed, before.size)
+  }
+
+  prove digits_in(typed) == digits_in(whole) + digits_in(decimals)
+  prove digits_in(whole.bytes + decimals.bytes) == whole.bytes + decimals.bytes
+  prove digits_in(typed) == whole.bytes + decimals.bytes
 
   // A comma may only group thousands. It's safer to refuse "0,5" than to guess what it means.
   if before.has(',') and (before != with_commas(whole) or whole.starts_with("0")) { return none }

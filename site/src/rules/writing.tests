@@ -42,3 +42,16 @@ test "faulty rounding doesn't hide unsafe writing" {
   expect injection(".46 mL") == :bare_point
   expect liquid("2.40 mL") == :stray_zero
 }
+
+test "an answer is read as its number and its units" (whole: u16, cents: u8, goal: Goal) {
+  number = "{whole}.{(cents % 100).zero_pad(2)}"
+  for gap in ["", " ", "  "] {
+    for per in ["/", " / ", " per ", " PER "] {
+      answer = read_answer("{gap}{number}{gap}{goal.written().replace("/", per)}{gap}")
+        else panic("it couldn't be read")
+      expect answer.numeral.value.equals(Fraction(100 * Int(whole) + cents % 100, 100))
+      expect (answer.numeral.notation == :plain) == (cents % 10 != 0)
+      expect answer.unit == goal.unit and answer.per == goal.per and not answer.says_cc
+    }
+  }
+}
