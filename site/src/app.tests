@@ -114,6 +114,17 @@ test "a saved problem whose solution doesn't solve it is never shown" {
   }
 }
 
+test "a saved chain that's wrong is never multiplied out" {
+  tab = open_altered(`"stage":"setup"`, `"stage":"arithmetic"`)
+  expect tab.is_visible("Check the chain")
+}
+
+test "a saved chain can't have a tile that isn't one of the facts" {
+  dose = `"chain":[{"fact":{"role":"dose","top":{"amount":`
+  tab = open_altered("{dose}0.9", "{dose}9.0")
+  expect tab.texts(css(".tile .term")) == ["0.9 g", "1", "1,000 mg", "1 g"]
+}
+
 test "a tenfold error brings all the help back, whatever she does after it" {
   set_time_limit(120s)
   for way_out in ["Next problem", "Skip", "Topic"] {

@@ -3,7 +3,7 @@ import json { Json }
 import ./arithmetic { Verdict, Working }
 import ./chain { Tile, upright }
 import ./facts { Fact }
-import ./problem { Problem }
+import ./problem { Problem, uses_only }
 import ./setup { Diagnosis }
 import ./size { is_near, is_tenfold_off }
 import ./slips { Mark, Slip, worse_of }
@@ -37,6 +37,18 @@ pub type Attempt {
   pub readonly chain: List<Tile>,
   efforts: [Effort; 3],
 }
+  // These two are also tested when saved work is read.
+  // allow(slow-guard): A problem has about ten facts.
+  claim uses_only(@problem.facts, @chain)
+  claim @stage == :setup or @problem.has_goal_units(@chain)
+  // The chain that she multiplies out is one that solves the problem, even if it was laid for her.
+  claim every pub method {
+    if old @stage != :setup {
+      @chain == old @chain
+    } else {
+      @stage == :setup or @problem.is_solved_by(@chain)
+    }
+  }
   // A stage's mark never gets better, and its slips are never forgotten.
   claim every method {
     every stage: Stage {
@@ -191,6 +203,8 @@ pub fn Attempt.check_writing(edit self, answer: Answer) -> Slip? {
 
 // A check of any stage but the current one is ignored, since another tab may have moved on.
 fn Attempt.record(edit self, stage: Stage, slip: Slip?) {
+  proved require stage != :setup or slip is not none or @problem.is_solved_by(@chain)
+
   if @stage != stage { return }
   if slip is some(made) { @efforts[Int(stage)].note(made) } else { @stage = stage_after(stage) }
 }
@@ -231,6 +245,8 @@ pub fn Attempt.ask_for_help(edit self) {
 
 // Lays the solution's first tiles, and keeps any of its others that she had already placed.
 fn Attempt.give_tiles(edit self, count: Int) {
+  proved require @stage == :setup
+
   if count == 0 { return }
   placed = @problem.solution[count..].filter(tile => @chain.has(tile))
   @chain = @problem.solution[..count] + placed

@@ -26,6 +26,34 @@ fn finish(edit attempt: Attempt) {
   _ = attempt.check_writing(read_answer(attempt.problem.answer()) else panic("it's unreadable"))
 }
 
+type Move = add(u8) | flip(u8) | remove(u8) | check_chain | enter(u8) | write(u8) | ask | skip(Int)
+
+fn make(edit drill: Drill, move: Move) {
+  problem = copy drill.attempt.problem
+  match move {
+    :add(which) => drill.attempt.add_tile(problem.facts[which % problem.facts.size])
+    :flip(at) => drill.attempt.flip_tile(at % 6)
+    :remove(at) => drill.attempt.remove_tile(at % 6)
+    :check_chain => _ = drill.attempt.check_setup()
+    :enter(factor) => multiply(edit drill.attempt, off_by: factor)
+    :write(number) => {
+      answer = read_answer("{number} {problem.answer_unit()}") else panic("it's unreadable")
+      _ = drill.attempt.check_writing(answer)
+    }
+    :ask => drill.attempt.ask_for_help()
+    :skip(seed) => drill.move_on(none, seed)
+  }
+}
+
+// Saved work that's refused takes her progress with it, so the checks on it mustn't be too strict.
+test "whatever she does, her work can be read back" (moves: List<Move>) {
+  var drill = Drill()
+  for move in moves {
+    make(edit drill, move)
+    expect json.try_decode<Drill>(json.encode(drill)) == drill
+  }
+}
+
 fn helps(drill: Drill) -> List<Help> { Stage.all.map(stage => drill.attempt.effort(stage).help) }
 
 test "only the weak stage keeps its help" (seed: u32) {
