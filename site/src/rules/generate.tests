@@ -1,3 +1,4 @@
+import ./chain { power_of }
 import ./facts { Role }
 
 // A quantity in mg, mL, minutes or kg, by factors that don't come from the conversion card.
@@ -62,4 +63,28 @@ test "rounding moves an answer by no more than a twentieth" (kind: Kind, seed: I
 test "tablets come in wholes and halves" (seed: Int) {
   halves = generate(:tablets, seed).exact().times(Fraction(2))
   expect halves.equals(halves.cut_to(0))
+}
+
+// Tries each fact left out, upright and flipped, and gives up on a unit that no later one could
+// mend.
+fn chains_that_cancel(problem: Problem, start: List<Tile>, facts: [Fact]) -> List<List<Tile>> {
+  for unit in Unit.all {
+    can_change = facts.any(fact => fact.top.units.has(unit) or fact.bottom.units.has(unit))
+    if not can_change and power_of(unit, start) != problem.kind.goal.power_of(unit) { return [] }
+  }
+
+  fact = facts.first() else return [start]
+  starts = [copy start, start + [upright(fact)], start + [flipped(fact)]]
+  starts.flat_map(longer => chains_that_cancel(problem, longer, facts[1..]))
+}
+
+// If two facts disagreed, a chain could be refused though she'd done nothing wrong.
+test "every route through a problem's facts gives its answer" (seed: Int) {
+  for kind in Kind.all {
+    problem = generate(kind, seed)
+    chains = chains_that_cancel(problem, [], problem.facts)
+    has_second_route = kind is :liquid | :injection | :amount_given | :by_weight
+    expect chains.size == if has_second_route { 2 } else { 1 }
+    for chain in chains { expect problem.is_solved_by(chain) }
+  }
 }
