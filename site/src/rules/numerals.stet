@@ -12,17 +12,12 @@ spec fn digits_in(text: [u8]) -> [u8] { text.filter(c => '0' <= c <= '9') }
 proof fn commas_are_not_digits(text: [u8]) {
   claim digits_in(text.replace(",", "")) == digits_in(text)
 
-  if text.find_bytes(",") is some(at) {
-    commas_are_not_digits(text[at + 1..])
-    digits_around(text, at)
-  }
+  if text.find_bytes(",") is some(at) { commas_are_not_digits(text[at + 1..]) }
 }
 
-proof fn digits_around(text: [u8], at: Int) {
-  require 0 <= at < text.size, text[at] is ',' | '.'
+proof fn point_is_not_a_digit(text: [u8], at: Int) {
+  require 0 <= at < text.size, text[at] == '.'
   claim digits_in(text) == digits_in(text[..at]) + digits_in(text[at + 1..])
-
-  prove text == text[..at] + [text[at]] + text[at + 1..]
 }
 
 pub fn read_numeral(text: Str) -> Numeral? {
@@ -51,11 +46,10 @@ pub fn read_numeral(text: Str) -> Numeral? {
   digits = try Nat.parse_decimal(whole + decimals)
   proof commas_are_not_digits(before)
   prove if point is not none { digits_in(typed) == digits_in(before) + digits_in(decimals) } by {
-    digits_around(typed, before.size)
+    point_is_not_a_digit(typed, before.size)
   }
 
   prove digits_in(typed) == digits_in(whole) + digits_in(decimals)
-  prove digits_in(whole.bytes + decimals.bytes) == whole.bytes + decimals.bytes
   prove digits_in(typed) == whole.bytes + decimals.bytes
 
   // A comma may only group thousands. It's safer to refuse "0,5" than to guess what it means.
