@@ -56,10 +56,15 @@ pub type Attempt {
       Int(before.mark) <= Int(after.mark) and every slip in before.slips { after.slips.has(slip) }
     }
   }
-  // However the marks are ranked, nothing that she does next softens a dangerous error.
+  // However the marks are ranked, nothing that she does next softens a dangerous error, or turns a
+  // mistake into a near miss.
   claim every method {
     every stage: Stage {
-      if (old self).effort(stage).mark == :dangerous { @effort(stage).mark == :dangerous }
+      match (old self).effort(stage).mark {
+        :dangerous => @effort(stage).mark == :dangerous
+        :mistake => @effort(stage).mark is :mistake | :dangerous
+        else => true
+      }
     }
   }
   // Only the stage that she's on can change, and it's left only for the next.
@@ -69,7 +74,12 @@ pub type Attempt {
     }
   }
   claim every method {
-    @stage == old @stage or (old @stage is some(left) and @stage == stage_after(left))
+    match old @stage {
+      some(:setup) => @stage is some(:setup | :arithmetic)
+      some(:arithmetic) => @stage is some(:arithmetic | :writing)
+      some(:writing) => @stage is some(:writing) | none
+      none => @stage is none
+    }
   }
   claim every method { @problem == old @problem }
   // Nothing but a check or a request for help passes a stage or marks it.
@@ -123,7 +133,7 @@ pub fn Attempt.remove_tile(edit self, at: Size) {
 spec fn records(before: Attempt, after: Attempt, stage: Stage, slip: Slip?) -> Bool {
   if before.stage != stage { return after == before }
   (was, now) = (before.effort(stage), after.effort(stage))
-  made = slip else return after.has_passed(stage) and now == was
+  made = slip else return after.stage != stage and after.has_passed(stage) and now == was
   after.stage == stage and now.mark == worse_of(was.mark, made.mark) and now.slips.has(made)
 }
 
