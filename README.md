@@ -17,29 +17,37 @@ Each stage has its own help, which goes from mostly worked to partly worked, to 
 
 ## The rules that it keeps
 
+The proofs reach the methods of `Attempt` and `Drill` that the page calls, and cover calls that return. It's only tested that the handlers pass on what was clicked or typed, that none swaps one attempt for another, and that nothing panics. All that the page draws is only tested.
+
 **Any chain of true facts that gives the right quantity and unit is accepted.**
-- Proved: a chain passes exactly when all its tiles are the problem's facts, its units cancel to the ones asked for, and its value equals the answer. Its length, order and route don't matter.
-- Only tested: counting the units above and below the line, which the claim shares with the code. So is making problems. Their answers are compared with textbook formulas, and their labels with themselves.
+- Proved: a chain passes exactly when all its tiles are the problem's facts, its units cancel to the ones asked for, and its value equals the answer. Its length, order and route don't matter. Every unit counts, including both of those below the line in mcg/kg/min.
+- Proved: the chain that you take on to the arithmetic is such a chain, even if "Show me" laid it.
+- Checked whenever a problem is made or loaded: its own solution, which sets the answer, uses only its facts and cancels to the units asked for, and its conversions are the card's. It's proved that no problem gets around this check.
+- Only tested: making problems. Their answers are compared with textbook formulas, and every route through their facts has to give the same one.
 
 **Fractions are exact until the final rounding.**
 - Proved: a chain's value is the exact product of its tiles, and rounding gives the nearest number, with a half going up.
-- Proved: a written answer is accepted only if it's that rounded number, plainly written, with the right unit. Such an answer always is, unless it's zero.
-- Only tested: reading the number, its zeros and its unit from what was typed, printing numbers, and how many places the arithmetic stage asks for.
+- Proved: the arithmetic passes exactly when the result is exact, or is a decimal with a place to spare that's less than 10% out, and out by less than one in its last place. No more than six places are compared.
+- Proved: a written answer is accepted only if it's this problem's rounded number, plainly written, with the right unit. Such an answer always is, unless it's zero. The unit may be left off only while the stage is mostly worked, where the page prints it.
+- Proved: a number that's read has just the digits that were typed, with its point in the same place. Nothing like .5, 5.0 or 05 counts as plainly written.
+- Only tested: that a well-written number is read and counts as plain, splitting what was typed into numbers and units, the units' spellings, printing numbers, and which unit and how many places each topic asks for.
 
 **A tenfold error is never a near miss.**
-- Proved: a result or an answer that's at least ten times too large or small is marked dangerous, and the stage isn't passed. A stage with that mark has all its help back in the next problem, even after a skip.
+- Proved: a result or an answer that's at least ten times too large or small is marked dangerous, and the stage isn't passed. A wrong unit is counted in the size, so that 2.5 L is 2,500 mL. If it measures something else, the number is judged as it stands.
+- Proved: a stage's mark never gets better within a problem, whether a right answer, a near miss or a request for help comes next. A stage that's marked dangerous has all its help back in the next problem, even after a skip.
 - Proved: whatever is called a near miss is less than 10% from the exact answer, and a wrong chain is never one.
-- Only tested: that a wrong unit is counted in the size, so that 2.5 L for 2.5 mL is a thousandfold slip, and that putting an error right doesn't erase its mark.
 
 **Help is withdrawn gradually, and separately for each stage.**
 - Proved: a stage loses one step of help at a time, and only by being right first time twice running. A near miss in between changes nothing. One stage's mark never moves another's help.
-- Only tested: that every slip and request for help reaches its stage's mark, that an ordinary mistake brings back one step, and what each step shows.
+- Proved: every slip and request for help reaches its own stage's mark, and right work leaves the mark alone.
+- Proved: an ordinary mistake or "Show me" brings back one step for the next problem, if there's one to bring back. Being right first time, a near miss or "More help" brings back none.
+- Only tested: what each step shows.
 
-**Slips are told apart.** An inverted factor, an irrelevant fact, a thousandfold slip, faulty rounding and a dozen others each get their own name and advice. A wrong chain is compared with the valid route that it's closest to. This is only tested.
+**Slips are told apart.** An inverted factor, an irrelevant fact, a thousandfold slip, faulty rounding and a dozen others each get their own name and advice. A wrong chain is compared with the valid route that it's closest to. This is only tested, apart from the sizes at which a number's error becomes tenfold or thousandfold, which are proved.
 
-**No real medicine is named.** Names come from a fixed list of twelve nonsense words. A test checks them against common stems of real drugs, but they haven't been checked against a register of medicines.
+**No real medicine is named.** This is only tested. Names come from a fixed list of twelve, and each has to be two words from a short list of storybook ones. Every file that the page is built from in this project is searched for about 380 common generic and brand names, and for the endings of drug classes. Those were listed from memory and not from a register of medicines, so a rarer name in a sentence could get past.
 
-All that the page draws is only tested.
+**Saved work is checked as it's loaded.** If its problem fails the check above, or its chain has a tile that isn't one of the facts, or is past the setup without canceling, the page starts afresh, progress and all. Work that was edited by hand and still passes is trusted, such as a changed mark, or a dose that was changed everywhere. It's only tested that honest work always loads. It's proved that "Start over" asks first, if pages behave as Stet's experimental model says.
 
 ## Choices where the brief is silent
 
@@ -53,6 +61,6 @@ A nursing program may teach some of these differently.
 
 ## The code
 
-site/src/rules/ has the rules and their claims, with no vars or views. session.stet holds the saved state, and views/ draws it.
+site/src/rules/ has the rules and their claims, with no vars or views. session.stet holds the saved state, and views/ draws it. site/wording.tests searches the page's files for real medicines.
 
 It uses Stet's look, icons, tabs, dialog and data table. It leaves out extra/sortable, since the order of tiles never matters and dragging would suggest that it does. It leaves out toasts, since feedback has to stay beside the work.
