@@ -30,6 +30,10 @@ test "a unit can make the right number dangerous" {
   expect judged("125 mL/min", Fraction(125), :pump_rate, 0) == :tenfold
 }
 
+test "kg for mg is a million times too much" {
+  expect judged("0.4 kg", Fraction(4, 10), :mass, 2) == :tenfold
+}
+
 test "the right amount can still be written wrongly" {
   expect injection(".47 mL") == :bare_point
   expect liquid(each("2.50 mL", "02.5 mL")) == :stray_zero
