@@ -25,17 +25,28 @@ pub fn read_answer(text: Str) -> Answer? {
   Answer { numeral, unit: try read_unit(top.trim()), per, says_cc: top.trim() == "cc" }
 }
 
-// Every unit that changes what an answer's number means, with what it multiplies and divides it by.
-spec fn scale_of(answer: Answer, goal: Goal) -> (Int, Int) {
-  match (goal, answer.unit, answer.per) {
-    (:mass, some(:g), none) | (:volume, some(:liter), none) => (1000, 1)
-    (:mass, some(:mcg), none) => (1, 1000)
-    (:pump_rate, some(:liter), some(:hour)) => (1000, 1)
-    (:pump_rate, some(:ml), some(:minute)) => (60, 1)
-    (:pump_rate, some(:liter), some(:minute)) => (60_000, 1)
-    (:drip_rate, some(:drop), some(:hour)) => (1, 60)
-    else => (1, 1)
+// A unit as so many of the smallest one that measures the same thing. There's no `else`, so a new
+// unit has to be given its size. No answer is read as lb.
+spec fn measure_of(unit: Unit?) -> (Unit?, Int) {
+  match unit {
+    some(:mcg) => (:mcg, 1)
+    some(:mg) => (:mcg, 1000)
+    some(:g) => (:mcg, 1_000_000)
+    some(:kg) => (:mcg, 1_000_000_000)
+    some(:ml) => (:ml, 1)
+    some(:liter) => (:ml, 1000)
+    some(:minute) => (:minute, 1)
+    some(:hour) => (:minute, 60)
+    some(:lb | :drop | :tablet | :dose | :bottle | :vial | :bag) | none => (unit, 1)
   }
+}
+
+// What an answer's units multiply and divide its number by.
+spec fn scale_of(answer: Answer, goal: Goal) -> (Int, Int) {
+  (unit, per) = (measure_of(answer.unit), measure_of(answer.per))
+  (goal_unit, goal_per) = (measure_of(goal.unit), measure_of(goal.per))
+  if unit.0 != goal_unit.0 or per.0 != goal_per.0 { return (1, 1) }
+  (unit.1 * goal_per.1, goal_unit.1 * per.1)
 }
 
 // What someone who followed the answer would give, in the goal's unit. So "2.5 L" is 2,500 mL.
