@@ -4,7 +4,12 @@ import ./fraction { Fraction }
 
 pub type Family = mass | volume | time | body | count
 
-// `size` compares a unit with the smallest in its family, where a wrong one can change an answer.
+// A body's weight is drawn in a color of its own, but it's a mass all the same.
+fn Family.measure(self) -> Family {
+  if self == :body { :mass } else { self }
+}
+
+// `size` compares a unit with the smallest of its measure, where a wrong one can change an answer.
 pub table Unit | symbol: Str | plural: Str | family: Family | size: Int? {
   mcg          | "mcg"       | "mcg"       | :mass          | 1
   mg           | "mg"        | "mg"        | :mass          | 1000
@@ -13,7 +18,7 @@ pub table Unit | symbol: Str | plural: Str | family: Family | size: Int? {
   liter        | "L"         | "L"         | :volume        | 1000
   minute       | "min"       | "min"       | :time          | 1
   hour         | "hr"        | "hr"        | :time          | 60
-  kg           | "kg"        | "kg"        | :body          | none
+  kg           | "kg"        | "kg"        | :body          | 1_000_000_000
   lb           | "lb"        | "lb"        | :body          | none
   drop         | "gtt"       | "gtt"       | :count         | none
   tablet       | "tablet"    | "tablets"   | :count         | none
@@ -27,7 +32,7 @@ pub Unit is Json
 
 // How many of `other` there are in one of this unit, or none if they measure different things.
 pub fn Unit.in_terms_of(self, other: Unit) -> Fraction? {
-  if @family != other.family { return none }
+  if @family.measure() != other.family.measure() { return none }
   Fraction(try @size, try other.size)
 }
 
