@@ -50,6 +50,16 @@ test "each slip in an answer is named" {
   expect tab.texts(css(".step-writing .badge, .answer")) == ["Dangerous error", "42 gtt/min"]
 }
 
+test "an overdose is dangerous even if its unit is spelled another way" {
+  tab = open_at_writing(liquid())
+  enter(tab, "Your answer", "25 mL/dose")
+  expect tab.texts(css(".note strong, .note .badge")) == ["Tenfold error", "Dangerous error"]
+  enter(tab, "Your answer", "2.5 litres")
+  expect tab.texts(css(".note strong")) == ["Thousandfold slip"]
+  enter(tab, "Your answer", "2.5 mL")
+  expect tab.texts(css(".step-writing .badge")) == ["Dangerous error"]
+}
+
 fn advice_for_injecting(mg: Amount) -> List<Text> {
   strength = Fact(:strength, Quantity(1000, :mg), Quantity(1, :ml))
   problem = solved_by(:injection, [upright(Fact(:dose, Quantity(mg, :mg))), flipped(strength)])
