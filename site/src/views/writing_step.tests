@@ -60,6 +60,28 @@ test "an overdose is dangerous even if its unit is spelled another way" {
   expect tab.texts(css(".step-writing .badge")) == ["Dangerous error"]
 }
 
+// The words are made of letters, spaces and punctuation, and needn't mean anything.
+test "a slipped point is dangerous, whatever words follow it" (keys: [u8; 4], length: u8) {
+  keyboard = "abcdefghijklmnopqrstuvwxyz ./()"
+  words = keys[..length % 5].map(key => keyboard[key % keyboard.size]).utf8_lossy()
+  tab = open_at_writing(liquid())
+  for start in ["25 mL", "0.25ml", "250 x"] {
+    enter(tab, "Your answer", "{start}{words}")
+    expect tab.texts(css(".note .badge")) == ["Dangerous error"]
+  }
+}
+
+test "a typo costs nothing, unless its number is clearly dangerous" {
+  tab = open_at_writing(liquid(), help: :mostly_worked)
+  for text in ["", "2.5 mk", "2.4 mk", "2,5 mL", "0 .25 mL", "37/15 mL", "370 mg/150 = 2.5 mL"] {
+    enter(tab, "Your answer", text)
+    expect tab.count(css(".note")) == 1 and tab.count(css(".note .badge")) == 0
+  }
+
+  enter(tab, "Your answer", "2.5 mL")
+  expect tab.texts(css(".step-writing .badge")) == ["Right first time"]
+}
+
 fn advice_for_injecting(mg: Amount) -> List<Text> {
   strength = Fact(:strength, Quantity(1000, :mg), Quantity(1, :ml))
   problem = solved_by(:injection, [upright(Fact(:dose, Quantity(mg, :mg))), flipped(strength)])
