@@ -7,7 +7,7 @@ import ./rules/facts { Fact }
 import ./rules/feedback { Feedback, on_arithmetic, on_setup, on_writing }
 import ./rules/problem { Kind }
 import ./rules/routes { missing_from, nearest_route }
-import ./rules/writing { read_answer }
+import ./rules/writing { answer_to_judge }
 
 // What the last check found. It goes when the chain changes, or another tab saves its work.
 pub var last_feedback: Feedback? = none
@@ -61,7 +61,7 @@ pub fn check_arithmetic(text: Str) {
 }
 
 pub fn check_writing(text: Str) {
-  answer = read_answer(text)
+  answer = answer_to_judge(text, @problem.exact())
     else return nudge("Write a decimal number and then its unit, such as 12.5 mg.")
 
   slip = @saved.change(drill => drill.attempt.check_writing(answer))

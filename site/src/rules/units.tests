@@ -1,11 +1,11 @@
 // A spelling that's read as the wrong unit could let a thousandfold slip through.
 test "every spelling is read as its own unit" {
   for (unit, spellings) in [
-    (Unit.mcg, "mcg microgram micrograms ug µg μg"),
+    (Unit.mcg, "mcg mcgs microgram micrograms ug µg μg"),
     (Unit.mg, "mg milligram milligrams"),
-    (Unit.g, "g gram grams"),
-    (Unit.ml, "ml milliliter milliliters cc"),
-    (Unit.liter, "l liter liters"),
+    (Unit.g, "g gm gram grams"),
+    (Unit.ml, "ml milliliter milliliters millilitre millilitres cc"),
+    (Unit.liter, "l liter liters litre litres"),
     (Unit.minute, "min minute"),
     (Unit.hour, "hr h hour"),
     (Unit.kg, "kg"),

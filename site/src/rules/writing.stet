@@ -3,7 +3,7 @@ import ./fraction { Fraction, Places }
 import ./numerals { Numeral, read_numeral }
 import ./problem { Goal }
 import ./size {
-  agrees_to, is_near, is_tenfold_off, is_within_percent, near_miss_percent,
+  agrees_to, is_near, is_tenfold_off, is_within_double, is_within_percent, near_miss_percent,
   rounding_stays_within_double, slip_of_size,
 }
 import ./slips { Slip }
@@ -13,16 +13,39 @@ const number_characters = ascii_set("0123456789.,")
 
 pub data Answer { numeral: Numeral, unit: Unit? = none, per: Unit? = none, says_cc: Bool = false }
 
-// Reads an answer such as "2.5 mL" or "42 drops per minute".
-pub fn read_answer(text: Str) -> Answer? {
+fn number_and_words(text: Str) -> (Numeral, Text)? {
   line = text.trim().lower_ascii().replace(" per ", "/")
   number_end = line.bytes.skip(0, number_characters)
-  numeral = try read_numeral(line[..number_end])
-  if number_end == line.size { return Answer { numeral } }
+  (try read_numeral(line[..number_end]), line[number_end..])
+}
 
-  (top, bottom) = line[number_end..].cut('/')
+// Reads an answer such as "2.5 mL" or "42 drops per minute".
+pub fn read_answer(text: Str) -> Answer? {
+  (numeral, words) = try number_and_words(text)
+  if words.is_empty() { return Answer { numeral } }
+
+  (top, bottom) = words.cut('/')
   per = if bottom is some(word) { some(try read_unit(word.trim())) } else { none }
   Answer { numeral, unit: try read_unit(top.trim()), per, says_cc: top.trim() == "cc" }
+}
+
+// Returns none for a typo, which costs nothing. But words that can't be read mustn't hide a number
+// that's dangerous as it stands, as in "25 mls" for 2.5 mL, so that's returned without them.
+pub fn answer_to_judge(text: Str, exact: Fraction) -> Answer? {
+  claim if read_answer(text) is not none { result == read_answer(text) }
+
+  // So a guess never passes, and is never a near miss.
+  claim if read_answer(text) is none and result is some(guess) {
+    not is_within_double(guess.numeral.value, exact)
+  }
+
+  if read_answer(text) is some(answer) { return answer }
+  (numeral, words) = try number_and_words(text)
+
+  // If more digits follow, as in "37/15 mL", the first number isn't her answer.
+  if words.bytes.any(c => c.is_digit()) { return none }
+  if slip_of_size(numeral.value, exact) is none { return none }
+  Answer { numeral }
 }
 
 // A unit as so many of the smallest one that measures the same thing. There's no `else`, so a new

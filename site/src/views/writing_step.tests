@@ -1,3 +1,4 @@
+import random
 import test_tabs { css }
 import ../rules/chain { flipped, upright }
 import ../rules/facts { Amount, Fact, Quantity }
@@ -61,13 +62,16 @@ test "an overdose is dangerous even if its unit is spelled another way" {
 }
 
 // The words are made of letters, spaces and punctuation, and needn't mean anything.
-test "a slipped point is dangerous, whatever words follow it" (keys: [u8; 4], length: u8) {
-  keyboard = "abcdefghijklmnopqrstuvwxyz ./()"
-  words = keys[..length % 5].map(key => keyboard[key % keyboard.size]).utf8_lossy()
+test "a slipped point is dangerous, whatever words follow it" {
+  keys = "abcdefghijklmnopqrstuvwxyz ./()"
   tab = open_at_writing(liquid())
-  for start in ["25 mL", "0.25ml", "250 x"] {
-    enter(tab, "Your answer", "{start}{words}")
-    expect tab.texts(css(".note .badge")) == ["Dangerous error"]
+  var rng = random.new(1)
+  for round in 0..100 {
+    words = List.filled_by(round % 8, _ => keys[rng.below(keys.size)]).utf8_lossy()
+    for start in ["25 mL", "0.25ml", "250 x"] {
+      enter(tab, "Your answer", "{start}{words}")
+      expect tab.texts(css(".note .badge")) == ["Dangerous error"]
+    }
   }
 }
 
