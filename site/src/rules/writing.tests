@@ -18,6 +18,11 @@ test "faulty rounding is a near miss only while it's small" {
   expect liquid("2.6 mL") == :miscopied
 }
 
+test "a wrong number that happens to be close isn't faulty rounding" {
+  expect drip(each("42.6 gtt/min", "40.7 gtt/min")) == :miscopied
+  expect judged("15.09 mL/hr", Fraction(15), :pump_rate, 1) == :miscopied
+}
+
 test "a tenfold error is reported ahead of anything else that's wrong" {
   expect liquid(each("25 mL", "0.25 mL", "24 mL", ".25 mL", "25.0 mL", "25", "25 mg", "0 mL"))
     == :tenfold
