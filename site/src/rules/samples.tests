@@ -45,6 +45,13 @@ pub fn dose_rate() -> Problem {
   Problem(:dose_rate, :mossglimmer, facts, solution) else panic("that doesn't solve it")
 }
 
+// Whether some rounding of `exact`, up or down, gives `number`. Both are in thousandths.
+pub fn comes_from_rounding(number: Int, exact: Int) -> Bool {
+  [1, 10, 100, 1000].any(step => [exact / step * step, exact.ceil_div(step) * step].has(number))
+}
+
+pub type Thousandths = Int where 300 <= it <= 50_000
+
 pub fn solved_by(kind: Kind, solution: List<Tile>) -> Problem {
   Problem(kind, :noodlewick, solution.map(tile => tile.fact), solution)
     else panic("that doesn't solve it")

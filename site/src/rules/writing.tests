@@ -1,3 +1,5 @@
+import ./samples { Thousandths, comes_from_rounding }
+
 fn judged(text: Str, exact: Fraction, goal: Goal, places: Places) -> Slip? {
   judge(read_answer(text) else panic("it couldn't be read"), exact, goal, places)
 }
@@ -21,6 +23,30 @@ test "faulty rounding is a near miss only while it's small" {
 test "a wrong number that happens to be close isn't faulty rounding" {
   expect drip(each("42.6 gtt/min", "40.7 gtt/min")) == :miscopied
   expect judged("15.09 mL/hr", Fraction(15), :pump_rate, 1) == :miscopied
+}
+
+test "rounding is blamed just when it explains the number" (thousandths: Thousandths) {
+  exact = Fraction(thousandths, 1000)
+  for places in 0..=2 {
+    for step in [1, 10, 100, 1000] {
+      for offset in -2..=2 {
+        number = (thousandths / step + offset) * step
+        if not (thousandths / 2 < number < 2 * thousandths) { continue }
+        value = Fraction(number, 1000)
+        expected: Slip? = if value.equals(exact.rounded(places)) {
+          none
+        } else if not comes_from_rounding(number, thousandths) {
+          :miscopied
+        } else if 10 * (number - thousandths).abs() < thousandths {
+          :misrounded
+        } else {
+          :over_rounded
+        }
+
+        expect judged("{value.written()} mL", exact, :volume, places) == expected
+      }
+    }
+  }
 }
 
 test "a tenfold error is reported ahead of anything else that's wrong" {
