@@ -134,7 +134,7 @@ test "a tenfold error brings all the help back, whatever she does after it" {
     }
 
     enter(tab, "Unrounded result", "3")
-    for answer in ["30 tablets", "3.05 tablets"] { enter(tab, "Your answer", answer) }
+    for answer in ["30 tablets", "2.9999999 tablets"] { enter(tab, "Your answer", answer) }
     expect tab.texts(css(".note .badge")) == ["Near miss"]
     tab.click("More help")
     tab.reload()

@@ -3,11 +3,9 @@ import ./fraction { Fraction, Places }
 import ./numerals { read_numeral }
 import ./size {
   agrees_to, is_near, is_tenfold_off, is_within_percent, near_miss_percent, slip_of_size,
+  trusted_places,
 }
 import ./slips { Slip }
-
-// A calculator's last digits are noise, so no more than this many places are compared.
-const trusted_places = 6
 
 // Rounding a factor early, such as 1/60 to 0.017, moves a result by about this much at most.
 const early_rounding_percent = 3

@@ -5,6 +5,9 @@ import ./slips { Slip }
 // A number that's out by this much is more than a near miss, whatever the cause.
 pub const near_miss_percent = 10
 
+// A calculator's last digits are noise, so no more than this many places are compared.
+pub const trusted_places = 6
+
 // Whether one of two numbers is at least ten times the other.
 pub spec fn is_tenfold_off(value: Fraction, right: Fraction) -> Bool {
   value.against(right) >= 10 * right.against(value)
@@ -82,4 +85,13 @@ pub fn agrees_to(places: Places, value: Fraction, exact: Fraction) -> Bool {
   claim result == (gap * 10.power(places) < value.bottom.value() * exact.bottom.value())
 
   value.distance_to(exact).is_below(Fraction(0).next_above(places))
+}
+
+// Whether `exact` can be rounded to this value, up or down and at any place.
+pub fn is_a_rounding(value: Fraction, exact: Fraction) -> Bool {
+  for places in 0..trusted_places {
+    if value.equals(value.cut_to(places)) { return agrees_to(places, value, exact) }
+  }
+
+  agrees_to(trusted_places, value, exact)
 }

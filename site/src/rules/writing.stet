@@ -3,7 +3,7 @@ import ./fraction { Fraction, Places }
 import ./numerals { Numeral, read_numeral }
 import ./problem { Goal }
 import ./size {
-  agrees_to, is_near, is_tenfold_off, is_within_double, is_within_percent, near_miss_percent,
+  is_a_rounding, is_near, is_tenfold_off, is_within_double, is_within_percent, near_miss_percent,
   rounding_stays_within_double, slip_of_size,
 }
 import ./slips { Slip }
@@ -117,7 +117,7 @@ pub fn judge(answer: Answer, exact: Fraction, goal: Goal, places: Places) -> Sli
   number_slip = if answer.numeral.value.equals(rounded) {
     none
   } else {
-    some(slip_of_number(answer.numeral, exact, places))
+    some(slip_of_number(answer.numeral.value, exact))
   }
 
   if number_slip is some(slip) and slip.mark != :near_miss { return slip }
@@ -130,11 +130,7 @@ pub fn judge(answer: Answer, exact: Fraction, goal: Goal, places: Places) -> Sli
   }
 }
 
-fn slip_of_number(numeral: Numeral, exact: Fraction, places: Places) -> Slip {
-  if not agrees_to(min(numeral.places, places), numeral.value, exact) { return :miscopied }
-  if is_within_percent(near_miss_percent, numeral.value, exact) {
-    :misrounded
-  } else {
-    :over_rounded
-  }
+fn slip_of_number(value: Fraction, exact: Fraction) -> Slip {
+  if not is_a_rounding(value, exact) { return :miscopied }
+  if is_within_percent(near_miss_percent, value, exact) { :misrounded } else { :over_rounded }
 }
