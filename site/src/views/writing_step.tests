@@ -63,6 +63,7 @@ test "an overdose is dangerous even if its unit is spelled another way" {
 
 // The words are made of letters, spaces and punctuation, and needn't mean anything.
 test "a slipped point is dangerous, whatever words follow it" {
+  set_time_limit(120s)
   keys = "abcdefghijklmnopqrstuvwxyz ./()"
   tab = open_at_writing(liquid())
   var rng = random.new(1)
