@@ -18,6 +18,11 @@ test "the final answer isn't a slip even if rounding made it shorter" {
   expect judge(working, Fraction(298, 100), 1) == :already_rounded
 }
 
+test "a right result that's rounded to too few places isn't a miscalculation" {
+  working = read_working("0.5") else panic("it's a number")
+  expect judge(working, Fraction(7, 15), 2) == :wrong(:rounded_early)
+}
+
 test "a fraction is read as its top over its bottom" (top: u16, tenths: u16) {
   working = read_working("{top}/{tenths / 10}.{tenths % 10}")
   if tenths == 0 {
