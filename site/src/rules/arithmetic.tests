@@ -1,3 +1,5 @@
+import ./samples { Thousandths, comes_from_rounding }
+
 // The chain comes to 2.4666…, and will be rounded to the tenth.
 fn verdict_on(text: Str) -> Verdict? { judge(try read_working(text), Fraction(37, 15), 1) }
 
@@ -21,6 +23,25 @@ test "the final answer isn't a slip even if rounding made it shorter" {
 test "a right result that's rounded to too few places isn't a miscalculation" {
   working = read_working("0.5") else panic("it's a number")
   expect judge(working, Fraction(7, 15), 2) == :wrong(:rounded_early)
+}
+
+test "a close result is a mistake just when rounding can't explain it" (thousandths: Thousandths) {
+  for places in 0..=2 {
+    for step in [1, 10, 100, 1000] {
+      for offset in -2..=2 {
+        number = (thousandths / step + offset) * step
+        gap = (number - thousandths).abs()
+        if 10 * gap >= thousandths { continue }
+        working = read_working(Fraction(number, 1000).written()) else panic("it's a number")
+        verdict = judge(working, Fraction(thousandths, 1000), places)
+        is_mistake = verdict is :wrong(slip) and slip.mark != :near_miss
+
+        // Rounding one of the factors can explain up to 3%.
+        is_explained = comes_from_rounding(number, thousandths) or 100 * gap < 3 * thousandths
+        expect (number, is_mistake) == (number, not is_explained)
+      }
+    }
+  }
 }
 
 test "a fraction is read as its top over its bottom" (top: u16, tenths: u16) {
