@@ -2,8 +2,8 @@
 import ./fraction { Fraction, Places }
 import ./numerals { read_numeral }
 import ./size {
-  agrees_to, is_near, is_tenfold_off, is_within_percent, near_miss_percent, slip_of_size,
-  trusted_places,
+  agrees_to, is_a_rounding, is_near, is_tenfold_off, is_within_percent, near_miss_percent,
+  slip_of_size, trusted_places,
 }
 import ./slips { Slip }
 
@@ -60,5 +60,6 @@ pub fn judge(working: Working, exact: Fraction, final_places: Places) -> Verdict
 
   if working.value.equals(exact.rounded(final_places)) { return :already_rounded }
   is_close = is_within_percent(early_rounding_percent, working.value, exact)
-  :wrong(if is_close { :rounded_early } else { :miscalculated })
+  if is_close or is_a_rounding(working.value, exact) { return :wrong(:rounded_early) }
+  :wrong(:miscalculated)
 }
