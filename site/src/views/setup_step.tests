@@ -63,6 +63,19 @@ test "help comes one step at a time" {
   expect tab.texts(css(".passed .badge")) == ["Shown the answer"] and tab.count(css(".tile")) == 3
 }
 
+test "asking for help doesn't throw away a route through the whole bottle" {
+  tab = open_on(liquid(), setup: :hints)
+  for step in ["Contents: 100 mL per bottle", "Total: 15 g per bottle", "Dose: 0.37 g"] {
+    tab.click(step)
+  }
+
+  for step in ["Flip 15 g over 1 bottle", "More help", "More help", "Show me"] {
+    tab.click(step)
+    expect tab.texts(css(".tile .term"))
+      == ["100 mL", "1 bottle", "1 bottle", "15 g", "0.37 g", "1"]
+  }
+}
+
 test "the tally lights up only once the units match" {
   tab = open_on(liquid(), setup: :mostly_worked)
   tab.click("Strength: 150 mg per mL")
