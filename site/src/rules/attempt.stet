@@ -4,6 +4,7 @@ import ./arithmetic { Verdict, Working }
 import ./chain { Tile, upright }
 import ./facts { Fact }
 import ./problem { Problem, uses_only }
+import ./routes { nearest_route }
 import ./setup { Diagnosis }
 import ./size { is_near, is_tenfold_off }
 import ./slips { Mark, Slip, worse_of }
@@ -237,6 +238,12 @@ pub fn Attempt.ask_for_help(edit self) {
         and Int(now.help) == Int(was.help) - 1
     }
   }
+
+  // Help leaves a right chain as it is, and keeps every tile that's right for the route she's on.
+  spec laid = old @chain
+  spec her_route = nearest_route(old @problem, laid)
+  claim if @problem.is_solved_by(laid) { @chain == laid }
+  claim every tile in laid { @chain.has(tile) or not her_route.has(tile) }
 
   stage = @stage else return
   edit effort = @efforts[Int(stage)]

@@ -1,3 +1,4 @@
+import ./attempt { Attempt }
 import ./chain { power_of }
 import ./facts { Role }
 
@@ -86,5 +87,23 @@ test "every route through a problem's facts gives its answer" (seed: Int) {
     has_second_route = kind is :liquid | :injection | :amount_given | :by_weight
     expect chains.size == if has_second_route { 2 } else { 1 }
     for chain in chains { expect problem.is_solved_by(chain) }
+  }
+}
+
+test "help keeps any part of any route" (kind: Kind, seed: Int, picks: u8) {
+  problem = generate(kind, seed)
+  for route in chains_that_cancel(problem, [], problem.facts) {
+    var attempt = Attempt(problem, [:alone, :alone, :alone])
+    for at, tile in route {
+      if (picks >> at) % 2 == 1 { continue }
+      attempt.add_tile(tile.fact)
+      if tile.is_flipped { attempt.flip_tile(attempt.chain.size - 1) }
+    }
+
+    laid = copy attempt.chain
+    while attempt.stage == :setup {
+      attempt.ask_for_help()
+      expect laid.filter(tile => not attempt.chain.has(tile)) == []
+    }
   }
 }
