@@ -3,7 +3,7 @@ import json { Json }
 import ./arithmetic { Verdict, Working }
 import ./chain { Tile, upright }
 import ./facts { Fact }
-import ./problem { Problem, uses_only }
+import ./problem { Problem, solves, uses_only }
 import ./routes { nearest_route }
 import ./setup { Diagnosis }
 import ./size { is_near, is_tenfold_off }
@@ -47,7 +47,7 @@ pub type Attempt {
     if old @stage != :setup {
       @chain == old @chain
     } else {
-      @stage == :setup or @problem.is_solved_by(@chain)
+      @stage == :setup or solves(@chain, @problem)
     }
   }
   // A stage's mark never gets better, and its slips are never forgotten.
@@ -96,12 +96,12 @@ pub fn Attempt.new(problem: Problem, helps: [Help; 3]) -> Attempt {
   claim result.problem == problem and result.stage == :setup
 
   efforts = [Effort { help: helps[0] }, Effort { help: helps[1] }, Effort { help: helps[2] }]
-  chain = problem.solution[..tiles_given(problem, helps[Int(Stage.setup)])]
+  chain = problem.solution[..tiles_given(problem.solution, helps[Int(Stage.setup)])]
   Attempt { problem, stage: :setup, chain, efforts }
 }
 
-fn tiles_given(problem: Problem, help: Help) -> Int {
-  all_but_one = problem.solution.size - 1
+fn tiles_given(route: [Tile], help: Help) -> Int {
+  all_but_one = route.size - 1
   match help {
     :mostly_worked => all_but_one
     :partly_worked => all_but_one / 2
@@ -242,14 +242,15 @@ pub fn Attempt.ask_for_help(edit self) {
   // Help leaves a right chain as it is, and keeps every tile that's right for the route she's on.
   spec laid = old @chain
   spec her_route = nearest_route(old @problem, laid)
-  claim if @problem.is_solved_by(laid) { @chain == laid }
+  claim if solves(laid, @problem) { @chain == laid }
   claim every tile in laid { @chain.has(tile) or not her_route.has(tile) }
 
   stage = @stage else return
+  needs_tiles = stage == :setup and not @problem.is_solved_by(@chain)
   edit effort = @efforts[Int(stage)]
   if effort.help == :mostly_worked {
     effort.lower_to(:shown)
-    if stage == :setup { @chain = @problem.solution }
+    if needs_tiles { @chain = nearest_route(@problem, @chain) }
     @stage = stage_after(stage)
     return
   }
@@ -257,14 +258,16 @@ pub fn Attempt.ask_for_help(edit self) {
   help = effort.help.more()
   effort.help = help
   effort.lower_to(:helped)
-  if stage == :setup { @give_tiles(tiles_given(@problem, help)) }
+  if needs_tiles { @give_tiles(help) }
 }
 
-// Lays the solution's first tiles, and keeps any of its others that she had already placed.
-fn Attempt.give_tiles(edit self, count: Int) {
+// Lays the first tiles of the route that she's on, and keeps any of its others that she had placed.
+fn Attempt.give_tiles(edit self, help: Help) {
   proved require @stage == :setup
 
+  route = nearest_route(@problem, @chain)
+  count = tiles_given(route, help)
   if count == 0 { return }
-  placed = @problem.solution[count..].filter(tile => @chain.has(tile))
-  @chain = @problem.solution[..count] + placed
+  placed = route[count..].filter(tile => @chain.has(tile))
+  @chain = route[..count] + placed
 }

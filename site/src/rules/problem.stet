@@ -97,7 +97,7 @@ pub fn Problem.new(
   Problem { kind, medicine, facts, solution }
 }
 
-// So the chain that "Show me" lays is always one that would be accepted.
+// So "Show me" always has a chain to lay that would be accepted.
 pub proof fn solution_solves(problem: Problem) { claim problem.is_solved_by(problem.solution) }
 
 pub fn Problem.exact(self) -> Fraction {
@@ -123,12 +123,17 @@ pub fn Problem.answer_unit(self) -> Text {
 
 pub fn Problem.answer(self) -> Text { "{@rounded().written()} {@answer_unit()}" }
 
+pub spec fn solves(chain: [Tile], problem: Problem) -> Bool {
+  solution = problem.solution
+  has_true_facts = uses_only(problem.facts, chain)
+  has_right_unit = cancels_to(problem.kind.goal, chain)
+  has_right_quantity =
+    numerator(chain) * denominator(solution) == numerator(solution) * denominator(chain)
+  has_true_facts and has_right_unit and has_right_quantity
+}
+
 pub fn Problem.is_solved_by(self, chain: [Tile]) -> Bool {
-  spec has_true_facts = uses_only(@facts, chain)
-  spec has_right_unit = cancels_to(@kind.goal, chain)
-  spec has_right_quantity =
-    numerator(chain) * denominator(@solution) == numerator(@solution) * denominator(chain)
-  claim result == (has_true_facts and has_right_unit and has_right_quantity)
+  claim result == solves(chain, self)
 
   chain.all(tile => @facts.has(tile.fact))
     and @has_goal_units(chain)

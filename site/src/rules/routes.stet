@@ -2,11 +2,13 @@
 // compared with the route that it's closest to, and not just with the problem's own solution.
 import ./chain { Tile, flipped, power_of, upright }
 import ./facts { Fact }
-import ./problem { Problem }
+import ./problem { Problem, solves }
 import ./units { Unit }
 
 // A tie goes to the problem's own solution.
 pub fn nearest_route(problem: Problem, chain: [Tile]) -> List<Tile> {
+  claim solves(result, problem)
+
   var nearest = problem.solution
   for route in routes_from(problem, []) {
     if edits_between(problem, chain, route) < edits_between(problem, chain, nearest) {
@@ -19,6 +21,8 @@ pub fn nearest_route(problem: Problem, chain: [Tile]) -> List<Tile> {
 
 // Finishes `start` in every possible way, by always working on the first unit that's still wrong.
 fn routes_from(problem: Problem, start: List<Tile>) -> List<List<Tile>> {
+  claim every route in result { solves(route, problem) }
+
   wrong_unit = Unit.all.first_where(unit => shortfall(problem, start, unit) != 0) else {
     return if problem.is_solved_by(start) { [start] } else { [] }
   }
