@@ -160,6 +160,21 @@ test "work that the first release saved is picked up where it was left" {
   expect tab.texts(css(".debrief b")) == ["Partly worked", "Mostly worked", "Partly worked"]
 }
 
+test "a saved problem that's refused doesn't take her progress with it" {
+  tab = open_blank_tab()
+  tab.store(:local, "drill", first_release_save.utf8_lossy().replace(`:2.2`, `:2.3`))
+  tab.visit("/")
+  expect tab.is_visible("Check the chain") and tab.is_visible("1 kg = 2.2 lb")
+  expect helps(tab) == ["Partly worked", "Partly worked", "Partly worked"]
+
+  // The problem that she works on is the one that she was shown.
+  facts = tab.texts(css(".fact"))
+  tab.click("More help")
+  tab.reload()
+  expect tab.texts(css(".fact")) == facts and tab.is_visible("Problem 4 · Dose rates")
+  expect helps(tab) == ["Mostly worked", "Partly worked", "Partly worked"]
+}
+
 test "she can still practice when nothing can be saved" {
   tab = open_tab("/")
   tab.set_storage_full(true)
