@@ -175,6 +175,24 @@ test "a saved problem that's refused doesn't take her progress with it" {
   expect helps(tab) == ["Mostly worked", "Partly worked", "Partly worked"]
 }
 
+test "her progress outlasts damage to any part of the problem that she's on" {
+  set_time_limit(120s)
+  tab = open_blank_tab()
+  start = first_release_save.find_bytes(`"attempt"`) else panic("it's saved last")
+  for at in start..first_release_save.size by 47 {
+    var damaged: List<u8> = copy first_release_save
+    if damaged[at].is_digit() { damaged[at] = '7' }
+    if damaged[at].is_letter() { damaged[at] = 'x' }
+
+    // Text that's no longer JSON has no parts to tell apart.
+    if json.try_decode<json.Tree>(damaged.utf8_lossy()) is none { continue }
+    tab.store(:local, "drill", damaged.utf8_lossy())
+    tab.visit("/")
+    tab.click("Progress")
+    expect (at, tab.texts(css(".report hgroup p"))) == (at, ["2 problems finished"])
+  }
+}
+
 test "she can still practice when nothing can be saved" {
   tab = open_tab("/")
   tab.set_storage_full(true)
