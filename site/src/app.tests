@@ -108,8 +108,10 @@ test "a saved problem whose solution doesn't solve it is never shown" {
     (`"amount":1000`, `"amount":100`),
   ] {
     tab = open_altered(from, to)
+    expect tab.is_visible("Problem 2 · Oral liquids")
     for _ in 0..3 { tab.click("Show me") }
-    expect tab.texts(css(".answer")) == ["3 tablets"]
+    expect tab.texts(css(".used span, .answer"))
+      == ["0.35 g", "200 mg per 5 mL", "1 g = 1,000 mg", "8.8 mL"]
     tab.close()
   }
 }
@@ -122,7 +124,7 @@ test "a saved chain that's wrong is never multiplied out" {
 test "a saved chain can't have a tile that isn't one of the facts" {
   dose = `"chain":[{"fact":{"role":"dose","top":{"amount":`
   tab = open_altered("{dose}0.9", "{dose}9.0")
-  expect tab.texts(css(".tile .term")) == ["0.9 g", "1", "1,000 mg", "1 g"]
+  expect tab.texts(css(".tile .term")) == ["0.35 g", "1", "1,000 mg", "1 g"]
 }
 
 test "a tenfold error brings all the help back, whatever she does after it" {

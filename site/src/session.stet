@@ -2,7 +2,7 @@
 import storage
 import ./rules/arithmetic { read_working }
 import ./rules/chain { Tile }
-import ./rules/drill { Drill }
+import ./rules/drill { Drill, read_saved }
 import ./rules/facts { Fact }
 import ./rules/feedback { Feedback, on_arithmetic, on_setup, on_writing }
 import ./rules/problem { Kind }
@@ -12,7 +12,8 @@ import ./rules/writing { answer_to_judge }
 // What the last check found. It goes when the chain changes, or another tab saves its work.
 pub var last_feedback: Feedback? = none
 
-live saved = storage.slot("drill", Drill(), on.outside_change: @last_feedback = none)
+live saved =
+  storage.slot("drill", Drill(), from_text: read_saved, on.outside_change: @last_feedback = none)
 
 pub live drill = @saved.value
 pub live attempt = @drill.attempt

@@ -55,6 +55,24 @@ pub Drill is Json
 
 pub fn Drill.new() -> Drill { Drill { attempt: deal(Progress {}, :tablets, first_seed) } }
 
+// What's left of saved work without its problem.
+data Remains is Json { before: Progress, topic: Kind?, number: Int }
+
+// A saved problem that's refused is skipped, marks and all, so that it doesn't cost her the rest.
+pub fn read_saved(text: Str) -> Drill? {
+  if json.try_decode<Drill>(text) is some(drill) { return drill }
+  Remains { before, topic, number } = try json.try_decode<Remains>(text)
+
+  // The seed is fixed, since the same text is read again when she makes her first change.
+  attempt = deal(before, kind_after(number, topic), number)
+  Drill { before, topic, number: try number.checked_add(1), attempt }
+}
+
+// A mix takes the kinds in turn.
+fn kind_after(number: Int, topic: Kind?) -> Kind {
+  topic else Kind.all[number.floor_mod(Kind.all.size)]
+}
+
 fn deal(progress: Progress, kind: Kind, seed: Int) -> Attempt {
   [setup, arithmetic, writing] = progress.standings
   Attempt(generate(kind, seed), [setup.help, arithmetic.help, writing.help])
@@ -87,7 +105,7 @@ fn Drill.outcome(self) -> Outcome? {
   Outcome { number: @number, kind: problem.kind, medicine: problem.medicine, answer, slips }
 }
 
-// Moves on to a new problem, whether or not this one was finished. A mix takes the kinds in turn.
+// Moves on to a new problem, whether or not this one was finished.
 pub fn Drill.move_on(edit self, topic: Kind?, seed: Int) {
   // Each stage's standing moves by that stage's own mark, if it moves at all.
   claim every stage: Stage {
@@ -107,6 +125,6 @@ pub fn Drill.move_on(edit self, topic: Kind?, seed: Int) {
   }
 
   before = @progress()
-  kind = topic else Kind.all[@number.floor_mod(Kind.all.size)]
+  kind = kind_after(@number, topic)
   self = Drill { before, topic, number: @number + 1, attempt: deal(before, kind, seed) }
 }

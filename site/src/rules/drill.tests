@@ -45,7 +45,8 @@ fn make(edit drill: Drill, move: Move) {
   }
 }
 
-// Saved work that's refused takes her progress with it, so the checks on it mustn't be too strict.
+// A saved problem that's refused takes her work on it too, so the checks on it mustn't be too
+// strict.
 test "whatever she does, her work can be read back" (moves: List<Move>) {
   var drill = Drill()
   for move in moves {
