@@ -117,15 +117,28 @@ pub fn Attempt.has_passed(self, stage: Stage) -> Bool {
   Int(stage) < Int(current)
 }
 
+// With this and `flip_tile`, she can lay any chain of the problem's facts.
 pub fn Attempt.add_tile(edit self, fact: Fact) {
+  claim if @stage == :setup and @problem.facts.has(fact) {
+    @chain == old @chain + [Tile { fact, is_flipped: false }]
+  }
+
   if @stage == :setup and @problem.facts.has(fact) { @chain.push(upright(fact)) }
 }
 
 pub fn Attempt.flip_tile(edit self, at: Size) {
+  spec laid = old @chain
+  claim if @stage == :setup and laid.get(at) is some(tile) {
+    @chain == laid[..at] + [Tile { ..tile, is_flipped: not tile.is_flipped }] + laid[at + 1..]
+  }
+
   if @stage == :setup and at < @chain.size { @chain[at].is_flipped = not @chain[at].is_flipped }
 }
 
 pub fn Attempt.remove_tile(edit self, at: Size) {
+  spec laid = old @chain
+  claim if @stage == :setup and at < laid.size { @chain == laid[..at] + laid[at + 1..] }
+
   if @stage == :setup and at < @chain.size { _ = @chain.remove(at) }
 }
 
@@ -142,6 +155,9 @@ pub fn Attempt.check_setup(edit self) -> Diagnosis? {
   claim records(old self, self, :setup, result?.slip)
   claim if result is some(found) { found.slip.mark is :mistake | :dangerous }
   claim if old @stage == :setup { @has_passed(:setup) == @problem.is_solved_by(@chain) }
+
+  // The chain that's judged is the one that she laid.
+  claim @chain == old @chain
 
   diagnosis = setup.judge(@problem, @chain)
   @record(:setup, diagnosis?.slip)

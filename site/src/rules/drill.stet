@@ -124,6 +124,9 @@ pub fn Drill.move_on(edit self, topic: Kind?, seed: Int) {
     }
   }
 
+  claim @before.finished
+    == (old @before).finished + if (old @attempt).stage is none { 1 } else { 0 }
+
   before = @progress()
   kind = kind_after(@number, topic)
   self = Drill { before, topic, number: @number + 1, attempt: deal(before, kind, seed) }
