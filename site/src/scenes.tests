@@ -2,7 +2,7 @@
 import json
 import test_tabs { BrowserTab, open_blank_tab }
 import ./rules/attempt { Attempt }
-import ./rules/drill { Drill }
+import ./rules/drill { drill_on }
 import ./rules/problem { Problem }
 import ./rules/support { Help }
 
@@ -12,8 +12,7 @@ pub fn open_on(
   arithmetic: Help = :alone,
   writing: Help = :alone,
 ) -> BrowserTab {
-  var drill = Drill()
-  drill.attempt = Attempt(problem, [setup, arithmetic, writing])
+  drill = drill_on(Attempt(problem, [setup, arithmetic, writing]))
   tab = open_blank_tab()
   tab.store(:local, "drill", json.encode(drill))
   tab.visit("/")

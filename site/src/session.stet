@@ -27,10 +27,10 @@ pub live gaps: List<Tile> = if @attempt.effort(:setup).help is :mostly_worked | 
   []
 }
 
-pub fn add_tile(fact: Fact) { change(drill => drill.attempt.add_tile(fact)) }
-pub fn flip_tile(at: Size) { change(drill => drill.attempt.flip_tile(at)) }
-pub fn remove_tile(at: Size) { change(drill => drill.attempt.remove_tile(at)) }
-pub fn ask_for_help() { change(drill => drill.attempt.ask_for_help()) }
+pub fn add_tile(fact: Fact) { change(drill => drill.add_tile(fact)) }
+pub fn flip_tile(at: Size) { change(drill => drill.flip_tile(at)) }
+pub fn remove_tile(at: Size) { change(drill => drill.remove_tile(at)) }
+pub fn ask_for_help() { change(drill => drill.ask_for_help()) }
 
 pub fn move_on(topic: Kind?) {
   seed = Random.below(1_000_000_000)
@@ -49,7 +49,7 @@ pub fn check_setup() {
     return nudge("Pick a fact from the order or the label first.")
   }
 
-  diagnosis = @saved.change(drill => drill.attempt.check_setup())
+  diagnosis = @saved.change(drill => drill.check_setup())
   @last_feedback = diagnosis.map(found => on_setup(found, @problem, @attempt.chain))
 }
 
@@ -57,7 +57,7 @@ pub fn check_arithmetic(text: Str) {
   working = read_working(text)
     else return nudge("Enter just a number, such as 12.75, or a fraction, such as 51/4.")
 
-  verdict = @saved.change(drill => drill.attempt.check_arithmetic(working))
+  verdict = @saved.change(drill => drill.check_arithmetic(working))
   @last_feedback = on_arithmetic(verdict, working.value, @problem.exact())
 }
 
@@ -65,7 +65,7 @@ pub fn check_writing(text: Str) {
   answer = answer_to_judge(text, @problem.exact())
     else return nudge("Write a decimal number and then its unit, such as 12.5 mg.")
 
-  slip = @saved.change(drill => drill.attempt.check_writing(answer))
+  slip = @saved.change(drill => drill.check_writing(answer))
   @last_feedback = slip.map(found => on_writing(found, answer, @problem))
 }
 

@@ -1,11 +1,15 @@
 // A student's whole practice: where she stands, what she's done, and the problem in front of her.
 import json { Json }
+import ./arithmetic { Verdict, Working }
 import ./attempt { Attempt }
+import ./facts { Fact }
 import ./generate { generate }
 import ./medicines { Medicine }
 import ./problem { Kind }
+import ./setup { Diagnosis }
 import ./slips { Slip }
 import ./support { Stage, Standing }
+import ./writing { Answer }
 
 // Only this many problems are remembered, so that old slips stop counting.
 const history_size = 20
@@ -48,8 +52,14 @@ pub type Drill {
   pub readonly before: Progress = Progress {},
   pub readonly topic: Kind? = none,
   pub readonly number: Int = 1,
-  pub attempt: Attempt,
+  pub readonly attempt: Attempt,
 }
+  // Moving on counts a problem's marks, and it's the only way to leave them behind.
+  claim every method except [move_on] {
+    @before == old @before and @attempt.problem == (old @attempt).problem and every stage: Stage {
+      Int((old @attempt).effort(stage).mark) <= Int(@attempt.effort(stage).mark)
+    }
+  }
 
 pub Drill is Json
 
@@ -76,6 +86,18 @@ fn kind_after(number: Int, topic: Kind?) -> Kind {
 fn deal(progress: Progress, kind: Kind, seed: Int) -> Attempt {
   [setup, arithmetic, writing] = progress.standings
   Attempt(generate(kind, seed), [setup.help, arithmetic.help, writing.help])
+}
+
+// Other modules work on the attempt only through these, so they can't swap it for another.
+pub fn Drill.add_tile(edit self, fact: Fact) { @attempt.add_tile(fact) }
+pub fn Drill.flip_tile(edit self, at: Size) { @attempt.flip_tile(at) }
+pub fn Drill.remove_tile(edit self, at: Size) { @attempt.remove_tile(at) }
+pub fn Drill.ask_for_help(edit self) { @attempt.ask_for_help() }
+pub fn Drill.check_setup(edit self) -> Diagnosis? { @attempt.check_setup() }
+pub fn Drill.check_writing(edit self, answer: Answer) -> Slip? { @attempt.check_writing(answer) }
+
+pub fn Drill.check_arithmetic(edit self, working: Working) -> Verdict {
+  @attempt.check_arithmetic(working)
 }
 
 // A stage that she hasn't finished earns nothing, but a slip in it still counts.

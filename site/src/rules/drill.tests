@@ -3,6 +3,8 @@ import ./fraction { Fraction }
 import ./support { Help }
 import ./writing { read_answer }
 
+pub fn drill_on(attempt: Attempt) -> Drill { Drill { attempt } }
+
 fn set_up(edit attempt: Attempt) {
   solution = copy attempt.problem.solution
   for at in attempt.chain.size..solution.size {
