@@ -15,12 +15,23 @@ Each stage has its own help, which goes from mostly worked to partly worked, to 
     stet prove
     stet release        # writes the site to site/dist
 
+## Questions for the owner
+
+- Should any chain that's tenfold out be dangerous? An upside-down "1 g = 1,000 mg" is a million times out and is an ordinary mistake, while leaving that tile out is dangerous. Judging by size would make most inverted factors dangerous.
+- Should a unit that measures something else be dangerous? "42 mL/min" for 42 gtt/min, and "15 L" for 15 mL/hr, are ordinary mistakes.
+- Should "2.5 mL/dose" or "2.5 mls" be accepted for 2.5 mL? They count as typos, and she's asked to write the answer again.
+- Should help come back after repeated near misses, or repeated use of "More help"? She can do either in every problem and stay "On your own".
+- Should "Skip" and a change of topic ask first? They drop an unfinished problem at once, and an arrow key on the closed topic list is a change. A reload also drops an answer that's typed but not yet checked.
+- Can someone check the twelve names in site/src/rules/medicines.stet against a register of medicines? Nobody has.
+
 ## The rules that it keeps
 
-The proofs reach the methods of `Attempt` and `Drill` that the page calls, and cover calls that return. It's only tested that the handlers pass on what was clicked or typed, that none swaps one attempt for another, and that nothing panics. All that the page draws is only tested.
+The proofs reach the methods of `Attempt` and `Drill`, and cover calls that return. No handler can swap a drill's attempt for another. It's only tested that what was clicked or typed is passed on to the attempt, that session.stet replaces the whole drill only to start over, and that nothing panics. All that the page draws is only tested.
 
 **Any chain of true facts that gives the right quantity and unit is accepted.**
 - Proved: a chain passes exactly when all its tiles are the problem's facts, its units cancel to the ones asked for, and its value equals the answer. Its length, order and route don't matter. Every unit counts, including both of those below the line in mcg/kg/min.
+- Proved: during the setup, any of the facts can be laid, and any tile flipped or removed, with no limit on their number. Checking a chain doesn't change it.
+- Proved: help leaves a right chain as it is, and otherwise keeps every tile that's on the route closest to yours. Finding the closest route is only tested.
 - Proved: the chain that you take on to the arithmetic is such a chain, even if "Show me" laid it.
 - Checked whenever a problem is made or loaded: its own solution, which sets the answer, uses only its facts and cancels to the units asked for, and its conversions are the card's. It's proved that no problem gets around this check.
 - Only tested: making problems. Their answers are compared with textbook formulas, and every route through their facts has to give the same one.
@@ -33,9 +44,10 @@ The proofs reach the methods of `Attempt` and `Drill` that the page calls, and c
 - Only tested: that a well-written number is read and counts as plain, splitting what was typed into numbers and units, the units' spellings, printing numbers, and which unit and how many places each topic asks for.
 
 **A tenfold error is never a near miss.**
-- Proved: a result or an answer that's at least ten times too large or small is marked dangerous, and the stage isn't passed. A wrong unit is counted in the size, so that 2.5 L is 2,500 mL. If it measures something else, the number is judged as it stands.
+- Proved: once it's been read, a result or an answer that's at least ten times too large or small is marked dangerous, and the stage isn't passed. A wrong unit is counted in the size, so that 2.5 L is 2,500 mL and 1 kg is a million mg. If it measures something else, the number is judged as it stands.
 - Proved: a stage's mark never gets better within a problem, whether a right answer, a near miss or a request for help comes next. A stage that's marked dangerous has all its help back in the next problem, even after a skip.
 - Proved: whatever is called a near miss is less than 10% from the exact answer, and a wrong chain is never one.
+- Only tested: a number that's tenfold out is dangerous even if the words after it can't be read, as in "25 mls".
 
 **Help is withdrawn gradually, and separately for each stage.**
 - Proved: a stage loses one step of help at a time, and only by being right first time twice running. A near miss in between changes nothing. One stage's mark never moves another's help.
@@ -47,14 +59,15 @@ The proofs reach the methods of `Attempt` and `Drill` that the page calls, and c
 
 **No real medicine is named.** This is only tested. Names come from a fixed list of twelve, and each has to be two words from a short list of storybook ones. Every file that the page is built from in this project is searched for about 380 common generic and brand names, and for the endings of drug classes. Those were listed from memory and not from a register of medicines, so a rarer name in a sentence could get past.
 
-**Saved work is checked as it's loaded.** If its problem fails the check above, or its chain has a tile that isn't one of the facts, or is past the setup without canceling, the page starts afresh, progress and all. Work that was edited by hand and still passes is trusted, such as a changed mark, or a dose that was changed everywhere. It's only tested that honest work always loads. It's proved that "Start over" asks first, if pages behave as Stet's experimental model says.
+**Saved work is checked as it's loaded.** If its problem fails the check above, or its chain has a tile that isn't one of the facts, or is past the setup without canceling, that problem is dropped along with its marks, and the next is dealt. Your earlier progress is kept, unless it can't be read either, and then the page starts afresh. Work that was edited by hand and still passes is trusted, such as a changed mark, or a dose that was changed everywhere. It's only tested that honest work always loads, and that progress outlasts a refused problem. It's proved that "Start over" asks first, if pages behave as Stet's experimental model says.
 
 ## Choices where the brief is silent
 
 A nursing program may teach some of these differently.
 
 - Oral liquids and dose rates round to the tenth, injections and mg to the hundredth, and drops and plain pump rates to whole numbers. Tablets come in halves, and 1 kg is 2.2 lb.
-- The decimal mark is a point. "2,5" isn't guessed at, and like any typo that can't be read, it costs nothing.
+- The decimal mark is a point. "2,5" isn't guessed at, and like any typo that can't be read, it costs nothing. The exception is a number that can be read, followed by unknown words with no digits. If it's tenfold out as it stands, it's dangerous, even in a unit that the page doesn't know, such as µL.
+- A number is faulty rounding if the exact answer rounds to it, up or down and at any place. In the arithmetic, so is any result that's less than 3% out, since a factor may have been rounded, and any that's 10% out or more is at least a miscalculation.
 - A number that's out by seven times or more counts as a tenfold error, and by 700 to 1,500 times as a thousandfold slip.
 - In the setup, a metric conversion that leaves the number 1,000 times out is dangerous. Any other wrong chain is an ordinary mistake, however far out its number is.
 - The conversion card stays when all the help is gone, since tiles are picked from it. It's the same for every problem.
