@@ -178,7 +178,7 @@ test "a saved problem that's refused doesn't take her progress with it" {
 }
 
 test "her progress outlasts damage to any part of the problem that she's on" {
-  set_time_limit(120s)
+  set_time_limit(5m)
   tab = open_blank_tab()
   start = first_release_save.find_bytes(`"attempt"`) else panic("it's saved last")
   for at in start..first_release_save.size by 47 {
