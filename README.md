@@ -15,15 +15,6 @@ Each stage has its own help, which goes from mostly worked to partly worked, to 
     stet prove
     stet release        # writes the site to site/dist
 
-## Questions for the owner
-
-- Should any chain that's tenfold out be dangerous? An upside-down "1 g = 1,000 mg" is a million times out and is an ordinary mistake, while leaving that tile out is dangerous. Judging by size would make most inverted factors dangerous.
-- Should a unit that measures something else be dangerous? "42 mL/min" for 42 gtt/min, and "15 L" for 15 mL/hr, are ordinary mistakes.
-- Should "2.5 mL/dose" or "2.5 mls" be accepted for 2.5 mL? They count as typos, and she's asked to write the answer again.
-- Should help come back after repeated near misses, or repeated use of "More help"? She can do either in every problem and stay "On your own".
-- Should "Skip" and a change of topic ask first? They drop an unfinished problem at once, and an arrow key on the closed topic list is a change. A reload also drops an answer that's typed but not yet checked.
-- Can someone check the twelve names in site/src/rules/medicines.stet against a register of medicines? Nobody has.
-
 ## The rules that it keeps
 
 The proofs reach the methods of `Attempt` and `Drill`, and cover calls that return. No handler can swap a drill's attempt for another. It's only tested that what was clicked or typed is passed on to the attempt, that session.stet replaces the whole drill only to start over, and that nothing panics. All that the page draws is only tested.
@@ -44,22 +35,25 @@ The proofs reach the methods of `Attempt` and `Drill`, and cover calls that retu
 - Only tested: that a well-written number is read and counts as plain, splitting what was typed into numbers and units, the units' spellings, printing numbers, and which unit and how many places each topic asks for.
 
 **A tenfold error is never a near miss.**
-- Proved: once it's been read, a result or an answer that's at least ten times too large or small is marked dangerous, and the stage isn't passed. A wrong unit is counted in the size, so that 2.5 L is 2,500 mL and 1 kg is a million mg. If it measures something else, the number is judged as it stands.
+- Proved: once it's been read, a result or an answer that's at least ten times too large or small is marked dangerous, and the stage isn't passed. A wrong unit is counted in the size, so that 2.5 L is 2,500 mL and 1 kg is a million mg. If it measures something else, the number is judged as it stands, so "42 mL/min" for 42 gtt/min is an ordinary mistake.
 - Proved: a stage's mark never gets better within a problem, whether a right answer, a near miss or a request for help comes next. A stage that's marked dangerous has all its help back in the next problem, even after a skip.
 - Proved: whatever is called a near miss is less than 10% from the exact answer, and a wrong chain is never one.
-- Only tested: a number that's tenfold out is dangerous even if the words after it can't be read, as in "25 mls".
+- Only tested: a number that's tenfold out is dangerous even if the words after it can't be read, as in "25 mls". "25. mL" and "25 mL q4h" are typos, which cost nothing and never pass.
 
 **Help is withdrawn gradually, and separately for each stage.**
-- Proved: a stage loses one step of help at a time, and only by being right first time twice running. A near miss in between changes nothing. One stage's mark never moves another's help.
+- Proved: a stage loses one step of help at a time, and only by being right first time twice running. A single near miss in between keeps your streak. One stage's mark never moves another's help.
 - Proved: every slip and request for help reaches its own stage's mark, and right work leaves the mark alone.
-- Proved: an ordinary mistake or "Show me" brings back one step for the next problem, if there's one to bring back. Being right first time, a near miss or "More help" brings back none.
+- Proved: an ordinary mistake or "Show me" brings back one step for the next problem, if there's one to bring back. So does a near miss or "More help" in two problems running, in any combination, and then that count and your streak start again. Being right first time brings back none, and nor does a single near miss or "More help".
+- Proved: any other mark restarts that count, and a stage that's left unfinished and unmarked leaves it alone. It's only tested that the count outlasts a reload, and is zero in older saves.
 - Only tested: what each step shows.
 
 **Slips are told apart.** An inverted factor, an irrelevant fact, a thousandfold slip, faulty rounding and a dozen others each get their own name and advice. A wrong chain is compared with the valid route that it's closest to. This is only tested, apart from the sizes at which a number's error becomes tenfold or thousandfold, which are proved.
 
-**No real medicine is named.** This is only tested. Names come from a fixed list of twelve, and each has to be two words from a short list of storybook ones. Every file that the page is built from in this project is searched for about 380 common generic and brand names, and for the endings of drug classes. Those were listed from memory and not from a register of medicines, so a rarer name in a sentence could get past.
+**No real medicine is named.** This is only tested. Names come from a fixed list of twelve, and each has to be two words from a short list of storybook ones. Every file that the page is built from in this project is searched for about 380 common generic and brand names, and for the endings of drug classes. Those were listed from memory and not from a register of medicines, so a rarer name in a sentence could get past. The twelve names haven't been checked against a register either.
 
-**Saved work is checked as it's loaded.** If its problem fails the check above, or its chain has a tile that isn't one of the facts, or is past the setup without canceling, that problem is dropped along with its marks, and the next is dealt. Your earlier progress is kept, unless it can't be read either, and then the page starts afresh. Work that was edited by hand and still passes is trusted, such as a changed mark, or a dose that was changed everywhere. It's only tested that honest work always loads, and that progress outlasts a refused problem. It's proved that "Start over" asks first, if pages behave as Stet's experimental model says.
+**"Skip" drops a problem without asking first,** though its marks still count. A reload drops typing that hasn't been checked.
+
+**Saved work is checked as it's loaded.** If its problem fails the check above, or its chain has a tile that isn't one of the facts, or is past the setup without canceling, that problem is dropped along with its marks, and the next is dealt. Your earlier progress is kept, unless it can't be read either, and then the page starts afresh and tells you so. Work that was edited by hand and still passes is trusted, such as a changed mark, or a dose that was changed everywhere. It's only tested that honest work always loads, and that progress outlasts a refused problem. It's proved that "Start over" asks first, if pages behave as Stet's experimental model says.
 
 ## Choices where the brief is silent
 
