@@ -147,6 +147,13 @@ test "a tenfold error brings all the help back, whatever she does after it" {
   }
 }
 
+test "an upside-down metric conversion brings back all the help with the setup" {
+  tab = open_altered("mostly_worked", "alone")
+  for step in ["Flip 1,000 mg over 1 g", "Strength: 300 mg per tablet"] { tab.click(step) }
+  for step in ["Flip 300 mg over 1 tablet", "Check the chain", "Skip"] { tab.click(step) }
+  expect helps(tab) == ["Mostly worked", "On your own", "On your own"]
+}
+
 // Two problems were right, and the third has a tenfold error in its arithmetic.
 const first_release_save: [u8] = embed "first_release_save.json"
 

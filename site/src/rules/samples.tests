@@ -27,6 +27,13 @@ pub fn drip() -> Problem {
   Problem(:drip, :snorkelfen, facts, solution) else panic("that doesn't solve it")
 }
 
+// A liter in 8 hours is 125 mL/hr.
+pub fn pump() -> Problem {
+  facts = [infusion, tubing, bag, weight] + conversions
+  solution = [upright(infusion), upright(bag), flipped(liters)]
+  Problem(:pump, :snorkelfen, facts, solution) else panic("that doesn't solve it")
+}
+
 pub const rate = Fact(:dose, Quantity(5, :mcg), Quantity { amount: 1, units: [:kg, :minute] })
 pub const pounds = Fact(:weight, Quantity(176, :lb))
 const mixture = Fact(:strength, Quantity(400, :mg), Quantity(250, :ml))

@@ -1,5 +1,6 @@
 import test_tabs { css }
-import ../rules/samples { liquid }
+import ../rules/drill { Drill }
+import ../rules/samples { liquid, pump }
 import ../scenes { open_on }
 
 with test_tabs
@@ -82,4 +83,33 @@ test "the tally lights up only once the units match" {
   expect tab.texts(css(".tally b")) == ["mg·mg/mL", "mL"] and tab.count(css(".matched")) == 0
   tab.click("Flip 150 mg over 1 mL")
   expect tab.texts(css(".matched b")) == ["mL", "mL"]
+}
+
+// The first problem is 0.9 g at 300 mg per tablet.
+test "an upside-down metric conversion is dangerous, if nothing else is wrong" {
+  tab = open_on(Drill().attempt.problem)
+  for step in ["Dose: 0.9 g", "Strength: 300 mg per tablet", "Conversion: 1 g = 1,000 mg"] {
+    tab.click(step)
+  }
+
+  tab.click("Check the chain")
+  expect tab.texts(css(".note strong, .note .badge")) == ["Inverted factor", "Mistake"]
+
+  for step in ["Flip 300 mg over 1 tablet", "Check the chain"] { tab.click(step) }
+  expect tab.texts(css(".note strong, .note .badge")) == ["Thousandfold slip", "Dangerous error"]
+  expect tab.has_text(css(".note"), "would be 1,000,000 times too small.")
+  expect tab.has_text(css(".note"), "“1 g = 1,000 mg” is upside down. Flip it")
+  expect tab.texts(css(".at-fault .term")) == ["1 g", "1,000 mg"]
+
+  for step in ["Remove 1 g over 1,000 mg", "Check the chain"] { tab.click(step) }
+  expect tab.texts(css(".note strong")) == ["Thousandfold slip"]
+  expect tab.has_text(css(".note"), "would be 1,000 times too small. Look again")
+}
+
+test "a chain that's merely unfinished isn't dangerous" {
+  tab = open_on(pump())
+  for step in ["Infuse: 1 bag over 8 hr", "Check the chain"] { tab.click(step) }
+  expect tab.texts(css(".note strong, .note .badge")) == ["Missing link", "Mistake"]
+  for step in ["Contents: 1 L per bag", "Check the chain"] { tab.click(step) }
+  expect tab.texts(css(".note strong, .note .badge")) == ["Thousandfold slip", "Dangerous error"]
 }
