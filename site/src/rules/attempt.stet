@@ -3,6 +3,7 @@ import json { Json }
 import ./arithmetic { Verdict, Working }
 import ./chain { Tile, upright }
 import ./facts { Fact }
+import ./metric { is_thousandfold_slip }
 import ./problem { Problem, solves, uses_only }
 import ./routes { nearest_route }
 import ./setup { Diagnosis }
@@ -155,6 +156,9 @@ pub fn Attempt.check_setup(edit self) -> Diagnosis? {
   claim records(old self, self, :setup, result?.slip)
   claim if result is some(found) { found.slip.mark is :mistake | :dangerous }
   claim if old @stage == :setup { @has_passed(:setup) == @problem.is_solved_by(@chain) }
+  claim if old @stage == :setup and (old self).effort(:setup).mark != :dangerous {
+    (@effort(:setup).mark == :dangerous) == is_thousandfold_slip(@chain, @problem)
+  }
 
   // The chain that's judged is the one that she laid.
   claim @chain == old @chain

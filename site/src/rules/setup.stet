@@ -2,6 +2,7 @@
 import ./chain { Tile, value_of }
 import ./facts { Fact }
 import ./fraction { Fraction }
+import ./metric { is_thousandfold_slip }
 import ./problem { Problem }
 import ./routes { nearest_route, uses_of }
 import ./slips { Slip }
@@ -16,6 +17,8 @@ const by_priority: List<Slip> = [:thousandfold, :inverted, :irrelevant, :repeate
 pub fn judge(problem: Problem, chain: [Tile]) -> Diagnosis? {
   claim (result is none) == problem.is_solved_by(chain)
   claim if result is some(found) { found.slip.mark is :mistake | :dangerous }
+  claim (result?.slip == :thousandfold) == is_thousandfold_slip(chain, problem)
+  claim (result?.slip.mark == :dangerous) == is_thousandfold_slip(chain, problem)
 
   if problem.is_solved_by(chain) { return none }
   route = nearest_route(problem, chain)

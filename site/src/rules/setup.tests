@@ -87,3 +87,48 @@ test "taking the advice mends any jumble of tiles" (kind: Kind, seed: Int) {
 
   expect problem.is_solved_by(chain)
 }
+
+// Tries every way of laying each metric conversion up to five times, either way up.
+fn is_mended_by_metric_tiles(problem: Problem, chain: [Tile]) -> Bool {
+  var chains: List<List<Tile>> = [chain.filter(tile => tile.fact.role != :metric)]
+  for fact in [grams, milligrams, liters] {
+    for start in copy chains {
+      for count in 1..=5 {
+        for tile in [upright(fact), flipped(fact)] { chains.push(start + List.filled(count, tile)) }
+      }
+    }
+  }
+
+  chains.any(changed => problem.is_solved_by(changed))
+}
+
+type Edit = drop(u8) | flip(u8) | add(u8, Bool) | convert(u8, Bool)
+type Edits = List<Edit> where it.size <= 4
+
+test "a chain is dangerous just when its metric tiles alone put it 1,000 times out" (
+  kind: Kind,
+  seed: Int,
+  edits: Edits,
+) {
+  problem = generate(kind, seed)
+  var chain = copy problem.solution
+  for change in edits {
+    match change {
+      :drop(at) => if chain.size > 1 { _ = chain.remove(at % chain.size) }
+      :flip(at) => {
+        edit tile = chain[at % chain.size]
+        tile.is_flipped = not tile.is_flipped
+      }
+      :add(which, is_flipped) =>
+        chain.push(Tile { fact: problem.facts[which % problem.facts.size], is_flipped })
+      :convert(which, is_flipped) =>
+        chain.push(Tile { fact: [grams, milligrams, liters][which % 3], is_flipped })
+    }
+
+    (value, exact) = (value_of(chain), problem.exact())
+    is_close =
+      value.is_below(exact.times(Fraction(1000))) and exact.is_below(value.times(Fraction(1000)))
+    is_dangerous = not is_close and is_mended_by_metric_tiles(problem, chain)
+    expect (judge(problem, chain)?.slip.mark == :dangerous) == is_dangerous
+  }
+}
