@@ -36,6 +36,7 @@ The proofs reach the methods of `Attempt` and `Drill`, and cover calls that retu
 
 **A tenfold error is never a near miss.**
 - Proved: once it's been read, a result or an answer that's at least ten times too large or small is marked dangerous, and the stage isn't passed. A wrong unit is counted in the size, so that 2.5 L is 2,500 mL and 1 kg is a million mg. If it measures something else, the number is judged as it stands, so "42 mL/min" for 42 gtt/min is an ordinary mistake.
+- Proved: a wrong chain is a thousandfold slip, and dangerous, exactly when adding, removing or flipping metric tiles (g to mg, mg to mcg, L to mL) would make it right, and its number is at least 1,000 times out. Every other wrong chain is an ordinary mistake, however far out it is. The advice gives the true size and direction, and says to flip a conversion that's upside down, which is only tested.
 - Proved: a stage's mark never gets better within a problem, whether a right answer, a near miss or a request for help comes next. A stage that's marked dangerous has all its help back in the next problem, even after a skip.
 - Proved: whatever is called a near miss is less than 10% from the exact answer, and a wrong chain is never one.
 - Only tested: a number that's tenfold out is dangerous even if the words after it can't be read, as in "25 mls". "25. mL" and "25 mL q4h" are typos, which cost nothing and never pass.
@@ -47,7 +48,7 @@ The proofs reach the methods of `Attempt` and `Drill`, and cover calls that retu
 - Proved: any other mark restarts that count, and a stage that's left unfinished and unmarked leaves it alone. It's only tested that the count outlasts a reload, and is zero in older saves.
 - Only tested: what each step shows.
 
-**Slips are told apart.** An inverted factor, an irrelevant fact, a thousandfold slip, faulty rounding and a dozen others each get their own name and advice. A wrong chain is compared with the valid route that it's closest to. This is only tested, apart from the sizes at which a number's error becomes tenfold or thousandfold, which are proved.
+**Slips are told apart.** An inverted factor, an irrelevant fact, a thousandfold slip, faulty rounding and a dozen others each get their own name and advice. An ordinary mistake in a chain is named by comparing it with the valid route that it's closest to. This is only tested, apart from which chains are thousandfold slips, and the sizes at which a number's error becomes tenfold or thousandfold, which are proved.
 
 **No real medicine is named.** This is only tested. Names come from a fixed list of twelve, and each has to be two words from a short list of storybook ones. Every file that the page is built from in this project is searched for about 380 common generic and brand names, and for the endings of drug classes. Those were listed from memory and not from a register of medicines, so a rarer name in a sentence could get past. The twelve names haven't been checked against a register either.
 
@@ -63,7 +64,6 @@ A nursing program may teach some of these differently.
 - The decimal mark is a point. "2,5" isn't guessed at, and like any typo that can't be read, it costs nothing. The exception is a number that can be read, followed by unknown words with no digits. If it's tenfold out as it stands, it's dangerous, even in a unit that the page doesn't know, such as µL.
 - A number is faulty rounding if the exact answer rounds to it, up or down and at any place. In the arithmetic, so is any result that's less than 3% out, since a factor may have been rounded, and any that's 10% out or more is at least a miscalculation.
 - A number that's out by seven times or more counts as a tenfold error, and by 700 to 1,500 times as a thousandfold slip.
-- In the setup, a metric conversion that leaves the number 1,000 times out is dangerous. Any other wrong chain is an ordinary mistake, however far out its number is.
 - The conversion card stays when all the help is gone, since tiles are picked from it. It's the same for every problem.
 
 ## The code

@@ -13,14 +13,24 @@ import ./writing { Answer }
 pub data Feedback { slip: Slip? = none, fact: Fact? = none, text: Text }
 
 pub fn on_setup(diagnosis: Diagnosis, problem: Problem, chain: [Tile]) -> Feedback {
-  Diagnosis { slip, fact } = diagnosis
+  Diagnosis { slip, fact, upside_down } = diagnosis
   quoted = "“{fact.written()}”"
   text = match slip {
     :inverted => "{quoted} is a fact that you need, but it's upside down. Flip it."
     :irrelevant =>
       "{quoted} tells you {meaning_of(fact)}. That's true, but this chain doesn't need it."
     :repeated => "{quoted} belongs in the chain only once."
-    :thousandfold => "Your number would be 1,000 times too {direction(value_of(chain), problem.exact())}. Look again at {quoted}."
+    :thousandfold => {
+      (value, exact) = (value_of(chain), problem.exact())
+      times = times_out(value, exact) else panic("no tile has a zero")
+      advice = if upside_down is some(tile) {
+        "{quoted} is upside down. Flip it, so that {tile.bottom().written()} is on top."
+      } else {
+        "Look again at {quoted}."
+      }
+
+      "Your number would be {times.written()} times too {direction(value, exact)}. {advice}"
+    }
     else => "You still need a fact that tells you {meaning_of(fact)}."
   }
 
@@ -97,9 +107,13 @@ pub fn rounding_rule(kind: Kind) -> Str {
 }
 
 fn size_of_error(value: Fraction, exact: Fraction) -> Text {
-  ratio = if value.is_below(exact) { exact.over(value) } else { value.over(exact) }
-  times = ratio else return "That would be no medicine at all."
+  times = times_out(value, exact) else return "That would be no medicine at all."
   "That's about {to_one_figure(times).written()} times too {direction(value, exact)}."
+}
+
+// Returns none if the value is zero.
+fn times_out(value: Fraction, exact: Fraction) -> Fraction? {
+  if value.is_below(exact) { exact.over(value) } else { value.over(exact) }
 }
 
 fn to_one_figure(number: Fraction) -> Fraction {

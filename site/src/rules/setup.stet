@@ -1,17 +1,16 @@
 // Judges the first stage of a problem, which is setting up the chain.
-import ./chain { Tile, value_of }
-import ./facts { Fact }
-import ./fraction { Fraction }
-import ./metric { is_thousandfold_slip }
+import ./chain { Tile }
+import ./facts { Fact, conversions }
+import ./metric { is_thousandfold_slip, mend_thousandfold_slip }
 import ./problem { Problem }
 import ./routes { nearest_route, uses_of }
 import ./slips { Slip }
 
-// A slip, and the fact that it's about.
-pub data Diagnosis { slip: Slip, fact: Fact }
+// A slip, and the fact that it's about. `upside_down` is a tile that caused a thousandfold slip.
+pub data Diagnosis { slip: Slip, fact: Fact, upside_down: Tile? = none }
 
-// When a chain has several slips, the one that's earliest here is reported.
-const by_priority: List<Slip> = [:thousandfold, :inverted, :irrelevant, :repeated, :missing]
+// When a chain has several ordinary slips, the one that's earliest here is reported.
+const by_priority: List<Slip> = [:inverted, :irrelevant, :repeated, :missing]
 
 // Returns none if the chain is accepted.
 pub fn judge(problem: Problem, chain: [Tile]) -> Diagnosis? {
@@ -21,6 +20,10 @@ pub fn judge(problem: Problem, chain: [Tile]) -> Diagnosis? {
   claim (result?.slip.mark == :dangerous) == is_thousandfold_slip(chain, problem)
 
   if problem.is_solved_by(chain) { return none }
+  if mend_thousandfold_slip(problem, chain) is some(mended) {
+    return blame_conversion(chain, mended)
+  }
+
   route = nearest_route(problem, chain)
   suspects = chain + route
   for slip in by_priority {
@@ -32,6 +35,24 @@ pub fn judge(problem: Problem, chain: [Tile]) -> Diagnosis? {
   panic("a chain that uses every fact as a route does is a solution")
 }
 
+// A conversion that's upside down is blamed ahead of one that's missing or spare.
+fn blame_conversion(chain: [Tile], mended: [Tile]) -> Diagnosis {
+  for fact in conversions {
+    (used, wanted) = (uses_of(fact, chain), uses_of(fact, mended))
+    if used * wanted < 0 {
+      return Diagnosis {
+        slip: :thousandfold,
+        fact,
+        upside_down: Tile { fact, is_flipped: used < 0 },
+      }
+    }
+  }
+
+  fact = conversions.first_where(other => uses_of(other, chain) != uses_of(other, mended))
+    else panic("a chain that uses every fact as a solution does is one")
+  Diagnosis { slip: :thousandfold, fact }
+}
+
 // How the chain's use of one fact differs from the route's.
 fn slip_with(fact: Fact, chain: [Tile], route: [Tile]) -> Slip? {
   (used, wanted) = (uses_of(fact, chain), uses_of(fact, route))
@@ -40,14 +61,6 @@ fn slip_with(fact: Fact, chain: [Tile], route: [Tile]) -> Slip? {
   // If a fact has several tiles, "flip it" wouldn't say which, so the spare ones have to go first.
   copies = chain.count(tile => tile.fact == fact)
   if used * wanted < 0 and copies == 1 { return :inverted }
-  if fact.role == :metric and is_a_thousandfold_off(value_of(chain), value_of(route)) {
-    return :thousandfold
-  }
-
   if wanted == 0 { return :irrelevant }
   if copies > 0 { :repeated } else { :missing }
-}
-
-fn is_a_thousandfold_off(value: Fraction, exact: Fraction) -> Bool {
-  value.equals(exact.times(Fraction(1000))) or value.equals(exact.times(Fraction(1, 1000)))
 }

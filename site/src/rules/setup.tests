@@ -1,6 +1,8 @@
 import random
-import ./chain { flipped, upright }
+import ./chain { flipped, upright, value_of }
 import ./facts { grams, hours, liters, milligrams }
+import ./feedback { on_setup }
+import ./fraction { Fraction }
 import ./generate { generate }
 import ./problem { Kind }
 import ./samples { contents, dose, drip, liquid, strength, total, weight }
@@ -32,6 +34,29 @@ test "the wrong metric conversion is irrelevant, since the number comes out righ
   expect judge(liquid(), chain) == found(:irrelevant, milligrams)
 }
 
+fn advice_on(chain: [Tile]) -> Text {
+  on_setup(judge(liquid(), chain) else panic("it's right"), liquid(), chain).text
+}
+
+test "a thousandfold slip's advice has its true size and direction" {
+  expect advice_on(liquid().solution + [flipped(liters)])
+    .starts_with("Your number would be 1,000 times too large. Look again at “1 L = 1,000 mL”.")
+  expect advice_on(liquid().solution + [flipped(grams), flipped(grams), flipped(milligrams)])
+    .starts_with("Your number would be 1,000,000,000 times too large. Look again at “1 g =")
+}
+
+test "the conversion that's upside down is named, even after a spare one" {
+  expect advice_on([upright(liters), upright(dose), upright(grams), flipped(strength)])
+    == "Your number would be 1,000,000,000 times too small. “1 g = 1,000 mg” is upside down. "
+      + "Flip it, so that 1,000 mg is on top. Your chain leaves g·g·L/(mg·mg), and you want mL."
+}
+
+test "a metric slip is dangerous on a roundabout chain too" {
+  twice = [upright(dose), flipped(strength), flipped(strength), upright(total), flipped(contents)]
+  expect judge(liquid(), twice + [flipped(grams)]) == found(:thousandfold, grams)
+  expect judge(liquid(), twice + [flipped(grams), flipped(grams)]) is none
+}
+
 test "hours that are never turned into minutes are a missing link" {
   expect judge(drip(), drip().solution.filter(tile => tile.fact != hours)) == found(:missing, hours)
 }
@@ -46,7 +71,12 @@ test "any one tile that's upside down is found" (kind: Kind, seed: Int) {
   for at, tile in problem.solution {
     var chain = copy problem.solution
     chain[at].is_flipped = not tile.is_flipped
-    expect judge(problem, chain) == found(:inverted, tile.fact)
+    expect judge(problem, chain)
+      == if tile.fact.role == :metric {
+        Diagnosis { slip: :thousandfold, fact: tile.fact, upside_down: chain[at] }
+      } else {
+        found(:inverted, tile.fact)
+      }
   }
 }
 
@@ -78,9 +108,12 @@ test "taking the advice mends any jumble of tiles" (kind: Kind, seed: Int) {
 
   for _ in 0..30 {
     advice = judge(problem, chain) else break
-    match chain.find_where(tile => tile.fact == advice.fact) {
+    should_flip = advice.slip == :inverted or advice.upside_down is not none
+    match chain.find_where(
+      tile => tile.fact == advice.fact and tile == (advice.upside_down else tile)
+    ) {
       none => chain.push(upright(advice.fact))
-      some(at) if advice.slip == :inverted => chain[at].is_flipped = not chain[at].is_flipped
+      some(at) if should_flip => chain[at].is_flipped = not chain[at].is_flipped
       some(at) => _ = chain.remove(at)
     }
   }

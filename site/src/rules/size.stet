@@ -63,7 +63,7 @@ pub fn slip_of_size(value: Fraction, exact: Fraction) -> Slip? {
   }
 }
 
-fn is_off_by(factor: Size, value: Fraction, exact: Fraction) -> Bool {
+pub fn is_off_by(factor: Size, value: Fraction, exact: Fraction) -> Bool {
   claim result
     == (value.against(exact) >= factor * exact.against(value)
       or exact.against(value) >= factor * value.against(exact))

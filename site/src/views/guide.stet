@@ -60,7 +60,7 @@ fn consequence(mark: Mark) -> Text {
     :near_miss => "Faulty rounding that's less than 10% out. You keep your place and your streak."
     :helped => "You get more help for this problem only, and your streak starts again."
     :shown => "The stage is done for you, and one step of help comes back."
-    :mistake => "An inverted factor, say, or an irrelevant fact. One step of help comes back."
-    :dangerous => "A tenfold error or a thousandfold slip is never a near miss. All of that stage's help comes back."
+    :mistake => "An upside-down strength, say, or an irrelevant fact. One step of help comes back."
+    :dangerous => "A tenfold error or a thousandfold slip is never a near miss. A chain is a thousandfold slip if only its metric conversions are wrong, and it's at least 1,000 times out. All of that stage's help comes back."
   }
 }
