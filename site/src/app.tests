@@ -1,7 +1,8 @@
 import json
 import test_tabs { BrowserTab, css, open_blank_tab, open_tab, wait }
-import ./rules/drill { Drill }
-import ./scenes { enter }
+import ./rules/drill { Drill, read_saved }
+import ./rules/samples { sevenths }
+import ./scenes { enter, open_on }
 
 with test_tabs
 
@@ -13,9 +14,18 @@ test "the first visit opens on a short problem, with its facts where they belong
   expect tab.count(css(".conversions .fact")) == 5
 }
 
+fn saved_drill(tab: BrowserTab) -> Drill {
+  json.try_decode<Drill>(tab.stored(:local, "drill") else "") else Drill()
+}
+
 // Works whatever problem is showing, after first entering `wrong_result` if there is one.
 fn solve(tab: BrowserTab, wrong_result: Str? = none) {
-  attempt = (json.try_decode<Drill>(tab.stored(:local, "drill") else "") else Drill()).attempt
+  work_up_to_writing(tab, wrong_result: wrong_result)
+  enter(tab, "Your answer", saved_drill(tab).attempt.problem.answer())
+}
+
+fn work_up_to_writing(tab: BrowserTab, wrong_result: Str? = none) {
+  attempt = saved_drill(tab).attempt
   for tile in attempt.problem.solution[attempt.chain.size..] {
     fact = tile.fact
     tab.click("{fact.role.caption}: {fact.written()}")
@@ -27,7 +37,6 @@ fn solve(tab: BrowserTab, wrong_result: Str? = none) {
   tab.click("Check the chain")
   if wrong_result is some(wrong) { enter(tab, "Unrounded result", wrong) }
   enter(tab, "Unrounded result", attempt.problem.exact().cut_to(4).written())
-  enter(tab, "Your answer", attempt.problem.answer())
 }
 
 fn helps(tab: BrowserTab) -> List<Text> { tab.texts(css(".gauge")) }
@@ -50,6 +59,22 @@ test "help fades until she works from the label alone, and comes back for just o
   expect tab.is_visible("Help is back for a while")
   tab.click("Next problem")
   expect helps(tab) == ["On your own", "Mostly worked", "On your own"]
+}
+
+test "a near miss and then a request for help bring a step back, across a skip and a reload" {
+  tab = open_on(sevenths())
+  work_up_to_writing(tab)
+  for answer in ["6.5 mL", "6.4 mL"] { enter(tab, "Your answer", answer) }
+  tab.click("Next problem")
+  expect helps(tab) == ["On your own", "On your own", "On your own"]
+  tab.click("Skip")
+  tab.reload()
+  work_up_to_writing(tab)
+  tab.click("More help")
+  enter(tab, "Your answer", saved_drill(tab).attempt.problem.answer())
+  expect tab.texts(css(".debrief small")).last() == "Help is back for a while"
+  tab.click("Next problem")
+  expect helps(tab) == ["On your own", "On your own", "Hints only"]
 }
 
 test "Enter moves on, and nothing that was typed carries over" {
@@ -167,6 +192,12 @@ test "work that the first release saved is picked up where it was left" {
   enter(tab, "Unrounded result", "70")
   enter(tab, "Your answer", "70 mL/hr")
   expect tab.texts(css(".debrief b")) == ["Partly worked", "Mostly worked", "Partly worked"]
+}
+
+test "a save from before close calls were counted loads whole, with none" {
+  older = first_release_save.utf8_lossy().trim().replace(`"streak":0`, `"streak":1`)
+  drill = read_saved(older) else panic("it's unreadable")
+  expect json.encode(drill) == older.replace(`"streak":1`, `"streak":1,"close_calls":0`)
 }
 
 test "a saved problem that's refused doesn't take her progress with it" {

@@ -3,7 +3,15 @@ import ./fraction { Fraction }
 import ./support { Help }
 import ./writing { read_answer }
 
-pub fn drill_on(attempt: Attempt) -> Drill { Drill { attempt } }
+// Her standing in each stage is the help that the attempt has.
+pub fn drill_on(attempt: Attempt) -> Drill {
+  var before = Progress {}
+  for stage in Stage.all {
+    before.standings[Int(stage)].help = attempt.effort(stage).help
+  }
+
+  Drill { before, attempt }
+}
 
 fn set_up(edit attempt: Attempt) {
   solution = copy attempt.problem.solution

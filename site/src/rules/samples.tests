@@ -16,6 +16,12 @@ pub fn liquid() -> Problem {
   Problem(:liquid, :quibblewisp, facts, solution) else panic("that doesn't solve it")
 }
 
+// 450 mg at 350 mg per 5 mL is 45/7 mL, which rounds to 6.4.
+pub fn sevenths() -> Problem {
+  syrup = Fact(:strength, Quantity(350, :mg), Quantity(5, :ml))
+  solved_by(:liquid, [upright(Fact(:dose, Quantity(450, :mg))), flipped(syrup)])
+}
+
 pub const infusion = Fact(:infusion, Quantity(1, :bag), Quantity(8, :hour))
 pub const tubing = Fact(:tubing, Quantity(20, :drop), Quantity(1, :ml))
 pub const bag = Fact(:contents, Quantity(1, :liter), Quantity(1, :bag))

@@ -1,6 +1,6 @@
 // The screen that explains the method, and how help comes and goes.
 import ../rules/slips { Mark }
-import ../rules/support { Help, Stage, streak_to_advance }
+import ../rules/support { Help, Stage, close_calls_to_fall_back, streak_to_advance }
 import ./step { MarkBadge }
 
 pub view Guide() {
@@ -29,6 +29,9 @@ pub view Guide() {
           <dt><MarkBadge mark={mark}/></dt><dd>{consequence(mark)}</dd>
         }
       </dl>
+      <p>
+        "If a stage has a near miss or a request for help in {close_calls_to_fall_back} problems running, one step of its help comes back, and your streak starts again."
+      </p>
     </section>
   </div>
 }
@@ -57,8 +60,8 @@ table what_is_given(stage: Stage, help: Help) -> Str {
 fn consequence(mark: Mark) -> Text {
   match mark {
     :clean => "Get {streak_to_advance} in a row, and one step of help is taken away."
-    :near_miss => "Faulty rounding that's less than 10% out. You keep your place and your streak."
-    :helped => "You get more help for this problem only, and your streak starts again."
+    :near_miss => "Faulty rounding that's less than 10% out. After just one, you keep your place and your streak."
+    :helped => "You get more help for this problem, and your streak starts again."
     :shown => "The stage is done for you, and one step of help comes back."
     :mistake => "An upside-down strength, say, or an irrelevant fact. One step of help comes back."
     :dangerous => "A tenfold error or a thousandfold slip is never a near miss. A chain is a thousandfold slip if only its metric conversions are wrong, and it's at least 1,000 times out. All of that stage's help comes back."
