@@ -2,7 +2,7 @@ import random
 import test_tabs { css }
 import ../rules/chain { flipped, upright }
 import ../rules/facts { Amount, Fact, Quantity }
-import ../rules/samples { drip, liquid, solved_by }
+import ../rules/samples { drip, liquid, pump, sevenths, solved_by }
 import ../rules/support { Help }
 import ../scenes { enter, open_at_writing }
 
@@ -59,6 +59,48 @@ test "an overdose is dangerous even if its unit is spelled another way" {
   expect tab.texts(css(".note strong")) == ["Thousandfold slip"]
   enter(tab, "Your answer", "2.5 mL")
   expect tab.texts(css(".step-writing .badge")) == ["Dangerous error"]
+}
+
+test "a dose is right first time as nurses write it" {
+  for text in ["6.4 mL/dose", "6.4 mls per dose", "6.4 mL."] {
+    tab = open_at_writing(sevenths())
+    enter(tab, "Your answer", text)
+    expect tab.texts(css(".step-writing .badge, .answer")) == ["Right first time", "6.4 mL"]
+    tab.close()
+  }
+}
+
+test "a slip is named as usual in a dose that's written as nurses do" {
+  tab = open_at_writing(sevenths())
+  for (text, title) in [
+    ("6.4 L/dose", "Thousandfold slip"),
+    ("6.4 liters.", "Thousandfold slip"),
+    ("64 mL/dose", "Tenfold error"),
+    ("6.40 mL/dose", "Needless zero"),
+    ("6.4 cc per dose.", "Unsafe abbreviation"),
+  ] {
+    enter(tab, "Your answer", text)
+    expect tab.texts(css(".note strong")) == [title]
+  }
+}
+
+test "a rate isn't per dose, and words that can't be read are quoted as she typed them" {
+  tab = open_at_writing(pump())
+  how = "Write a decimal number and then its unit, such as 12.5 mg."
+  for (text, nudge) in [
+    ("125 mL/dose", "“mL/dose” couldn't be read as a unit. {how}"),
+    ("125 mills an hour", "“mills an hour” couldn't be read as a unit. {how}"),
+    (" 125 Mills per Hour ", "“Mills per Hour” couldn't be read as a unit. {how}"),
+    ("25 mL q4h", "“mL q4h” couldn't be read as a unit. {how}"),
+    ("125. mL/hr", how),
+    ("mills", how),
+  ] {
+    enter(tab, "Your answer", text)
+    expect tab.texts(css(".note")) == [nudge]
+  }
+
+  enter(tab, "Your answer", "125 mls/hrs")
+  expect tab.texts(css(".step-writing .badge, .answer")) == ["Right first time", "125 mL/hr"]
 }
 
 // The words are made of letters, spaces and punctuation, and needn't mean anything.
