@@ -1,4 +1,7 @@
+import ./generate { generate }
+import ./problem { Kind, Problem }
 import ./samples { Thousandths, comes_from_rounding }
+import ./units { spellings_of }
 
 fn judged(text: Str, exact: Fraction, goal: Goal, places: Places) -> Slip? {
   judge(read_answer(text) else panic("it couldn't be read"), exact, goal, places)
@@ -87,6 +90,81 @@ test "an answer is read as its number and its units" (whole: u16, cents: u8, goa
       expect answer.numeral.value.equals(Fraction(100 * Int(whole) + cents % 100, 100))
       expect (answer.numeral.notation == :plain) == (cents % 10 != 0)
       expect answer.unit == goal.unit and answer.per == goal.per and not answer.says_cc
+    }
+  }
+}
+
+const stops: List<Text> = ["", "."]
+
+const dose_endings: List<Text> = [
+  "/dose", " / Dose", " per dose", " PER DOSE.", "/dose.", "./dose", ". per dose",
+]
+
+fn endings_for(kind: Kind) -> List<Text> {
+  if kind is :tablets | :liquid | :injection | :by_weight { stops + dose_endings } else { stops }
+}
+
+// Every way to write `unit` in place of the first unit that this kind of problem asks for.
+fn ways_to_write(unit: Unit, kind: Kind) -> List<Text> {
+  pers: List<Text> = if kind.goal.per is some(per) {
+    spellings_of(per).flat_map(word => ["/{word}", " per {word}"])
+  } else {
+    [""]
+  }
+
+  spellings_of(unit).flat_map(word => {
+    pers.flat_map(per => endings_for(kind).map(ending => "{word}{per}{ending}"))
+  })
+}
+
+// What the page makes of an answer.
+type Outcome = typo | right | wrong(Slip)
+
+fn outcome_of(number: Fraction, words: Str, problem: Problem) -> Outcome {
+  answer = answer_to_judge("{number.written(places: 6)} {words}", problem.exact()) else return :typo
+  :wrong(judge(answer, problem.exact(), problem.kind.goal, problem.kind.places) else return :right)
+}
+
+test "the right answer passes however it's spelled, apart from cc" (kind: Kind, seed: Int) {
+  problem = generate(kind, seed)
+  for words in ways_to_write(kind.goal.unit, kind) {
+    expected: Outcome = if words.starts_with("cc") { :wrong(:abbreviation) } else { :right }
+    expect (words, outcome_of(problem.rounded(), words, problem)) == (words, expected)
+  }
+}
+
+test "no spelling hides a slipped point, or a unit of the wrong size" (kind: Kind, seed: Int) {
+  problem = generate(kind, seed)
+  for words in ways_to_write(kind.goal.unit, kind) {
+    for shift in [Fraction(10), Fraction(1, 10)] {
+      outcome = outcome_of(problem.rounded().times(shift), words, problem)
+      expect (words, outcome) == (words, :wrong(:tenfold))
+    }
+  }
+
+  wrong_sizes: List<Unit> = match kind.goal.unit {
+    :ml => [:liter]
+    :mg => [:mcg, :g]
+    else => []
+  }
+
+  for words in wrong_sizes.flat_map(unit => ways_to_write(unit, kind)) {
+    expect (words, outcome_of(problem.rounded(), words, problem)) == (words, :wrong(:thousandfold))
+  }
+}
+
+test "any other ending is a typo" {
+  others: List<Text> = ["..", "./dose.", "/doses", "/dose/dose", " dose", "per dose", " q4h", "!"]
+  for kind in Kind.all {
+    problem = generate(kind, 0)
+    for ending in (others + dose_endings).filter(it => not endings_for(kind).has(it)) {
+      words = "{kind.goal.written()}{ending}"
+      expect (words, outcome_of(problem.rounded(), words, problem)) == (words, :typo)
+    }
+
+    // An ending only counts after a unit.
+    for words in dose_endings + ["."] {
+      expect (words, outcome_of(problem.rounded(), words, problem)) == (words, :typo)
     }
   }
 }
