@@ -39,7 +39,8 @@ The proofs reach the methods of `Attempt` and `Drill`, and cover calls that retu
 - Proved: a wrong chain is a thousandfold slip, and dangerous, exactly when adding, removing or flipping metric tiles (g to mg, mg to mcg, L to mL) would make it right, and its number is at least 1,000 times out. Every other wrong chain is an ordinary mistake, however far out it is. The advice gives the true size and direction, and says to flip a conversion that's upside down, which is only tested.
 - Proved: a stage's mark never gets better within a problem, whether a right answer, a near miss or a request for help comes next. A stage that's marked dangerous has all its help back in the next problem, even after a skip.
 - Proved: whatever is called a near miss is less than 10% from the exact answer, and a wrong chain is never one.
-- Only tested: a number that's tenfold out is dangerous even if the words after it can't be read, as in "25 mls". "25. mL" and "25 mL q4h" are typos, which cost nothing and never pass.
+- Only tested: no spelling that the page reads hides a slipped point, or a unit of the wrong size.
+- Only tested: a number that's tenfold out is dangerous even if the words after it can't be read, as in "25 mills". "25. mL" and "25 mL q4h" are typos, which cost nothing and never pass.
 
 **Help is withdrawn gradually, and separately for each stage.**
 - Proved: a stage loses one step of help at a time, and only by being right first time twice running. A single near miss in between keeps your streak. One stage's mark never moves another's help.
@@ -50,7 +51,7 @@ The proofs reach the methods of `Attempt` and `Drill`, and cover calls that retu
 
 **Slips are told apart.** An inverted factor, an irrelevant fact, a thousandfold slip, faulty rounding and a dozen others each get their own name and advice. An ordinary mistake in a chain is named by comparing it with the valid route that it's closest to. This is only tested, apart from which chains are thousandfold slips, and the sizes at which a number's error becomes tenfold or thousandfold, which are proved.
 
-**No real medicine is named.** This is only tested. Names come from a fixed list of twelve, and each has to be two words from a short list of storybook ones. Every file that the page is built from in this project is searched for about 380 common generic and brand names, and for the endings of drug classes. Those were listed from memory and not from a register of medicines, so a rarer name in a sentence could get past. The twelve names haven't been checked against a register either.
+**No real medicine is named.** This is only tested. Names come from a fixed list of twelve, and each has to be two words from a short list of storybook ones. Every file that the page is built from in this project is searched for about 380 common generic and brand names, and for the endings of drug classes. Those were listed from memory and not from a register of medicines, so a rarer name in a sentence could get past. The twelve names haven't been checked against a register either. A nudge may quote your own words back to you, whatever they are.
 
 **"Skip" drops a problem without asking first,** though its marks still count. A reload drops typing that hasn't been checked.
 
@@ -61,7 +62,8 @@ The proofs reach the methods of `Attempt` and `Drill`, and cover calls that retu
 A nursing program may teach some of these differently.
 
 - Oral liquids and dose rates round to the tenth, injections and mg to the hundredth, and drops and plain pump rates to whole numbers. Tablets come in halves, and 1 kg is 2.2 lb.
-- The decimal mark is a point. "2,5" isn't guessed at, and like any typo that can't be read, it costs nothing. The exception is a number that can be read, followed by unknown words with no digits. If it's tenfold out as it stands, it's dangerous, even in a unit that the page doesn't know, such as µL.
+- A unit may be spelled out, or written as "mls", "mgs", "hrs" or "mins", and one full stop after it is ignored. So is "/dose" or "per dose" where the question asks for one dose: in Tablets, Oral liquids, Injections and Doses by weight. The full stop may come before that or after it, but not inside a rate, as in "mL./hr".
+- The decimal mark is a point. "2,5" isn't guessed at, and like any typo that can't be read, it costs nothing. The exception is a number that can be read, followed by unknown words with no digits. If it's tenfold out as it stands, it's dangerous, even in a unit that the page doesn't know, such as µL. Otherwise, when the number was read and the words weren't, the nudge quotes those words.
 - A number is faulty rounding if the exact answer rounds to it, up or down and at any place. In the arithmetic, so is any result that's less than 3% out, since a factor may have been rounded, and any that's 10% out or more is at least a miscalculation.
 - A number that's out by seven times or more counts as a tenfold error, and by 700 to 1,500 times as a thousandfold slip.
 - The conversion card stays when all the help is gone, since tiles are picked from it. It's the same for every problem.

@@ -4,7 +4,7 @@ import ./rules/arithmetic { read_working }
 import ./rules/chain { Tile }
 import ./rules/drill { Drill, read_saved }
 import ./rules/facts { Fact }
-import ./rules/feedback { Feedback, on_arithmetic, on_setup, on_writing }
+import ./rules/feedback { Feedback, on_arithmetic, on_setup, on_typo, on_writing }
 import ./rules/problem { Kind }
 import ./rules/routes { missing_from, nearest_route }
 import ./rules/writing { answer_to_judge }
@@ -62,9 +62,7 @@ pub fn check_arithmetic(text: Str) {
 }
 
 pub fn check_writing(text: Str) {
-  answer = answer_to_judge(text, @problem.exact())
-    else return nudge("Write a decimal number and then its unit, such as 12.5 mg.")
-
+  answer = answer_to_judge(text, @problem) else return nudge(on_typo(text))
   slip = @saved.change(drill => drill.check_writing(answer))
   @last_feedback = slip.map(found => on_writing(found, answer, @problem))
 }

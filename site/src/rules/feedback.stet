@@ -7,7 +7,7 @@ import ./problem { Kind, Problem }
 import ./setup { Diagnosis }
 import ./slips { Slip }
 import ./worked { decade_of }
-import ./writing { Answer }
+import ./writing { Answer, number_and_words }
 
 // `slip` is none for a nudge that costs nothing, and `fact` is the one whose tiles are at fault.
 pub data Feedback { slip: Slip? = none, fact: Fact? = none, text: Text }
@@ -92,6 +92,13 @@ pub fn on_writing(slip: Slip, answer: Answer, problem: Problem) -> Feedback {
   }
 
   Feedback { slip, text }
+}
+
+// The nudge for a written answer that can't be read.
+pub fn on_typo(text: Str) -> Text {
+  how = "Write a decimal number and then its unit, such as 12.5 mg."
+  (_, words) = number_and_words(text) else return how
+  "“{words.trim()}” couldn't be read as a unit. {how}"
 }
 
 pub fn rounding_rule(kind: Kind) -> Str {

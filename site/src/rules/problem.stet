@@ -56,6 +56,8 @@ pub table Kind | title: Str        | goal: Goal | places: Places | container: Un
 
 pub Kind is Json
 
+pub fn Kind.asks_for_one_dose(self) -> Bool { self is :tablets | :liquid | :injection | :by_weight }
+
 // Every one of the facts is true, and `solution` is one of the chains that solve it. A saved
 // problem that breaks one of these claims can't be read, so it's never put in front of her.
 pub type Problem {

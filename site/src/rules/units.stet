@@ -39,14 +39,14 @@ pub fn Unit.in_terms_of(self, other: Unit) -> Fraction? {
 // Reads a unit that's in lower case, however it's usually spelled.
 pub table read_unit(word: Str) -> Unit? {
   "mcg" or "mcgs" or "microgram" or "micrograms" or "ug" or "µg" or "μg" => :mcg
-  "mg" or "milligram" or "milligrams"      => :mg
-  "g" or "gm" or "gram" or "grams"         => :g
-  "ml" or "milliliter" or "milliliters" or "millilitre" or "millilitres" or "cc" => :ml
+  "mg" or "mgs" or "milligram" or "milligrams" => :mg
+  "g" or "gm" or "gram" or "grams"             => :g
+  "ml" or "mls" or "milliliter" or "milliliters" or "millilitre" or "millilitres" or "cc" => :ml
   "l" or "liter" or "liters" or "litre" or "litres" => :liter
-  "min" or "minute"                        => :minute
-  "hr" or "h" or "hour"                    => :hour
-  "kg"                                     => :kg
-  "gtt" or "gtts" or "drop" or "drops"     => :drop
-  "tablet" or "tablets" or "tab" or "tabs" => :tablet
-  else                                     => none
+  "min" or "mins" or "minute" or "minutes"     => :minute
+  "hr" or "hrs" or "h" or "hour" or "hours"    => :hour
+  "kg"                                         => :kg
+  "gtt" or "gtts" or "drop" or "drops"         => :drop
+  "tablet" or "tablets" or "tab" or "tabs"     => :tablet
+  else                                         => none
 }

@@ -1,7 +1,7 @@
 // Judges the last stage of a problem, which is rounding the answer and writing it safely.
 import ./fraction { Fraction, Places }
 import ./numerals { Numeral, read_numeral }
-import ./problem { Goal }
+import ./problem { Goal, Problem }
 import ./size {
   is_a_rounding, is_near, is_tenfold_off, is_within_double, is_within_percent, near_miss_percent,
   rounding_stays_within_double, slip_of_size,
@@ -13,38 +13,61 @@ const number_characters = ascii_set("0123456789.,")
 
 pub data Answer { numeral: Numeral, unit: Unit? = none, per: Unit? = none, says_cc: Bool = false }
 
-fn number_and_words(text: Str) -> (Numeral, Text)? {
-  line = text.trim().lower_ascii().replace(" per ", "/")
+// The words are just as she typed them. Returns none if the number can't be read.
+pub fn number_and_words(text: Str) -> (Numeral, Str)? {
+  line = text.trim()
   number_end = line.bytes.skip(0, number_characters)
   (try read_numeral(line[..number_end]), line[number_end..])
 }
 
 // Reads an answer such as "2.5 mL" or "42 drops per minute".
-pub fn read_answer(text: Str) -> Answer? {
+pub fn read_answer(text: Str, is_one_dose: Bool = false) -> Answer? {
   (numeral, words) = try number_and_words(text)
   if words.is_empty() { return Answer { numeral } }
 
-  (top, bottom) = words.cut('/')
+  spelled = words.lower_ascii().replace(" per ", "/")
+  (top, bottom) = without_ending(spelled, is_one_dose).cut('/')
   per = if bottom is some(word) { some(try read_unit(word.trim())) } else { none }
   Answer { numeral, unit: try read_unit(top.trim()), per, says_cc: top.trim() == "cc" }
 }
 
+// One full stop is ignored, whether it comes before a "/dose" or after it.
+fn without_ending(words: Str, is_one_dose: Bool) -> Str {
+  if not is_one_dose { return without_stop(words) }
+  if words.ends_with(".") {
+    without_dose(without_stop(words))
+  } else {
+    without_stop(without_dose(words))
+  }
+}
+
+fn without_stop(words: Str) -> Str { words.strip_suffix(".") else words }
+
+fn without_dose(words: Str) -> Str {
+  (unit, per) = words.cut_last('/')
+  if per?.trim() == "dose" { unit.trim() } else { words }
+}
+
 // Returns none for a typo, which costs nothing. But words that can't be read mustn't hide a number
-// that's dangerous as it stands, as in "25 mls" for 2.5 mL, so that's returned without them.
-pub fn answer_to_judge(text: Str, exact: Fraction) -> Answer? {
-  claim if read_answer(text) is not none { result == read_answer(text) }
+// that's dangerous as it stands, as in "25 mills" for 2.5 mL, so that's returned without them.
+pub fn answer_to_judge(text: Str, problem: Problem) -> Answer? {
+  spec as_read = read_answer(text, is_one_dose: problem.kind.asks_for_one_dose())
+  claim if as_read is not none { result == as_read }
 
   // So a guess never passes, and is never a near miss.
-  claim if read_answer(text) is none and result is some(guess) {
-    not is_within_double(guess.numeral.value, exact)
+  claim if as_read is none and result is some(guess) {
+    not is_within_double(guess.numeral.value, problem.exact())
   }
 
-  if read_answer(text) is some(answer) { return answer }
+  if read_answer(text, is_one_dose: problem.kind.asks_for_one_dose()) is some(answer) {
+    return answer
+  }
+
   (numeral, words) = try number_and_words(text)
 
   // If more digits follow, as in "37/15 mL", the first number isn't her answer.
   if words.bytes.any(c => c.is_digit()) { return none }
-  if slip_of_size(numeral.value, exact) is none { return none }
+  if slip_of_size(numeral.value, problem.exact()) is none { return none }
   Answer { numeral }
 }
 

@@ -1,5 +1,5 @@
 import ./generate { generate }
-import ./problem { Kind, Problem }
+import ./problem { Kind }
 import ./samples { Thousandths, comes_from_rounding }
 import ./units { spellings_of }
 
@@ -121,7 +121,7 @@ fn ways_to_write(unit: Unit, kind: Kind) -> List<Text> {
 type Outcome = typo | right | wrong(Slip)
 
 fn outcome_of(number: Fraction, words: Str, problem: Problem) -> Outcome {
-  answer = answer_to_judge("{number.written(places: 6)} {words}", problem.exact()) else return :typo
+  answer = answer_to_judge("{number.written(places: 6)} {words}", problem) else return :typo
   :wrong(judge(answer, problem.exact(), problem.kind.goal, problem.kind.places) else return :right)
 }
 

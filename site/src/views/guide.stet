@@ -39,7 +39,7 @@ pub view Guide() {
 table method(stage: Stage) -> Str {
   :setup      => "Turn facts into tiles, and flip them until only the unit that you want is left. Any order and any true route will do. Some facts aren't needed."
   :arithmetic => "Multiply across the top and across the bottom, and divide once. Use paper or a calculator, and don't round on the way."
-  :writing    => "Round once, at the very end, with a half going up. Write the number so that it can't be misread, and add its unit."
+  :writing    => "Round once, at the very end, with a half going up. Write the number so that it can't be misread, and add its unit. “mls” or “hrs” will do, and so will “per dose” if you're asked for one dose."
 }
 
 table what_is_given(stage: Stage, help: Help) -> Str {
