@@ -96,6 +96,28 @@ test "a topic lasts until it's changed" {
   expect tab.is_visible("Problem 4 · Injections")
 }
 
+const topic_notice = "Your chosen topic starts with the next problem."
+
+test "a topic waits for the problem that she has worked on" {
+  tab = open_tab("/")
+  for step in ["Strength: 300 mg per tablet", "Flip 300 mg over 1 tablet", "Check the chain"] {
+    tab.click(step)
+  }
+
+  tab.type("Unrounded result", "3")
+  expect not tab.is_visible(topic_notice)
+  tab.type("Topic", "Gravity drips")
+  expect tab.is_visible("Problem 1 · Tablets") and tab.value("Unrounded result") == "3"
+  expect tab.is_visible(topic_notice)
+
+  tab.reload()
+  expect tab.is_visible("Problem 1 · Tablets") and tab.is_visible(topic_notice)
+  tab.click("Skip")
+  expect tab.is_visible("Problem 2 · Gravity drips") and not tab.is_visible(topic_notice)
+  tab.type("Topic", "Injections")
+  expect tab.is_visible("Problem 3 · Injections") and not tab.is_visible(topic_notice)
+}
+
 test "two tabs share one problem, and it counts once" {
   (first, second) = (open_tab("/"), open_tab("/"))
   second.click("Check the chain")
