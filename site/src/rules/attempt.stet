@@ -118,6 +118,16 @@ pub fn Attempt.has_passed(self, stage: Stage) -> Bool {
   Int(stage) < Int(current)
 }
 
+// Whether it's unfinished, and she has worked on it. She can only type once she has passed a stage.
+pub fn Attempt.has_work_to_lose(self) -> Bool {
+  spec dealt = @problem.solution[..tiles_given(@problem.solution, @effort(:setup).help)]
+  spec is_marked = any stage: Stage { @effort(stage).mark != :clean or @effort(stage).slips.size > 0 }
+  claim result == (@stage is not none and (@chain != dealt or is_marked or @has_passed(:setup)))
+
+  [setup, arithmetic, writing] = @efforts
+  not @is_finished() and self != Attempt(@problem, [setup.help, arithmetic.help, writing.help])
+}
+
 // With this and `flip_tile`, she can lay any chain of the problem's facts.
 pub fn Attempt.add_tile(edit self, fact: Fact) {
   claim if @stage == :setup and @problem.facts.has(fact) {

@@ -60,6 +60,12 @@ pub type Drill {
       Int((old @attempt).effort(stage).mark) <= Int(@attempt.effort(stage).mark)
     }
   }
+  // A change of topic never loses her work.
+  claim every method {
+    if @topic != old @topic and (old @attempt).has_work_to_lose() {
+      @attempt == old @attempt and @number == old @number
+    }
+  }
 
 pub Drill is Json
 

@@ -65,6 +65,27 @@ test "whatever she does, her work can be read back" (moves: List<Move>) {
   }
 }
 
+test "a topic replaces a problem just when it's as it was dealt, or finished" (
+  moves: List<Move>,
+  topic: Kind,
+  seed: Int,
+) {
+  var drill = Drill(), dealt = copy drill.attempt
+  for move in moves {
+    make(edit drill, move)
+    if move is :skip(_) { dealt = drill.attempt }
+
+    var chosen = copy drill
+    chosen.move_on(topic, seed)
+    expect chosen.topic == topic
+    if drill.attempt == dealt or drill.attempt.is_finished() {
+      expect chosen.number == drill.number + 1 and chosen.attempt.problem.kind == topic
+    } else {
+      expect chosen.number == drill.number and chosen.attempt == drill.attempt
+    }
+  }
+}
+
 fn helps(drill: Drill) -> List<Help> { Stage.all.map(stage => drill.attempt.effort(stage).help) }
 
 test "only the weak stage keeps its help" (seed: u32) {
