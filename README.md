@@ -53,7 +53,10 @@ The proofs reach the methods of `Attempt` and `Drill`, and cover calls that retu
 
 **No real medicine is named.** This is only tested. Names come from a fixed list of twelve, and each has to be two words from a short list of storybook ones. Every file that the page is built from in this project is searched for about 380 common generic and brand names, and for the endings of drug classes. Those were listed from memory and not from a register of medicines, so a rarer name in a sentence could get past. The twelve names haven't been checked against a register either. A nudge may quote your own words back to you, whatever they are.
 
-**"Skip" drops a problem without asking first,** though its marks still count. A reload drops typing that hasn't been checked.
+**Choosing a topic never loses work on an unfinished problem.**
+- Proved: the problem is kept exactly when it's unfinished, and its chain differs from the one that was dealt, or it has a slip, a request for help or a passed stage. Otherwise it's replaced at once, and counted as it would be by moving on. Either way the topic is saved.
+- Only tested: your typing and feedback stay too, the page says that the topic starts with the next problem, and that problem is of the topic.
+- "Skip" drops a problem without asking first, though its marks still count. A reload drops typing that hasn't been checked.
 
 **Saved work is checked as it's loaded.** If its problem fails the check above, or its chain has a tile that isn't one of the facts, or is past the setup without canceling, that problem is dropped along with its marks, and the next is dealt. Your earlier progress is kept, unless it can't be read either, and then the page starts afresh and tells you so. Work that was edited by hand and still passes is trusted, such as a changed mark, or a dose that was changed everywhere. It's only tested that honest work always loads, and that progress outlasts a refused problem. It's proved that "Start over" asks first, if pages behave as Stet's experimental model says.
 

@@ -118,6 +118,38 @@ test "a topic waits for the problem that she has worked on" {
   expect tab.is_visible("Problem 3 · Injections") and not tab.is_visible(topic_notice)
 }
 
+test "a topic waits for a tile that was laid, but not for one that was taken back" {
+  tab = open_tab("/")
+  tab.click("Weight: 56 kg")
+  tab.type("Topic", "Tablets")
+  expect tab.is_visible("Problem 1 · Tablets") and tab.is_visible(topic_notice)
+  tab.click("Remove 56 kg over 1")
+  tab.type("Topic", "Injections")
+  expect tab.is_visible("Problem 2 · Injections") and not tab.is_visible(topic_notice)
+}
+
+test "a topic leaves her answer and its feedback alone, and replaces a finished problem" {
+  tab = open_tab("/")
+  work_up_to_writing(tab)
+  enter(tab, "Your answer", "30 tablets")
+  tab.type("Topic", "Pump rates")
+  expect tab.value("Your answer") == "30 tablets" and tab.is_visible("Tenfold error")
+  enter(tab, "Your answer", "3 tablets")
+  tab.type("Topic", "A mix of topics")
+  expect tab.is_visible("Problem 2 · Oral liquids") and saved_drill(tab).before.finished == 1
+  expect saved_drill(tab).before.history[0].slips == [:tenfold]
+}
+
+test "a topic that's chosen in one tab keeps the work in another" {
+  (first, second) = (open_tab("/"), open_tab("/"))
+  first.click("Show me")
+  first.type("Unrounded result", "900/")
+  second.type("Topic", "Injections")
+  expect first.value("Unrounded result") == "900/" and first.is_visible(topic_notice)
+  first.click("Skip")
+  expect second.is_visible("Problem 2 · Injections")
+}
+
 test "two tabs share one problem, and it counts once" {
   (first, second) = (open_tab("/"), open_tab("/"))
   second.click("Check the chain")
@@ -188,7 +220,8 @@ test "a tenfold error brings all the help back, whatever she does after it" {
     tab.click("More help")
     tab.reload()
     if way_out == "Next problem" { enter(tab, "Your answer", "3 tablets") }
-    if way_out == "Topic" { tab.type("Topic", "Injections") } else { tab.click(way_out) }
+    if way_out == "Topic" { tab.type("Topic", "Injections") }
+    tab.click(if way_out == "Topic" { "Skip" } else { way_out })
     expect helps(tab) == ["On your own", "On your own", "Mostly worked"]
     tab.close()
   }
@@ -219,7 +252,9 @@ test "work that the first release saved is picked up where it was left" {
 test "a save from before close calls were counted loads whole, with none" {
   older = first_release_save.utf8_lossy().trim().replace(`"streak":0`, `"streak":1`)
   drill = read_saved(older) else panic("it's unreadable")
-  expect json.encode(drill) == older.replace(`"streak":1`, `"streak":1,"close_calls":0`)
+  expect json.encode(drill) == older
+    .replace(`"streak":1`, `"streak":1,"close_calls":0`)
+    .replace(`"number":3`, `"is_topic_waiting":false,"number":3`)
 }
 
 test "a saved problem that's refused doesn't take her progress with it" {

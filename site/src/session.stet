@@ -32,10 +32,19 @@ pub fn flip_tile(at: Size) { change(drill => drill.flip_tile(at)) }
 pub fn remove_tile(at: Size) { change(drill => drill.remove_tile(at)) }
 pub fn ask_for_help() { change(drill => drill.ask_for_help()) }
 
-pub fn move_on(topic: Kind?) {
-  seed = Random.below(1_000_000_000)
-  change(drill => drill.move_on(topic, seed))
+pub fn move_on() {
+  seed = new_seed()
+  change(drill => drill.move_on(seed))
 }
+
+// If her problem stays, so does the feedback on it.
+pub fn choose_topic(topic: Kind?) {
+  seed = new_seed()
+  @saved.change(drill => drill.choose_topic(topic, seed))
+  if not @drill.is_topic_waiting { @last_feedback = none }
+}
+
+fn new_seed() -> Int { Random.below(1_000_000_000) }
 
 pub fn start_over() { change(drill => drill = Drill()) }
 

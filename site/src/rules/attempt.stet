@@ -121,7 +121,10 @@ pub fn Attempt.has_passed(self, stage: Stage) -> Bool {
 // Whether it's unfinished, and she has worked on it. She can only type once she has passed a stage.
 pub fn Attempt.has_work_to_lose(self) -> Bool {
   spec dealt = @problem.solution[..tiles_given(@problem.solution, @effort(:setup).help)]
-  spec is_marked = any stage: Stage { @effort(stage).mark != :clean or @effort(stage).slips.size > 0 }
+  spec is_marked = any stage: Stage {
+    @effort(stage).mark != :clean or @effort(stage).slips.size > 0
+  }
+
   claim result == (@stage is not none and (@chain != dealt or is_marked or @has_passed(:setup)))
 
   [setup, arithmetic, writing] = @efforts

@@ -48,14 +48,16 @@ pub fn Progress.slip_counts(self) -> List<(Slip, Int)> {
 }
 
 // `before` is her progress when the problem was dealt, and `topic` is none for a mix of kinds.
+// A topic is waiting if she chose it after she had begun this problem.
 pub type Drill {
   pub readonly before: Progress = Progress {},
   pub readonly topic: Kind? = none,
+  pub readonly is_topic_waiting: Bool = false,
   pub readonly number: Int = 1,
   pub readonly attempt: Attempt,
 }
   // Moving on counts a problem's marks, and it's the only way to leave them behind.
-  claim every method except [move_on] {
+  claim every method except [move_on, choose_topic] {
     @before == old @before and @attempt.problem == (old @attempt).problem and every stage: Stage {
       Int((old @attempt).effort(stage).mark) <= Int(@attempt.effort(stage).mark)
     }
@@ -134,7 +136,7 @@ fn Drill.outcome(self) -> Outcome? {
 }
 
 // Moves on to a new problem, whether or not this one was finished.
-pub fn Drill.move_on(edit self, topic: Kind?, seed: Int) {
+pub fn Drill.move_on(edit self, seed: Int) {
   // Each stage's standing moves by that stage's own mark, if it moves at all.
   claim every stage: Stage {
     standing = (old @before).standing(stage)
@@ -155,7 +157,27 @@ pub fn Drill.move_on(edit self, topic: Kind?, seed: Int) {
   claim @before.finished
     == (old @before).finished + if (old @attempt).stage is none { 1 } else { 0 }
 
+  claim @topic == old @topic and not @is_topic_waiting
+
   before = @progress()
-  kind = kind_after(@number, topic)
-  self = Drill { before, topic, number: @number + 1, attempt: deal(before, kind, seed) }
+  attempt = deal(before, kind_after(@number, @topic), seed)
+  self = Drill { before, topic: @topic, is_topic_waiting: false, number: @number + 1, attempt }
+}
+
+spec fn moved_on(drill: Drill, seed: Int) -> Drill {
+  var next = copy drill
+  next.move_on(seed)
+  next
+}
+
+pub fn Drill.choose_topic(edit self, topic: Kind?, seed: Int) {
+  claim self
+    == if (old @attempt).has_work_to_lose() {
+      Drill { ..old self, topic, is_topic_waiting: true }
+    } else {
+      moved_on(Drill { ..old self, topic }, seed)
+    }
+
+  @topic = topic
+  if @attempt.has_work_to_lose() { @is_topic_waiting = true } else { @move_on(seed) }
 }

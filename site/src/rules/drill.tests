@@ -51,7 +51,7 @@ fn make(edit drill: Drill, move: Move) {
       _ = drill.attempt.check_writing(answer)
     }
     :ask => drill.attempt.ask_for_help()
-    :skip(seed) => drill.move_on(none, seed)
+    :skip(seed) => drill.move_on(seed)
   }
 }
 
@@ -76,7 +76,7 @@ test "a topic replaces a problem just when it's as it was dealt, or finished" (
     if move is :skip(_) { dealt = drill.attempt }
 
     var chosen = copy drill
-    chosen.move_on(topic, seed)
+    chosen.choose_topic(topic, seed)
     expect chosen.topic == topic
     if drill.attempt == dealt or drill.attempt.is_finished() {
       expect chosen.number == drill.number + 1 and chosen.attempt.problem.kind == topic
@@ -94,7 +94,7 @@ test "only the weak stage keeps its help" (seed: u32) {
     set_up(edit drill.attempt)
     multiply(edit drill.attempt, off_by: 2)
     finish(edit drill.attempt)
-    drill.move_on(none, Int(seed) + round)
+    drill.move_on(Int(seed) + round)
   }
 
   expect helps(drill) == [:alone, :mostly_worked, :alone]
@@ -110,7 +110,7 @@ test "the answer that the page shows is always one that it accepts" (kind: Kind,
 
 test "skipping earns nothing" {
   var drill = Drill()
-  for seed in 0..5 { drill.move_on(none, seed) }
+  for seed in 0..5 { drill.move_on(seed) }
   expect drill.progress() == Progress {}
 }
 
@@ -118,7 +118,7 @@ test "a mix goes through every kind, and only recent problems are kept" {
   var drill = Drill()
   for seed in 0..32 {
     finish(edit drill.attempt)
-    drill.move_on(none, seed)
+    drill.move_on(seed)
   }
 
   progress = drill.progress()

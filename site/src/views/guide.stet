@@ -33,6 +33,12 @@ pub view Guide() {
         "If a stage has a near miss or a request for help in {close_calls_to_fall_back} problems running, one step of its help comes back, and your streak starts again."
       </p>
     </section>
+    <section class="sheet">
+      <h2>"Moving on"</h2>
+      <p>
+        "If you've begun a problem, a new topic starts with the next one. “Skip” drops the problem at once, and its marks still count. Your work is saved in this browser, apart from typing that you haven't checked."
+      </p>
+    </section>
   </div>
 }
 

@@ -6,7 +6,11 @@
 }
 
 header { grid-column: 1 / -1; display: flex; align-items: end; justify-content: space-between; gap: 1.5rem }
-.controls { display: flex; flex: none; gap: 0.5rem }
+.controls { display: grid; flex: none; grid-template-columns: auto auto; column-gap: 0.5rem }
+
+/* This wraps to the controls' width, and takes no room while it's empty. */
+.controls p { grid-column: 1 / -1; contain: inline-size; margin: 0; font-size: 0.85rem; color: var(--primary-text) }
+.controls span { display: block; margin-top: 0.35rem; line-height: 1.3 }
 select { width: 11.5rem }
 select, button { border: 1px solid var(--input); background-color: var(--paper) }
 h1 { outline: none; scroll-margin-top: 10rem }

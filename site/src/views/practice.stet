@@ -17,6 +17,9 @@ pub view Practice() {
       <div class="controls">
         <TopicPicker/>
         <button disabled={session.attempt.is_finished()} on.click={next_problem()}>"Skip"</button>
+        <p role="status">
+          if session.drill.is_topic_waiting { <span>"Your chosen topic starts with the next problem."</span> }
+        </p>
       </div>
     </header>
     <Sources problem={session.problem}/>
@@ -31,7 +34,7 @@ pub view Practice() {
 }
 
 fn next_problem() {
-  session.move_on(session.drill.topic)
+  session.move_on()
   Window.focus("question")
 }
 
@@ -39,7 +42,7 @@ view TopicPicker() {
   <select
     aria-label="Topic"
     value={Text(session.drill.topic?.name else "mix")}
-    on.change={session.move_on(Kind.from_name(value))}
+    on.change={session.choose_topic(Kind.from_name(value))}
   >
     <option value="mix">"A mix of topics"</option>
     for kind in Kind.all { <option value={kind.name}>{kind.title}</option> }
