@@ -58,7 +58,7 @@ The proofs reach the methods of `Attempt` and `Drill`, and cover calls that retu
 - Only tested: your typing and feedback stay too, the page says that the topic starts with the next problem, and that problem is of the topic.
 - "Skip" drops a problem without asking first, though its marks still count. A reload drops typing that hasn't been checked.
 
-**Saved work is checked as it's loaded.** If its problem fails the check above, or its chain has a tile that isn't one of the facts, or is past the setup without canceling, that problem is dropped along with its marks, and the next is dealt. Your earlier progress is kept, unless it can't be read either, and then the page starts afresh and tells you so. Work that was edited by hand and still passes is trusted, such as a changed mark, or a dose that was changed everywhere. It's only tested that honest work always loads, and that progress outlasts a refused problem. It's proved that "Start over" asks first, if pages behave as Stet's experimental model says.
+**Saved work is checked as it's loaded.** If its problem fails the check above, or its chain has a tile that isn't one of the facts, or is past the setup without canceling, that problem is dropped along with its marks, and the next is dealt. Your earlier progress is kept, unless it can't be read either, and then the page starts afresh and tells you so. Work that was edited by hand and still passes is trusted, such as a changed mark, or a dose that was changed everywhere. It's only tested that honest work always loads, that progress outlasts a refused problem, and that you're told of a fresh start, but not on a first visit. It's proved that "Start over" asks first, if pages behave as Stet's experimental model says.
 
 ## Choices where the brief is silent
 

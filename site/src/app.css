@@ -26,3 +26,4 @@ header {
 
 footer { text-align: center; font-size: 0.82rem; color: var(--muted-foreground) }
 main :global([role="tabpanel"]) { margin: 0; padding: 0 }
+.alert { margin: 0 0 1rem }

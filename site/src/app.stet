@@ -33,6 +33,11 @@ view Page() {
       </tabs.Tabs>
     </header>
     <main>
+      if session.has_lost_progress {
+        <p class="alert warning" role="alert">
+          "Your saved progress couldn't be read, so you're starting afresh."
+        </p>
+      }
       <tabs.Panel id="screens">
         // This is only hidden, so that a half-typed answer is still there when she comes back.
         <div hidden={@screen != :practice}><Practice/></div>

@@ -162,11 +162,24 @@ test "two tabs share one problem, and it counts once" {
   expect second.texts(css(".debrief b")) == ["Mostly worked", "Partly worked", "Partly worked"]
 }
 
-test "saved work that's damaged gives a fresh start" {
-  tab = open_blank_tab()
-  tab.store(:local, "drill", `{"attempt": 3}`)
-  tab.visit("/")
-  expect tab.is_visible("Problem 1 · Tablets")
+const loss_notice = "Your saved progress couldn't be read, so you're starting afresh."
+
+test "saved work that's damaged gives a fresh start, and she's told" {
+  bad_progress = first_release_save.utf8_lossy().replace(`"streak":0`, `"streak":9`)
+  for text in [`{"attempt": 3}`, "not a save", "", bad_progress] {
+    tab = open_blank_tab()
+    tab.store(:local, "drill", text)
+    tab.visit("/")
+    expect tab.is_visible("Problem 1 · Tablets") and tab.is_visible(loss_notice)
+    tab.click("Show me")
+    tab.reload()
+    expect tab.is_visible("Check the result") and not tab.is_visible(loss_notice)
+    tab.close()
+  }
+}
+
+test "a first visit says nothing of lost progress" {
+  expect not open_tab("/").is_visible(loss_notice)
 }
 
 // Opens the page on the first problem, with one piece of its saved text changed throughout.
@@ -262,6 +275,7 @@ test "a saved problem that's refused doesn't take her progress with it" {
   tab.store(:local, "drill", first_release_save.utf8_lossy().replace(`:2.2`, `:2.3`))
   tab.visit("/")
   expect tab.is_visible("Check the chain") and tab.is_visible("1 kg = 2.2 lb")
+  expect not tab.is_visible(loss_notice)
   expect helps(tab) == ["Partly worked", "Partly worked", "Partly worked"]
 
   // The problem that she works on is the one that she was shown.

@@ -15,6 +15,9 @@ pub var last_feedback: Feedback? = none
 live saved =
   storage.slot("drill", Drill(), from_text: read_saved, on.outside_change: @last_feedback = none)
 
+// This is true until she makes a change, which is saved in place of what couldn't be read.
+pub live has_lost_progress = @saved.is_unreadable
+
 pub live drill = @saved.value
 pub live attempt = @drill.attempt
 pub live progress = @drill.progress()
