@@ -334,6 +334,20 @@ test "every screen fits a small phone, and feedback comes into view" {
   }
 }
 
+test "a huge thousandfold slip, or a long word that's quoted, fits a small phone" {
+  set_time_limit(120s)
+  tab = open_tab("/")
+  tab.resize(340, 640)
+  for step in ["Strength: 300 mg per tablet", "Flip 300 mg over 1 tablet"] { tab.click(step) }
+  for _ in 0..12 { tab.click("Conversion: 1 L = 1,000 mL") }
+  tab.click("Check the chain")
+  expect tab.has_text(css(".note"), "be 1{",000".repeat(12)} times too small")
+  expect not tab.overflows_horizontally(css("html"))
+  for _ in 0..2 { tab.click("Show me") }
+  enter(tab, "Your answer", "3{"W".repeat(29)}")
+  expect tab.has_text(css(".note"), "WWW") and not tab.overflows_horizontally(css("html"))
+}
+
 test "random clicking and typing never breaks the page" {
   set_time_limit(120s)
   open_tab("/").run_random_steps(200)

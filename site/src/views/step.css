@@ -50,7 +50,7 @@ h2 { flex: 1; margin: 0; font-size: 1.2rem; letter-spacing: 0; color: inherit }
 .note[data-mark="mistake"] { --tone: var(--caution) }
 .note[data-mark="dangerous"] { --tone: var(--harm); border: 2px solid var(--tone) }
 .note strong { color: var(--tone) }
-.note p { margin: 0 }
+.note p { margin: 0; overflow-wrap: anywhere }
 
 @media (max-width: 58rem) {
   .step { gap: 0.5rem; padding: 0.7rem 0.8rem; font-size: 0.92rem }
