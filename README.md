@@ -35,11 +35,11 @@ The proofs reach the methods of `Attempt` and `Drill`, and cover calls that retu
 - Only tested: that a well-written number is read and counts as plain, splitting what was typed into numbers and units, the units' spellings, printing numbers, and which unit and how many places each topic asks for.
 
 **A tenfold error is never a near miss.**
-- Proved: once it's been read, a result or an answer that's at least ten times too large or small is marked dangerous, and the stage isn't passed. A wrong unit is counted in the size, so that 2.5 L is 2,500 mL and 1 kg is a million mg. If it measures something else, the number is judged as it stands, so "42 mL/min" for 42 gtt/min is an ordinary mistake.
+- Proved: once it's been read, a result or an answer that's at least ten times too large or small is marked dangerous, and the stage isn't passed. A wrong unit is counted in the size, so that 2.5 L is 2,500 mL and 1 kg is a million mg. If it measures something else, the number is judged as it stands.
 - Proved: a wrong chain is a thousandfold slip, and dangerous, exactly when adding, removing or flipping metric tiles (g to mg, mg to mcg, L to mL) would make it right, and its number is at least 1,000 times out. Every other wrong chain is an ordinary mistake, however far out it is. The advice gives the true size and direction, and says to flip a conversion that's upside down, which is only tested.
 - Proved: a stage's mark never gets better within a problem, whether a right answer, a near miss or a request for help comes next. A stage that's marked dangerous has all its help back in the next problem, even after a skip.
 - Proved: whatever is called a near miss is less than 10% from the exact answer, and a wrong chain is never one.
-- Only tested: no spelling that the page reads hides a slipped point, or a unit of the wrong size.
+- Only tested: no spelling that the page reads hides a slipped point, or a unit of the wrong size. A unit that measures something else, as in "42 mL/min" for 42 gtt/min, is an ordinary mistake.
 - Only tested: a number that's tenfold out is dangerous even if the words after it can't be read, as in "25 mills". "25. mL" and "25 mL q4h" are typos, which cost nothing and never pass.
 
 **Help is withdrawn gradually, and separately for each stage.**
@@ -54,8 +54,8 @@ The proofs reach the methods of `Attempt` and `Drill`, and cover calls that retu
 **No real medicine is named.** This is only tested. Names come from a fixed list of twelve, and each has to be two words from a short list of storybook ones. Every file that the page is built from in this project is searched for about 380 common generic and brand names, and for the endings of drug classes. Those were listed from memory and not from a register of medicines, so a rarer name in a sentence could get past. The twelve names haven't been checked against a register either. A nudge may quote your own words back to you, whatever they are.
 
 **Choosing a topic never loses work on an unfinished problem.**
-- Proved: the problem is kept exactly when it's unfinished, and its chain differs from the one that was dealt, or it has a slip, a request for help or a passed stage. Otherwise it's replaced at once, and counted as it would be by moving on. Either way the topic is saved.
-- Only tested: your typing and feedback stay too, the page says that the topic starts with the next problem, and that problem is of the topic.
+- Proved: the problem is kept exactly when it's unfinished, and its chain differs from the one that was dealt, or it has a slip, a request for help or a passed stage. Otherwise it's replaced at once, and counted as it would be by moving on.
+- Only tested: your typing and feedback stay too, the topic is saved, the page says that it starts with the next problem, and that problem is of the topic.
 - "Skip" drops a problem without asking first, though its marks still count. A reload drops typing that hasn't been checked.
 
 **Saved work is checked as it's loaded.** If its problem fails the check above, or its chain has a tile that isn't one of the facts, or is past the setup without canceling, that problem is dropped along with its marks, and the next is dealt. Your earlier progress is kept, unless it can't be read either, and then the page starts afresh and tells you so. Work that was edited by hand and still passes is trusted, such as a changed mark, or a dose that was changed everywhere. It's only tested that honest work always loads, that progress outlasts a refused problem, and that you're told of a fresh start, but not on a first visit. It's proved that "Start over" asks first, if pages behave as Stet's experimental model says.

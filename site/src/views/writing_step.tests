@@ -40,6 +40,7 @@ test "each slip in an answer is named" {
     ("42.0 gtt/min", "Needless zero", "Mistake", "read as 50"),
     ("42", "No unit", "Mistake", "its unit"),
     ("42 mL/hr", "Wrong unit", "Mistake", "asks for gtt/min"),
+    ("42 mL/min", "Wrong unit", "Mistake", "asks for gtt/min"),
     ("24 gtt/min", "Wrong number", "Mistake", "41.6666…"),
   ] {
     enter(tab, "Your answer", answer)
@@ -120,7 +121,17 @@ test "a slipped point is dangerous, whatever words follow it" {
 
 test "a typo costs nothing, unless its number is clearly dangerous" {
   tab = open_at_writing(liquid(), help: :mostly_worked)
-  for text in ["", "2.5 mk", "2.4 mk", "2,5 mL", "0 .25 mL", "37/15 mL", "370 mg/150 = 2.5 mL"] {
+  for text in [
+    "",
+    "2.5 mk",
+    "2.4 mk",
+    "2,5 mL",
+    "0 .25 mL",
+    "37/15 mL",
+    "370 mg/150 = 2.5 mL",
+    "25. mL",
+    "25 mL q4h",
+  ] {
     enter(tab, "Your answer", text)
     expect tab.count(css(".note")) == 1 and tab.count(css(".note .badge")) == 0
   }
