@@ -18,7 +18,9 @@ pub view Practice() {
         <TopicPicker/>
         <button disabled={session.attempt.is_finished()} on.click={next_problem()}>"Skip"</button>
         <p role="status">
-          if session.drill.is_topic_waiting { <span>"Your chosen topic starts with the next problem."</span> }
+          if session.drill.is_topic_waiting {
+            <span>"Your chosen topic starts with the next problem."</span>
+          }
         </p>
       </div>
     </header>
