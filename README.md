@@ -8,12 +8,17 @@ Each problem has an order, a label and a conversion card, and is worked in three
 2. **Arithmetic.** Multiply out your chain. Enter a fraction, or a decimal with a place to spare.
 3. **Writing.** Round once, and write the answer with its unit, a leading zero and no trailing one.
 
-Each stage has its own help, which goes from mostly worked to partly worked, to hints, to none. There are eight topics, from tablets to mcg/kg/min. Your progress and the problem that you're on are saved in the browser.
+There are eight topics, from tablets to mcg/kg/min. Each stage of each topic has its own help, which goes from mostly worked to partly worked, to hints, to none. A topic that goes wrong comes back for review. Your progress and the problem that you're on are saved in the browser.
 
     stet run --watch    # serves it at http://127.0.0.1:8080, and needs Node 22.15 or later
     stet test           # some of the tests need Chromium
     stet prove
     stet release        # writes the site to site/dist
+
+## Questions for the owner
+
+- **Does "Show me" end the help that follows a dangerous error?** It does here, since the page has always counted a stage that was shown as passed. It still brings back a step of the topic's own help, and makes the topic due.
+- **Is "without another dangerous error in it" about the stage, or the whole problem?** Here it's the stage, since one stage's mark never moves another's help.
 
 ## The rules that it keeps
 
@@ -42,12 +47,25 @@ The proofs reach the methods of `Attempt` and `Drill`, and cover calls that retu
 - Only tested: no spelling that the page reads hides a slipped point, or a unit of the wrong size. A unit that measures something else, as in "42 mL/min" for 42 gtt/min, is an ordinary mistake.
 - Only tested: a number that's tenfold out is dangerous even if the words after it can't be read, as in "25 mills". "25. mL" and "25 mL q4h" are typos, which cost nothing and never pass.
 
-**Help is withdrawn gradually, and separately for each stage.**
+**Help is withdrawn gradually, and separately for each stage of each topic.** Here "running" and "the next problem" mean that topic's problems, whatever comes between.
+- A mark in one topic never moves another topic's standing.
 - Proved: a stage loses one step of help at a time, and only by being right first time twice running. A single near miss in between keeps your streak. One stage's mark never moves another's help.
 - Proved: every slip and request for help reaches its own stage's mark, and right work leaves the mark alone.
 - Proved: an ordinary mistake or "Show me" brings back one step for the next problem, if there's one to bring back. So does a near miss or "More help" in two problems running, in any combination, and then that count and your streak start again. Being right first time brings back none, and nor does a single near miss or "More help".
 - Proved: any other mark restarts that count, and a stage that's left unfinished and unmarked leaves it alone. It's only tested that the count outlasts a reload, and is zero in older saves.
 - Only tested: what each step shows.
+
+**A dangerous error follows you.**
+- It resets that stage in its own topic, and every problem of any topic is dealt with that stage mostly worked, until you pass the stage in a later problem without another. No skip, change of topic or reload gets you out of that.
+- Where that's more help than the topic's own, the page says why, being right first time leaves the stage's standing as it was, and any other mark counts as usual.
+
+**Weak topics come back, and none is left out.**
+- Any mark but "Right first time" makes a topic due, even after a skip. It stays due until you finish two of its problems running with every stage right first time. A problem that's left unfinished and unmarked changes nothing.
+- In the mix, an even-numbered problem is a review if a topic is due, other than the one just left. It's of the one with the most help, and a tie goes to the one that you've gone longest without. Any other problem is of the topic that you've gone longest without.
+- In the mix, no topic comes twice running, and any 16 problems running include all eight.
+- Progress shows each topic's help and whether it's due, and lists your requests for help with your slips.
+
+**Earlier saves load whole.** Every topic takes the three saved standings. None is due from earlier problems, and only the current problem's topic counts as dealt.
 
 **Slips are told apart.** An inverted factor, an irrelevant fact, a thousandfold slip, faulty rounding and a dozen others each get their own name and advice. An ordinary mistake in a chain is named by comparing it with the valid route that it's closest to. This is only tested, apart from which chains are thousandfold slips, and the sizes at which a number's error becomes tenfold or thousandfold, which are proved.
 
