@@ -2,7 +2,9 @@ import json
 import test_tabs { BrowserTab, css, open_blank_tab, open_tab, wait }
 import ./rules/drill { Drill, read_saved }
 import ./rules/samples { sevenths }
-import ./scenes { enter, open_on }
+import ./rules/support { Standing }
+import ./rules/topic { Topic }
+import ./scenes { enter, helps, open_on, saved_drill, solve, work_up_to_writing }
 
 with test_tabs
 
@@ -14,36 +16,10 @@ test "the first visit opens on a short problem, with its facts where they belong
   expect tab.count(css(".conversions .fact")) == 5
 }
 
-fn saved_drill(tab: BrowserTab) -> Drill {
-  json.try_decode<Drill>(tab.stored(:local, "drill") else "") else Drill()
-}
-
-// Works whatever problem is showing, after first entering `wrong_result` if there is one.
-fn solve(tab: BrowserTab, wrong_result: Str? = none) {
-  work_up_to_writing(tab, wrong_result: wrong_result)
-  enter(tab, "Your answer", saved_drill(tab).attempt.problem.answer())
-}
-
-fn work_up_to_writing(tab: BrowserTab, wrong_result: Str? = none) {
-  attempt = saved_drill(tab).attempt
-  for tile in attempt.problem.solution[attempt.chain.size..] {
-    fact = tile.fact
-    tab.click("{fact.role.caption}: {fact.written()}")
-    if tile.is_flipped {
-      tab.click("Flip {fact.top.written()} over {fact.bottom.written()}")
-    }
-  }
-
-  tab.click("Check the chain")
-  if wrong_result is some(wrong) { enter(tab, "Unrounded result", wrong) }
-  enter(tab, "Unrounded result", attempt.problem.exact().cut_to(4).written())
-}
-
-fn helps(tab: BrowserTab) -> List<Text> { tab.texts(css(".gauge")) }
-
 test "help fades until she works from the label alone, and comes back for just one stage" {
   set_time_limit(120s)
   tab = open_tab("/")
+  tab.type("Topic", "Tablets")
   for level in ["Mostly worked", "Partly worked", "Hints only"] {
     for news in ["1 more right to move up", "You need less help now"] {
       expect helps(tab) == [level, level, level]
@@ -61,11 +37,13 @@ test "help fades until she works from the label alone, and comes back for just o
   expect helps(tab) == ["On your own", "Mostly worked", "On your own"]
 }
 
-test "a near miss and then a request for help bring a step back, across a skip and a reload" {
+test "a near miss and then a request for help bring a step back, whatever comes between" {
   tab = open_on(sevenths())
   work_up_to_writing(tab)
   for answer in ["6.5 mL", "6.4 mL"] { enter(tab, "Your answer", answer) }
-  tab.click("Next problem")
+  tab.type("Topic", "Tablets")
+  solve(tab)
+  tab.type("Topic", "Oral liquids")
   expect helps(tab) == ["On your own", "On your own", "On your own"]
   tab.click("Skip")
   tab.reload()
@@ -156,8 +134,8 @@ test "two tabs share one problem, and it counts once" {
   expect second.is_visible("Missing link")
   solve(first)
   expect not second.is_visible("Missing link")
-  second.click("Next problem")
-  expect first.is_visible("Problem 2 · Oral liquids")
+  second.type("Topic", "Tablets")
+  expect first.is_visible("Problem 2 · Tablets")
   solve(first)
   expect second.texts(css(".debrief b")) == ["Mostly worked", "Partly worked", "Partly worked"]
 }
@@ -265,9 +243,13 @@ test "work that the first release saved is picked up where it was left" {
 test "a save from before close calls were counted loads whole, with none" {
   older = first_release_save.utf8_lossy().trim().replace(`"streak":0`, `"streak":1`)
   drill = read_saved(older) else panic("it's unreadable")
-  expect json.encode(drill) == older
-    .replace(`"streak":1`, `"streak":1,"close_calls":0`)
-    .replace(`"number":3`, `"is_topic_waiting":false,"number":3`)
+  standing = Standing { help: :partly_worked, streak: 1, close_calls: 0 }
+  expect drill.before.topics.all(topic => topic == Topic { standings: [standing; 3] })
+  expect drill.before.finished == 2 and drill.before.dangers == [false; 3]
+  expect drill.number == 3 and drill.topic == :dose_rate and not drill.is_topic_waiting
+  expect older.contains(`"history":` + json.encode(drill.before.history))
+  expect older.contains(`"attempt":` + json.encode(drill.attempt))
+  expect read_saved(json.encode(drill)) == drill
 }
 
 test "a saved problem that's refused doesn't take her progress with it" {

@@ -8,7 +8,8 @@ import ./medicines { Medicine }
 import ./problem { Kind }
 import ./setup { Diagnosis }
 import ./slips { Slip }
-import ./support { Stage, Standing }
+import ./support { Help, Stage, Standing }
+import ./topic { Topic }
 import ./writing { Answer }
 
 // Only this many problems are remembered, so that old slips stop counting.
@@ -26,19 +27,40 @@ pub data Outcome is Json {
   slips: List<Slip>,
 }
 
-pub data Progress is Json {
+// `topics` has an entry for each kind of problem. `dangers` has one for each stage, which is true
+// while a dangerous error in that stage is following her.
+pub data Progress {
+  topics: [Topic; 8] = [Topic {}; 8],
+  dangers: [Bool; 3] = [false; 3],
+  finished: Int = 0,
+  history: List<Outcome> = [],
+}
+
+pub Progress is Json {
+  version = 2
+
+  fn upgrade(take old: ProgressV1) -> Progress {
+    topic = Topic { standings: old.standings }
+    Progress { topics: [topic; 8], finished: old.finished, history: old.history }
+  }
+}
+
+// This is how progress was saved when all the topics shared their help.
+data ProgressV1 {
   standings: [Standing; 3] = [Standing {}, Standing {}, Standing {}],
   finished: Int = 0,
   history: List<Outcome> = [],
 }
 
-pub fn Progress.standing(self, stage: Stage) -> Standing { @standings[Int(stage)] }
+pub ProgressV1 is Json
 
-// A stage is weak if none has more help than it does, and another has less.
-pub fn Progress.is_weak(self, stage: Stage) -> Bool {
-  level = Int(@standing(stage).help)
-  @standings.all(other => Int(other.help) >= level)
-    and @standings.any(other => Int(other.help) > level)
+pub fn Progress.topic(self, kind: Kind) -> Topic { @topics[Int(kind)] }
+
+pub fn Progress.has_danger(self, stage: Stage) -> Bool { @dangers[Int(stage)] }
+
+// The help that a problem is dealt with.
+fn Progress.help_for(self, kind: Kind, stage: Stage) -> Help {
+  if @has_danger(stage) { :mostly_worked } else { @topic(kind).standing(stage).help }
 }
 
 // How many of the recent problems had each slip, with the commonest first.
@@ -69,12 +91,13 @@ pub type Drill {
     }
   }
 
-pub Drill is Json
+pub Drill is Json { is_saved = true }
 
 pub fn Drill.new() -> Drill { Drill { attempt: deal(Progress {}, :tablets, first_seed) } }
 
 // What's left of saved work without its problem.
-data Remains is Json { before: Progress, topic: Kind?, number: Int }
+data Remains { before: Progress, topic: Kind?, number: Int }
+Remains is Json { is_saved = true }
 
 // A saved problem that's refused is skipped, marks and all, so that it doesn't cost her the rest.
 pub fn read_saved(text: Str) -> Drill? {
@@ -92,8 +115,11 @@ fn kind_after(number: Int, topic: Kind?) -> Kind {
 }
 
 fn deal(progress: Progress, kind: Kind, seed: Int) -> Attempt {
-  [setup, arithmetic, writing] = progress.standings
-  Attempt(generate(kind, seed), [setup.help, arithmetic.help, writing.help])
+  Attempt(generate(kind, seed), [
+    progress.help_for(kind, :setup),
+    progress.help_for(kind, :arithmetic),
+    progress.help_for(kind, :writing),
+  ])
 }
 
 // Other modules work on the attempt only through these, so they can't swap it for another.
@@ -108,10 +134,23 @@ pub fn Drill.check_arithmetic(edit self, working: Working) -> Verdict {
   @attempt.check_arithmetic(working)
 }
 
-// A stage that she hasn't finished earns nothing, but a slip in it still counts.
+// Whether a dangerous error got this stage dealt with more help than the topic's own.
+pub fn Drill.has_extra_help(self, stage: Stage) -> Bool {
+  kind = @attempt.problem.kind
+  @before.help_for(kind, stage) != @before.topic(kind).standing(stage).help
+}
+
+// A stage earns nothing if it's unfinished or had extra help, but a slip in it still counts.
 fn Drill.standing(self, stage: Stage) -> Standing {
-  (standing, mark) = (@before.standing(stage), @attempt.effort(stage).mark)
-  if @attempt.has_passed(stage) or mark != :clean { standing.after(mark) } else { standing }
+  standing = @before.topic(@attempt.problem.kind).standing(stage)
+  mark = @attempt.effort(stage).mark
+  can_earn = @attempt.has_passed(stage) and not @has_extra_help(stage)
+  if can_earn or mark != :clean { standing.after(mark) } else { standing }
+}
+
+fn Drill.has_danger(self, stage: Stage) -> Bool {
+  @attempt.effort(stage).mark == :dangerous
+    or (@before.has_danger(stage) and not @attempt.has_passed(stage))
 }
 
 // Her progress, with the current problem counted as far as it has gone.
@@ -119,8 +158,14 @@ pub fn Drill.progress(self) -> Progress {
   var history = @before.history
   if @outcome() is some(outcome) { history.insert(0, outcome) }
   if history.size > history_size { history.truncate(history_size) }
-  Progress {
+  var topics = @before.topics
+  topics[Int(@attempt.problem.kind)] = Topic {
     standings: [@standing(:setup), @standing(:arithmetic), @standing(:writing)],
+  }
+
+  Progress {
+    topics,
+    dangers: [@has_danger(:setup), @has_danger(:arithmetic), @has_danger(:writing)],
     finished: @before.finished + if @attempt.is_finished() { 1 } else { 0 },
     history,
   }
@@ -137,15 +182,37 @@ fn Drill.outcome(self) -> Outcome? {
 
 // Moves on to a new problem, whether or not this one was finished.
 pub fn Drill.move_on(edit self, seed: Int) {
-  // Each stage's standing moves by that stage's own mark, if it moves at all.
-  claim every stage: Stage {
-    standing = (old @before).standing(stage)
-    mark = (old @attempt).effort(stage).mark
-    is_untried = mark == :clean and not (old @attempt).has_passed(stage)
-    @before.standing(stage) == if is_untried { standing } else { standing.after(mark) }
+  spec left = (old @attempt).problem.kind
+
+  // A mark in one topic never moves another topic's standing.
+  claim every kind: Kind {
+    kind == left or @before.topic(kind) == (old @before).topic(kind)
   }
 
-  claim every stage: Stage { @attempt.effort(stage).help == @before.standing(stage).help }
+  // Each stage's standing moves by that stage's own mark, if it moves at all.
+  claim every stage: Stage {
+    standing = (old @before).topic(left).standing(stage)
+    mark = (old @attempt).effort(stage).mark
+    had_extra_help = (old @before).has_danger(stage) and standing.help != :mostly_worked
+    is_uncounted = mark == :clean and (had_extra_help or not (old @attempt).has_passed(stage))
+    @before.topic(left).standing(stage)
+      == if is_uncounted { standing } else { standing.after(mark) }
+  }
+
+  // A dangerous error follows her until she passes that stage without another.
+  claim every stage: Stage {
+    @before.has_danger(stage)
+      == if (old @attempt).effort(stage).mark == :dangerous {
+        true
+      } else {
+        (old @before).has_danger(stage) and not (old @attempt).has_passed(stage)
+      }
+  }
+
+  claim every stage: Stage {
+    own = @before.topic(@attempt.problem.kind).standing(stage).help
+    @attempt.effort(stage).help == if @before.has_danger(stage) { :mostly_worked } else { own }
+  }
 
   // Skipping the problem is no way out of a dangerous error.
   claim every stage: Stage {

@@ -1,13 +1,14 @@
 import ./arithmetic { Working }
 import ./fraction { Fraction }
-import ./support { Help }
 import ./writing { read_answer }
 
-// Her standing in each stage is the help that the attempt has.
+// Her standing in each stage of every topic is the help that the attempt has.
 pub fn drill_on(attempt: Attempt) -> Drill {
   var before = Progress {}
   for stage in Stage.all {
-    before.standings[Int(stage)].help = attempt.effort(stage).help
+    for edit topic in before.topics {
+      topic.standings[Int(stage)].help = attempt.effort(stage).help
+    }
   }
 
   Drill { before, attempt }
@@ -89,7 +90,7 @@ test "a topic replaces a problem just when it's as it was dealt, or finished" (
 fn helps(drill: Drill) -> List<Help> { Stage.all.map(stage => drill.attempt.effort(stage).help) }
 
 test "only the weak stage keeps its help" (seed: u32) {
-  var drill = Drill()
+  var drill = Drill { ..Drill(), topic: :tablets }
   for round in 0..6 {
     set_up(edit drill.attempt)
     multiply(edit drill.attempt, off_by: 2)
@@ -98,7 +99,7 @@ test "only the weak stage keeps its help" (seed: u32) {
   }
 
   expect helps(drill) == [:alone, :mostly_worked, :alone]
-  expect Stage.all.filter(stage => drill.progress().is_weak(stage)) == [:arithmetic]
+  expect Stage.all.filter(stage => drill.progress().topic(:tablets).is_weak(stage)) == [:arithmetic]
   expect drill.progress().slip_counts() == [(:miscalculated, 6)]
 }
 

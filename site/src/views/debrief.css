@@ -1,4 +1,5 @@
 .debrief { display: flex; flex-wrap: wrap; align-items: center; gap: 0.8rem; padding: 0.9rem 1.1rem }
+h2 { flex: 100%; margin: 0; font-size: 1rem }
 dl { display: grid; flex: 99 1 26rem; grid-template-columns: repeat(3, 1fr); gap: 0.8rem; margin: 0 }
 dl > div { display: block }
 dd { display: grid; margin: 0.1rem 0 0; line-height: 1.35 }

@@ -1,14 +1,17 @@
-// After a problem, this says what becomes of each stage's help.
+// After a problem, this says what becomes of each stage's help in its topic.
 import icons { Icon }
 import ../rules/support { Stage, Standing, streak_to_advance }
 import ../session
 
 pub view Debrief(on.next) {
-  <section class="sheet debrief" aria-label="Your help for the next problem">
+  kind = session.problem.kind
+
+  <section class="sheet debrief" aria-labelledby="debrief-title">
+    <h2 id="debrief-title">"Your help in {kind.title}"</h2>
     <dl>
       for stage in Stage.all {
-        before = session.drill.before.standing(stage)
-        after = session.progress.standing(stage)
+        before = session.drill.before.topic(kind).standing(stage)
+        after = session.progress.topic(kind).standing(stage)
         <div class.advanced={Int(after.help) > Int(before.help)}>
           <dt class="eyebrow">{stage.title}</dt>
           <dd><b>{after.help.title}</b><small>{news(before, after)}</small></dd>

@@ -1,15 +1,15 @@
 .report { display: grid; grid-template-columns: minmax(0, 1fr); gap: 1rem }
 .report > button { justify-self: start; border: 1px solid var(--rule); background: var(--paper) }
-.ladders { display: grid; grid-template-columns: repeat(auto-fit, minmax(min(18rem, 100%), 1fr)); gap: 1rem }
 
 section { display: grid; grid-template-columns: minmax(0, 1fr); gap: 0.7rem; padding: 1rem 1.1rem }
-h2 { display: flex; align-items: center; justify-content: space-between; margin: 0; font-size: 1.15rem }
+h2 { margin: 0; font-size: 1.15rem }
 
-ol { display: grid; grid-template-columns: repeat(4, 1fr); gap: 4px; margin: 0; padding: 0; list-style: none }
-li { margin: 0; font-size: 0.7rem; line-height: 1.25; text-align: center; color: var(--muted-foreground) }
-li::before { content: ""; display: block; height: 0.6rem; margin-bottom: 0.4rem; border-radius: 3px; background: var(--rule) }
-li.reached::before { background: var(--primary-text) }
-li[aria-current] { font-weight: 700; color: var(--foreground) }
+.ladder { display: flex; flex-wrap: wrap; align-items: center; gap: 0.15rem 0.5rem; padding-block: 0.3rem }
+.ladder b { font-weight: 550 }
+.ladder small { flex: 100%; font-size: 0.78rem }
+.rungs { display: grid; flex: 100%; grid-template-columns: repeat(4, minmax(0, 2.6rem)); gap: 3px }
+.rungs i { height: 0.4rem; border-radius: 2px; background: var(--rule) }
+.rungs .reached { background: var(--primary-text) }
 
 .slip { display: grid; grid-template-columns: minmax(0, 11rem) minmax(3rem, 1fr) 5.5rem; align-items: center; gap: 0.8rem }
 .slip b { font-weight: 550 }

@@ -1,9 +1,11 @@
-// The progress screen: where each stage stands, which slips keep coming up, and recent problems.
+// The progress screen: where each topic stands, which slips keep coming up, and recent problems.
 import fields
 import extra/data_table
 import widgets/dialog
 import ../rules/drill { Outcome, Progress }
+import ../rules/problem { Kind }
 import ../rules/support { Help, Stage }
+import ../rules/topic { Topic }
 import ../session
 import ./debrief { outlook }
 
@@ -13,9 +15,7 @@ pub view Report(progress: Progress) {
       <p class="eyebrow">"{progress.finished.with_noun("problem", "problems")} finished"</p>
       <h1>{headline(progress)}</h1>
     </hgroup>
-    <div class="ladders">
-      for stage in Stage.all { <Ladder stage={stage} progress={progress}/> }
-    </div>
+    <Topics progress={progress}/>
     <SlipCounts progress={progress}/>
     <History outcomes={progress.history}/>
     <button on.click={start_over()}>"Start over"</button>
@@ -23,13 +23,8 @@ pub view Report(progress: Progress) {
 }
 
 fn headline(progress: Progress) -> Text {
-  weak = Stage.all.filter(stage => progress.is_weak(stage)).map(stage => Text(stage.name))
-  if not weak.is_empty() {
-    return "You're getting the most help with {weak.join(" and ")}."
-  }
-
-  if progress.standing(:setup).help == :alone { return "You're working from the label alone." }
-  "All three stages are level."
+  count = progress.topics.count(topic => topic.is_from_label_alone())
+  "You work {count} of {Kind.all.size} topics from the label alone."
 }
 
 action start_over() {
@@ -46,25 +41,43 @@ action start_over() {
   }
 }
 
-view Ladder(stage: Stage, progress: Progress) {
-  standing = progress.standing(stage)
+data TopicRow { kind: Kind, topic: Text }
+TopicRow is fields.Fields
 
-  <section class="sheet">
-    <h2>
-      {stage.title} if progress.is_weak(stage) { <span class="badge warning">"Your focus"</span> }
-    </h2>
-    <ol>
-      for help in Help.all {
-        <li
-          class.reached={Int(help) <= Int(standing.help)}
-          aria-current={if help == standing.help { "step" }}
-        >
-          {help.title}
-        </li>
+view Topics(progress: Progress) {
+  live stages = Stage.all.map(stage => {
+    data_table.column(stage.name, stage.title, sortable: false, has_data: false)
+  })
+
+  live columns = [data_table.column("topic", "Topic", sortable: false)] + @stages
+  live rows = Kind.all.map(kind => TopicRow { kind, topic: kind.title })
+  live table = data_table.table(@rows, row => row.topic, @columns)
+
+  <section class="sheet topics">
+    <h2>"Your help in each topic"</h2>
+    <data_table.Table table={@table} label="Topics">
+      view cell(row, field) {
+        if Stage.from_name(field) is some(stage) {
+          <Ladder stage={stage} topic={progress.topic(row.kind)}/>
+        } else {
+          <strong>{row.topic}</strong>
+        }
       }
-    </ol>
-    <p class="prompt">{outlook(standing)}</p>
+    </data_table.Table>
   </section>
+}
+
+view Ladder(stage: Stage, topic: Topic) {
+  standing = topic.standing(stage)
+
+  <div class="ladder">
+    <div class="rungs">
+      for help in Help.all { <i class.reached={Int(help) <= Int(standing.help)}></i> }
+    </div>
+    <b>{standing.help.title}</b>
+    if topic.is_weak(stage) { <span class="badge warning">"Your focus"</span> }
+    <small class="prompt">{outlook(standing)}</small>
+  </div>
 }
 
 view SlipCounts(progress: Progress) {
@@ -111,7 +124,7 @@ view History(outcomes: List<Outcome>) {
   live rows = outcomes.map(row_for)
   live table = data_table.table(@rows, row => "{row.number}", @columns)
 
-  <section class="sheet">
+  <section class="sheet history">
     <h2>"Recent problems"</h2>
     <data_table.Table
       table={@table}

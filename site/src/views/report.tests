@@ -17,7 +17,7 @@ test "before any work, the report says what will go in it" {
   tab = open_tab("/")
   tab.click("Progress")
   expect tab.texts(css(".report hgroup > *"))
-    == ["0 problems finished", "All three stages are level."]
+    == ["0 problems finished", "You work 0 of 8 topics from the label alone."]
   expect tab.is_visible("Finish a problem, and it will be listed here.")
 }
 
@@ -31,7 +31,7 @@ test "slips are counted by problem, whether or not it was finished" {
   expect tab.texts(css(".slip b, .slip span"))
     == ["Tenfold error", "in 2 of 2", "Needless zero", "in 1 of 2"]
   expect tab.attribute(css("[data-mark=mistake] .track div"), "style")?.contains("50%") == true
-  cells = tab.texts(css("td"))
+  cells = tab.texts(css(".history td"))
   expect cells[..2] == ["3", "Pump rates"] and cells[3..5] == ["Not finished", "Tenfold error"]
   expect cells[5..] == ["1", "Tablets", "Drizzlepuff", "3 tablets", "Tenfold error, Needless zero"]
 }
@@ -39,13 +39,15 @@ test "slips are counted by problem, whether or not it was finished" {
 test "the weak stages are the ones that are left behind" {
   tab = open_tab("/")
   finish_with_slips(tab)
-  tab.click("Next problem")
+  tab.type("Topic", "Tablets")
   for step in [css(".suggested"), css(".chain li:last-child .flip")] { tab.click(step) }
   for step in ["Check the chain", "Progress"] { tab.click(step) }
-  expect tab.is_visible("You're getting the most help with arithmetic and writing.")
-  expect tab.count(css(".reached")) == 4 and tab.count(css(".ladders .badge")) == 2
-  expect tab.texts(css("[aria-current=step]"))
-    == ["Partly worked", "Mostly worked", "Mostly worked"]
+  expect tab.count(css(".reached")) == 4 + 7 * 3
+  expect tab.texts(css(".ladder b")) == ["Partly worked"] + List.filled(23, Text("Mostly worked"))
+  expect tab.count(css(".ladder .badge")) == 2
+  for column in [3, 4] {
+    expect tab.has_text(css(".topics tr:first-child td:nth-child({column})"), "Your focus")
+  }
 }
 
 test "starting over asks first, and leaves nothing behind" {

@@ -1,0 +1,18 @@
+// Where a student stands in one topic.
+import json { Json }
+import ./support { Stage, Standing }
+
+pub data Topic is Json { standings: [Standing; 3] = [Standing {}, Standing {}, Standing {}] }
+
+pub fn Topic.standing(self, stage: Stage) -> Standing { @standings[Int(stage)] }
+
+// A stage is weak if none has more help than it does, and another has less.
+pub fn Topic.is_weak(self, stage: Stage) -> Bool {
+  level = Int(@standing(stage).help)
+  @standings.all(other => Int(other.help) >= level)
+    and @standings.any(other => Int(other.help) > level)
+}
+
+pub fn Topic.is_from_label_alone(self) -> Bool {
+  @standings.all(standing => standing.help == :alone)
+}
