@@ -37,19 +37,37 @@ test "working tablets takes no help from a topic that she hasn't seen" {
   expect headline(tab) == "You work 1 of 8 topics from the label alone."
 }
 
+const reason = "The arithmetic has more help because of an earlier dangerous error. That lasts, in every topic, until you pass this stage without another."
+
 test "a tenfold error follows her through a skip, a reload and a change of topic" {
   set_time_limit(120s)
   tab = open_earlier_save(5, :injection, [Standing { help: :hints, streak: 1 }; 3])
   pass_setup(tab)
   enter(tab, "Unrounded result", result_times(tab, 10))
   tab.click("Skip")
-  expect helps(tab) == [hints, mostly, hints]
+  expect helps(tab) == [hints, mostly, hints] and tab.texts(css(".reason")) == [reason]
   tab.reload()
   tab.type("Topic", "Gravity drips")
   expect heading(tab) == "Problem 7 · Gravity drips" and helps(tab) == [hints, mostly, hints]
   solve(tab)
   tab.click("Next problem")
   expect heading(tab) == "Problem 8 · Gravity drips" and helps(tab) == [alone, hints, alone]
+  expect tab.count(css(".reason")) == 0
   tab.type("Topic", "Injections")
   expect heading(tab) == "Problem 9 · Injections" and helps(tab) == [alone, mostly, hints]
+}
+
+test "the summary and Progress say that an error is following her, until she passes the stage" {
+  tab = open_tab("/")
+  solve(tab, wrong_result: "30")
+  expect tab.has_text(css(".debrief .following"), "the arithmetic is mostly worked in every topic")
+  for step in ["Next problem", "Progress"] { tab.click(step) }
+  expect tab.count(css(".report .following")) == 1
+  tab.click("Practice")
+
+  // This topic is mostly worked anyway, so there's nothing to explain, and being right counts.
+  expect tab.count(css(".reason")) == 0
+  solve(tab)
+  expect tab.count(css(".following")) == 0
+  expect tab.texts(css(".debrief small")) == List.filled(3, Text("1 more right to move up"))
 }

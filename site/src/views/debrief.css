@@ -5,6 +5,7 @@ dl > div { display: block }
 dd { display: grid; margin: 0.1rem 0 0; line-height: 1.35 }
 small { color: var(--muted-foreground) }
 .advanced b, .advanced small { color: var(--good) }
+.following { flex: 100%; margin: 0; font-size: 0.9rem; color: var(--harm) }
 button { flex: 1 0 auto; min-height: 2.8rem; scroll-margin-bottom: 2rem }
 
 @media (max-width: 58rem) {

@@ -1,5 +1,6 @@
 // After a problem, this says what becomes of each stage's help in its topic.
 import icons { Icon }
+import ../rules/drill { Progress }
 import ../rules/support { Stage, Standing, streak_to_advance }
 import ../session
 
@@ -18,10 +19,20 @@ pub view Debrief(on.next) {
         </div>
       }
     </dl>
+    <Dangers progress={session.progress}/>
     <button class="primary" autofocus on.click={on.next()}>
       "Next problem"<Icon name={icons.arrow_right}/>
     </button>
   </section>
+}
+
+// A topic's own help isn't all that she'll be dealt while a dangerous error is following her.
+pub view Dangers(progress: Progress) {
+  for stage in Stage.all.filter(stage => progress.has_danger(stage)) {
+    <p class="following">
+      "After a dangerous error, the {stage.name} is mostly worked in every topic until you pass it in a later problem without another."
+    </p>
+  }
 }
 
 fn news(before: Standing, after: Standing) -> Text {

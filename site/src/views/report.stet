@@ -7,7 +7,7 @@ import ../rules/problem { Kind }
 import ../rules/support { Help, Stage }
 import ../rules/topic { Topic }
 import ../session
-import ./debrief { outlook }
+import ./debrief { Dangers, outlook }
 
 pub view Report(progress: Progress) {
   <div class="report">
@@ -55,6 +55,7 @@ view Topics(progress: Progress) {
 
   <section class="sheet topics">
     <h2>"Your help in each topic"</h2>
+    <Dangers progress={progress}/>
     <data_table.Table table={@table} label="Topics">
       view cell(row, field) {
         if Stage.from_name(field) is some(stage) {

@@ -34,7 +34,7 @@ h2 { flex: 1; margin: 0; font-size: 1.2rem; letter-spacing: 0; color: inherit }
 .gauge i:first-of-type { margin-left: 0.3rem }
 .gauge .lit { background: var(--primary-text) }
 
-.mended { margin: 0; font-size: 0.85rem; color: var(--muted-foreground) }
+.mended, .reason { margin: 0; font-size: 0.85rem; color: var(--muted-foreground) }
 
 .note {
   --tone: var(--primary-text);

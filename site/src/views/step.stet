@@ -24,6 +24,11 @@ pub view Step(stage: Stage, title: Str, check_label: Str, children: view(), on.c
       <h2>{title}</h2>
       if @has_passed { <MarkBadge mark={@effort.mark}/> } else { <HelpGauge help={@effort.help}/> }
     </header>
+    if session.drill.has_extra_help(stage) {
+      <p class="reason">
+        "The {stage.name} has more help because of an earlier dangerous error. That lasts, in every topic, until you pass this stage without another."
+      </p>
+    }
     if @is_current or @has_passed { children() }
     if @has_passed and not @effort.slips.is_empty() {
       <p class="mended">
