@@ -9,7 +9,7 @@ import ./problem { Kind }
 import ./setup { Diagnosis }
 import ./slips { Slip }
 import ./support { Help, Stage, Standing }
-import ./topic { Topic }
+import ./topic { RightsOwed, Topic, rights_to_settle }
 import ./writing { Answer }
 
 // Only this many problems are remembered, so that old slips stop counting.
@@ -148,6 +148,12 @@ fn Drill.standing(self, stage: Stage) -> Standing {
   if can_earn or mark != :clean { standing.after(mark) } else { standing }
 }
 
+fn Drill.rights_owed(self) -> RightsOwed {
+  if Stage.all.any(stage => @attempt.effort(stage).mark != :clean) { return rights_to_settle }
+  owed = @before.topic(@attempt.problem.kind).rights_owed
+  if @attempt.is_finished() and owed > 0 { owed - 1 } else { owed }
+}
+
 fn Drill.has_danger(self, stage: Stage) -> Bool {
   @attempt.effort(stage).mark == :dangerous
     or (@before.has_danger(stage) and not @attempt.has_passed(stage))
@@ -161,6 +167,7 @@ pub fn Drill.progress(self) -> Progress {
   var topics = @before.topics
   topics[Int(@attempt.problem.kind)] = Topic {
     standings: [@standing(:setup), @standing(:arithmetic), @standing(:writing)],
+    rights_owed: @rights_owed(),
   }
 
   Progress {
@@ -198,6 +205,12 @@ pub fn Drill.move_on(edit self, seed: Int) {
     @before.topic(left).standing(stage)
       == if is_uncounted { standing } else { standing.after(mark) }
   }
+
+  // Any mark makes the topic due, until she finishes two of its problems running without one.
+  spec is_marked = any stage: Stage { (old @attempt).effort(stage).mark != :clean }
+  spec owed = (old @before).topic(left).rights_owed
+  claim @before.topic(left).rights_owed
+    == if is_marked { 2 } else if (old @attempt).stage is none { max(owed - 1, 0) } else { owed }
 
   // A dangerous error follows her until she passes that stage without another.
   claim every stage: Stage {

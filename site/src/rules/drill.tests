@@ -140,3 +140,20 @@ test "moving the point in any problem's answer is dangerous" (kind: Kind, seed: 
     }
   }
 }
+
+test "any mark makes a topic due, until two of its problems running are right" {
+  var drill = Drill { ..Drill(), topic: :tablets }, dues = List<Bool>()
+  for step in ["ask", "right", "ask", "right", "set up", "skip", "right", "right"] {
+    match step {
+      "ask" => drill.ask_for_help()
+      "right" => finish(edit drill.attempt)
+      "set up" => set_up(edit drill.attempt)
+      else => {}
+    }
+
+    drill.move_on(dues.size)
+    dues.push(drill.progress().topic(:tablets).is_due())
+  }
+
+  expect dues == [true, true, true, true, true, true, false, false]
+}

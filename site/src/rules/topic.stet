@@ -2,8 +2,17 @@
 import json { Json }
 import ./support { Stage, Standing }
 
-pub data Topic is Json { standings: [Standing; 3] = [Standing {}, Standing {}, Standing {}] }
+// A due topic stays due until she has finished this many of its problems running with no mark.
+pub const rights_to_settle = 2
 
+pub type RightsOwed = Int where 0 <= it <= rights_to_settle
+
+pub data Topic is Json {
+  standings: [Standing; 3] = [Standing {}, Standing {}, Standing {}],
+  rights_owed: RightsOwed = 0,
+}
+
+pub fn Topic.is_due(self) -> Bool { @rights_owed > 0 }
 pub fn Topic.standing(self, stage: Stage) -> Standing { @standings[Int(stage)] }
 
 // A stage is weak if none has more help than it does, and another has less.

@@ -4,6 +4,7 @@
 section { display: grid; grid-template-columns: minmax(0, 1fr); gap: 0.7rem; padding: 1rem 1.1rem }
 h2 { margin: 0; font-size: 1.15rem }
 
+.topic { display: flex; flex-wrap: wrap; align-items: center; gap: 0.15rem 0.5rem }
 .ladder { display: flex; flex-wrap: wrap; align-items: center; gap: 0.15rem 0.5rem; padding-block: 0.3rem }
 .ladder b { font-weight: 550 }
 .ladder small { flex: 100%; font-size: 0.78rem }

@@ -58,10 +58,14 @@ view Topics(progress: Progress) {
     <Dangers progress={progress}/>
     <data_table.Table table={@table} label="Topics">
       view cell(row, field) {
+        topic = progress.topic(row.kind)
         if Stage.from_name(field) is some(stage) {
-          <Ladder stage={stage} topic={progress.topic(row.kind)}/>
+          <Ladder stage={stage} topic={topic}/>
         } else {
-          <strong>{row.topic}</strong>
+          <div class="topic" class.due={topic.is_due()}>
+            <strong>{row.topic}</strong>
+            if topic.is_due() { <span class="badge primary">"Due"</span> }
+          </div>
         }
       }
     </data_table.Table>

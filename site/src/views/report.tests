@@ -68,3 +68,15 @@ test "a half-typed result survives a look at the report" {
   for step in ["Progress", "Practice"] { tab.click(step) }
   expect tab.value("Unrounded result") == "900/"
 }
+
+test "a topic is due from its first mark, and after a skip and a reload" {
+  tab = open_tab("/")
+  tab.click("Progress")
+  expect tab.count(css(".topic .badge")) == 0
+  for step in ["Practice", "Check the chain", "Progress"] { tab.click(step) }
+  expect tab.texts(css(".due > *")) == ["Tablets", "Due"]
+  for step in ["Practice", "Skip"] { tab.click(step) }
+  tab.reload()
+  tab.click("Progress")
+  expect tab.texts(css(".due > *")) == ["Tablets", "Due"]
+}
