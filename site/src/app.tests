@@ -71,7 +71,7 @@ test "a topic lasts until it's changed" {
   tab.click("Skip")
   expect tab.is_visible("Problem 3 · Gravity drips")
   tab.type("Topic", "A mix of topics")
-  expect tab.is_visible("Problem 4 · Injections")
+  expect tab.is_visible("Problem 4 · Oral liquids")
 }
 
 const topic_notice = "Your chosen topic starts with the next problem."
@@ -173,7 +173,6 @@ fn open_altered(from: Str, to: Str) -> BrowserTab {
 test "a saved problem whose solution doesn't solve it is never shown" {
   for (from, to) in [
     (`"is_flipped":true`, `"is_flipped":false`),
-    (`"kind":"tablets"`, `"kind":"liquid"`),
     (`{"fact":{"role":"dose","top":{"amount":0.9`, `{"fact":{"role":"dose","top":{"amount":9.0`),
     (`"amount":1000`, `"amount":100`),
   ] {
@@ -184,6 +183,15 @@ test "a saved problem whose solution doesn't solve it is never shown" {
       == ["0.35 g", "200 mg per 5 mL", "1 g = 1,000 mg", "8.8 mL"]
     tab.close()
   }
+}
+
+test "a saved problem of the wrong topic is never shown, and that topic counts as dealt" {
+  tab = open_altered(`"kind":"tablets"`, `"kind":"liquid"`)
+  expect tab.is_visible("Problem 2 · Tablets")
+  for _ in 0..3 { tab.click("Show me") }
+  expect tab.texts(css(".used span, .answer")) == ["300 mcg", "200 mcg per tablet", "1.5 tablets"]
+  tab.click("Next problem")
+  expect tab.is_visible("Problem 3 · Pump rates")
 }
 
 test "a saved chain that's wrong is never multiplied out" {

@@ -1,11 +1,12 @@
 // How help, reviews and progress go from one topic to the next, as she sees them on the page.
 import test_tabs { BrowserTab, css, open_tab }
 import ./rules/support { Standing }
-import ./scenes { enter, helps, open_earlier_save, pass_setup, result_times, solve }
+import ./scenes { enter, helps, open_earlier_save, pass_setup, result_times, solve, write_answer }
 
 with test_tabs
 
 const mostly = "Mostly worked"
+const partly = "Partly worked"
 const hints = "Hints only"
 const alone = "On your own"
 
@@ -45,6 +46,7 @@ test "a tenfold error follows her through a skip, a reload and a change of topic
   pass_setup(tab)
   enter(tab, "Unrounded result", result_times(tab, 10))
   tab.click("Skip")
+  expect heading(tab) == "Problem 6 · Tablets"
   expect helps(tab) == [hints, mostly, hints] and tab.texts(css(".reason")) == [reason]
   tab.reload()
   tab.type("Topic", "Gravity drips")
@@ -70,4 +72,96 @@ test "the summary and Progress say that an error is following her, until she pas
   solve(tab)
   expect tab.count(css(".following")) == 0
   expect tab.texts(css(".debrief small")) == List.filled(3, Text("1 more right to move up"))
+}
+
+fn due_topics(tab: BrowserTab) -> List<Text> {
+  tab.click("Progress")
+  topics = tab.texts(css(".due strong"))
+  tab.click("Practice")
+  topics
+}
+
+test "a topic that she got wrong is reviewed until two of its problems are right" {
+  set_time_limit(120s)
+  tab = open_tab("/")
+  for step in ["Strength: 300 mg per tablet", "Check the chain"] { tab.click(step) }
+  expect tab.is_visible("Inverted factor")
+  tab.click("Flip 300 mg over 1 tablet")
+  for index, topic in [
+    "Oral liquids",
+    "Pump rates",
+    "Tablets · Review",
+    "Injections",
+    "Tablets · Review",
+    "Gravity drips",
+    "Amount given",
+    "Doses by weight",
+    "Dose rates",
+    "Oral liquids",
+  ] {
+    number = index + 2
+    solve(tab)
+    expect due_topics(tab).join(", ") == if number <= 6 { "Tablets" } else { "" }
+    tab.click("Next problem")
+    if number == 6 {
+      tab.reload()
+      expect helps(tab) == [mostly, partly, partly] and due_topics(tab) == ["Tablets"]
+    }
+
+    expect heading(tab) == "Problem {number} · {topic}"
+  }
+}
+
+// She checks the chain before it's complete.
+fn slip_in_setup(tab: BrowserTab) {
+  if tab.count(css(".chain .remove")) == 0 { tab.click(css(".order .fact", showing: "Dose")) }
+  tab.click("Check the chain")
+  expect tab.texts(css(".note .badge")) == ["Mistake"]
+}
+
+test "help goes to the dose rates that she gets wrong, and not to the problems between" {
+  set_time_limit(120s)
+  tab = open_earlier_save(8, :dose_rate, [Standing { help: :alone }; 3])
+  for index, (topic, setup) in [
+    ("Tablets", alone),
+    ("Dose rates · Review", hints),
+    ("Oral liquids", alone),
+    ("Dose rates · Review", partly),
+    ("Pump rates", alone),
+    ("Dose rates · Review", mostly),
+    ("Injections", alone),
+  ] {
+    if heading(tab).contains("Dose rates") { slip_in_setup(tab) }
+    solve(tab)
+    tab.click("Next problem")
+    expect heading(tab) == "Problem {index + 9} · {topic}" and helps(tab) == [setup, alone, alone]
+  }
+
+  expect headline(tab) == "Your top topic to review is Dose rates."
+}
+
+test "the due topic with the most help is reviewed first" {
+  set_time_limit(120s)
+  tab = open_earlier_save(41, :tablets, [Standing { help: :alone }; 3])
+  slip_in_setup(tab)
+  solve(tab)
+  tab.click("Next problem")
+  expect heading(tab) == "Problem 42 · Oral liquids"
+  slip_in_setup(tab)
+  pass_setup(tab)
+  for factor in [2, 1] { enter(tab, "Unrounded result", result_times(tab, factor)) }
+  write_answer(tab)
+  expect headline(tab) == "Your top topic to review is Oral liquids."
+  for index, topic in [
+    "Pump rates",
+    "Oral liquids · Review",
+    "Injections",
+    "Oral liquids · Review",
+    "Gravity drips",
+    "Tablets · Review",
+  ] {
+    tab.click("Next problem")
+    expect heading(tab) == "Problem {index + 43} · {topic}"
+    solve(tab)
+  }
 }

@@ -6,6 +6,7 @@ import ./facts { Fact }
 import ./generate { generate }
 import ./medicines { Medicine }
 import ./problem { Kind }
+import ./queue { Queue }
 import ./setup { Diagnosis }
 import ./slips { Slip }
 import ./support { Help, Stage, Standing }
@@ -32,6 +33,7 @@ pub data Outcome is Json {
 pub data Progress {
   topics: [Topic; 8] = [Topic {}; 8],
   dangers: [Bool; 3] = [false; 3],
+  queue: Queue = Queue(),
   finished: Int = 0,
   history: List<Outcome> = [],
 }
@@ -63,6 +65,12 @@ fn Progress.help_for(self, kind: Kind, stage: Stage) -> Help {
   if @has_danger(stage) { :mostly_worked } else { @topic(kind).standing(stage).help }
 }
 
+// The due topic with the most help. A tie goes to the one that she has gone longest without.
+pub fn Progress.neediest(self, except: Kind? = none) -> Kind? {
+  due = @queue.kinds.filter(kind => kind != except and @topic(kind).is_due())
+  due.min_by(kind => -@topic(kind).steps_of_help())
+}
+
 // How many of the recent problems had each slip, with the commonest first.
 pub fn Progress.slip_counts(self) -> List<(Slip, Int)> {
   counts = Slip.all.map(slip => (slip, Int(@history.count(outcome => outcome.slips.has(slip)))))
@@ -76,6 +84,7 @@ pub type Drill {
   pub readonly topic: Kind? = none,
   pub readonly is_topic_waiting: Bool = false,
   pub readonly number: Int = 1,
+  pub readonly is_review: Bool = false,
   pub readonly attempt: Attempt,
 }
   // Moving on counts a problem's marks, and it's the only way to leave them behind.
@@ -103,15 +112,25 @@ Remains is Json { is_saved = true }
 pub fn read_saved(text: Str) -> Drill? {
   if json.try_decode<Drill>(text) is some(drill) { return drill }
   Remains { before, topic, number } = try json.try_decode<Remains>(text)
+  var progress = before
+  if saved_kind(text) is some(kind) { progress.queue.send_to_back(kind) }
 
   // The seed is fixed, since the same text is read again when she makes her first change.
-  attempt = deal(before, kind_after(number, topic), number)
-  Drill { before, topic, number: try number.checked_add(1), attempt }
+  next_drill(progress, topic, try number.checked_add(1), number)
 }
 
-// A mix takes the kinds in turn.
-fn kind_after(number: Int, topic: Kind?) -> Kind {
-  topic else Kind.all[number.floor_mod(Kind.all.size)]
+// A refused problem still counts as dealt, if its topic can be read.
+fn saved_kind(text: Str) -> Kind? {
+  saved = json.parse(text) catch _ { return none }
+  Kind.from_name(try saved.at("attempt").at("problem").at("kind").as_text())
+}
+
+// Deals problem `number`. The topic that she has just left is at the back of the queue.
+fn next_drill(take before: Progress, topic: Kind?, number: Int, seed: Int) -> Drill {
+  can_review = topic is none and number % 2 == 0
+  review = if can_review { before.neediest(except: before.queue.kinds.last()) } else { none }
+  attempt = deal(before, topic else review else before.queue.kinds[0], seed)
+  Drill { before, topic, is_topic_waiting: false, number, is_review: review is not none, attempt }
 }
 
 fn deal(progress: Progress, kind: Kind, seed: Int) -> Attempt {
@@ -170,8 +189,11 @@ pub fn Drill.progress(self) -> Progress {
     rights_owed: @rights_owed(),
   }
 
+  var queue = @before.queue
+  queue.send_to_back(@attempt.problem.kind)
   Progress {
     topics,
+    queue,
     dangers: [@has_danger(:setup), @has_danger(:arithmetic), @has_danger(:writing)],
     finished: @before.finished + if @attempt.is_finished() { 1 } else { 0 },
     history,
@@ -239,9 +261,7 @@ pub fn Drill.move_on(edit self, seed: Int) {
 
   claim @topic == old @topic and not @is_topic_waiting
 
-  before = @progress()
-  attempt = deal(before, kind_after(@number, @topic), seed)
-  self = Drill { before, topic: @topic, is_topic_waiting: false, number: @number + 1, attempt }
+  self = next_drill(@progress(), @topic, @number + 1, seed)
 }
 
 spec fn moved_on(drill: Drill, seed: Int) -> Drill {

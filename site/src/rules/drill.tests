@@ -112,7 +112,8 @@ test "the answer that the page shows is always one that it accepts" (kind: Kind,
 test "skipping earns nothing" {
   var drill = Drill()
   for seed in 0..5 { drill.move_on(seed) }
-  expect drill.progress() == Progress {}
+  progress = drill.progress()
+  expect progress == Progress { queue: progress.queue }
 }
 
 test "a mix goes through every kind, and only recent problems are kept" {
@@ -156,4 +157,14 @@ test "any mark makes a topic due, until two of its problems running are right" {
   }
 
   expect dues == [true, true, true, true, true, true, false, false]
+}
+
+test "if she's always right, the topics come round in order, and help fades every 16 problems" {
+  var drill = Drill()
+  for index in 0..49 {
+    expect drill.attempt.problem.kind == Kind.all[index % 8] and not drill.is_review
+    expect drill.number == index + 1 and helps(drill) == [Help.all[index / 16]; 3]
+    finish(edit drill.attempt)
+    drill.move_on(index)
+  }
 }

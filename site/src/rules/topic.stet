@@ -1,6 +1,6 @@
 // Where a student stands in one topic.
 import json { Json }
-import ./support { Stage, Standing }
+import ./support { Help, Stage, Standing }
 
 // A due topic stays due until she has finished this many of its problems running with no mark.
 pub const rights_to_settle = 2
@@ -14,6 +14,10 @@ pub data Topic is Json {
 
 pub fn Topic.is_due(self) -> Bool { @rights_owed > 0 }
 pub fn Topic.standing(self, stage: Stage) -> Standing { @standings[Int(stage)] }
+
+pub fn Topic.steps_of_help(self) -> Int {
+  @standings.sum(standing => Int(Help.alone) - Int(standing.help))
+}
 
 // A stage is weak if none has more help than it does, and another has less.
 pub fn Topic.is_weak(self, stage: Stage) -> Bool {

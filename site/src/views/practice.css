@@ -13,6 +13,7 @@ header { grid-column: 1 / -1; display: flex; align-items: end; justify-content: 
 .controls span { display: block; margin-top: 0.35rem; line-height: 1.3 }
 select { width: 11.5rem }
 select, button { border: 1px solid var(--input); background-color: var(--paper) }
+.review { color: var(--primary-text) }
 h1 { outline: none; scroll-margin-top: 10rem }
 .steps { display: grid; grid-template-columns: minmax(0, 1fr); gap: 0.7rem }
 

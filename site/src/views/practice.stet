@@ -11,7 +11,10 @@ pub view Practice() {
   <div class="practice">
     <header>
       <hgroup>
-        <p class="eyebrow">"Problem {session.drill.number} · {session.problem.kind.title}"</p>
+        <p class="eyebrow">
+          "Problem {session.drill.number} · {session.problem.kind.title}"
+          if session.drill.is_review { " · " <span class="review">"Review"</span> }
+        </p>
         <h1 id="question" tabindex="-1">{question(session.problem)}</h1>
       </hgroup>
       <div class="controls">

@@ -23,6 +23,7 @@ pub view Report(progress: Progress) {
 }
 
 fn headline(progress: Progress) -> Text {
+  if progress.neediest() is some(kind) { return "Your top topic to review is {kind.title}." }
   count = progress.topics.count(topic => topic.is_from_label_alone())
   "You work {count} of {Kind.all.size} topics from the label alone."
 }
