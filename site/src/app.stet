@@ -1,5 +1,6 @@
 import widgets/dialog
 import widgets/tabs
+import ./rules/problem { Kind }
 import ./session
 import ./views/guide { Guide }
 import ./views/practice { Practice }
@@ -16,6 +17,15 @@ table Screen | title: Str {
 
 view Page() {
   var screen = Screen.practice
+
+  fn practice(kind: Kind) {
+    session.choose_topic(kind)
+    @screen = :practice
+    Window.focus("question")
+
+    // On a phone, the notice is below the work.
+    if session.drill.is_topic_waiting { Window.scroll_into_view("topic-notice") }
+  }
 
   <div class="page">
     <header>
@@ -41,7 +51,7 @@ view Page() {
       <tabs.Panel id="screens">
         // This is only hidden, so that a half-typed answer is still there when she comes back.
         <div hidden={@screen != :practice}><Practice/></div>
-        if @screen == :progress { <Report progress={session.progress}/> }
+        if @screen == :progress { <Report progress={session.progress} on.practice={practice(value)}/> }
         if @screen == :guide { <Guide/> }
       </tabs.Panel>
     </main>

@@ -1,5 +1,5 @@
 // How help, reviews and progress go from one topic to the next, as she sees them on the page.
-import test_tabs { BrowserTab, css, open_tab }
+import test_tabs { BrowserTab, css, open_tab, wait }
 import ./rules/support { Standing }
 import ./scenes { enter, helps, open_earlier_save, pass_setup, result_times, solve, write_answer }
 
@@ -163,5 +163,41 @@ test "the due topic with the most help is reviewed first" {
     tab.click("Next problem")
     expect heading(tab) == "Problem {index + 43} · {topic}"
     solve(tab)
+  }
+}
+
+const topic_notice = "Your chosen topic starts with the next problem."
+
+test "Practice on the Progress screen waits for the problem that she has begun" {
+  tab = open_tab("/")
+  pass_setup(tab)
+  for step in ["Progress", "Practice Gravity drips"] { tab.click(step) }
+  expect tab.is_visible("Problem 1 · Tablets") and tab.is_visible(topic_notice)
+  expect tab.texts(css(".passed .badge")) == ["Right first time"]
+  for _ in 0..2 { tab.click("Show me") }
+  expect due_topics(tab) == ["Tablets"]
+  tab.click("Next problem")
+  expect heading(tab) == "Problem 2 · Gravity drips"
+}
+
+test "Practice replaces an untouched problem at once, and the topic lasts" {
+  tab = open_tab("/")
+  for step in ["Progress", "Practice Dose rates"] { tab.click(step) }
+  expect tab.is_visible("Problem 2 · Dose rates") and not tab.is_visible(topic_notice)
+  expect tab.is_focused(css("h1")) and tab.value("Topic") == "dose_rate"
+  tab.click("Skip")
+  expect heading(tab) == "Problem 3 · Dose rates"
+}
+
+test "on a phone, Practice brings the question into view, or the notice that the topic is waiting" {
+  set_time_limit(120s)
+  tab = open_tab("/")
+  tab.resize(340, 640)
+  for target in ["#question", "#topic-notice"] {
+    for step in ["Progress", "Practice Dose rates"] { tab.click(step) }
+    wait(1s)
+    box = tab.bounding_box(css(target))
+    expect box.y >= 0.0 and box.y + box.height <= 640.0
+    tab.click("Show me")
   }
 }

@@ -10,6 +10,7 @@ header { grid-column: 1 / -1; display: flex; align-items: end; justify-content: 
 
 /* This wraps to the controls' width, and takes no room while it's empty. */
 .controls p { grid-column: 1 / -1; contain: inline-size; margin: 0; font-size: 0.85rem; color: var(--primary-text) }
+#topic-notice { scroll-margin-bottom: 2rem }
 .controls span { display: block; margin-top: 0.35rem; line-height: 1.3 }
 select { width: 11.5rem }
 select, button { border: 1px solid var(--input); background-color: var(--paper) }

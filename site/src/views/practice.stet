@@ -20,7 +20,7 @@ pub view Practice() {
       <div class="controls">
         <TopicPicker/>
         <button disabled={session.attempt.is_finished()} on.click={next_problem()}>"Skip"</button>
-        <p role="status">
+        <p id="topic-notice" role="status">
           if session.drill.is_topic_waiting {
             <span>"Your chosen topic starts with the next problem."</span>
           }

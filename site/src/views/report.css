@@ -1,5 +1,6 @@
 .report { display: grid; grid-template-columns: minmax(0, 1fr); gap: 1rem }
-.report > button { justify-self: start; border: 1px solid var(--rule); background: var(--paper) }
+.report > button { justify-self: start }
+button { border: 1px solid var(--rule); background: var(--paper) }
 
 section { display: grid; grid-template-columns: minmax(0, 1fr); gap: 0.7rem; padding: 1rem 1.1rem }
 h2 { margin: 0; font-size: 1.15rem }

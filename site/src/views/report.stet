@@ -9,13 +9,13 @@ import ../rules/topic { Topic }
 import ../session
 import ./debrief { Dangers, outlook }
 
-pub view Report(progress: Progress) {
+pub view Report(progress: Progress, on.practice: Kind) {
   <div class="report">
     <hgroup>
       <p class="eyebrow">"{progress.finished.with_noun("problem", "problems")} finished"</p>
       <h1>{headline(progress)}</h1>
     </hgroup>
-    <Topics progress={progress}/>
+    <Topics progress={progress} on.practice={on.practice(value)}/>
     <SlipCounts progress={progress}/>
     <History outcomes={progress.history}/>
     <button on.click={start_over()}>"Start over"</button>
@@ -45,12 +45,12 @@ action start_over() {
 data TopicRow { kind: Kind, topic: Text }
 TopicRow is fields.Fields
 
-view Topics(progress: Progress) {
+view Topics(progress: Progress, on.practice: Kind) {
   live stages = Stage.all.map(stage => {
     data_table.column(stage.name, stage.title, sortable: false, has_data: false)
   })
 
-  live columns = [data_table.column("topic", "Topic", sortable: false)] + @stages
+  live columns = [data_table.column("topic", "Topic", sortable: false)] + @stages + [data_table.actions_column("Choose a topic", width: 110)]
   live rows = Kind.all.map(kind => TopicRow { kind, topic: kind.title })
   live table = data_table.table(@rows, row => row.topic, @columns)
 
@@ -62,6 +62,8 @@ view Topics(progress: Progress) {
         topic = progress.topic(row.kind)
         if Stage.from_name(field) is some(stage) {
           <Ladder stage={stage} topic={topic}/>
+        } else if field == "actions" {
+          <button aria-label="Practice {row.topic}" on.click={on.practice(row.kind)}>"Practice"</button>
         } else {
           <div class="topic" class.due={topic.is_due()}>
             <strong>{row.topic}</strong>
