@@ -51,7 +51,9 @@ view Page() {
       <tabs.Panel id="screens">
         // This is only hidden, so that a half-typed answer is still there when she comes back.
         <div hidden={@screen != :practice}><Practice/></div>
-        if @screen == :progress { <Report progress={session.progress} on.practice={practice(value)}/> }
+        if @screen == :progress {
+          <Report progress={session.progress} on.practice={practice(value)}/>
+        }
         if @screen == :guide { <Guide/> }
       </tabs.Panel>
     </main>

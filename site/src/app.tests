@@ -255,8 +255,10 @@ test "a save from before close calls were counted loads whole, with none" {
   expect drill.before.topics.all(topic => topic == Topic { standings: [standing; 3] })
   expect drill.before.finished == 2 and drill.before.dangers == [false; 3]
   expect drill.number == 3 and drill.topic == :dose_rate and not drill.is_topic_waiting
-  expect older.contains(`"history":` + json.encode(drill.before.history))
-  expect older.contains(`"attempt":` + json.encode(drill.attempt))
+  expect older.contains(
+    `"history":` + json.encode(drill.before.history).replace(`,"requests":[]`, "")
+  )
+  expect older.contains(`"attempt":` + json.encode(drill.attempt).replace(`,"was_shown":false`, ""))
   expect read_saved(json.encode(drill)) == drill
 }
 

@@ -27,7 +27,7 @@ pub fn open_earlier_save(number: Int, kind: Kind, standings: [Standing; 3]) -> B
   attempt = Attempt(generate(kind, 1), [setup.help, arithmetic.help, writing.help])
   saved = json.fill(`{"before":{"standings":?},"number":?,"attempt":?}`, standings, number, attempt)
   tab = open_blank_tab()
-  tab.store(:local, "drill", saved)
+  tab.store(:local, "drill", saved.replace(`,"was_shown":false`, ""))
   tab.visit("/")
   tab
 }

@@ -1,7 +1,10 @@
 // How help, reviews and progress go from one topic to the next, as she sees them on the page.
 import test_tabs { BrowserTab, css, open_tab, wait }
 import ./rules/support { Standing }
-import ./scenes { enter, helps, open_earlier_save, pass_setup, result_times, solve, write_answer }
+import ./scenes {
+  enter, helps, open_earlier_save, pass_setup, result_times, solve, work_up_to_writing,
+  write_answer,
+}
 
 with test_tabs
 
@@ -12,12 +15,15 @@ const alone = "On your own"
 
 fn heading(tab: BrowserTab) -> Text { tab.texts(css(".practice hgroup p")).join("") }
 
-fn headline(tab: BrowserTab) -> Text {
+// Looks at Progress, and comes back.
+fn on_progress(tab: BrowserTab, selector: Str) -> List<Text> {
   tab.click("Progress")
-  text = tab.texts(css(".report h1")).join("")
+  texts = tab.texts(css(selector))
   tab.click("Practice")
-  text
+  texts
 }
+
+fn headline(tab: BrowserTab) -> Text { on_progress(tab, ".report h1").join("") }
 
 test "working tablets takes no help from a topic that she hasn't seen" {
   set_time_limit(120s)
@@ -74,12 +80,7 @@ test "the summary and Progress say that an error is following her, until she pas
   expect tab.texts(css(".debrief small")) == List.filled(3, Text("1 more right to move up"))
 }
 
-fn due_topics(tab: BrowserTab) -> List<Text> {
-  tab.click("Progress")
-  topics = tab.texts(css(".due strong"))
-  tab.click("Practice")
-  topics
-}
+fn due_topics(tab: BrowserTab) -> List<Text> { on_progress(tab, ".due strong") }
 
 test "a topic that she got wrong is reviewed until two of its problems are right" {
   set_time_limit(120s)
@@ -166,6 +167,24 @@ test "the due topic with the most help is reviewed first" {
   }
 }
 
+fn slips_and_help(tab: BrowserTab) -> List<Text> { on_progress(tab, ".history td:last-child") }
+
+test "an earlier save's streak and near miss count in the topic that she goes on to work" {
+  tab = open_earlier_save(12, :drip, [
+    Standing { help: :alone },
+    Standing { help: :hints, streak: 1 },
+    Standing { help: :partly_worked, close_calls: 1 },
+  ])
+  work_up_to_writing(tab)
+  tab.click("More help")
+  write_answer(tab)
+  tab.click("Next problem")
+  expect heading(tab) == "Problem 13 · Tablets" and helps(tab) == [alone, hints, partly]
+  tab.click("Skip")
+  expect heading(tab) == "Problem 14 · Gravity drips · Review"
+  expect helps(tab) == [alone, alone, mostly] and slips_and_help(tab) == ["Asked for help"]
+}
+
 const topic_notice = "Your chosen topic starts with the next problem."
 
 test "Practice on the Progress screen waits for the problem that she has begun" {
@@ -175,7 +194,7 @@ test "Practice on the Progress screen waits for the problem that she has begun" 
   expect tab.is_visible("Problem 1 · Tablets") and tab.is_visible(topic_notice)
   expect tab.texts(css(".passed .badge")) == ["Right first time"]
   for _ in 0..2 { tab.click("Show me") }
-  expect due_topics(tab) == ["Tablets"]
+  expect due_topics(tab) == ["Tablets"] and slips_and_help(tab) == ["Shown the answer"]
   tab.click("Next problem")
   expect heading(tab) == "Problem 2 · Gravity drips"
 }

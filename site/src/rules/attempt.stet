@@ -13,12 +13,14 @@ import ./support { Help, Stage }
 import ./writing { Answer }
 
 // How one stage is going. Its mark is the worst thing that's happened in it, so putting a slip
-// right doesn't wipe it out.
+// right doesn't wipe it out. A slip's mark can hide that the stage was shown, so that's kept too.
 pub type Effort {
   pub readonly help: Help,
   pub readonly mark: Mark = :clean,
   pub readonly slips: List<Slip> = [],
+  pub readonly was_shown: Bool = false,
 }
+  claim not @was_shown or Int(Mark.shown) <= Int(@mark)
   claim every slip in @slips { Int(slip.mark) <= Int(@mark) }
 
 pub Effort is Json
@@ -264,7 +266,7 @@ pub fn Attempt.ask_for_help(edit self) {
   claim if old @stage is some(asked) {
     (was, now) = ((old self).effort(asked), @effort(asked))
     if was.help == :mostly_worked {
-      @has_passed(asked) and now.mark == worse_of(was.mark, :shown)
+      @has_passed(asked) and now.mark == worse_of(was.mark, :shown) and now.was_shown
     } else {
       @stage == asked
         and now.mark == worse_of(was.mark, :helped)
@@ -283,6 +285,7 @@ pub fn Attempt.ask_for_help(edit self) {
   edit effort = @efforts[Int(stage)]
   if effort.help == :mostly_worked {
     effort.lower_to(:shown)
+    effort.was_shown = true
     if needs_tiles { @chain = nearest_route(@problem, @chain) }
     @stage = stage_after(stage)
     return

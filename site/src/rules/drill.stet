@@ -8,7 +8,7 @@ import ./medicines { Medicine }
 import ./problem { Kind }
 import ./queue { Queue }
 import ./setup { Diagnosis }
-import ./slips { Slip }
+import ./slips { Mark, Slip }
 import ./support { Help, Stage, Standing }
 import ./topic { RightsOwed, Topic, rights_to_settle }
 import ./writing { Answer }
@@ -19,13 +19,15 @@ const history_size = 20
 // Everyone's first problem is this one, which is short but still has a unit to convert.
 const first_seed = 7
 
-// `answer` is none for a problem that was left unfinished.
+// `answer` is none for a problem that was left unfinished. `requests` has `helped` if she pressed
+// "More help", and `shown` if she pressed "Show me".
 pub data Outcome is Json {
   number: Int,
   kind: Kind,
   medicine: Medicine,
   answer: Text?,
   slips: List<Slip>,
+  requests: List<Mark> = [],
 }
 
 // `topics` has an entry for each kind of problem. `dangers` has one for each stage, which is true
@@ -200,13 +202,38 @@ pub fn Drill.progress(self) -> Progress {
   }
 }
 
-// A problem that has no slips and no answer isn't worth remembering.
+fn Drill.requests(self) -> List<Mark> {
+  var requests = List<Mark>()
+  if Stage.all.any(stage => @was_helped(stage)) { requests.push(:helped) }
+  if Stage.all.any(stage => @was_shown(stage)) { requests.push(:shown) }
+  requests
+}
+
+// Only asking gives a stage more help than it was dealt with.
+fn Drill.was_helped(self, stage: Stage) -> Bool {
+  Int(@attempt.effort(stage).help) < Int(@before.help_for(@attempt.problem.kind, stage))
+}
+
+// A problem from an earlier save has only its mark to go by.
+fn Drill.was_shown(self, stage: Stage) -> Bool {
+  @attempt.effort(stage).was_shown or @attempt.effort(stage).mark == :shown
+}
+
+// A problem that has no slips, no requests and no answer isn't worth remembering.
 fn Drill.outcome(self) -> Outcome? {
   problem = @attempt.problem
   slips = Slip.all.filter(slip => Stage.all.any(stage => @attempt.effort(stage).slips.has(slip)))
   answer = if @attempt.is_finished() { some(problem.answer()) } else { none }
-  if slips.is_empty() and answer is none { return none }
-  Outcome { number: @number, kind: problem.kind, medicine: problem.medicine, answer, slips }
+  requests = @requests()
+  if slips.is_empty() and requests.is_empty() and answer is none { return none }
+  Outcome {
+    number: @number,
+    kind: problem.kind,
+    medicine: problem.medicine,
+    answer,
+    slips,
+    requests,
+  }
 }
 
 // Moves on to a new problem, whether or not this one was finished.

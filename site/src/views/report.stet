@@ -50,7 +50,9 @@ view Topics(progress: Progress, on.practice: Kind) {
     data_table.column(stage.name, stage.title, sortable: false, has_data: false)
   })
 
-  live columns = [data_table.column("topic", "Topic", sortable: false)] + @stages + [data_table.actions_column("Choose a topic", width: 110)]
+  live columns = [data_table.column("topic", "Topic", sortable: false)]
+    + @stages
+    + [data_table.actions_column("Choose a topic", width: 110)]
   live rows = Kind.all.map(kind => TopicRow { kind, topic: kind.title })
   live table = data_table.table(@rows, row => row.topic, @columns)
 
@@ -63,7 +65,9 @@ view Topics(progress: Progress, on.practice: Kind) {
         if Stage.from_name(field) is some(stage) {
           <Ladder stage={stage} topic={topic}/>
         } else if field == "actions" {
-          <button aria-label="Practice {row.topic}" on.click={on.practice(row.kind)}>"Practice"</button>
+          <button aria-label="Practice {row.topic}" on.click={on.practice(row.kind)}>
+            "Practice"
+          </button>
         } else {
           <div class="topic" class.due={topic.is_due()}>
             <strong>{row.topic}</strong>
@@ -111,7 +115,8 @@ data HistoryRow { number: Int, topic: Text, medicine: Text, answer: Text, slips:
 HistoryRow is fields.Fields
 
 fn row_for(outcome: Outcome) -> HistoryRow {
-  titles = outcome.slips.map(slip => Text(slip.title))
+  titles =
+    outcome.slips.map(slip => Text(slip.title)) + outcome.requests.map(mark => Text(mark.title))
   HistoryRow {
     number: outcome.number,
     topic: outcome.kind.title,
@@ -127,7 +132,7 @@ view History(outcomes: List<Outcome>) {
     data_table.column("topic", "Topic"),
     data_table.column("medicine", "Medicine"),
     data_table.column("answer", "Answer", sortable: false),
-    data_table.column("slips", "Slips"),
+    data_table.column("slips", "Slips and help"),
   ]
   live rows = outcomes.map(row_for)
   live table = data_table.table(@rows, row => "{row.number}", @columns)

@@ -1,5 +1,6 @@
 import test_tabs { BrowserTab, css, open_tab }
-import ../scenes { enter }
+import ../rules/samples { liquid }
+import ../scenes { enter, open_on }
 
 with test_tabs
 
@@ -32,7 +33,8 @@ test "slips are counted by problem, whether or not it was finished" {
     == ["Tenfold error", "in 2 of 2", "Needless zero", "in 1 of 2"]
   expect tab.attribute(css("[data-mark=mistake] .track div"), "style")?.contains("50%") == true
   cells = tab.texts(css(".history td"))
-  expect cells[..2] == ["3", "Pump rates"] and cells[3..5] == ["Not finished", "Tenfold error"]
+  expect cells[..2] == ["3", "Pump rates"]
+    and cells[3..5] == ["Not finished", "Tenfold error, Shown the answer"]
   expect cells[5..] == ["1", "Tablets", "Drizzlepuff", "3 tablets", "Tenfold error, Needless zero"]
 }
 
@@ -79,4 +81,13 @@ test "a topic is due from its first mark, and after a skip and a reload" {
   tab.reload()
   tab.click("Progress")
   expect tab.texts(css(".due > *")) == ["Tablets", "Due"]
+}
+
+test "requests for help are listed even if a slip outranks them, or she skips" {
+  tab = open_on(liquid(), setup: :partly_worked)
+  for step in ["Check the chain", "More help", "Show me"] { tab.click(step) }
+  tab.reload()
+  for step in ["Skip", "More help", "Skip", "Progress"] { tab.click(step) }
+  expect tab.texts(css(".history td:last-child"))
+    == ["Asked for help", "Missing link, Asked for help, Shown the answer"]
 }
