@@ -1,6 +1,7 @@
 // The screen that explains the method, and how help comes and goes.
 import ../rules/slips { Mark }
 import ../rules/support { Help, Stage, close_calls_to_fall_back, streak_to_advance }
+import ../rules/topic { rights_to_settle }
 import ./step { MarkBadge }
 
 pub view Guide() {
@@ -23,20 +24,32 @@ pub view Guide() {
       }
     </div>
     <section class="sheet marks">
-      <h2>"Each stage earns its own way out of help"</h2>
+      <h2>"Each stage of each topic earns its own way out of help"</h2>
       <dl>
         for mark in Mark.all {
           <dt><MarkBadge mark={mark}/></dt><dd>{consequence(mark)}</dd>
         }
       </dl>
       <p>
-        "If a stage has a near miss or a request for help in {close_calls_to_fall_back} problems running, one step of its help comes back, and your streak starts again."
+        "If a stage has a near miss or a request for help in {close_calls_to_fall_back} problems running, one step of its help comes back, and your streak starts again. Only that topic's problems count, whatever comes between them."
+      </p>
+    </section>
+    <section class="sheet">
+      <h2>"A dangerous error follows you"</h2>
+      <p>
+        "That stage is mostly worked in every topic, until you pass it in a later problem without another dangerous error. Where that's more help than the topic's own, being right first time doesn't move you up, but any other mark still counts."
+      </p>
+    </section>
+    <section class="sheet">
+      <h2>"Weak topics come back"</h2>
+      <p>
+        "Any mark but “Right first time” makes a topic due, until you finish {rights_to_settle} of its problems running with all three stages right first time. In the mix, an even-numbered problem is a review of the due topic with the most help, apart from the one that you've just left. Any other problem is of the topic that you've gone longest without."
       </p>
     </section>
     <section class="sheet">
       <h2>"Moving on"</h2>
       <p>
-        "If you've begun a problem, a new topic starts with the next one. “Skip” drops the problem at once, and its marks still count. Your work is saved in this browser, apart from typing that you haven't checked."
+        "A topic that you choose, from the list or by its “Practice” button in Progress, lasts until you change it. If you've begun a problem, a new topic starts with the next one. “Skip” drops the problem at once, and its marks still count. Your work is saved in this browser, apart from typing that you haven't checked."
       </p>
     </section>
   </div>
@@ -70,6 +83,6 @@ fn consequence(mark: Mark) -> Text {
     :helped => "You get more help for this problem, and your streak starts again."
     :shown => "The stage is done for you, and one step of help comes back."
     :mistake => "An upside-down strength, say, or an irrelevant fact. One step of help comes back."
-    :dangerous => "A tenfold error or a thousandfold slip is never a near miss. A chain is a thousandfold slip if only its metric conversions are wrong, and it's at least 1,000 times out. All of that stage's help comes back."
+    :dangerous => "A tenfold error or a thousandfold slip is never a near miss. A chain is a thousandfold slip if only its metric conversions are wrong, and it's at least 1,000 times out. All of that stage's help comes back, and follows you into other topics."
   }
 }
