@@ -1,6 +1,7 @@
 import json
 import test_tabs { BrowserTab, css, open_blank_tab, open_tab, wait }
 import ./rules/drill { Drill, read_saved }
+import ./rules/problem { Kind }
 import ./rules/samples { sevenths }
 import ./rules/support { Standing }
 import ./rules/topic { Topic }
@@ -246,6 +247,24 @@ test "work that the first release saved is picked up where it was left" {
   enter(tab, "Unrounded result", "70")
   enter(tab, "Your answer", "70 mL/hr")
   expect tab.texts(css(".debrief b")) == ["Partly worked", "Mostly worked", "Partly worked"]
+}
+
+test "in an earlier save, only the current problem is dealt, due or dangerous" {
+  older = first_release_save.utf8_lossy()
+    .replace(`"slips":[]}]},"topic"`, `"slips":["missing"]}]},"topic"`)
+  drill = read_saved(older.replace(`"topic":"dose_rate",`, "")) else panic("it's unreadable")
+  progress = drill.progress()
+  expect progress.history.map(outcome => outcome.slips.size) == [1, 0, 1]
+  expect Kind.all.filter(kind => progress.topic(kind).is_due()) == [:dose_rate]
+  expect progress.dangers == [false, true, false] and progress.queue.kinds == Kind.all
+}
+
+test "a problem that was shown or helped before this was recorded still says so" {
+  older = first_release_save.utf8_lossy().replace(
+    `"efforts":[{"help":"partly_worked","mark":"clean"`,
+    `"efforts":[{"help":"mostly_worked","mark":"shown"`,
+  )
+  expect read_saved(older)?.progress().history[0].requests == some([:helped, :shown])
 }
 
 test "a save from before close calls were counted loads whole, with none" {

@@ -1,8 +1,9 @@
 // How help, reviews and progress go from one topic to the next, as she sees them on the page.
 import test_tabs { BrowserTab, css, open_tab, wait }
+import ./rules/drill { Drill }
 import ./rules/support { Standing }
 import ./scenes {
-  enter, helps, open_earlier_save, pass_setup, result_times, solve, work_up_to_writing,
+  enter, helps, open_earlier_save, pass_setup, result_times, saved_drill, solve, work_up_to_writing,
   write_answer,
 }
 
@@ -218,5 +219,47 @@ test "on a phone, Practice brings the question into view, or the notice that the
     box = tab.bounding_box(css(target))
     expect box.y >= 0.0 and box.y + box.height <= 640.0
     tab.click("Show me")
+  }
+}
+
+// Tablets is due and has a weak stage, a dangerous error is following her, and problem 4 is a
+// review.
+fn open_at_review() -> BrowserTab {
+  tab = open_earlier_save(1, :tablets, [Standing { help: :hints }; 3])
+  slip_in_setup(tab)
+  tab.click("More help")
+  pass_setup(tab)
+  enter(tab, "Unrounded result", result_times(tab, 10))
+  for _ in 0..3 { tab.click("Skip") }
+  tab
+}
+
+test "starting over clears the standings, the due topics, the danger and the order of the mix" {
+  tab = open_at_review()
+  expect heading(tab) == "Problem 4 · Tablets · Review"
+  for step in ["Progress", "Start over", "Erase my progress"] { tab.click(step) }
+  tab.reload()
+  expect saved_drill(tab) == Drill() and heading(tab) == "Problem 1 · Tablets"
+  expect on_progress(tab, ".due, .following") == []
+  expect on_progress(tab, ".ladder b") == List.filled(24, Text(mostly))
+}
+
+test "a review, the reason for extra help and a full Progress screen all fit a phone" {
+  set_time_limit(120s)
+  tab = open_at_review()
+  for width in [320, 390, 700] {
+    tab.resize(width, 640)
+    for step in ["Progress", "Practice"] {
+      tab.click(step)
+      expect not tab.overflows_horizontally(css("html"))
+      if step == "Progress" {
+        for table in [".topics table", ".history table"] {
+          box = tab.bounding_box(css(table))
+          expect (width, table, box.x + box.width <= F64(width)) == (width, table, true)
+        }
+      }
+    }
+
+    tab.click("Skip")
   }
 }

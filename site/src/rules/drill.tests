@@ -168,3 +168,121 @@ test "if she's always right, the topics come round in order, and help fades ever
     drill.move_on(index)
   }
 }
+
+// A plain model of help, due topics and the mix. It keeps a log of the problems that she has left,
+// and works everything out from that afresh.
+data Left { kind: Kind, marks: List<Mark>, passed: Int }
+
+fn follows(log: [Left], stage: Stage) -> Bool {
+  at = log.find_last_where(left => left.marks[Int(stage)] == :dangerous) else return false
+  log[at + 1..].all(left => left.passed <= Int(stage))
+}
+
+fn own_standing(log: [Left], kind: Kind, stage: Stage) -> Standing {
+  var standing = Standing {}
+  for at, left in log {
+    if left.kind != kind { continue }
+    mark = left.marks[Int(stage)]
+    if mark == :clean and left.passed <= Int(stage) { continue }
+    if mark == :clean and follows(log[..at], stage) and standing.help != :mostly_worked { continue }
+    standing = standing.after(mark)
+  }
+
+  standing
+}
+
+fn is_due(log: [Left], kind: Kind) -> Bool {
+  own = log.filter(left => left.kind == kind)
+  at = own.find_last_where(left => left.marks.any(mark => mark != :clean)) else return false
+  own[at + 1..].count(left => left.passed == 3) < 2
+}
+
+fn last_dealt(log: [Left], kind: Kind) -> Int {
+  log.find_last_where(left => left.kind == kind) else -1
+}
+
+fn next_in_mix(log: [Left]) -> (Kind, Bool) {
+  due = Kind.all.filter(kind => kind != log.last()?.kind and is_due(log, kind))
+  by_need = due.sorted_by(kind => {
+    (Stage.all.sum(stage => Int(own_standing(log, kind, stage).help)), last_dealt(log, kind))
+  })
+
+  if (log.size + 1) % 2 == 0 and by_need.first() is some(kind) { return (kind, true) }
+  (Kind.all.sorted_by(kind => last_dealt(log, kind))[0], false)
+}
+
+type Event = pass | pass_all | wrong | tenfold | ask | skip | choose(Kind) | mix | reload
+
+fn pass_stage(edit attempt: Attempt) {
+  match attempt.stage {
+    some(:setup) => set_up(edit attempt)
+    some(:arithmetic) => multiply(edit attempt)
+    else => finish(edit attempt)
+  }
+}
+
+fn slip_up(edit attempt: Attempt, off_by: Int) {
+  if attempt.stage == :setup { _ = attempt.check_setup() }
+  multiply(edit attempt, off_by: off_by)
+  number = attempt.problem.rounded().times(Fraction(off_by)).written()
+  answer = read_answer("{number} {attempt.problem.answer_unit()}") else panic("it's unreadable")
+  _ = attempt.check_writing(answer)
+}
+
+test "help, due topics and the mix match a plain model" (start: Help, events: List<Event>) {
+  set_time_limit(120s)
+  var drill = Drill(), log = List<Left>()
+
+  // She first earns her way to `start` in two topics, so that there's help to bring back.
+  var warm_up = List<Event>()
+  for kind in [Kind.liquid, Kind.drip] {
+    for _ in 0..2 * Int(start) { warm_up.extend([:choose(kind), :pass_all]) }
+  }
+
+  for seed, event in warm_up + [Event.mix] + events {
+    (number, attempt) = (drill.number, copy drill.attempt)
+    match event {
+      :pass => pass_stage(edit drill.attempt)
+      :pass_all => finish(edit drill.attempt)
+      :wrong => slip_up(edit drill.attempt, 2)
+      :tenfold => slip_up(edit drill.attempt, 10)
+      :ask => drill.ask_for_help()
+      :skip => drill.move_on(seed)
+      :choose(kind) => drill.choose_topic(kind, seed)
+      :mix => drill.choose_topic(none, seed)
+      :reload => drill = read_saved(json.encode(drill)) else panic("it's unreadable")
+    }
+
+    if drill.number == number { continue }
+    log.push(Left {
+      kind: attempt.problem.kind,
+      marks: Stage.all.map(stage => attempt.effort(stage).mark),
+      passed: Stage.all.count(stage => attempt.has_passed(stage)),
+    })
+
+    kind = drill.attempt.problem.kind
+    expect (kind, drill.is_review)
+      == if drill.topic is some(chosen) { (chosen, false) } else { next_in_mix(log) }
+    expect helps(drill) == Stage.all.map(stage => {
+      if follows(log, stage) { Help.mostly_worked } else { own_standing(log, kind, stage).help }
+    })
+
+    for other in Kind.all {
+      topic = drill.before.topic(other)
+      expect topic.is_due() == is_due(log, other)
+      expect topic.standings == Stage.all.map(stage => own_standing(log, other, stage))
+    }
+  }
+}
+
+test "whichever topics go wrong, any 16 problems in the mix include all eight" (weak: Set<Kind>) {
+  var drill = Drill(), dealt = List<Kind>()
+  for seed in 0..40 {
+    kind = drill.attempt.problem.kind
+    expect kind != dealt.last()
+    dealt.push(kind)
+    if dealt.size >= 16 { expect Set.of(dealt[dealt.size - 16..]).size == 8 }
+    if weak.has(kind) { drill.ask_for_help() }
+    drill.move_on(seed)
+  }
+}
