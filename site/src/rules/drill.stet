@@ -44,6 +44,12 @@ pub Progress is Json {
   version = 2
 
   fn upgrade(take old: ProgressV1) -> Progress {
+    claim every kind: Kind {
+      result.topic(kind).standings == old.standings and not result.topic(kind).is_due()
+    }
+
+    claim result.finished == old.finished and result.history == old.history
+
     topic = Topic { standings: old.standings }
     Progress { topics: [topic; 8], finished: old.finished, history: old.history }
   }
@@ -67,8 +73,23 @@ fn Progress.help_for(self, kind: Kind, stage: Stage) -> Help {
   if @has_danger(stage) { :mostly_worked } else { @topic(kind).standing(stage).help }
 }
 
+spec fn is_neediest(progress: Progress, found: Kind, except: Kind?) -> Bool {
+  most = progress.topic(found).steps_of_help()
+  found != except and progress.topic(found).rights_owed > 0 and every kind: Kind {
+    steps = progress.topic(kind).steps_of_help()
+    is_behind = progress.queue.place(kind) >= progress.queue.place(found)
+    kind == except
+      or progress.topic(kind).rights_owed == 0
+      or steps < most
+      or (steps == most and is_behind)
+  }
+}
+
 // The due topic with the most help. A tie goes to the one that she has gone longest without.
 pub fn Progress.neediest(self, except: Kind? = none) -> Kind? {
+  claim (result is none) == every kind: Kind { kind == except or @topic(kind).rights_owed == 0 }
+  claim if result is some(found) { is_neediest(self, found, except) }
+
   due = @queue.kinds.filter(kind => kind != except and @topic(kind).is_due())
   due.min_by(kind => -@topic(kind).steps_of_help())
 }
@@ -95,6 +116,7 @@ pub type Drill {
       Int((old @attempt).effort(stage).mark) <= Int(@attempt.effort(stage).mark)
     }
   }
+  claim every method except [move_on, choose_topic] { @number == old @number }
   // A change of topic never loses her work.
   claim every method {
     if @topic != old @topic and (old @attempt).has_work_to_lose() {
@@ -115,7 +137,7 @@ pub fn read_saved(text: Str) -> Drill? {
   if json.try_decode<Drill>(text) is some(drill) { return drill }
   Remains { before, topic, number } = try json.try_decode<Remains>(text)
   var progress = before
-  if saved_kind(text) is some(kind) { progress.queue.send_to_back(kind) }
+  if saved_kind(text) is some(kind) { progress.queue = progress.queue.with_at_back(kind) }
 
   // The seed is fixed, since the same text is read again when she makes her first change.
   next_drill(progress, topic, try number.checked_add(1), number)
@@ -191,11 +213,9 @@ pub fn Drill.progress(self) -> Progress {
     rights_owed: @rights_owed(),
   }
 
-  var queue = @before.queue
-  queue.send_to_back(@attempt.problem.kind)
   Progress {
     topics,
-    queue,
+    queue: @before.queue.with_at_back(@attempt.problem.kind),
     dangers: [@has_danger(:setup), @has_danger(:arithmetic), @has_danger(:writing)],
     finished: @before.finished + if @attempt.is_finished() { 1 } else { 0 },
     history,
@@ -283,6 +303,34 @@ pub fn Drill.move_on(edit self, seed: Int) {
     }
   }
 
+  // Nor is skipping the problems that come after it.
+  claim every stage: Stage {
+    if (old @before).has_danger(stage) and not (old @attempt).has_passed(stage) {
+      @before.has_danger(stage) and @attempt.effort(stage).help == :mostly_worked
+    }
+  }
+
+  // Every problem counts as dealt, however she leaves it.
+  claim @before.queue == (old @before).queue.with_at_back(left) and @number == old @number + 1
+
+  // A chosen topic is dealt as it is, and the mix deals a review or the topic at the front.
+  spec is_another_due = any kind: Kind {
+    kind != left and (old @before).topic(kind).rights_owed > 0
+  }
+
+  claim @is_review == (@topic is none and @number % 2 == 0 and is_another_due)
+  claim if @topic is some(chosen) {
+    @attempt.problem.kind == chosen
+  } else if @is_review {
+    is_neediest(@before, @attempt.problem.kind, left)
+  } else {
+    @before.queue.place(@attempt.problem.kind) == 0
+  }
+
+  // In the mix, no topic comes twice running.
+  claim if @topic is none { @attempt.problem.kind != left }
+  claim if @topic is none { is_next_in_mix(old self, self) }
+
   claim @before.finished
     == (old @before).finished + if (old @attempt).stage is none { 1 } else { 0 }
 
@@ -307,4 +355,34 @@ pub fn Drill.choose_topic(edit self, topic: Kind?, seed: Int) {
 
   @topic = topic
   if @attempt.has_work_to_lose() { @is_topic_waiting = true } else { @move_on(seed) }
+}
+
+spec fn queue_after(drill: Drill) -> Queue {
+  drill.before.queue.with_at_back(drill.attempt.problem.kind)
+}
+
+// This is true of each problem that the mix deals, and stays true while she works on it.
+spec fn is_next_in_mix(earlier: Drill, later: Drill) -> Bool {
+  later.number == earlier.number + 1
+    and later.before.queue == queue_after(earlier)
+    and (later.number % 2 == 0 or later.before.queue.place(later.attempt.problem.kind) == 0)
+}
+
+// However many reviews there are, any 16 problems running in the mix include every topic.
+pub proof fn mix_leaves_no_topic_out(run: [Drill], kind: Kind) {
+  require run.size == 16, every at in 1..run.size { is_next_in_mix(run[at - 1], run[at]) }
+  claim any drill in run { drill.attempt.problem.kind == kind }
+
+  waiting_moves_up(run, kind, 15)
+}
+
+// A topic that hasn't been dealt moves up one place at every odd-numbered problem.
+proof fn waiting_moves_up(run: [Drill], kind: Kind, last: Size) {
+  require last < run.size, every at in 1..run.size { is_next_in_mix(run[at - 1], run[at]) }
+
+  spec slack = if run[last].number % 2 == 0 { 1 } else { 0 }
+  claim (any at in 0..=last { run[at].attempt.problem.kind == kind })
+    or 2 * queue_after(run[last]).place(kind) + last <= 12 + slack
+
+  if last > 0 { waiting_moves_up(run, kind, last - 1) }
 }

@@ -16,6 +16,8 @@ pub fn Topic.is_due(self) -> Bool { @rights_owed > 0 }
 pub fn Topic.standing(self, stage: Stage) -> Standing { @standings[Int(stage)] }
 
 pub fn Topic.steps_of_help(self) -> Int {
+  claim result == 9 - Int(@standings[0].help) - Int(@standings[1].help) - Int(@standings[2].help)
+
   @standings.sum(standing => Int(Help.alone) - Int(standing.help))
 }
 
