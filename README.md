@@ -48,24 +48,29 @@ The proofs reach the methods of `Attempt` and `Drill`, and cover calls that retu
 - Only tested: a number that's tenfold out is dangerous even if the words after it can't be read, as in "25 mills". "25. mL" and "25 mL q4h" are typos, which cost nothing and never pass.
 
 **Help is withdrawn gradually, and separately for each stage of each topic.** Here "running" and "the next problem" mean that topic's problems, whatever comes between.
-- A mark in one topic never moves another topic's standing.
-- Proved: a stage loses one step of help at a time, and only by being right first time twice running. A single near miss in between keeps your streak. One stage's mark never moves another's help.
+- Proved: a mark in one topic never moves another topic's standing.
+- Proved: a stage loses one step of help at a time, and only by being right first time twice running. A single near miss in between keeps your streak, and so does being right with the extra help that follows a dangerous error. One stage's mark never moves another's help.
 - Proved: every slip and request for help reaches its own stage's mark, and right work leaves the mark alone.
 - Proved: an ordinary mistake or "Show me" brings back one step for the next problem, if there's one to bring back. So does a near miss or "More help" in two problems running, in any combination, and then that count and your streak start again. Being right first time brings back none, and nor does a single near miss or "More help".
 - Proved: any other mark restarts that count, and a stage that's left unfinished and unmarked leaves it alone. It's only tested that the count outlasts a reload, and is zero in older saves.
 - Only tested: what each step shows.
 
 **A dangerous error follows you.**
-- It resets that stage in its own topic, and every problem of any topic is dealt with that stage mostly worked, until you pass the stage in a later problem without another. No skip, change of topic or reload gets you out of that.
-- Where that's more help than the topic's own, the page says why, being right first time leaves the stage's standing as it was, and any other mark counts as usual.
+- Proved: it resets that stage in its own topic, and every problem of any topic is dealt with that stage mostly worked, until you pass the stage in a later problem without another. No skip or change of topic gets you out of that. Otherwise a stage is dealt with its topic's own help.
+- Proved: where that's more help than the topic's own, being right first time leaves the stage's standing as it was, and any other mark counts as usual.
+- Only tested: that it outlasts a reload, and that the page says why.
 
 **Weak topics come back, and none is left out.**
-- Any mark but "Right first time" makes a topic due, even after a skip. It stays due until you finish two of its problems running with every stage right first time. A problem that's left unfinished and unmarked changes nothing.
-- In the mix, an even-numbered problem is a review if a topic is due, other than the one just left. It's of the one with the most help, and a tie goes to the one that you've gone longest without. Any other problem is of the topic that you've gone longest without.
-- In the mix, no topic comes twice running, and any 16 problems running include all eight.
-- Progress shows each topic's help and whether it's due, and lists your requests for help with your slips.
+- Proved: any mark but "Right first time" makes a topic due, even after a skip. It stays due until you finish two of its problems running with every stage right first time. A problem that's left unfinished and unmarked neither counts nor breaks the two.
+- Proved: in the mix, an even-numbered problem is a review exactly when a topic is due, other than the one just left. It's of the one with the most help of its own, and a tie goes to the one that you've gone longest without. Any other problem is of the topic that you've gone longest without. Every problem counts as dealt, however you leave it. A chosen topic is always the one dealt, and never as a review.
+- Proved: in the mix, no topic comes twice running, and any 16 problems running include all eight. That leaves out a problem that's dealt in place of a damaged one, which is only tested.
+- Only tested: the mark on a review, and all that Progress shows. That's each topic's own help, its weak stage, whether it's due, the headline, the "Practice" buttons, and your requests for help beside your slips.
 
-**Earlier saves load whole.** Every topic takes the three saved standings. None is due from earlier problems, and only the current problem's topic counts as dealt.
+**Earlier saves load whole.**
+- Proved: once such a save has been read, every topic has its three standings, none is due from earlier problems, and the history and the count of finished problems stay.
+- Only tested: reading it, that its problem, marks and chosen topic stay, and that only that problem's topic counts as dealt.
+- Earlier saves didn't record requests for help, so their past problems list none. Their current problem lists them, apart from a "Show me" in a stage that also has a mistake.
+- An earlier release of the page can't read what this one saves.
 
 **Slips are told apart.** An inverted factor, an irrelevant fact, a thousandfold slip, faulty rounding and a dozen others each get their own name and advice. An ordinary mistake in a chain is named by comparing it with the valid route that it's closest to. This is only tested, apart from which chains are thousandfold slips, and the sizes at which a number's error becomes tenfold or thousandfold, which are proved.
 
@@ -73,10 +78,10 @@ The proofs reach the methods of `Attempt` and `Drill`, and cover calls that retu
 
 **Choosing a topic never loses work on an unfinished problem.**
 - Proved: the problem is kept exactly when it's unfinished, and its chain differs from the one that was dealt, or it has a slip, a request for help or a passed stage. Otherwise it's replaced at once, and counted as it would be by moving on.
-- Only tested: your typing and feedback stay too, the topic is saved, the page says that it starts with the next problem, and that problem is of the topic.
+- Only tested: your typing and feedback stay too, the topic is saved, and the page says that it starts with the next problem.
 - "Skip" drops a problem without asking first, though its marks still count. A reload drops typing that hasn't been checked.
 
-**Saved work is checked as it's loaded.** If its problem fails the check above, or its chain has a tile that isn't one of the facts, or is past the setup without canceling, that problem is dropped along with its marks, and the next is dealt. Your earlier progress is kept, unless it can't be read either, and then the page starts afresh and tells you so. Work that was edited by hand and still passes is trusted, such as a changed mark, or a dose that was changed everywhere. It's only tested that honest work always loads, that progress outlasts a refused problem, and that you're told of a fresh start, but not on a first visit. It's proved that "Start over" asks first, if pages behave as Stet's experimental model says.
+**Saved work is checked as it's loaded.** If its problem fails the check above, or its chain has a tile that isn't one of the facts, or is past the setup without canceling, that problem is dropped along with its marks, and the next is dealt. It still counts as dealt, if its topic can be read. Your earlier progress is kept, unless it can't be read either, and then the page starts afresh and tells you so. Work that was edited by hand and still passes is trusted, such as a changed mark, or a dose that was changed everywhere. It's only tested that honest work always loads, that progress outlasts a refused problem, and that you're told of a fresh start, but not on a first visit. It's proved that "Start over" asks first, if pages behave as Stet's experimental model says.
 
 ## Choices where the brief is silent
 
@@ -87,6 +92,7 @@ A nursing program may teach some of these differently.
 - The decimal mark is a point. "2,5" isn't guessed at, and like any typo that can't be read, it costs nothing. The exception is a number that can be read, followed by unknown words with no digits. If it's tenfold out as it stands, it's dangerous, even in a unit that the page doesn't know, such as µL. Otherwise, when the number was read and the words weren't, the nudge quotes those words.
 - A number is faulty rounding if the exact answer rounds to it, up or down and at any place. In the arithmetic, so is any result that's less than 3% out, since a factor may have been rounded, and any that's 10% out or more is at least a miscalculation.
 - A number that's out by seven times or more counts as a tenfold error, and by 700 to 1,500 times as a thousandfold slip.
+- Recent problems includes one that you skipped after a slip or a request for help, and "What trips you up" counts out of those listed.
 - The conversion card stays when all the help is gone, since tiles are picked from it. It's the same for every problem.
 
 ## The code
