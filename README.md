@@ -17,8 +17,7 @@ There are eight topics, from tablets to mcg/kg/min. Each stage of each topic has
 
 ## Questions for the owner
 
-- **Does "Show me" end the help that follows a dangerous error?** It does here, since the page has always counted a stage that was shown as passed. It still brings back a step of the topic's own help, and makes the topic due.
-- **Is "without another dangerous error in it" about the stage, or the whole problem?** Here it's the stage, since one stage's mark never moves another's help.
+- **Should a tenfold error be forgiven when it's one keystroke from the right number?** It isn't here. "64 mL" for 6.4 mL has just its point left out, but the rule that a tenfold error is always dangerous outranks forgiving it. That goes for all that the page counts as tenfold, which is seven times out or more, such as "22.5" for 2.5. Anything less is forgiven, even "11.9" for 1.9.
 
 ## The rules that it keeps
 
@@ -47,6 +46,12 @@ The proofs reach the methods of `Attempt` and `Drill`, and cover calls that retu
 - Only tested: no spelling that the page reads hides a slipped point, or a unit of the wrong size. A unit that measures something else, as in "42 mL/min" for 42 gtt/min, is an ordinary mistake.
 - Only tested: a number that's tenfold out is dangerous even if the words after it can't be read, as in "25 mills". "25. mL" and "25 mL q4h" are typos, which cost nothing and never pass.
 
+**A typing slip costs nothing, and never passes.**
+- A written answer is a typing slip when it has the right unit, and its number is plainly written and one keystroke from the right one. That's one character left out, one typed twice, or two neighbors swapped. The unit may be left off where the page prints it, and "cc" isn't the right unit.
+- A number that the exact answer rounds to is still judged as rounding, and a tenfold error is still dangerous. The arithmetic has no typing slips.
+- However often it happens, it never passes the stage, leaves no mark and wipes none out. It isn't listed in Progress, and doesn't make the topic due.
+- The page asks you to check your typing, leaves it in the field, and doesn't give the right number.
+
 **Help is withdrawn gradually, and separately for each stage of each topic.** Here "running" and "the next problem" mean that topic's problems, whatever comes between.
 - Proved: a mark in one topic never moves another topic's standing.
 - Proved: a stage loses one step of help at a time, and only by being right first time twice running. A single near miss in between keeps your streak, and so does being right with the extra help that follows a dangerous error. One stage's mark never moves another's help.
@@ -56,7 +61,7 @@ The proofs reach the methods of `Attempt` and `Drill`, and cover calls that retu
 - Only tested: what each step shows.
 
 **A dangerous error follows you.**
-- Proved: it resets that stage in its own topic, and every problem of any topic is dealt with that stage mostly worked, until you pass the stage in a later problem without another. No skip or change of topic gets you out of that. Otherwise a stage is dealt with its topic's own help.
+- Proved: it resets that stage in its own topic, and every problem of any topic is dealt with that stage mostly worked, until you pass the stage yourself in a later problem, without another in that stage. No skip, change of topic or "Show me" gets you out of that. Otherwise a stage is dealt with its topic's own help.
 - Proved: where that's more help than the topic's own, being right first time leaves the stage's standing as it was, and any other mark counts as usual.
 - Only tested: that it outlasts a reload, and that the page says why.
 
