@@ -45,7 +45,7 @@ test "working tablets takes no help from a topic that she hasn't seen" {
   expect headline(tab) == "You work 1 of 8 topics from the label alone."
 }
 
-const reason = "The arithmetic has more help because of an earlier dangerous error. That lasts, in every topic, until you pass this stage without another."
+const reason = "The arithmetic has more help because of an earlier dangerous error. That lasts, in every topic, until you pass this stage yourself without another. “Show me” doesn't end it."
 
 test "a tenfold error follows her through a skip, a reload and a change of topic" {
   set_time_limit(120s)
@@ -64,6 +64,53 @@ test "a tenfold error follows her through a skip, a reload and a change of topic
   expect tab.count(css(".reason")) == 0
   tab.type("Topic", "Injections")
   expect heading(tab) == "Problem 9 · Injections" and helps(tab) == [alone, mostly, hints]
+}
+
+// Problem 5 has a tenfold error in its arithmetic, and problem 6 has just reached that stage.
+fn open_with_error_following() -> BrowserTab {
+  tab = open_earlier_save(5, :injection, [Standing { help: :alone }; 3])
+  pass_setup(tab)
+  enter(tab, "Unrounded result", result_times(tab, 10))
+  tab.click("Skip")
+  expect heading(tab) == "Problem 6 · Tablets"
+  pass_setup(tab)
+  tab
+}
+
+test "the help after a dangerous error outlasts Show me, and ends when she passes the stage" {
+  set_time_limit(120s)
+  tab = open_with_error_following()
+  for step in ["Show me", "Skip"] { tab.click(step) }
+  expect heading(tab) == "Problem 7 · Oral liquids"
+  expect helps(tab) == [alone, mostly, alone] and tab.texts(css(".reason")) == [reason]
+  solve(tab)
+  tab.click("Next problem")
+  expect heading(tab) == "Problem 8 · Injections · Review"
+  solve(tab)
+  tab.click("Next problem")
+  expect heading(tab) == "Problem 9 · Pump rates" and helps(tab) == [alone, alone, alone]
+}
+
+test "after a mistake too, a stage that's shown keeps that help, and one that she mends ends it" {
+  set_time_limit(120s)
+  following = "After a dangerous error, the arithmetic is mostly worked in every topic until you pass it yourself in a later problem without another. “Show me” doesn't end that."
+  for is_shown in [true, false] {
+    tab = open_with_error_following()
+    enter(tab, "Unrounded result", result_times(tab, 2))
+    if is_shown {
+      tab.click("Show me")
+    } else {
+      enter(tab, "Unrounded result", result_times(tab, 1))
+    }
+
+    tab.reload()
+    write_answer(tab)
+    expect tab.texts(css(".step-arithmetic .badge")) == ["Mistake"]
+    expect tab.texts(css(".debrief .following")).join("") == if is_shown { following } else { "" }
+    tab.click("Next problem")
+    expect helps(tab) == [alone, if is_shown { mostly } else { alone }, alone]
+    tab.close()
+  }
 }
 
 test "the summary and Progress say that an error is following her, until she passes the stage" {

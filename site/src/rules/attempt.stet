@@ -90,12 +90,17 @@ pub type Attempt {
   claim every pub method except [check_setup, check_arithmetic, check_writing, ask_for_help] {
     @stage == old @stage and @efforts == old @efforts
   }
+  // A stage that she works herself is never taken for one that was shown.
+  claim every pub method except [ask_for_help] {
+    every stage: Stage { @effort(stage).was_shown == (old self).effort(stage).was_shown }
+  }
 
 pub Attempt is Json
 
 pub fn Attempt.new(problem: Problem, helps: [Help; 3]) -> Attempt {
   claim every stage: Stage { result.effort(stage).help == helps[Int(stage)] }
   claim every stage: Stage { result.effort(stage).mark == :clean }
+  claim every stage: Stage { not result.effort(stage).was_shown }
   claim result.problem == problem and result.stage == :setup
 
   efforts = [Effort { help: helps[0] }, Effort { help: helps[1] }, Effort { help: helps[2] }]
@@ -271,6 +276,7 @@ pub fn Attempt.ask_for_help(edit self) {
       @stage == asked
         and now.mark == worse_of(was.mark, :helped)
         and Int(now.help) == Int(was.help) - 1
+        and now.was_shown == was.was_shown
     }
   }
 

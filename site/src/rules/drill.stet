@@ -198,8 +198,9 @@ fn Drill.rights_owed(self) -> RightsOwed {
 }
 
 fn Drill.has_danger(self, stage: Stage) -> Bool {
+  has_passed_herself = @attempt.has_passed(stage) and not @was_shown(stage)
   @attempt.effort(stage).mark == :dangerous
-    or (@before.has_danger(stage) and not @attempt.has_passed(stage))
+    or (@before.has_danger(stage) and not has_passed_herself)
 }
 
 // Her progress, with the current problem counted as far as it has gone.
@@ -281,11 +282,14 @@ pub fn Drill.move_on(edit self, seed: Int) {
   claim @before.topic(left).rights_owed
     == if is_marked { 2 } else if (old @attempt).stage is none { max(owed - 1, 0) } else { owed }
 
-  // A dangerous error follows her until she passes that stage without another.
+  // A dangerous error follows her until she passes that stage herself, without another.
   claim every stage: Stage {
+    effort = (old @attempt).effort(stage)
     @before.has_danger(stage)
-      == if (old @attempt).effort(stage).mark == :dangerous {
+      == if effort.mark == :dangerous {
         true
+      } else if effort.was_shown or effort.mark == :shown {
+        (old @before).has_danger(stage)
       } else {
         (old @before).has_danger(stage) and not (old @attempt).has_passed(stage)
       }
@@ -306,6 +310,13 @@ pub fn Drill.move_on(edit self, seed: Int) {
   // Nor is skipping the problems that come after it.
   claim every stage: Stage {
     if (old @before).has_danger(stage) and not (old @attempt).has_passed(stage) {
+      @before.has_danger(stage) and @attempt.effort(stage).help == :mostly_worked
+    }
+  }
+
+  // Nor is being shown the stage, whatever its mark.
+  claim every stage: Stage {
+    if (old @before).has_danger(stage) and (old @attempt).effort(stage).was_shown {
       @before.has_danger(stage) and @attempt.effort(stage).help == :mostly_worked
     }
   }

@@ -171,11 +171,11 @@ test "if she's always right, the topics come round in order, and help fades ever
 
 // A plain model of help, due topics and the mix. It keeps a log of the problems that she has left,
 // and works everything out from that afresh.
-data Left { kind: Kind, marks: List<Mark>, passed: Int }
+data Left { kind: Kind, marks: List<Mark>, passed: Int, shown: List<Stage> }
 
 fn follows(log: [Left], stage: Stage) -> Bool {
   at = log.find_last_where(left => left.marks[Int(stage)] == :dangerous) else return false
-  log[at + 1..].all(left => left.passed <= Int(stage))
+  log[at + 1..].all(left => left.passed <= Int(stage) or left.shown.has(stage))
 }
 
 fn own_standing(log: [Left], kind: Kind, stage: Stage) -> Standing {
@@ -231,7 +231,7 @@ fn slip_up(edit attempt: Attempt, off_by: Int) {
 
 test "help, due topics and the mix match a plain model" (start: Help, events: List<Event>) {
   set_time_limit(120s)
-  var drill = Drill(), log = List<Left>()
+  var drill = Drill(), log = List<Left>(), shown = List<Stage>()
 
   // She first earns her way to `start` in two topics, so that there's help to bring back.
   var warm_up = List<Event>()
@@ -253,11 +253,17 @@ test "help, due topics and the mix match a plain model" (start: Help, events: Li
       :reload => drill = read_saved(json.encode(drill)) else panic("it's unreadable")
     }
 
+    // A stage was shown if asking for help is what got her past it.
+    if event == :ask and attempt.stage is some(stage) and drill.attempt.has_passed(stage) {
+      shown.push(stage)
+    }
+
     if drill.number == number { continue }
     log.push(Left {
       kind: attempt.problem.kind,
       marks: Stage.all.map(stage => attempt.effort(stage).mark),
       passed: Stage.all.count(stage => attempt.has_passed(stage)),
+      shown: replace(edit shown, []),
     })
 
     kind = drill.attempt.problem.kind

@@ -30,7 +30,7 @@ pub view Debrief(on.next) {
 pub view Dangers(progress: Progress) {
   for stage in Stage.all.filter(stage => progress.has_danger(stage)) {
     <p class="following">
-      "After a dangerous error, the {stage.name} is mostly worked in every topic until you pass it in a later problem without another."
+      "After a dangerous error, the {stage.name} is mostly worked in every topic until you pass it yourself in a later problem without another. “Show me” doesn't end that."
     </p>
   }
 }

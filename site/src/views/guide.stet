@@ -37,7 +37,7 @@ pub view Guide() {
     <section class="sheet">
       <h2>"A dangerous error follows you"</h2>
       <p>
-        "That stage is mostly worked in every topic, until you pass it in a later problem without another dangerous error. Where that's more help than the topic's own, being right first time doesn't move you up, but any other mark still counts."
+        "That stage is mostly worked in every topic, until you pass it yourself in a later problem, without another dangerous error in that stage. “Show me” doesn't end that. Where it's more help than the topic's own, being right first time doesn't move you up, but any other mark still counts."
       </p>
     </section>
     <section class="sheet">

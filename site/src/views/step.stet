@@ -26,7 +26,7 @@ pub view Step(stage: Stage, title: Str, check_label: Str, children: view(), on.c
     </header>
     if session.drill.has_extra_help(stage) {
       <p class="reason">
-        "The {stage.name} has more help because of an earlier dangerous error. That lasts, in every topic, until you pass this stage without another."
+        "The {stage.name} has more help because of an earlier dangerous error. That lasts, in every topic, until you pass this stage yourself without another. “Show me” doesn't end it."
       </p>
     }
     if @is_current or @has_passed { children() }
