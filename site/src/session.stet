@@ -75,8 +75,8 @@ pub fn check_arithmetic(text: Str) {
 
 pub fn check_writing(text: Str) {
   answer = answer_to_judge(text, @problem) else return nudge(on_typo(text))
-  slip = @saved.change(drill => drill.check_writing(answer))
-  @last_feedback = slip.map(found => on_writing(found, answer, @problem))
+  verdict = @saved.change(drill => drill.check_writing(answer))
+  @last_feedback = on_writing(verdict, answer, @problem)
 }
 
 fn nudge(text: Str) { @last_feedback = Feedback { text } }

@@ -10,7 +10,7 @@ import ./setup { Diagnosis }
 import ./size { is_near, is_tenfold_off }
 import ./slips { Mark, Slip, worse_of }
 import ./support { Help, Stage }
-import ./writing { Answer }
+import ./writing { Answer, is_typing_slip }
 
 // How one stage is going. Its mark is the worst thing that's happened in it, so putting a slip
 // right doesn't wipe it out. A slip's mark can hide that the stage was shown, so that's kept too.
@@ -92,7 +92,9 @@ pub type Attempt {
   }
   // A stage that she works herself is never taken for one that was shown.
   claim every pub method except [ask_for_help] {
-    every stage: Stage { @effort(stage).was_shown == (old self).effort(stage).was_shown }
+    every stage: Stage {
+      @effort(stage).was_shown == (old self).effort(stage).was_shown
+    }
   }
 
 pub Attempt is Json
@@ -215,8 +217,12 @@ pub fn Attempt.check_arithmetic(edit self, working: Working) -> Verdict {
 // A mostly worked answer has its unit written already.
 pub fn Attempt.is_unit_given(self) -> Bool { @effort(:writing).help == :mostly_worked }
 
-pub fn Attempt.check_writing(edit self, answer: Answer) -> Slip? {
-  claim records(old self, self, :writing, result)
+pub fn Attempt.check_writing(edit self, answer: Answer) -> writing.Verdict {
+  claim match result {
+    :right => records(old self, self, :writing, none)
+    :wrong(slip) => records(old self, self, :writing, slip)
+    :typing_slip => self == old self
+  }
 
   spec asked = old @problem
   spec has_right_unit = not answer.says_cc
@@ -229,9 +235,11 @@ pub fn Attempt.check_writing(edit self, answer: Answer) -> Slip? {
   spec is_right = has_right_unit
     and answer.numeral.notation == :plain
     and answer.numeral.value.equals(asked.rounded())
-  claim if result is none { is_right }
-  claim if is_right and answer.numeral.value.top.value() > 0 { result is none }
-  claim if result is some(slip) and slip.mark == :near_miss {
+  claim if result == :right { is_right }
+  claim if is_right and answer.numeral.value.top.value() > 0 { result == :right }
+  claim (result == :typing_slip)
+    == (has_right_unit and is_typing_slip(answer.numeral, asked.exact(), asked.kind.places))
+  claim if result is :wrong(slip) and slip.mark == :near_miss {
     has_right_unit and is_near(answer.numeral.value, asked.exact())
   }
 
@@ -247,9 +255,14 @@ pub fn Attempt.check_writing(edit self, answer: Answer) -> Slip? {
     answer
   }
 
-  slip = writing.judge(as_shown, @problem.exact(), goal, @problem.kind.places)
-  @record(:writing, slip)
-  slip
+  verdict = writing.judge(as_shown, @problem.exact(), goal, @problem.kind.places)
+  match verdict {
+    :right => @record(:writing, none)
+    :wrong(slip) => @record(:writing, slip)
+    :typing_slip => {}
+  }
+
+  verdict
 }
 
 // A check of any stage but the current one is ignored, since another tab may have moved on.

@@ -171,10 +171,16 @@ pub fn Drill.flip_tile(edit self, at: Size) { @attempt.flip_tile(at) }
 pub fn Drill.remove_tile(edit self, at: Size) { @attempt.remove_tile(at) }
 pub fn Drill.ask_for_help(edit self) { @attempt.ask_for_help() }
 pub fn Drill.check_setup(edit self) -> Diagnosis? { @attempt.check_setup() }
-pub fn Drill.check_writing(edit self, answer: Answer) -> Slip? { @attempt.check_writing(answer) }
 
 pub fn Drill.check_arithmetic(edit self, working: Working) -> Verdict {
   @attempt.check_arithmetic(working)
+}
+
+pub fn Drill.check_writing(edit self, answer: Answer) -> writing.Verdict {
+  // So a typing slip can't reach her marks, her history or her due topics.
+  claim if result == :typing_slip { self == old self }
+
+  @attempt.check_writing(answer)
 }
 
 // Whether a dangerous error got this stage dealt with more help than the topic's own.

@@ -137,7 +137,7 @@ test "moving the point in any problem's answer is dangerous" (kind: Kind, seed: 
     for shift in [Fraction(factor), Fraction(1, factor)] {
       number = attempt.problem.rounded().times(shift).written(places: 5)
       answer = read_answer("{number} {kind.goal.written()}") else panic("it's unreadable")
-      expect attempt.check_writing(answer) == slip
+      expect attempt.check_writing(answer) == :wrong(slip)
     }
   }
 }

@@ -73,7 +73,13 @@ pub fn on_arithmetic(verdict: Verdict, value: Fraction, exact: Fraction) -> Feed
   Feedback { slip, text }
 }
 
-pub fn on_writing(slip: Slip, answer: Answer, problem: Problem) -> Feedback {
+pub fn on_writing(verdict: writing.Verdict, answer: Answer, problem: Problem) -> Feedback? {
+  slip = match verdict {
+    :right => return none
+    :typing_slip => return Feedback { text: "That looks like a typing slip. Check what you typed." }
+    :wrong(slip) => slip
+  }
+
   (goal, exact) = (problem.kind.goal, problem.exact())
   rule = rounding_rule(problem.kind)
   amount = answer.amount_in(goal)

@@ -5,7 +5,7 @@ import ./fraction { Fraction, Places, with_commas }
 // All but `plain` can be misread tenfold: ".5" as 5, "5.0" as 50, and "05" as 0.5.
 pub type Notation = plain | bare_point | trailing_zero | padded
 
-pub data Numeral { value: Fraction, places: Places, notation: Notation }
+pub data Numeral { text: Text, value: Fraction, places: Places, notation: Notation }
 
 spec fn digits_in(text: [u8]) -> [u8] { text.filter(c => '0' <= c <= '9') }
 
@@ -24,6 +24,7 @@ pub fn read_numeral(text: Str) -> Numeral? {
   // The number has just the digits that she typed, with its point where she put it.
   spec typed = text.bytes.trim()
   spec point = typed.find_where(c => c == '.')
+  claim if result is some(numeral) { numeral.text.bytes == typed }
   claim if result is some(numeral) {
     numeral.value.top.value() == value_of_digits(digits_in(typed), 10)
   }
@@ -57,6 +58,7 @@ pub fn read_numeral(text: Str) -> Numeral? {
 
   places = try Places.of(decimals.size)
   Numeral {
+    text: text.trim(),
     value: Fraction.decimal(digits, places),
     places,
     notation: notation_of(whole, decimals),

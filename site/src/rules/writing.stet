@@ -1,5 +1,6 @@
 // Judges the last stage of a problem, which is rounding the answer and writing it safely.
 import ./fraction { Fraction, Places }
+import ./keystrokes { is_mistyping, is_one_keystroke_from }
 import ./numerals { Numeral, read_numeral }
 import ./problem { Goal, Problem }
 import ./size {
@@ -12,6 +13,9 @@ import ./units { Unit, read_unit }
 const number_characters = ascii_set("0123456789.,")
 
 pub data Answer { numeral: Numeral, unit: Unit? = none, per: Unit? = none, says_cc: Bool = false }
+
+// A typing slip doesn't pass, but it isn't held against her. She's just asked to check it.
+pub type Verdict = right | typing_slip | wrong(Slip)
 
 // The words are just as she typed them. Returns none if the number can't be read.
 pub fn number_and_words(text: Str) -> (Numeral, Str)? {
@@ -112,30 +116,44 @@ fn conversion(from: Unit?, to: Unit?) -> Fraction? {
   if from == to { Fraction(1) } else { (try from).in_terms_of(try to) }
 }
 
-// Returns none if the answer is accepted.
-pub fn judge(answer: Answer, exact: Fraction, goal: Goal, places: Places) -> Slip? {
+// Whether a number is a typing slip, given that its unit is right. Being seven times out is a
+// tenfold error, however few keystrokes it took.
+pub spec fn is_typing_slip(numeral: Numeral, exact: Fraction, places: Places) -> Bool {
+  (value, right) = (numeral.value, exact.rounded(places))
+  numeral.notation == :plain
+    and not value.equals(right)
+    and (is_mistyping(numeral.text, right.written())
+      or is_mistyping(numeral.text, right.written().replace(",", "")))
+    and not is_a_rounding(value, exact)
+    and value.against(exact) < 7 * exact.against(value)
+    and exact.against(value) < 7 * value.against(exact)
+}
+
+pub fn judge(answer: Answer, exact: Fraction, goal: Goal, places: Places) -> Verdict {
   spec amount = answer.amount_in(goal)
   spec has_right_unit = answer.unit == goal.unit and answer.per == goal.per and not answer.says_cc
   spec is_right = has_right_unit
     and answer.numeral.notation == :plain
     and answer.numeral.value.equals(exact.rounded(places))
-  claim if result is none { is_right }
+  claim if result == :right { is_right }
 
   // A right answer is accepted, unless the dose is so small that it rounds to nothing.
-  claim if is_right and answer.numeral.value.top.value() > 0 { result is none }
-  claim if is_tenfold_off(amount, exact) { result is some(slip) and slip.mark == :dangerous }
+  claim if is_right and answer.numeral.value.top.value() > 0 { result == :right }
+  claim if is_tenfold_off(amount, exact) { result is :wrong(slip) and slip.mark == :dangerous }
+  claim (result == :typing_slip)
+    == (has_right_unit and is_typing_slip(answer.numeral, exact, places))
 
   // Whatever is called a near miss has the right unit, and is less than a tenth out.
-  claim if result is some(slip) and slip.mark == :near_miss {
+  claim if result is :wrong(slip) and slip.mark == :near_miss {
     has_right_unit and is_near(answer.numeral.value, exact)
   }
 
   rounded = exact.rounded(places)
   proof rounding_stays_within_double(answer.numeral.value, exact, places)
 
-  if slip_of_size(answer.amount_in(goal), exact) is some(slip) { return slip }
-  if answer.unit is none { return :no_unit }
-  if answer.unit != goal.unit or answer.per != goal.per { return :wrong_unit }
+  if slip_of_size(answer.amount_in(goal), exact) is some(slip) { return :wrong(slip) }
+  if answer.unit is none { return :wrong(:no_unit) }
+  if answer.unit != goal.unit or answer.per != goal.per { return :wrong(:wrong_unit) }
 
   number_slip = if answer.numeral.value.equals(rounded) {
     none
@@ -143,14 +161,25 @@ pub fn judge(answer: Answer, exact: Fraction, goal: Goal, places: Places) -> Sli
     some(slip_of_number(answer.numeral.value, exact))
   }
 
-  if number_slip is some(slip) and slip.mark != :near_miss { return slip }
+  // Only a wrong number is forgiven, and never faulty rounding or a dangerous error.
+  if number_slip == :miscopied and looks_mistyped(answer, rounded) { return :typing_slip }
+  if number_slip is some(slip) and slip.mark != :near_miss { return :wrong(slip) }
 
   // Unsafe writing comes before a near miss, which would otherwise hide it.
   match answer.numeral.notation {
-    :bare_point => :bare_point
-    :trailing_zero | :padded => :stray_zero
-    :plain => if answer.says_cc { :abbreviation } else { number_slip }
+    :bare_point => :wrong(:bare_point)
+    :trailing_zero | :padded => :wrong(:stray_zero)
+    :plain if answer.says_cc => :wrong(:abbreviation)
+    :plain => if number_slip is some(slip) { :wrong(slip) } else { :right }
   }
+}
+
+fn looks_mistyped(answer: Answer, right: Fraction) -> Bool {
+  if answer.numeral.notation != :plain or answer.says_cc { return false }
+
+  // The right number may be typed with its commas or without them.
+  (typed, meant) = (answer.numeral.text, right.written())
+  is_one_keystroke_from(typed, meant) or is_one_keystroke_from(typed, meant.replace(",", ""))
 }
 
 fn slip_of_number(value: Fraction, exact: Fraction) -> Slip {

@@ -3,29 +3,43 @@ import ./problem { Kind }
 import ./samples { Thousandths, comes_from_rounding }
 import ./units { spellings_of }
 
-fn judged(text: Str, exact: Fraction, goal: Goal, places: Places) -> Slip? {
+fn judged(text: Str, exact: Fraction, goal: Goal, places: Places) -> Verdict {
   judge(read_answer(text) else panic("it couldn't be read"), exact, goal, places)
 }
 
 // These are 2.4666… mL, 0.4666… mL and 41.666… gtt/min.
-fn liquid(text: Str) -> Slip? { judged(text, Fraction(37, 15), :volume, 1) }
-fn injection(text: Str) -> Slip? { judged(text, Fraction(7, 15), :volume, 2) }
-fn drip(text: Str) -> Slip? { judged(text, Fraction(125, 3), :drip_rate, 0) }
+fn liquid(text: Str) -> Verdict { judged(text, Fraction(37, 15), :volume, 1) }
+fn injection(text: Str) -> Verdict { judged(text, Fraction(7, 15), :volume, 2) }
+fn drip(text: Str) -> Verdict { judged(text, Fraction(125, 3), :drip_rate, 0) }
 
-expect liquid(each("2.5 mL", "2.5ml", " 2.5 Milliliters ")) is none
-expect drip(each("42 gtt/min", "42 drops per minute", "42 gtts / min")) is none
+expect liquid(each("2.5 mL", "2.5ml", " 2.5 Milliliters ")) == :right
+expect drip(each("42 gtt/min", "42 drops per minute", "42 gtts / min")) == :right
 expect read_answer(each("", "mL", "2.5 spoons", "2,5 mL", "1/2 tablet", "42 gtt/", "-2 mL")) is none
 
 test "faulty rounding is a near miss only while it's small" {
-  expect liquid(each("2.4 mL", "2.47 mL", "2.4666 mL")) == :misrounded
-  expect drip(each("41 gtt/min", "41.7 gtt/min")) == :misrounded
-  expect liquid("2 mL") == :over_rounded
-  expect liquid("2.6 mL") == :miscopied
+  expect liquid(each("2.4 mL", "2.47 mL", "2.4666 mL")) == :wrong(:misrounded)
+  expect drip(each("41 gtt/min", "41.7 gtt/min")) == :wrong(:misrounded)
+  expect liquid("2 mL") == :wrong(:over_rounded)
+  expect liquid("2.6 mL") == :wrong(:miscopied)
 }
 
 test "a wrong number that happens to be close isn't faulty rounding" {
-  expect drip(each("42.6 gtt/min", "40.7 gtt/min")) == :miscopied
-  expect judged("15.09 mL/hr", Fraction(15), :pump_rate, 1) == :miscopied
+  expect drip(each("42.6 gtt/min", "40.7 gtt/min")) == :wrong(:miscopied)
+  expect judged("15.09 mL/hr", Fraction(15), :pump_rate, 1) == :wrong(:miscopied)
+}
+
+// Every number that one keystroke can make of this one.
+fn mistypings(number: Str) -> List<Text> {
+  var made = List<Text>()
+  for at in 0..number.size {
+    made.push(number[..at] + number[at + 1..])
+    made.push(number[..at + 1] + number[at..])
+    if at > 0 {
+      made.push("{number[..at - 1]}{number[at..at + 1]}{number[at - 1..at]}{number[at + 1..]}")
+    }
+  }
+
+  made.filter(text => text != number)
 }
 
 test "rounding is blamed just when it explains the number" (thousandths: Thousandths) {
@@ -36,14 +50,15 @@ test "rounding is blamed just when it explains the number" (thousandths: Thousan
         number = (thousandths / step + offset) * step
         if not (thousandths / 2 < number < 2 * thousandths) { continue }
         value = Fraction(number, 1000)
-        expected: Slip? = if value.equals(exact.rounded(places)) {
-          none
+        is_mistyped = mistypings(exact.rounded(places).written()).has(value.written())
+        expected: Verdict = if value.equals(exact.rounded(places)) {
+          :right
         } else if not comes_from_rounding(number, thousandths) {
-          :miscopied
+          if is_mistyped { :typing_slip } else { :wrong(:miscopied) }
         } else if 10 * (number - thousandths).abs() < thousandths {
-          :misrounded
+          :wrong(:misrounded)
         } else {
-          :over_rounded
+          :wrong(:over_rounded)
         }
 
         expect judged("{value.written()} mL", exact, :volume, places) == expected
@@ -54,31 +69,89 @@ test "rounding is blamed just when it explains the number" (thousandths: Thousan
 
 test "a tenfold error is reported ahead of anything else that's wrong" {
   expect liquid(each("25 mL", "0.25 mL", "24 mL", ".25 mL", "25.0 mL", "25", "25 mg", "0 mL"))
-    == :tenfold
-  expect injection(each("0 mL", "0.047 mL", "5 mL")) == :tenfold
+    == :wrong(:tenfold)
+  expect injection(each("0 mL", "0.047 mL", "5 mL")) == :wrong(:tenfold)
 }
 
 test "a unit can make the right number dangerous" {
-  expect liquid(each("2.5 L", "2500 mL")) == :thousandfold
-  expect judged("0.3 mcg", Fraction(3, 10), :mass, 2) == :thousandfold
-  expect judged("125 mL/min", Fraction(125), :pump_rate, 0) == :tenfold
+  expect liquid(each("2.5 L", "2500 mL")) == :wrong(:thousandfold)
+  expect judged("0.3 mcg", Fraction(3, 10), :mass, 2) == :wrong(:thousandfold)
+  expect judged("125 mL/min", Fraction(125), :pump_rate, 0) == :wrong(:tenfold)
 }
 
 test "kg for mg is a million times too much" {
-  expect judged("0.4 kg", Fraction(4, 10), :mass, 2) == :tenfold
+  expect judged("0.4 kg", Fraction(4, 10), :mass, 2) == :wrong(:tenfold)
 }
 
 test "the right amount can still be written wrongly" {
-  expect injection(".47 mL") == :bare_point
-  expect liquid(each("2.50 mL", "02.5 mL")) == :stray_zero
-  expect liquid("2.5") == :no_unit
-  expect liquid(each("2.5 mg", "2.5 mL/hr", "0.0025 L")) == :wrong_unit
-  expect liquid("2.5 cc") == :abbreviation
+  expect injection(".47 mL") == :wrong(:bare_point)
+  expect liquid(each("2.50 mL", "02.5 mL")) == :wrong(:stray_zero)
+  expect liquid("2.5") == :wrong(:no_unit)
+  expect liquid(each("2.5 mg", "2.5 mL/hr", "0.0025 L")) == :wrong(:wrong_unit)
+  expect liquid("2.5 cc") == :wrong(:abbreviation)
 }
 
 test "faulty rounding doesn't hide unsafe writing" {
-  expect injection(".46 mL") == :bare_point
-  expect liquid("2.40 mL") == :stray_zero
+  expect injection(".46 mL") == :wrong(:bare_point)
+  expect liquid("2.40 mL") == :wrong(:stray_zero)
+}
+
+// These are 6.4285… mL, 0.3142… mL and 125 mL/hr.
+fn sevenths(text: Str) -> Verdict { judged(text, Fraction(45, 7), :volume, 1) }
+fn small_dose(text: Str) -> Verdict { judged(text, Fraction(11, 35), :volume, 2) }
+fn pump(text: Str) -> Verdict { judged(text, Fraction(125), :pump_rate, 0) }
+
+test "a number that's one keystroke from the right one is a typing slip" {
+  expect drip(each("24 gtt/min", " 24 drops per minute.")) == :typing_slip
+  expect sevenths("6.44 mL") == :typing_slip
+  expect sevenths(each("4.6 mL", "6.7 mL", "6.444 mL")) == :wrong(:miscopied)
+  expect small_dose(each("0.13 mL", "0.1 mL", "0.331 mL")) == :typing_slip
+  expect pump(each("152 mL/hr", "215 mL/hr", "25 mL/hr")) == :typing_slip
+}
+
+test "a typing slip has the right unit, and is plainly written" {
+  expect pump("152 mL") == :wrong(:wrong_unit) and pump("152") == :wrong(:no_unit)
+  expect sevenths(each("6.44 cc", "6.440 mL", "06.44 mL")) == :wrong(:miscopied)
+  expect small_dose(".31 mL") == :wrong(:bare_point)
+  expect small_dose("00.31 mL") == :wrong(:stray_zero)
+  expect judged("1.50 mg", Fraction(105, 100), :mass, 2) == :wrong(:miscopied)
+}
+
+test "rounding is still rounding when it's one keystroke from the right number" {
+  expect small_dose("0.3 mL") == :wrong(:misrounded)
+  expect judged("3.33 mL", Fraction(10, 3), :volume, 1) == :wrong(:misrounded)
+  expect injection("0.4 mL") == :wrong(:over_rounded)
+}
+
+test "a tenfold error is still dangerous when it's one keystroke from the right number" {
+  expect sevenths(each("64 mL", "66.4 mL", ".64 mL")) == :wrong(:tenfold)
+  expect pump(each("12 mL/hr", "15 mL/hr", "1125 mL/hr", "1255 mL/hr")) == :wrong(:tenfold)
+  expect drip(each("4 gtt/min", "422 gtt/min")) == :wrong(:tenfold)
+  expect liquid("22.5 mL") == :wrong(:tenfold)
+  expect judged("11.9 mL", Fraction(19, 10), :volume, 1) == :typing_slip
+}
+
+test "a comma is a keystroke, and the right number may have been meant with one or without" {
+  expect judged(each("1,520 mg", "1520 mg", "2150 mg"), Fraction(1250), :mass, 2) == :typing_slip
+  expect judged("2,150 mg", Fraction(1250), :mass, 2) == :wrong(:miscopied)
+  expect judged("1199 mg", Fraction(199), :mass, 2) == :typing_slip
+  expect judged("1,199 mg", Fraction(199), :mass, 2) == :wrong(:miscopied)
+}
+
+test "no slip of the thumb passes, hides a tenfold error or is a wrong number" (
+  kind: Kind,
+  seed: Int,
+) {
+  problem = generate(kind, seed)
+  exact = problem.exact().written(places: 9).replace("…", "").to_float() else panic("it's a number")
+  for text in mistypings(problem.rounded().written()) {
+    answer = answer_to_judge("{text} {problem.answer_unit()}", problem) else continue
+    verdict = judge(answer, problem.exact(), kind.goal, kind.places)
+    times = ("0{text}".to_float() else panic("it's a number")) / exact
+    expect verdict != :right
+    if times >= 10.0 or times <= 0.1 { expect verdict is :wrong(slip) and slip.mark == :dangerous }
+    if answer.numeral.notation == :plain { expect verdict != :wrong(:miscopied) }
+  }
 }
 
 test "an answer is read as its number and its units" (whole: u16, cents: u8, goal: Goal) {
@@ -118,11 +191,15 @@ fn ways_to_write(unit: Unit, kind: Kind) -> List<Text> {
 }
 
 // What the page makes of an answer.
-type Outcome = typo | right | wrong(Slip)
+type Outcome = typo | typing_slip | right | wrong(Slip)
 
 fn outcome_of(number: Fraction, words: Str, problem: Problem) -> Outcome {
   answer = answer_to_judge("{number.written(places: 6)} {words}", problem) else return :typo
-  :wrong(judge(answer, problem.exact(), problem.kind.goal, problem.kind.places) else return :right)
+  match judge(answer, problem.exact(), problem.kind.goal, problem.kind.places) {
+    :right => :right
+    :typing_slip => :typing_slip
+    :wrong(slip) => :wrong(slip)
+  }
 }
 
 test "the right answer passes however it's spelled, apart from cc" (kind: Kind, seed: Int) {

@@ -41,7 +41,7 @@ test "each slip in an answer is named" {
     ("42", "No unit", "Mistake", "its unit"),
     ("42 mL/hr", "Wrong unit", "Mistake", "asks for gtt/min"),
     ("42 mL/min", "Wrong unit", "Mistake", "asks for gtt/min"),
-    ("24 gtt/min", "Wrong number", "Mistake", "41.6666…"),
+    ("34 gtt/min", "Wrong number", "Mistake", "41.6666…"),
   ] {
     enter(tab, "Your answer", answer)
     expect tab.texts(css(".note strong, .note .badge")) == [title, mark]
@@ -50,6 +50,14 @@ test "each slip in an answer is named" {
 
   enter(tab, "Your answer", "42 drops per minute")
   expect tab.texts(css(".step-writing .badge, .answer")) == ["Dangerous error", "42 gtt/min"]
+}
+
+const typing_slip = "That looks like a typing slip. Check what you typed."
+
+test "a typing slip gets a nudge that doesn't give the number, and stays in the field" {
+  tab = open_at_writing(drip())
+  enter(tab, "Your answer", "24 gtt/min")
+  expect tab.texts(css(".note")) == [typing_slip] and tab.value("Your answer") == "24 gtt/min"
 }
 
 test "an overdose is dangerous even if its unit is spelled another way" {
