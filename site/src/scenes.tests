@@ -89,3 +89,11 @@ pub fn write_answer(tab: BrowserTab) {
 }
 
 pub fn helps(tab: BrowserTab) -> List<Text> { tab.texts(css(".gauge")) }
+
+// Looks at Progress, and comes back.
+pub fn on_progress(tab: BrowserTab, selector: Str) -> List<Text> {
+  tab.click("Progress")
+  texts = tab.texts(css(selector))
+  tab.click("Practice")
+  texts
+}

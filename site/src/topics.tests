@@ -3,8 +3,8 @@ import test_tabs { BrowserTab, css, open_tab, wait }
 import ./rules/drill { Drill }
 import ./rules/support { Standing }
 import ./scenes {
-  enter, helps, open_earlier_save, pass_setup, result_times, saved_drill, solve, work_up_to_writing,
-  write_answer,
+  enter, helps, on_progress, open_earlier_save, pass_setup, result_times, saved_drill, solve,
+  work_up_to_writing, write_answer,
 }
 
 with test_tabs
@@ -15,14 +15,6 @@ const hints = "Hints only"
 const alone = "On your own"
 
 fn heading(tab: BrowserTab) -> Text { tab.texts(css(".practice hgroup p")).join("") }
-
-// Looks at Progress, and comes back.
-fn on_progress(tab: BrowserTab, selector: Str) -> List<Text> {
-  tab.click("Progress")
-  texts = tab.texts(css(selector))
-  tab.click("Practice")
-  texts
-}
 
 fn headline(tab: BrowserTab) -> Text { on_progress(tab, ".report h1").join("") }
 
