@@ -328,6 +328,7 @@ test "the guide takes the problem's place, and covers every stage" {
   tab.click("How it works")
   expect tab.texts(css(".stages h2")) == ["1. Setup", "2. Arithmetic", "3. Writing"]
   expect tab.is_visible("A dangerous error follows you") and tab.is_visible("Weak topics come back")
+  expect tab.is_visible("A typing slip costs nothing")
   expect tab.has_text(css(".guide"), "“Show me” doesn't end that.")
   expect not tab.is_visible("Check the chain")
 }

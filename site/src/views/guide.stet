@@ -35,6 +35,12 @@ pub view Guide() {
       </p>
     </section>
     <section class="sheet">
+      <h2>"A typing slip costs nothing"</h2>
+      <p>
+        "If your written answer has the right unit, and its number is plainly written but has one character left out, one typed twice or two neighbors swapped, you're just asked to check it. It doesn't pass, and it neither leaves a mark nor wipes one out. A number that the exact answer rounds to is still judged as rounding, and a tenfold error, such as 64 for 6.4, is still dangerous. The arithmetic has no typing slips."
+      </p>
+    </section>
+    <section class="sheet">
       <h2>"A dangerous error follows you"</h2>
       <p>
         "That stage is mostly worked in every topic, until you pass it yourself in a later problem, without another dangerous error in that stage. “Show me” doesn't end that. Where it's more help than the topic's own, being right first time doesn't move you up, but any other mark still counts."
