@@ -47,15 +47,14 @@ The proofs reach the methods of `Attempt` and `Drill`, and cover calls that retu
 - Only tested: a number that's tenfold out is dangerous even if the words after it can't be read, as in "25 mills". "25. mL" and "25 mL q4h" are typos, which cost nothing and never pass.
 
 **A typing slip costs nothing, and never passes.**
-- A written answer is a typing slip when it has the right unit, and its number is plainly written and one keystroke from the right one. That's one character left out, one typed twice, or two neighbors swapped. The unit may be left off where the page prints it, and "cc" isn't the right unit.
-- A number that the exact answer rounds to is still judged as rounding, and a tenfold error is still dangerous. The arithmetic has no typing slips.
-- However often it happens, it never passes the stage, leaves no mark and wipes none out. It isn't listed in Progress, and doesn't make the topic due.
-- The page asks you to check your typing, leaves it in the field, and doesn't give the right number.
+- Proved: once it's been read, a wrong answer in the writing is a typing slip exactly when it has the right unit, and its number is plainly written and one keystroke from the right one, unless the exact answer rounds to it or it's a tenfold error. A keystroke is one character left out, one typed twice, or two neighbors swapped. The unit may be left off where the page prints it, and "cc" isn't the right unit.
+- Proved: a typing slip leaves your problem and your progress just as they were. So however often it happens, it never passes the stage, leaves no mark, wipes none out, adds nothing to Recent problems and doesn't make the topic due.
+- Only tested: printing the right number to compare yours with, and telling whether the exact answer rounds to yours. So is that the page asks you to check your typing, leaves it in the field, and doesn't give the right number.
 
 **Help is withdrawn gradually, and separately for each stage of each topic.** Here "running" and "the next problem" mean that topic's problems, whatever comes between.
 - Proved: a mark in one topic never moves another topic's standing.
 - Proved: a stage loses one step of help at a time, and only by being right first time twice running. A single near miss in between keeps your streak, and so does being right with the extra help that follows a dangerous error. One stage's mark never moves another's help.
-- Proved: every slip and request for help reaches its own stage's mark, and right work leaves the mark alone.
+- Proved: every slip but a typing slip, and every request for help, reaches its own stage's mark, and right work leaves the mark alone.
 - Proved: an ordinary mistake or "Show me" brings back one step for the next problem, if there's one to bring back. So does a near miss or "More help" in two problems running, in any combination, and then that count and your streak start again. Being right first time brings back none, and nor does a single near miss or "More help".
 - Proved: any other mark restarts that count, and a stage that's left unfinished and unmarked leaves it alone. It's only tested that the count outlasts a reload, and is zero in older saves.
 - Only tested: what each step shows.
@@ -63,7 +62,7 @@ The proofs reach the methods of `Attempt` and `Drill`, and cover calls that retu
 **A dangerous error follows you.**
 - Proved: it resets that stage in its own topic, and every problem of any topic is dealt with that stage mostly worked, until you pass the stage yourself in a later problem, without another in that stage. No skip, change of topic or "Show me" gets you out of that. Otherwise a stage is dealt with its topic's own help.
 - Proved: where that's more help than the topic's own, being right first time leaves the stage's standing as it was, and any other mark counts as usual.
-- Only tested: that it outlasts a reload, and that the page says why.
+- Only tested: that it outlasts a reload, and that the page says why the help is there and what ends it.
 
 **Weak topics come back, and none is left out.**
 - Proved: any mark but "Right first time" makes a topic due, even after a skip. It stays due until you finish two of its problems running with every stage right first time. A problem that's left unfinished and unmarked neither counts nor breaks the two.
@@ -96,6 +95,7 @@ A nursing program may teach some of these differently.
 - A unit may be spelled out, or written as "mls", "mgs", "hrs" or "mins", and one full stop after it is ignored. So is "/dose" or "per dose" where the question asks for one dose: in Tablets, Oral liquids, Injections and Doses by weight. The full stop may come before that or after it, but not inside a rate, as in "mL./hr".
 - The decimal mark is a point. "2,5" isn't guessed at, and like any typo that can't be read, it costs nothing. The exception is a number that can be read, followed by unknown words with no digits. If it's tenfold out as it stands, it's dangerous, even in a unit that the page doesn't know, such as µL. Otherwise, when the number was read and the words weren't, the nudge quotes those words.
 - A number is faulty rounding if the exact answer rounds to it, up or down and at any place. In the arithmetic, so is any result that's less than 3% out, since a factor may have been rounded, and any that's 10% out or more is at least a miscalculation.
+- A keystroke is counted in the number as it was typed, so a point or a comma is a character, and "4.6" isn't a typing slip for 6.4.
 - A number that's out by seven times or more counts as a tenfold error, and by 700 to 1,500 times as a thousandfold slip.
 - Recent problems includes one that you skipped after a slip or a request for help, and "What trips you up" counts out of those listed.
 - The conversion card stays when all the help is gone, since tiles are picked from it. It's the same for every problem.
