@@ -151,6 +151,10 @@ fn saved_kind(text: Str) -> Kind? {
 
 // Deals problem `number`. The topic that she has just left is at the back of the queue.
 fn next_drill(take before: Progress, topic: Kind?, number: Int, seed: Int) -> Drill {
+  claim if result.is_review {
+    is_neediest(result.before, result.attempt.problem.kind, result.before.queue.kinds.last())
+  }
+
   can_review = topic is none and number % 2 == 0
   review = if can_review { before.neediest(except: before.queue.kinds.last()) } else { none }
   attempt = deal(before, topic else review else before.queue.kinds[0], seed)
