@@ -21,19 +21,20 @@ There are eight topics, from tablets to mcg/kg/min. Each stage of each topic has
 
 ## The rules that it keeps
 
-The proofs reach the methods of `Attempt` and `Drill`, and cover calls that return. No handler can swap a drill's attempt for another. It's only tested that what was clicked or typed is passed on to the attempt, that session.stet replaces the whole drill only to start over, and that nothing panics. All that the page draws is only tested.
+The proofs cover how your work is judged and marked, and what that does to your progress. The page around them is only tested: that it passes on what you click and type, that it shows the right thing, that it throws your progress away only when you start over, and that it never crashes. REVIEWS.md lists the cases where it's known to break a rule.
 
 **Any chain of true facts that gives the right quantity and unit is accepted.**
 - Proved: a chain passes exactly when all its tiles are the problem's facts, its units cancel to the ones asked for, and its value equals the answer. Its length, order and route don't matter. Every unit counts, including both of those below the line in mcg/kg/min.
 - Proved: during the setup, any of the facts can be laid, and any tile flipped or removed, with no limit on their number. Checking a chain doesn't change it.
 - Proved: help leaves a right chain as it is, and otherwise keeps every tile that's on the route closest to yours. Finding the closest route is only tested.
-- Proved: the chain that you take on to the arithmetic is such a chain, even if "Show me" laid it.
+- Proved: the chain that you take on to the arithmetic is a right one, even if "Show me" laid it.
 - Checked whenever a problem is made or loaded: its own solution, which sets the answer, uses only its facts and cancels to the units asked for, and its conversions are the card's. It's proved that no problem gets around this check.
 - Only tested: making problems. Their answers are compared with textbook formulas, and every route through their facts has to give the same one.
 
 **Fractions are exact until the final rounding.**
 - Proved: a chain's value is the exact product of its tiles, and rounding gives the nearest number, with a half going up.
-- Proved: the arithmetic passes exactly when the result is exact, or is a decimal with a place to spare that's less than 10% out, and out by less than one in its last place. No more than six places are compared.
+- Proved: the arithmetic passes an exact result, or a decimal with more places than the final answer needs, and nothing else. The decimal has to be out by less than one in its last place, and by less than 10%. No more than six places are compared.
+- Only tested: a result that you've already rounded for the final answer costs nothing, and you're asked for another place. It's proved that no result that's 10% out or more is let off this way.
 - Proved: a written answer is accepted only if it's this problem's rounded number, plainly written, with the right unit. Such an answer always is, unless it's zero. The unit may be left off only while the stage is mostly worked, where the page prints it.
 - Proved: a number that's read has just the digits that were typed, with its point in the same place. Nothing like .5, 5.0 or 05 counts as plainly written.
 - Only tested: that a well-written number is read and counts as plain, splitting what was typed into numbers and units, the units' spellings, printing numbers, and which unit and how many places each topic asks for.
@@ -44,30 +45,32 @@ The proofs reach the methods of `Attempt` and `Drill`, and cover calls that retu
 - Proved: a stage's mark never gets better within a problem, whether a right answer, a near miss or a request for help comes next. A stage that's marked dangerous has all its help back in the next problem, even after a skip.
 - Proved: whatever is called a near miss is less than 10% from the exact answer, and a wrong chain is never one.
 - Only tested: no spelling that the page reads hides a slipped point, or a unit of the wrong size. A unit that measures something else, as in "42 mL/min" for 42 gtt/min, is an ordinary mistake.
-- Only tested: a number that's tenfold out is dangerous even if the words after it can't be read, as in "25 mills". "25. mL" and "25 mL q4h" are typos, which cost nothing and never pass.
+- Only tested, and only in the writing: a number that's tenfold out is dangerous even if the words after it can't be read, as in "25 mills". The arithmetic doesn't keep this rule yet (see REVIEWS.md). "25. mL" and "25 mL q4h" are typos, which cost nothing and never pass.
 
 **A typing slip costs nothing, and never passes.**
-- Proved: once it's been read, a wrong answer in the writing is a typing slip exactly when it has the right unit, and its number is plainly written and one keystroke from the right one, unless the exact answer rounds to it or it's a tenfold error. A keystroke is one character left out, one typed twice, or two neighbors swapped. The unit may be left off where the page prints it, and "cc" isn't the right unit.
+- Proved: once it's been read, a written answer is a typing slip if it has the right unit, and its number is plainly written and one keystroke from the right one. A keystroke is one character left out, one typed twice, or two neighbors swapped. The unit may be left off where the page prints it, and "cc" isn't the right unit.
+- Proved: there are just two exceptions, which are a number that the exact answer rounds to, and one that's seven times out or more. Nothing else is a typing slip.
 - Proved: a typing slip leaves your problem and your progress just as they were. So however often it happens, it never passes the stage, leaves no mark, wipes none out, adds nothing to Recent problems and doesn't make the topic due.
 - Only tested: printing the right number to compare yours with, and telling whether the exact answer rounds to yours. So is that the page asks you to check your typing, leaves it in the field, and doesn't give the right number.
 
 **Help is withdrawn gradually, and separately for each stage of each topic.** Here "running" and "the next problem" mean that topic's problems, whatever comes between.
 - Proved: a mark in one topic never moves another topic's standing.
 - Proved: a stage loses one step of help at a time, and only by being right first time twice running. A single near miss in between keeps your streak, and so does being right with the extra help that follows a dangerous error. One stage's mark never moves another's help.
-- Proved: every slip but a typing slip, and every request for help, reaches its own stage's mark, and right work leaves the mark alone.
-- Proved: an ordinary mistake or "Show me" brings back one step for the next problem, if there's one to bring back. So does a near miss or "More help" in two problems running, in any combination, and then that count and your streak start again. Being right first time brings back none, and nor does a single near miss or "More help".
-- Proved: any other mark restarts that count, and a stage that's left unfinished and unmarked leaves it alone. It's only tested that the count outlasts a reload, and is zero in older saves.
+- Proved: a stage's mark is the worst of its own slips and requests for help. Right work and typing slips leave it alone. How much each slip counts, such as that "No unit" is a mistake, is only tested, apart from what's proved above about dangerous errors and near misses.
+- Proved: an ordinary mistake or "Show me" brings back one step for the next problem, if there's one to bring back. Being right first time brings back none.
+- Proved: a near miss or "More help" is a close call. One brings back no help, but close calls in two problems running bring back one step, and then their count and your streak start again.
+- Proved: any other mark restarts that count, except being right first time with the extra help that follows a dangerous error. That leaves the count alone, as does a stage that's left unfinished and unmarked. It's only tested that the count outlasts a reload, and is zero in older saves.
 - Only tested: what each step shows.
 
 **A dangerous error follows you.**
-- Proved: it resets that stage in its own topic, and every problem of any topic is dealt with that stage mostly worked, until you pass the stage yourself in a later problem, without another in that stage. No skip, change of topic or "Show me" gets you out of that. Otherwise a stage is dealt with its topic's own help.
+- Proved: it brings back all of that stage's help in its own topic. The stage then stays mostly worked in every topic, until you pass it yourself in a later problem, with no dangerous error in it. No skip, change of topic or "Show me" gets you out of that. Otherwise a stage is dealt with its topic's own help.
 - Proved: where that's more help than the topic's own, being right first time leaves the stage's standing as it was, and any other mark counts as usual.
 - Only tested: that it outlasts a reload, and that the page says why the help is there and what ends it.
 
 **Weak topics come back, and none is left out.**
 - Proved: any mark but "Right first time" makes a topic due, even after a skip. It stays due until you finish two of its problems running with every stage right first time. A problem that's left unfinished and unmarked neither counts nor breaks the two.
 - Proved: in the mix, an even-numbered problem is a review exactly when a topic is due, other than the one just left. It's of the one with the most help of its own, and a tie goes to the one that you've gone longest without. Any other problem is of the topic that you've gone longest without. Every problem counts as dealt, however you leave it. A chosen topic is always the one dealt, and never as a review.
-- Proved: in the mix, no topic comes twice running, and any 16 problems running include all eight. That leaves out a problem that's dealt in place of a damaged one, which is only tested.
+- Proved: in the mix, no topic comes twice running, and any 16 problems running include all eight.
 - Only tested: the mark on a review, and all that Progress shows. That's each topic's own help, its weak stage, whether it's due, the headline, the "Practice" buttons, and your requests for help beside your slips.
 
 **Earlier saves load whole.**
@@ -76,7 +79,7 @@ The proofs reach the methods of `Attempt` and `Drill`, and cover calls that retu
 - Earlier saves didn't record requests for help, so their past problems list none. Their current problem lists them, apart from a "Show me" in a stage that also has a mistake.
 - An earlier release of the page can't read what this one saves.
 
-**Slips are told apart.** An inverted factor, an irrelevant fact, a thousandfold slip, faulty rounding and a dozen others each get their own name and advice. An ordinary mistake in a chain is named by comparing it with the valid route that it's closest to. This is only tested, apart from which chains are thousandfold slips, and the sizes at which a number's error becomes tenfold or thousandfold, which are proved.
+**Slips are told apart.** An inverted factor, an irrelevant fact, a thousandfold slip, faulty rounding and a dozen others each get their own name and advice. An ordinary mistake in a chain is named by comparing it with the valid route that it's closest to. This is only tested, apart from which chains are thousandfold slips and which answers are typing slips. A number that's ten times out is proved to be dangerous. The mark for one that's seven to ten times out is only tested, and so is whether a number's error is called tenfold or thousandfold.
 
 **No real medicine is named.** This is only tested. Names come from a fixed list of twelve, and each has to be two words from a short list of storybook ones. Every file that the page is built from in this project is searched for about 380 common generic and brand names, and for the endings of drug classes. Those were listed from memory and not from a register of medicines, so a rarer name in a sentence could get past. The twelve names haven't been checked against a register either. A nudge may quote your own words back to you, whatever they are.
 
@@ -85,7 +88,7 @@ The proofs reach the methods of `Attempt` and `Drill`, and cover calls that retu
 - Only tested: your typing and feedback stay too, the topic is saved, and the page says that it starts with the next problem.
 - "Skip" drops a problem without asking first, though its marks still count. A reload drops typing that hasn't been checked.
 
-**Saved work is checked as it's loaded.** If its problem fails the check above, or its chain has a tile that isn't one of the facts, or is past the setup without canceling, that problem is dropped along with its marks, and the next is dealt. It still counts as dealt, if its topic can be read. Your earlier progress is kept, unless it can't be read either, and then the page starts afresh and tells you so. Work that was edited by hand and still passes is trusted, such as a changed mark, or a dose that was changed everywhere. It's only tested that honest work always loads, that progress outlasts a refused problem, and that you're told of a fresh start, but not on a first visit. It's proved that "Start over" asks first, if pages behave as Stet's experimental model says.
+**Saved work is checked as it's loaded.** If its problem fails the check above, or its chain has a tile that isn't one of the facts, or is past the setup without canceling, that problem is dropped along with its marks, and the next is dealt. The dropped problem still counts as dealt, if its topic can be read. The proofs about help, dangerous errors and the mix leave out the problem that takes its place. Your earlier progress is kept, unless it can't be read either, and then the page starts afresh and tells you so. Work that was edited by hand and still passes is trusted, such as a changed mark, or a dose that was changed everywhere. It's only tested that honest work always loads, that progress outlasts a refused problem, and that you're told of a fresh start, but not on a first visit. It's proved that "Start over" asks first, if pages behave as Stet's experimental model says.
 
 ## Choices where the brief is silent
 
