@@ -22,6 +22,15 @@ pub fn sevenths() -> Problem {
   solved_by(:liquid, [upright(Fact(:dose, Quantity(450, :mg))), flipped(syrup)])
 }
 
+// 2.3 mL at 350 mcg per 2 mL is 0.4025 mg, which rounds to 0.4.
+pub fn amount_given() -> Problem {
+  given = Fact(:given, Quantity(2.3, :ml))
+  ampule = Fact(:strength, Quantity(350, :mcg), Quantity(2, :ml))
+  solution = [upright(given), upright(ampule), upright(milligrams)]
+  Problem(:amount_given, :noodlewick, [given, ampule] + conversions, solution)
+    else panic("that doesn't solve it")
+}
+
 pub const infusion = Fact(:infusion, Quantity(1, :bag), Quantity(8, :hour))
 pub const tubing = Fact(:tubing, Quantity(20, :drop), Quantity(1, :ml))
 pub const bag = Fact(:contents, Quantity(1, :liter), Quantity(1, :bag))
