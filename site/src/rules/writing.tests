@@ -2,6 +2,7 @@ import ./generate { generate }
 import ./problem { Kind }
 import ./samples { Thousandths, comes_from_rounding }
 import ./units { spellings_of }
+import ./wordings { Wording, entries_for }
 
 fn judged(text: Str, exact: Fraction, goal: Goal, places: Places) -> Verdict {
   judge(read_answer(text) else panic("it couldn't be read"), exact, goal, places)
@@ -194,7 +195,11 @@ fn ways_to_write(unit: Unit, kind: Kind) -> List<Text> {
 type Outcome = typo | typing_slip | right | wrong(Slip)
 
 fn outcome_of(number: Fraction, words: Str, problem: Problem) -> Outcome {
-  answer = answer_to_judge("{number.written(places: 6)} {words}", problem) else return :typo
+  outcome_of_text("{number.written(places: 6)} {words}", problem)
+}
+
+fn outcome_of_text(text: Str, problem: Problem) -> Outcome {
+  answer = answer_to_judge(text, problem) else return :typo
   match judge(answer, problem.exact(), problem.kind.goal, problem.kind.places) {
     :right => :right
     :typing_slip => :typing_slip
@@ -243,5 +248,19 @@ test "any other ending is a typo" {
     for words in dose_endings + ["."] {
       expect (words, outcome_of(problem.rounded(), words, problem)) == (words, :typo)
     }
+  }
+}
+
+test "whatever follows a unit of the right kind, the amount is sized in that unit" (
+  kind: Kind,
+  seed: Int,
+  wording: Wording,
+) {
+  problem = generate(kind, seed)
+  for entry in entries_for(problem, wording) {
+    text = "{entry.number.cut_to(18).written(places: 18)}{entry.words}"
+    if read_answer(text, is_one_dose: kind.asks_for_one_dose()) is not none { continue }
+    expected: Outcome = if entry.slip is some(slip) { :wrong(slip) } else { :typo }
+    expect (text, outcome_of_text(text, problem)) == (text, expected)
   }
 }
