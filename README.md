@@ -45,7 +45,7 @@ The proofs cover how your work is judged and marked, and what that does to your 
 - Proved: a stage's mark never gets better within a problem, whether a right answer, a near miss or a request for help comes next. A stage that's marked dangerous has all its help back in the next problem, even after a skip.
 - Proved: whatever is called a near miss is less than 10% from the exact answer, and a wrong chain is never one.
 - Only tested: no spelling that the page reads hides a slipped point, or a unit of the wrong size. A unit that measures something else, as in "42 mL/min" for 42 gtt/min, is an ordinary mistake.
-- Only tested, and only in the writing: a number that's tenfold out is dangerous even if the words after it can't be read, as in "25 mills". The arithmetic doesn't keep this rule yet (see REVIEWS.md). "25. mL" and "25 mL q4h" are typos, which cost nothing and never pass.
+- Only tested, and only in the writing: words that can't be read after a unit of the right kind never hide a tenfold error, and never make the right amount dangerous. "Extra words" below has the rule and its limits. The arithmetic doesn't keep this rule yet (see REVIEWS.md).
 
 **A typing slip costs nothing, and never passes.**
 - Proved: once it's been read, a written answer is a typing slip if it has the right unit, and its number is plainly written and one keystroke from the right one. A keystroke is one character left out, one typed twice, or two neighbors swapped. The unit may be left off where the page prints it, and "cc" isn't the right unit.
@@ -90,13 +90,25 @@ The proofs cover how your work is judged and marked, and what that does to your 
 
 **Saved work is checked as it's loaded.** If its problem fails the check above, or its chain has a tile that isn't one of the facts, or is past the setup without canceling, that problem is dropped along with its marks, and the next is dealt. The dropped problem still counts as dealt, if its topic can be read. The proofs about help, dangerous errors and the mix leave out the problem that takes its place. Your earlier progress is kept, unless it can't be read either, and then the page starts afresh and tells you so. Work that was edited by hand and still passes is trusted, such as a changed mark, or a dose that was changed everywhere. It's only tested that honest work always loads, that progress outlasts a refused problem, and that you're told of a fresh start, but not on a first visit. It's proved that "Start over" asks first, if pages behave as Stet's experimental model says.
 
+## Extra words
+
+An answer that can't be read whole is still sized. If its words begin with a known unit that measures what the question asks for, the amount is sized in that unit, whatever follows. Otherwise the number is sized as it stands, unless more digits follow. What's seven times out or more is dangerous. Anything less costs nothing and doesn't pass.
+
+So for 6.4 mL, "6.4 L PO", "64 mL q4h" and "64 mills" are dangerous, and "6.4 mL PO" and "6.4 lots" cost nothing. These are the limits.
+
+- The unit has to come first, as a whole word, which ends at anything but a letter. "6.4 LPO" and "6.4 oral L" are sized as 6.4 mL, and cost nothing.
+- A unit that the page doesn't know, or that measures something else, isn't counted. So "6.4 µL" costs nothing, and "6,400 µL" is dangerous though it's the right amount. With digits after it, as in "64 mills q4h", nothing is sized, and it costs nothing.
+- A rate needs both of its units, joined by "/" or "per". For 125 mL/hr, "125 L/hr IV" is dangerous, but "125 L an hour" and "1000 mL over 8 hr" cost nothing.
+- Nothing after the unit is understood. "64 mL over 10 doses" and "6.4 L/day" are dangerous, and "6.4 mL x 10" costs nothing.
+- A number that can't be read isn't sized, so "64. mL" and "64,3 mL" cost nothing. Nor is a fraction in the writing.
+
 ## Choices where the brief is silent
 
 A nursing program may teach some of these differently.
 
 - Oral liquids and dose rates round to the tenth, injections and mg to the hundredth, and drops and plain pump rates to whole numbers. Tablets come in halves, and 1 kg is 2.2 lb.
 - A unit may be spelled out, or written as "mls", "mgs", "hrs" or "mins", and one full stop after it is ignored. So is "/dose" or "per dose" where the question asks for one dose: in Tablets, Oral liquids, Injections and Doses by weight. The full stop may come before that or after it, but not inside a rate, as in "mL./hr".
-- The decimal mark is a point. "2,5" isn't guessed at, and like any typo that can't be read, it costs nothing. The exception is a number that can be read, followed by unknown words with no digits. If it's tenfold out as it stands, it's dangerous, even in a unit that the page doesn't know, such as µL. Otherwise, when the number was read and the words weren't, the nudge quotes those words.
+- The decimal mark is a point. "2,5" isn't guessed at, and like any typo that can't be read, it costs nothing. When a written answer's number was read and its words weren't, and it isn't dangerous, the nudge quotes those words.
 - A number is faulty rounding if the exact answer rounds to it, up or down and at any place. In the arithmetic, so is any result that's less than 3% out, since a factor may have been rounded, and any that's 10% out or more is at least a miscalculation.
 - A keystroke is counted in the number as it was typed, so a point or a comma is a character, and "4.6" isn't a typing slip for 6.4.
 - A number that's out by seven times or more counts as a tenfold error, and by 700 to 1,500 times as a thousandfold slip.

@@ -20,6 +20,16 @@ pub fn Goal.written(self, is_plural: Bool = true) -> Text {
   if @per is some(per) { "{unit}/{per.symbol}" } else { unit }
 }
 
+// How many of the goal's unit there are in one `unit` per `per`, or none if that measures something
+// else.
+pub fn Goal.size_of(self, unit: Unit?, per: Unit?) -> Fraction? {
+  (try conversion(unit, @unit)).times(try conversion(@per, per))
+}
+
+fn conversion(from: Unit?, to: Unit?) -> Fraction? {
+  if from == to { Fraction(1) } else { (try from).in_terms_of(try to) }
+}
+
 pub fn Goal.power_of(self, unit: Unit) -> Int {
   if unit == @unit { 1 } else if unit == @per { -1 } else { 0 }
 }

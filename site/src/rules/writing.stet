@@ -4,11 +4,12 @@ import ./keystrokes { is_mistyping, is_one_keystroke_from }
 import ./numerals { Numeral, read_numeral }
 import ./problem { Goal, Problem }
 import ./size {
-  is_a_rounding, is_near, is_tenfold_off, is_within_double, is_within_percent, near_miss_percent,
+  is_a_rounding, is_near, is_off_by, is_tenfold_off, is_within_percent, near_miss_percent,
   rounding_stays_within_double, slip_of_size,
 }
 import ./slips { Slip }
 import ./units { Unit, read_unit }
+import ./words { unit_to_size_by }
 
 const number_characters = ascii_set("0123456789.,")
 
@@ -52,15 +53,15 @@ fn without_dose(words: Str) -> Str {
   if per?.trim() == "dose" { unit.trim() } else { words }
 }
 
-// Returns none for a typo, which costs nothing. But words that can't be read mustn't hide a number
-// that's dangerous as it stands, as in "25 mills" for 2.5 mL, so that's returned without them.
+// Returns none for a typo, which costs nothing. But words that can't be read mustn't hide an amount
+// that's dangerous, as in "25 mills" or "2.5 L PO" for 2.5 mL, so that's returned without them.
 pub fn answer_to_judge(text: Str, problem: Problem) -> Answer? {
   spec as_read = read_answer(text, is_one_dose: problem.kind.asks_for_one_dose())
   claim if as_read is not none { result == as_read }
 
   // So a guess never passes, and is never a near miss.
   claim if as_read is none and result is some(guess) {
-    not is_within_double(guess.numeral.value, problem.exact())
+    guess.unit is not none and is_off_by(7, guess.amount_in(problem.kind.goal), problem.exact())
   }
 
   if read_answer(text, is_one_dose: problem.kind.asks_for_one_dose()) is some(answer) {
@@ -68,11 +69,10 @@ pub fn answer_to_judge(text: Str, problem: Problem) -> Answer? {
   }
 
   (numeral, words) = try number_and_words(text)
-
-  // If more digits follow, as in "37/15 mL", the first number isn't her answer.
-  if words.bytes.any(c => c.is_digit()) { return none }
-  if slip_of_size(numeral.value, problem.exact()) is none { return none }
-  Answer { numeral }
+  (unit, per) = try unit_to_size_by(words, problem.kind.goal)
+  guess = Answer { numeral, unit, per }
+  if slip_of_size(guess.amount_in(problem.kind.goal), problem.exact()) is none { return none }
+  guess
 }
 
 // A unit as so many of the smallest one that measures the same thing. There's no `else`, so a new
@@ -107,13 +107,7 @@ pub fn Answer.amount_in(self, goal: Goal) -> Fraction {
   if @unit == goal.unit and @per == goal.per { return @numeral.value }
 
   // If one unit can't be turned into the other, the number is judged as it stands.
-  top = conversion(@unit, goal.unit) else return @numeral.value
-  bottom = conversion(goal.per, @per) else return @numeral.value
-  @numeral.value.times(top).times(bottom)
-}
-
-fn conversion(from: Unit?, to: Unit?) -> Fraction? {
-  if from == to { Fraction(1) } else { (try from).in_terms_of(try to) }
+  @numeral.value.times(goal.size_of(@unit, @per) else return @numeral.value)
 }
 
 // Whether a number is a typing slip, given that its unit is right. Being seven times out is a

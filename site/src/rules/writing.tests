@@ -264,3 +264,22 @@ test "whatever follows a unit of the right kind, the amount is sized in that uni
     expect (text, outcome_of_text(text, problem)) == (text, expected)
   }
 }
+
+test "a unit counts only as the first whole word, and a rate only with both of its units" {
+  for text in [
+    "6.4 LPO", "6.4 Lé", "6.4 oral L", "6.4 µL", "64 mills q4h", "6.4 mL x 10", "64. mL", "64,3 mL",
+    "450/7 mL",
+  ] {
+    expect (text, outcome_of_text(text, samples.sevenths())) == (text, :typo)
+  }
+
+  expect outcome_of_text(each("6,400 µL", "6.4 L/day", "6.4\u{a0}L"), samples.sevenths())
+    == :wrong(:thousandfold)
+  expect outcome_of_text(each("64 mL over 10 doses", "64 mg PO"), samples.sevenths())
+    == :wrong(:tenfold)
+  expect outcome_of_text(
+    each("125 L an hour", "125 L/hrIV", "125 L IV", "1000 mL/8 hr"),
+    samples.pump(),
+  ) == :typo
+  expect outcome_of_text(each("1250 mL IV", "125 mL/min IV"), samples.pump()) == :wrong(:tenfold)
+}

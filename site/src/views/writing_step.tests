@@ -138,7 +138,8 @@ test "a typo costs nothing, unless its number is clearly dangerous" {
     "37/15 mL",
     "370 mg/150 = 2.5 mL",
     "25. mL",
-    "25 mL q4h",
+    "2.5 mL q4h",
+    "25 mills q4h",
   ] {
     enter(tab, "Your answer", text)
     expect tab.count(css(".note")) == 1 and tab.count(css(".note .badge")) == 0

@@ -1,0 +1,32 @@
+// Sizes a number whose words can't all be read, so that they can't hide a dangerous error.
+import unicode
+import ./problem { Goal }
+import ./units { Unit, read_unit }
+
+// Returns none if the number shouldn't be sized at all. One that's sized as it stands has the
+// goal's own unit.
+pub fn unit_to_size_by(words: Str, goal: Goal) -> (Unit, Unit?)? {
+  if leading_unit(words.lower_ascii(), goal) is some((unit, per))
+      and goal.size_of(unit, per) is not none {
+    return (unit, per)
+  }
+
+  // If more digits follow, as in "1000 mL over 8 hr", the first number isn't her answer.
+  if words.bytes.any(c => c.is_digit()) { none } else { (goal.unit, goal.per) }
+}
+
+// A second unit is read only where a rate is asked for, so "mcg/dose" begins with mcg.
+fn leading_unit(words: Str, goal: Goal) -> (Unit, Unit?)? {
+  (first, rest) = first_word(words)
+  unit = try read_unit(first)
+  if goal.per is none { return (unit, none) }
+
+  (second, after_second) = first_word(rest)
+  below_line = if second == "per" { after_second } else { try unicode.trim(rest).strip_prefix("/") }
+  (unit, try read_unit(first_word(below_line).0))
+}
+
+// A word is a run of letters, so "lots" doesn't begin with L.
+fn first_word(words: Str) -> (Str, Str) {
+  unicode.split_prefix_where(unicode.trim(words), unicode.is_letter)
+}
