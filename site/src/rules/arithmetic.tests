@@ -1,4 +1,7 @@
+import ./generate { generate }
+import ./problem { Kind, Problem }
 import ./samples { Thousandths, comes_from_rounding }
+import ./wordings { Wording, entries_for }
 
 // The chain comes to 2.4666…, and will be rounded to the tenth.
 fn verdict_on(text: Str) -> Verdict? { judge(try read_working(text), Fraction(37, 15), 1) }
@@ -51,5 +54,30 @@ test "a fraction is read as its top over its bottom" (top: u16, tenths: u16) {
   } else {
     expect working?.value.equals(Fraction(10 * Int(top), tenths)) == true
     expect working?.places is none
+  }
+}
+
+// What the page makes of a result. It's none for one that isn't judged, which costs nothing.
+fn outcome_of(text: Str, problem: Problem) -> Verdict? {
+  judge(try read_working(text), problem.exact(), problem.kind.places)
+}
+
+test "whatever follows a unit of the right kind, a decimal or a fraction is sized in that unit" (
+  kind: Kind,
+  seed: Int,
+  wording: Wording,
+) {
+  problem = generate(kind, seed)
+  for entry in entries_for(problem, wording) {
+    (top, bottom) = (entry.number.top.decimal(), entry.number.bottom.decimal())
+    expected: Verdict? = entry.slip.map(slip => Verdict.wrong(slip))
+    for number in [
+      entry.number.cut_to(18).written(places: 18),
+      "{top}/{bottom}",
+      "{top} / {bottom}",
+    ] {
+      text = "{number}{entry.words}"
+      expect (text, outcome_of(text, problem)) == (text, expected)
+    }
   }
 }
