@@ -45,7 +45,7 @@ The proofs cover how your work is judged and marked, and what that does to your 
 - Proved: a stage's mark never gets better within a problem, whether a right answer, a near miss or a request for help comes next. A stage that's marked dangerous has all its help back in the next problem, even after a skip.
 - Proved: whatever is called a near miss is less than 10% from the exact answer, and a wrong chain is never one.
 - Only tested: no spelling that the page reads hides a slipped point, or a unit of the wrong size. A unit that measures something else, as in "42 mL/min" for 42 gtt/min, is an ordinary mistake.
-- Only tested, and only in the writing: words that can't be read after a unit of the right kind never hide a tenfold error, and never make the right amount dangerous. "Extra words" below has the rule and its limits. The arithmetic doesn't keep this rule yet (see REVIEWS.md).
+- Only tested, in both the arithmetic and the writing: words that can't be read after a unit of the right kind never hide a tenfold error, and never make the right amount dangerous. "Extra words" below has the rule and its limits.
 
 **A typing slip costs nothing, and never passes.**
 - Proved: once it's been read, a written answer is a typing slip if it has the right unit, and its number is plainly written and one keystroke from the right one. A keystroke is one character left out, one typed twice, or two neighbors swapped. The unit may be left off where the page prints it, and "cc" isn't the right unit.
@@ -92,7 +92,7 @@ The proofs cover how your work is judged and marked, and what that does to your 
 
 ## Extra words
 
-An answer that can't be read whole is still sized. If its words begin with a known unit that measures what the question asks for, the amount is sized in that unit, whatever follows. Otherwise the number is sized as it stands, unless more digits follow. What's seven times out or more is dangerous. Anything less costs nothing and doesn't pass.
+An answer that can't be read whole is still sized, and so is any result in the arithmetic that has words after it, whether it's a decimal or a fraction. If its words begin with a known unit that measures what the question asks for, the amount is sized in that unit, whatever follows. Otherwise the number is sized as it stands, unless more digits follow. What's seven times out or more is dangerous. Anything less costs nothing and doesn't pass.
 
 So for 6.4 mL, "6.4 L PO", "64 mL q4h" and "64 mills" are dangerous, and "6.4 mL PO" and "6.4 lots" cost nothing. These are the limits.
 
@@ -100,7 +100,7 @@ So for 6.4 mL, "6.4 L PO", "64 mL q4h" and "64 mills" are dangerous, and "6.4 mL
 - A unit that the page doesn't know, or that measures something else, isn't counted. So "6.4 µL" costs nothing, and "6,400 µL" is dangerous though it's the right amount. With digits after it, as in "64 mills q4h", nothing is sized, and it costs nothing.
 - A rate needs both of its units, joined by "/" or "per". For 125 mL/hr, "125 L/hr IV" is dangerous, but "125 L an hour" and "1000 mL over 8 hr" cost nothing.
 - Nothing after the unit is understood. "64 mL over 10 doses" and "6.4 L/day" are dangerous, and "6.4 mL x 10" costs nothing.
-- A number that can't be read isn't sized, so "64. mL" and "64,3 mL" cost nothing. Nor is a fraction in the writing.
+- A number that can't be read isn't sized, so "64. mL" and "64,3 mL" cost nothing. Nor is a fraction in the writing, or one that's half typed in the arithmetic, such as "2250/".
 
 ## Choices where the brief is silent
 

@@ -1,6 +1,6 @@
 // The drill, which is saved at every change so that a problem can be picked up after a shift.
 import storage
-import ./rules/arithmetic { read_working }
+import ./rules/arithmetic { working_to_judge }
 import ./rules/chain { Tile }
 import ./rules/drill { Drill, read_saved }
 import ./rules/facts { Fact }
@@ -66,11 +66,11 @@ pub fn check_setup() {
 }
 
 pub fn check_arithmetic(text: Str) {
-  working = read_working(text)
+  working = working_to_judge(text, @problem)
     else return nudge("Enter just a number, such as 12.75, or a fraction, such as 51/4.")
 
   verdict = @saved.change(drill => drill.check_arithmetic(working))
-  @last_feedback = on_arithmetic(verdict, working.value, @problem.exact())
+  @last_feedback = on_arithmetic(verdict, working, @problem.exact())
 }
 
 pub fn check_writing(text: Str) {

@@ -1,17 +1,20 @@
 // Judges the second stage of a problem, which is multiplying the chain out. Nothing is rounded yet.
 import ./fraction { Fraction, Places }
 import ./numerals { read_numeral }
+import ./problem { Problem }
 import ./size {
-  agrees_to, is_a_rounding, is_near, is_tenfold_off, is_within_percent, near_miss_percent,
-  slip_of_size, trusted_places,
+  agrees_to, is_a_rounding, is_near, is_off_by, is_tenfold_off, is_within_percent,
+  near_miss_percent, slip_of_size, trusted_places,
 }
 import ./slips { Slip }
+import ./words { number_and_words, unit_to_size_by }
 
 // Rounding a factor early, such as 1/60 to 0.017, moves a result by about this much at most.
 const early_rounding_percent = 3
 
-// What a student got. `places` is none if she left it as a fraction.
-pub data Working { value: Fraction, places: Places? }
+// What a student got, in the goal's unit. `places` is none unless she typed just a decimal or a
+// whole number, and `is_converted` is true if a unit that she typed changed the value.
+pub data Working { value: Fraction, places: Places?, is_converted: Bool = false }
 
 // `:already_rounded` isn't held against her. She's just asked for more digits.
 pub type Verdict = right | already_rounded | wrong(Slip)
@@ -22,6 +25,34 @@ pub fn read_working(text: Str) -> Working? {
   top = try read_numeral(before)
   bottom = after else return Working { value: top.value, places: top.places }
   Working { value: try top.value.over((try read_numeral(bottom)).value), places: none }
+}
+
+// Returns none for a typo, which costs nothing. A result should have no words after it, but they
+// mustn't hide an amount that's dangerous, as in "64.29 mL" or "6.43 L" for 6.43 mL.
+pub fn working_to_judge(text: Str, problem: Problem) -> Working? {
+  spec as_read = read_working(text)
+  claim if as_read is not none { result == as_read }
+
+  // So a guess never passes, and is never a near miss.
+  claim if as_read is none and result is some(guess) { is_off_by(7, guess.value, problem.exact()) }
+
+  if read_working(text) is some(working) { return working }
+  (number, words) = try result_and_words(text)
+
+  // A fraction that's only half typed, such as "2250/", has no size yet.
+  if words.trim().starts_with("/") and not words.bytes.any(c => c.is_letter()) { return none }
+
+  (unit, per) = try unit_to_size_by(words, problem.kind.goal)
+  value = number.times(try problem.kind.goal.size_of(unit, per))
+  if slip_of_size(value, problem.exact()) is none { return none }
+  Working { value, places: none, is_converted: not value.equals(number) }
+}
+
+fn result_and_words(text: Str) -> (Fraction, Str)? {
+  (top, after_top) = try number_and_words(text)
+  below_line = after_top.trim().strip_prefix("/") else return (top.value, after_top)
+  (bottom, words) = number_and_words(below_line) else return (top.value, after_top)
+  (try top.value.over(bottom.value), words)
 }
 
 // A result is right if it's exact. So is a decimal with a place to spare that's within one of its

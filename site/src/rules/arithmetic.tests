@@ -1,6 +1,6 @@
 import ./generate { generate }
 import ./problem { Kind, Problem }
-import ./samples { Thousandths, comes_from_rounding }
+import ./samples { Thousandths, comes_from_rounding, pump, sevenths }
 import ./wordings { Wording, entries_for }
 
 // The chain comes to 2.4666…, and will be rounded to the tenth.
@@ -59,7 +59,7 @@ test "a fraction is read as its top over its bottom" (top: u16, tenths: u16) {
 
 // What the page makes of a result. It's none for one that isn't judged, which costs nothing.
 fn outcome_of(text: Str, problem: Problem) -> Verdict? {
-  judge(try read_working(text), problem.exact(), problem.kind.places)
+  judge(try working_to_judge(text, problem), problem.exact(), problem.kind.places)
 }
 
 test "whatever follows a unit of the right kind, a decimal or a fraction is sized in that unit" (
@@ -80,4 +80,19 @@ test "whatever follows a unit of the right kind, a decimal or a fraction is size
       expect (text, outcome_of(text, problem)) == (text, expected)
     }
   }
+}
+
+test "with no unit of the right kind, a result is sized as it stands, unless more digits follow" {
+  expect outcome_of(each("64.29 mills", "64.29/dose", "64.2857…", "450/7 mg"), sevenths())
+    == :wrong(:tenfold)
+  expect outcome_of(each("6.43 lots", "45/7 mills", "450 x 5 / 350", "64.29 mills q4h"), sevenths())
+    is none
+  expect outcome_of(each("1000 mL over 8 hr", "1000 mL/8 hr"), pump()) is none
+}
+
+test "a fraction that's half typed, or can't be read, isn't sized by its top" {
+  expect outcome_of(
+    each("2250/", "2250 / ", "2250/.", "2250/7/", "2250/7/50", "2250/0 mL", "2250/3,50 mL"),
+    sevenths(),
+  ) is none
 }

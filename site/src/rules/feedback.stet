@@ -1,13 +1,14 @@
 // What the page says about work that it doesn't accept.
-import ./arithmetic { Verdict }
+import ./arithmetic { Verdict, Working }
 import ./chain { Tile, units_left, value_of }
 import ./facts { Fact }
 import ./fraction { Fraction }
 import ./problem { Kind, Problem }
 import ./setup { Diagnosis }
 import ./slips { Slip }
+import ./words { number_and_words }
 import ./worked { decade_of }
-import ./writing { Answer, number_and_words }
+import ./writing { Answer }
 
 // `slip` is none for a nudge that costs nothing, and `fact` is the one whose tiles are at fault.
 pub data Feedback { slip: Slip? = none, fact: Fact? = none, text: Text }
@@ -53,7 +54,7 @@ fn meaning_of(fact: Fact) -> Text {
   }
 }
 
-pub fn on_arithmetic(verdict: Verdict, value: Fraction, exact: Fraction) -> Feedback? {
+pub fn on_arithmetic(verdict: Verdict, working: Working, exact: Fraction) -> Feedback? {
   slip = match verdict {
     :right => return none
     :already_rounded => return Feedback {
@@ -62,7 +63,9 @@ pub fn on_arithmetic(verdict: Verdict, value: Fraction, exact: Fraction) -> Feed
     :wrong(slip) => slip
   }
 
+  value = working.value
   text: Text = match slip {
+    :tenfold | :thousandfold if working.is_converted => "{size_of_error(value, exact)} Look at your unit."
     :thousandfold => "{size_of_error(value, exact)} Check that each 1,000 was used once, on its own side of the line."
     :tenfold =>
       "{size_of_error(value, exact)} Check the decimal point, and that you used every number."

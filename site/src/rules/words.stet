@@ -1,7 +1,17 @@
-// Sizes a number whose words can't all be read, so that they can't hide a dangerous error.
+// The words after a number. Even if they can't all be read, they mustn't hide a dangerous error.
 import unicode
+import ./numerals { Numeral, read_numeral }
 import ./problem { Goal }
 import ./units { Unit, read_unit }
+
+const number_characters = ascii_set("0123456789.,")
+
+// The words are just as she typed them. Returns none if the number can't be read.
+pub fn number_and_words(text: Str) -> (Numeral, Str)? {
+  line = text.trim()
+  number_end = line.bytes.skip(0, number_characters)
+  (try read_numeral(line[..number_end]), line[number_end..])
+}
 
 // Returns none if the number shouldn't be sized at all. One that's sized as it stands has the
 // goal's own unit.

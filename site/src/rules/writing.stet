@@ -1,7 +1,7 @@
 // Judges the last stage of a problem, which is rounding the answer and writing it safely.
 import ./fraction { Fraction, Places }
 import ./keystrokes { is_mistyping, is_one_keystroke_from }
-import ./numerals { Numeral, read_numeral }
+import ./numerals { Numeral }
 import ./problem { Goal, Problem }
 import ./size {
   is_a_rounding, is_near, is_off_by, is_tenfold_off, is_within_percent, near_miss_percent,
@@ -9,21 +9,12 @@ import ./size {
 }
 import ./slips { Slip }
 import ./units { Unit, read_unit }
-import ./words { unit_to_size_by }
-
-const number_characters = ascii_set("0123456789.,")
+import ./words { number_and_words, unit_to_size_by }
 
 pub data Answer { numeral: Numeral, unit: Unit? = none, per: Unit? = none, says_cc: Bool = false }
 
 // A typing slip doesn't pass, but it isn't held against her. She's just asked to check it.
 pub type Verdict = right | typing_slip | wrong(Slip)
-
-// The words are just as she typed them. Returns none if the number can't be read.
-pub fn number_and_words(text: Str) -> (Numeral, Str)? {
-  line = text.trim()
-  number_end = line.bytes.skip(0, number_characters)
-  (try read_numeral(line[..number_end]), line[number_end..])
-}
 
 // Reads an answer such as "2.5 mL" or "42 drops per minute".
 pub fn read_answer(text: Str, is_one_dose: Bool = false) -> Answer? {
