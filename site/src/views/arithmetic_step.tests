@@ -1,6 +1,7 @@
 import test_tabs { css }
-import ../rules/samples { drip, liquid }
-import ../scenes { enter, open_at_arithmetic, open_on }
+import ../rules/samples { drip, liquid, pump, sevenths }
+import ../rules/support { Help }
+import ../scenes { enter, open_at_arithmetic, open_on, saved_drill }
 
 with test_tabs
 
@@ -51,4 +52,43 @@ test "a blank, a typo or a rounded result costs nothing" {
   enter(tab, "Unrounded result", "37/15")
   expect tab.texts(css(".step-arithmetic .badge, .step-arithmetic .entry"))
     == ["Right first time", "= 2.4666… mL"]
+}
+
+const now_divide = "That's right so far. Now divide, and enter a decimal."
+
+test "the exact fraction costs nothing and doesn't pass, at every step of help" {
+  tab = open_at_arithmetic(
+    sevenths(),
+    help: each(Help.alone, :hints, :partly_worked, :mostly_worked),
+  )
+  untouched = saved_drill(tab)
+  for fraction in ["2250/350", "2,250 / 350", "45/7"] {
+    enter(tab, "Unrounded result", fraction)
+    expect tab.texts(css(".note")) == [now_divide] and saved_drill(tab) == untouched
+  }
+
+  enter(tab, "Unrounded result", "6.43")
+  expect tab.texts(css(".step-arithmetic .badge")) == ["Right first time"]
+}
+
+test "any other fraction is judged by its value" {
+  tab = open_at_arithmetic(sevenths(), help: each(Help.alone, :mostly_worked))
+  for (fraction, title) in [("50/7", "Miscalculation"), ("450/7", "Tenfold error")] {
+    enter(tab, "Unrounded result", fraction)
+    expect tab.texts(css(".note strong")) == [title]
+  }
+}
+
+test "a whole number passes, but not over 1" {
+  tab = open_at_arithmetic(pump())
+  enter(tab, "Unrounded result", "125/1")
+  expect tab.texts(css(".note")) == [now_divide]
+  enter(tab, "Unrounded result", "125")
+  expect tab.texts(css(".step-arithmetic .badge")) == ["Right first time"]
+}
+
+test "a typo isn't told that a fraction would do" {
+  tab = open_at_arithmetic(sevenths())
+  enter(tab, "Unrounded result", "six")
+  expect tab.texts(css(".note")) == ["Enter just a number, such as 12.75."]
 }
