@@ -21,6 +21,8 @@ pub type Verdict = right | already_rounded | wrong(Slip)
 
 // Reads a decimal such as "41.67", or a fraction such as "125/3".
 pub fn read_working(text: Str) -> Working? {
+  claim if result is some(working) { (working.places is none) == text.has('/') }
+
   (before, after) = text.cut('/')
   top = try read_numeral(before)
   bottom = after else return Working { value: top.value, places: top.places }
@@ -32,6 +34,9 @@ pub fn read_working(text: Str) -> Working? {
 pub fn working_to_judge(text: Str, problem: Problem) -> Working? {
   spec as_read = read_working(text)
   claim if as_read is not none { result == as_read }
+
+  // Nothing but a decimal or a whole number, with no words after it, is said to have places.
+  claim if result?.places is not none { read_numeral(text) is not none and not text.has('/') }
 
   // So a guess never passes, and is never a near miss.
   claim if as_read is none and result is some(guess) { is_off_by(7, guess.value, problem.exact()) }

@@ -204,6 +204,9 @@ pub fn Attempt.check_arithmetic(edit self, working: Working) -> Verdict {
     @stage == :arithmetic and @effort(:arithmetic).mark == :dangerous
   }
 
+  // She never gets past the arithmetic without doing the dividing.
+  claim if working.places is none { @stage == old @stage }
+
   verdict = arithmetic.judge(working, @problem.exact(), @problem.kind.places)
   match verdict {
     :right => @record(:arithmetic, none)

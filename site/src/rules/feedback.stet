@@ -65,7 +65,8 @@ pub fn on_arithmetic(verdict: Verdict, working: Working, exact: Fraction) -> Fee
 
   value = working.value
   text: Text = match slip {
-    :tenfold | :thousandfold if working.is_converted => "{size_of_error(value, exact)} Look at your unit."
+    :tenfold | :thousandfold if working.is_converted =>
+      "{size_of_error(value, exact)} Look at your unit."
     :thousandfold => "{size_of_error(value, exact)} Check that each 1,000 was used once, on its own side of the line."
     :tenfold =>
       "{size_of_error(value, exact)} Check the decimal point, and that you used every number."

@@ -8,7 +8,10 @@ import ./units { Unit, spellings_of }
 fn sizes_of(unit: Unit) -> List<(Unit, Fraction)> {
   match unit {
     :ml => [(:ml, Fraction(1)), (:liter, Fraction(1000))]
-    :mg => [(:mg, Fraction(1)), (:mcg, Fraction(1, 1000)), (:g, Fraction(1000)), (:kg, Fraction(1_000_000))]
+    :mg => [
+      (:mg, Fraction(1)), (:mcg, Fraction(1, 1000)), (:g, Fraction(1000)),
+      (:kg, Fraction(1_000_000)),
+    ]
     :hour => [(:hour, Fraction(1)), (:minute, Fraction(1, 60))]
     :minute => [(:minute, Fraction(1)), (:hour, Fraction(60))]
     else => [(unit, Fraction(1))]
@@ -43,8 +46,10 @@ pub data Entry { number: Fraction, words: Text, slip: Slip? }
 pub fn entries_for(problem: Problem, wording: Wording) -> List<Entry> {
   (words, size) = wording.written(problem.kind.goal)
   right = problem.exact().over(size) else panic("a unit has a size")
-  errors: List<(Int, Slip?)> =
-    [(100, none), (200, none), (699, none), (701, :tenfold), (1000, :tenfold), (100_000, :thousandfold)]
+  errors: List<(Int, Slip?)> = [
+    (100, none), (200, none), (699, none), (701, :tenfold), (1000, :tenfold),
+    (100_000, :thousandfold),
+  ]
   errors.flat_map(((percent, slip)) => [
     Entry { number: right.times(Fraction(percent, 100)), words, slip },
     Entry { number: right.times(Fraction(100, percent)), words, slip },
