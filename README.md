@@ -5,7 +5,7 @@ A dosage and drip rate drill for nursing students. It's a web page with no serve
 Each problem has an order, a label and a conversion card, and is worked in three stages.
 
 1. **Setup.** Pick facts to lay them as tiles, and flip them until the unwanted units cancel.
-2. **Arithmetic.** Multiply out your chain. Enter a fraction, or a decimal with a place to spare.
+2. **Arithmetic.** Multiply out your chain. Divide, and enter a decimal, with a place to spare if its digits run on.
 3. **Writing.** Round once, and write the answer with its unit, a leading zero and no trailing one.
 
 There are eight topics, from tablets to mcg/kg/min. Each stage of each topic has its own help, which goes from mostly worked to partly worked, to hints, to none. A topic that goes wrong comes back for review. Your progress and the problem that you're on are saved in the browser.
@@ -33,7 +33,8 @@ The proofs cover how your work is judged and marked, and what that does to your 
 
 **Fractions are exact until the final rounding.**
 - Proved: a chain's value is the exact product of its tiles, and rounding gives the nearest number, with a half going up.
-- Proved: the arithmetic passes an exact result, or a decimal with more places than the final answer needs, and nothing else. The decimal has to be out by less than one in its last place, and by less than 10%. No more than six places are compared.
+- Proved: the arithmetic passes a whole number or a decimal that's exact, or a decimal with more places than the final answer needs, and nothing else. The decimal has to be out by less than one in its last place, and by less than 10%. No more than six places are compared.
+- Proved: you never pass the arithmetic with a fraction, or with words after your number. Once it's been read, a fraction that equals the exact result leaves your problem and your progress just as they were, at every step of help. It's only tested that you're asked to divide, and that any other fraction is judged by its value.
 - Only tested: a result that you've already rounded for the final answer costs nothing, and you're asked for another place. It's proved that no result that's 10% out or more is let off this way.
 - Proved: a written answer is accepted only if it's this problem's rounded number, plainly written, with the right unit. Such an answer always is, unless it's zero. The unit may be left off only while the stage is mostly worked, where the page prints it.
 - Proved: a number that's read has just the digits that were typed, with its point in the same place. Nothing like .5, 5.0 or 05 counts as plainly written.

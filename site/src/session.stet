@@ -66,8 +66,8 @@ pub fn check_setup() {
 }
 
 pub fn check_arithmetic(text: Str) {
-  working = working_to_judge(text, @problem)
-    else return nudge("Enter just a number, such as 12.75, or a fraction, such as 51/4.")
+  working =
+    working_to_judge(text, @problem) else return nudge("Enter just a number, such as 12.75.")
 
   verdict = @saved.change(drill => drill.check_arithmetic(working))
   @last_feedback = on_arithmetic(verdict, working, @problem.exact())

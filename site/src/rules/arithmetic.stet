@@ -16,8 +16,9 @@ const early_rounding_percent = 3
 // whole number, and `is_converted` is true if a unit that she typed changed the value.
 pub data Working { value: Fraction, places: Places?, is_converted: Bool = false }
 
-// `:already_rounded` isn't held against her. She's just asked for more digits.
-pub type Verdict = right | already_rounded | wrong(Slip)
+// `:already_rounded` and `:undivided` aren't held against her. She's just asked for more digits, or
+// to divide.
+pub type Verdict = right | already_rounded | undivided | wrong(Slip)
 
 // Reads a decimal such as "41.67", or a fraction such as "125/3".
 pub fn read_working(text: Str) -> Working? {
@@ -60,12 +61,12 @@ fn result_and_words(text: Str) -> (Fraction, Str)? {
   (try top.value.over(bottom.value), words)
 }
 
-// A result is right if it's exact. So is a decimal with a place to spare that's within one of its
-// last digit, or of its sixth, and is less than a tenth out.
+// A decimal or a whole number is right if it's exact. So is a decimal with a place to spare that's
+// within one of its last digit, or of its sixth, and is less than a tenth out.
 pub spec fn is_right(working: Working, exact: Fraction, final_places: Places) -> Bool {
   value = working.value
   gap = (value.against(exact) - exact.against(value)).abs()
-  places = working.places else return gap == 0
+  places = working.places else return false
   is_within_a_digit = gap * 10.power(min(places, 6)) < value.bottom.value() * exact.bottom.value()
   gap == 0 or (places > final_places and is_within_a_digit and is_near(value, exact))
 }
@@ -76,14 +77,20 @@ pub fn judge(working: Working, exact: Fraction, final_places: Places) -> Verdict
     result is :wrong(slip) and slip.mark == :dangerous
   }
 
-  claim if exact.top.value() > 0 and working.value.equals(exact) { result == :right }
+  claim if exact.top.value() > 0 and working.value.equals(exact) {
+    result == if working.places is none { :undivided } else { :right }
+  }
+
   claim if exact.top.value() > 0 { (result == :right) == is_right(working, exact, final_places) }
 
   // A number that's a tenth out or more is never let through, or called a near miss.
   claim is_near(working.value, exact) or (result is :wrong(slip) and slip.mark != :near_miss)
 
   if slip_of_size(working.value, exact) is some(slip) { return :wrong(slip) }
-  if working.value.equals(exact) { return :right }
+  if working.value.equals(exact) {
+    return if working.places is none { :undivided } else { :right }
+  }
+
   if not is_within_percent(near_miss_percent, working.value, exact) {
     return :wrong(:miscalculated)
   }

@@ -6,12 +6,13 @@ import ./wordings { Wording, entries_for }
 // The chain comes to 2.4666…, and will be rounded to the tenth.
 fn verdict_on(text: Str) -> Verdict? { judge(try read_working(text), Fraction(37, 15), 1) }
 
-test "a fraction, or a decimal with a place to spare, is right" {
-  expect verdict_on(each("37/15", "370 / 150", "0.37/0.15", "2.46", "2.47", "2.4667")) == :right
+test "a decimal with a place to spare is right" {
+  expect verdict_on(each("2.46", "2.47", "2.4667")) == :right
   expect verdict_on("2.4666666666666663") == :right
 }
 
-expect verdict_on("2.5") == :already_rounded
+expect verdict_on(each("37/15", "370 / 150", "0.37/0.15")) == :undivided
+expect verdict_on(each("2.5", "5/2")) == :already_rounded
 expect verdict_on(each("2.479", "2.45", "37/14.9")) == :wrong(:rounded_early)
 expect verdict_on(each("2", "2.66", "0.405", "12.33")) == :wrong(:miscalculated)
 expect verdict_on(each("24.67", "25", "0.246", "0.2", "246.7", "0")) == :wrong(:tenfold)

@@ -194,10 +194,12 @@ pub fn Attempt.check_arithmetic(edit self, working: Working) -> Verdict {
   claim match result {
     :right => records(old self, self, :arithmetic, none)
     :wrong(slip) => records(old self, self, :arithmetic, slip)
-    :already_rounded => self == old self
+    :already_rounded | :undivided => self == old self
   }
 
   claim (result == :right) == arithmetic.is_right(working, @problem.exact(), @problem.kind.places)
+  claim (result == :undivided)
+    == (working.places is none and working.value.equals(@problem.exact()))
   claim is_near(working.value, @problem.exact())
     or (result is :wrong(slip) and slip.mark is :mistake | :dangerous)
   claim if old @stage == :arithmetic and is_tenfold_off(working.value, @problem.exact()) {
@@ -211,7 +213,7 @@ pub fn Attempt.check_arithmetic(edit self, working: Working) -> Verdict {
   match verdict {
     :right => @record(:arithmetic, none)
     :wrong(slip) => @record(:arithmetic, slip)
-    :already_rounded => {}
+    :already_rounded | :undivided => {}
   }
 
   verdict

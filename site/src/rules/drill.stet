@@ -177,6 +177,8 @@ pub fn Drill.ask_for_help(edit self) { @attempt.ask_for_help() }
 pub fn Drill.check_setup(edit self) -> Diagnosis? { @attempt.check_setup() }
 
 pub fn Drill.check_arithmetic(edit self, working: Working) -> Verdict {
+  claim if result is :already_rounded | :undivided { self == old self }
+
   @attempt.check_arithmetic(working)
 }
 

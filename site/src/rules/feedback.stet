@@ -60,6 +60,7 @@ pub fn on_arithmetic(verdict: Verdict, working: Working, exact: Fraction) -> Fee
     :already_rounded => return Feedback {
       text: "Don't round yet. Give at least one more decimal place.",
     }
+    :undivided => return Feedback { text: "That's right so far. Now divide, and enter a decimal." }
     :wrong(slip) => slip
   }
 

@@ -42,14 +42,14 @@ test "a wrong result is told apart by its size" {
   expect tab.has_text(css(".note"), "no medicine at all")
 }
 
-test "a blank, a typo or a rounded result costs nothing" {
+test "a blank, a typo, a rounded result or an undivided one costs nothing" {
   tab = open_at_arithmetic(liquid())
-  for text in ["", "2..4", "2,47", "2.5"] {
+  for text in ["", "2..4", "2,47", "2.5", "37/15"] {
     enter(tab, "Unrounded result", text)
     expect tab.count(css(".note")) == 1 and tab.count(css(".note .badge")) == 0
   }
 
-  enter(tab, "Unrounded result", "37/15")
+  enter(tab, "Unrounded result", "2.467")
   expect tab.texts(css(".step-arithmetic .badge, .step-arithmetic .entry"))
     == ["Right first time", "= 2.4666… mL"]
 }
