@@ -1,7 +1,7 @@
-import test_tabs { css }
+import test_tabs { BrowserTab, css }
 import ../rules/drill { Drill }
-import ../rules/samples { liquid, pump }
-import ../scenes { open_on }
+import ../rules/samples { amount_given, liquid, pump, sevenths }
+import ../scenes { open_on, saved_drill }
 
 with test_tabs
 
@@ -112,4 +112,49 @@ test "a chain that's merely unfinished isn't dangerous" {
   expect tab.texts(css(".note strong, .note .badge")) == ["Missing link", "Mistake"]
   for step in ["Contents: 1 L per bag", "Check the chain"] { tab.click(step) }
   expect tab.texts(css(".note strong, .note .badge")) == ["Thousandfold slip", "Dangerous error"]
+}
+
+fn expect_free_check(tab: BrowserTab) {
+  untouched = saved_drill(tab)
+  tab.click("Check the chain")
+  expect tab.texts(css(".note")) == ["The chain isn't finished. Fill the gap first."]
+  expect saved_drill(tab) == untouched
+}
+
+test "checking the chain that the page dealt costs nothing, even after a reload" {
+  tab = open_on(amount_given(), setup: :mostly_worked)
+  expect_free_check(tab)
+  tab.reload()
+  expect_free_check(tab)
+  for step in ["Conversion: 1 mg = 1,000 mcg", "Check the chain"] { tab.click(step) }
+  expect tab.texts(css(".passed .badge")) == ["Right first time"]
+  tab.close()
+  expect_free_check(open_on(sevenths(), setup: :mostly_worked))
+}
+
+test "a tile that she adds makes the chain hers, even if more help would have laid it" {
+  tab = open_on(amount_given(), setup: :partly_worked)
+  expect tab.texts(css(".tile .term")) == ["2.3 mL", "1"]
+  expect_free_check(tab)
+  for step in ["Strength: 350 mcg per 2 mL", "Check the chain"] { tab.click(step) }
+  expect tab.texts(css(".note strong")) == ["Thousandfold slip"]
+}
+
+test "checking the chain that More help laid costs nothing more" {
+  tab = open_on(amount_given(), setup: :partly_worked)
+  tab.click("More help")
+  expect_free_check(tab)
+  for step in ["Conversion: 1 mg = 1,000 mcg", "Check the chain"] { tab.click(step) }
+  expect tab.texts(css(".passed .badge")) == ["Asked for help"]
+}
+
+test "nor does it when More help followed her through the whole bottle" {
+  tab = open_on(liquid(), setup: :hints)
+  for step in ["Total: 15 g per bottle", "More help"] { tab.click(step) }
+  expect tab.texts(css(".tile .term")) == ["100 mL", "1 bottle"]
+  expect_free_check(tab)
+  tab.click("More help")
+  tab.reload()
+  expect tab.texts(css(".tile .term")) == ["100 mL", "1 bottle", "1 bottle", "15 g"]
+  expect_free_check(tab)
 }
