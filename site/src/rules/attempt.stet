@@ -304,6 +304,11 @@ pub fn Attempt.ask_for_help(edit self) {
   claim if solves(laid, @problem) { @chain == laid }
   claim every tile in laid { @chain.has(tile) or not her_route.has(tile) }
 
+  // She's never blamed for a chain in which help laid every tile.
+  claim if every tile in @chain { not laid.has(tile) } {
+    checked(self).effort(:setup) == @effort(:setup)
+  }
+
   stage = @stage else return
   needs_tiles = stage == :setup and not @problem.is_solved_by(@chain)
   edit effort = @efforts[Int(stage)]
@@ -330,4 +335,15 @@ fn Attempt.give_tiles(edit self, help: Help) {
   if count == 0 { return }
   placed = route[count..].filter(tile => @chain.has(tile))
   @chain = route[..count] + placed
+}
+
+spec fn checked(attempt: Attempt) -> Attempt {
+  var next = copy attempt
+  _ = next.check_setup()
+  next
+}
+
+// She's never blamed for the chain that she was dealt.
+pub proof fn dealt_chain_is_not_her_slip(problem: Problem, helps: [Help; 3]) {
+  claim checked(Attempt(problem, helps)).effort(:setup).mark == :clean
 }

@@ -1,4 +1,6 @@
 import ./facts { hours }
+import ./generate { generate }
+import ./problem { Kind }
 import ./samples { drip, liquid, strength, tubing, weight }
 
 fn working(text: Str) -> Working { arithmetic.read_working(text) else panic("it's unreadable") }
@@ -52,4 +54,27 @@ test "asking for help keeps her right tiles, and ends in showing the chain" {
   attempt.ask_for_help()
   expect attempt.stage == :arithmetic and attempt.chain == drip().solution
   expect marks(attempt) == [:shown, :clean, :clean]
+}
+
+test "whichever route she tries, the tiles that help lays cost nothing to check, once saved" (
+  kind: Kind,
+  seed: Int,
+  help: Help,
+  picks: List<u8>,
+) {
+  problem = generate(kind, seed)
+  var attempt = Attempt(problem, [help, :alone, :alone])
+  for pick in picks { attempt.add_tile(problem.facts[pick % problem.facts.size]) }
+  while attempt.effort(:setup).help != :mostly_worked and not problem.is_solved_by(attempt.chain) {
+    route = nearest_route(problem, attempt.chain)
+    attempt.ask_for_help()
+
+    // Help lays its tiles first, so she takes back all that come after them.
+    count = tiles_given(route, attempt.effort(:setup).help)
+    var bare = copy attempt
+    while bare.chain.size > count { bare.remove_tile(count) }
+    var reloaded = json.try_decode<Attempt>(json.encode(bare)) else panic("it's unreadable")
+    _ = reloaded.check_setup()
+    expect reloaded == bare
+  }
 }
