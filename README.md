@@ -42,11 +42,16 @@ The proofs cover how your work is judged and marked, and what that does to your 
 
 **A tenfold error is never a near miss.**
 - Proved: once it's been read, a result or an answer that's at least ten times too large or small is marked dangerous, and the stage isn't passed. A wrong unit is counted in the size, so that 2.5 L is 2,500 mL and 1 kg is a million mg. If it measures something else, the number is judged as it stands.
-- Proved: a wrong chain is a thousandfold slip, and dangerous, exactly when adding, removing or flipping metric tiles (g to mg, mg to mcg, L to mL) would make it right, and its number is at least 1,000 times out. Every other wrong chain is an ordinary mistake, however far out it is. The advice gives the true size and direction, and says to flip a conversion that's upside down, which is only tested.
+- Proved: a wrong chain of your own is a thousandfold slip, and dangerous, exactly when adding, removing or flipping metric tiles (g to mg, mg to mcg, L to mL) would make it right, and its number is at least 1,000 times out. Every other wrong chain of your own is an ordinary mistake, however far out it is. The advice gives the true size and direction, and says to flip a conversion that's upside down, which is only tested.
 - Proved: a stage's mark never gets better within a problem, whether a right answer, a near miss or a request for help comes next. A stage that's marked dangerous has all its help back in the next problem, even after a skip.
 - Proved: whatever is called a near miss is less than 10% from the exact answer, and a wrong chain is never one.
 - Only tested: no spelling that the page reads hides a slipped point, or a unit of the wrong size. A unit that measures something else, as in "42 mL/min" for 42 gtt/min, is an ordinary mistake.
 - Only tested, in both the arithmetic and the writing: words that can't be read after a unit of the right kind never hide a tenfold error, and never make the right amount dangerous. "Extra words" below has the rule and its limits.
+
+**You're never blamed for the page's own chain.**
+- Proved: checking a chain leaves your problem and your progress just as they were exactly when it's unsolved, and is empty or has just the tiles that the page lays at your present step of help, in any order. Those are the ones that the problem would be dealt with at that step, or that "More help" laid for the route that you were on. Any other chain is your own, even if some of its tiles were laid for you.
+- Proved: the chain that you're dealt costs nothing to check, and nor does one in which help laid every tile.
+- Only tested: how many tiles each step lays, that all this outlasts a reload, and that you're asked to fill the gap.
 
 **A typing slip costs nothing, and never passes.**
 - Proved: once it's been read, a written answer is a typing slip if it has the right unit, and its number is plainly written and one keystroke from the right one. A keystroke is one character left out, one typed twice, or two neighbors swapped. The unit may be left off where the page prints it, and "cc" isn't the right unit.
@@ -78,6 +83,7 @@ The proofs cover how your work is judged and marked, and what that does to your 
 - Proved: once such a save has been read, every topic has its three standings, none is due from earlier problems, and the history and the count of finished problems stay.
 - Only tested: reading it, that its problem, marks and chosen topic stay, and that only that problem's topic counts as dealt.
 - Earlier saves didn't record requests for help, so their past problems list none. Their current problem lists them, apart from a "Show me" in a stage that also has a mistake.
+- Earlier saves didn't record the tiles that "More help" laid. If those were on another route than the problem's own, they count as yours, in that one problem.
 - An earlier release of the page can't read what this one saves.
 
 **Slips are told apart.** An inverted factor, an irrelevant fact, a thousandfold slip, faulty rounding and a dozen others each get their own name and advice. An ordinary mistake in a chain is named by comparing it with the valid route that it's closest to. This is only tested, apart from which chains are thousandfold slips and which answers are typing slips. A number that's ten times out is proved to be dangerous. The mark for one that's seven to ten times out is only tested, and so is whether a number's error is called tenfold or thousandfold.

@@ -131,7 +131,7 @@ test "a topic that's chosen in one tab keeps the work in another" {
 
 test "two tabs share one problem, and it counts once" {
   (first, second) = (open_tab("/"), open_tab("/"))
-  second.click("Check the chain")
+  for step in ["Remove 1,000 mg over 1 g", "Check the chain"] { second.click(step) }
   expect second.is_visible("Missing link")
   solve(first)
   expect not second.is_visible("Missing link")
@@ -338,7 +338,7 @@ test "every screen fits a small phone, and feedback comes into view" {
   tab = open_tab("/")
   tab.resize(340, 640)
   tab.type("Topic", "Dose rates")
-  tab.click("Check the chain")
+  for step in ["Conversion: 1 kg = 2.2 lb", "Check the chain"] { tab.click(step) }
   wait(1s)
   note = tab.bounding_box(css(".note"))
   expect note.y >= 0.0 and note.y + note.height <= 640.0

@@ -57,12 +57,8 @@ fn change(make_change: pure fn(edit Drill)) {
 }
 
 pub fn check_setup() {
-  if @attempt.chain.is_empty() {
-    return nudge("Pick a fact from the order or the label first.")
-  }
-
-  diagnosis = @saved.change(drill => drill.check_setup())
-  @last_feedback = diagnosis.map(found => on_setup(found, @problem, @attempt.chain))
+  verdict = @saved.change(drill => drill.check_setup())
+  @last_feedback = on_setup(verdict, @problem, @attempt.chain)
 }
 
 pub fn check_arithmetic(text: Str) {

@@ -153,11 +153,13 @@ test "a topic that she got wrong is reviewed until two of its problems are right
   }
 }
 
-// She checks the chain before it's complete.
+// She lays the dose, which is either too little or one too many, checks it, and takes it back.
 fn slip_in_setup(tab: BrowserTab) {
-  if tab.count(css(".chain .remove")) == 0 { tab.click(css(".order .fact", showing: "Dose")) }
+  last = saved_drill(tab).attempt.chain.size + 1
+  tab.click(css(".order .fact", showing: "Dose"))
   tab.click("Check the chain")
   expect tab.texts(css(".note .badge")) == ["Mistake"]
+  tab.click(css(".chain li:nth-child({last}) .remove"))
 }
 
 test "help goes to the dose rates that she gets wrong, and not to the problems between" {

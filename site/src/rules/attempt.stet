@@ -1,12 +1,12 @@
 // One student's work on one problem, from the first tile to the written answer.
 import json { Json }
 import ./arithmetic { Verdict, Working }
-import ./chain { Tile, upright }
+import ./chain { Tile, has_same_tiles, upright }
 import ./facts { Fact }
 import ./metric { is_thousandfold_slip }
 import ./problem { Problem, solves, uses_only }
 import ./routes { nearest_route }
-import ./setup { Diagnosis }
+import ./setup
 import ./size { is_near, is_tenfold_off }
 import ./slips { Mark, Slip, worse_of }
 import ./support { Help, Stage }
@@ -34,17 +34,21 @@ fn Effort.note(edit self, slip: Slip) {
   if not @slips.has(slip) { @slips.push(slip) }
 }
 
-// `stage` is the one that she's working on, or none once the problem is finished.
+// `stage` is the one that she's working on, or none once the problem is finished. `help_tiles` are
+// those that "More help" laid at her present step, if it did. They follow the route that she was
+// on, which her chain may no longer show.
 pub type Attempt {
   pub readonly problem: Problem,
   pub readonly stage: Stage?,
   pub readonly chain: List<Tile>,
   efforts: [Effort; 3],
+  help_tiles: List<Tile>? = none,
 }
-  // These two are also tested when saved work is read.
+  // These three are also tested when saved work is read.
   // allow(slow-guard): A problem has about ten facts.
   claim uses_only(@problem.facts, @chain)
   claim @stage == :setup or @problem.has_goal_units(@chain)
+  claim @help_tiles is none or @efforts[Int(Stage.setup)].mark != :clean
   // The chain that she multiplies out is one that solves the problem, even if it was laid for her.
   claim every pub method {
     if old @stage != :setup {
@@ -90,6 +94,8 @@ pub type Attempt {
   claim every pub method except [check_setup, check_arithmetic, check_writing, ask_for_help] {
     @stage == old @stage and @efforts == old @efforts
   }
+  // Nothing that she lays is taken for the page's work.
+  claim every pub method except [ask_for_help] { @help_tiles == old @help_tiles }
   // A stage that she works herself is never taken for one that was shown.
   claim every pub method except [ask_for_help] {
     every stage: Stage {
@@ -174,20 +180,48 @@ spec fn records(before: Attempt, after: Attempt, stage: Stage, slip: Slip?) -> B
   after.stage == stage and now.mark == worse_of(was.mark, made.mark) and now.slips.has(made)
 }
 
-pub fn Attempt.check_setup(edit self) -> Diagnosis? {
-  claim records(old self, self, :setup, result?.slip)
-  claim if result is some(found) { found.slip.mark is :mistake | :dangerous }
+// Whether the chain is empty, or has just the tiles that the page lays at her present step of help.
+spec fn is_pages_chain(attempt: Attempt) -> Bool {
+  (chain, solution) = (attempt.chain, attempt.problem.solution)
+  chain.size == 0
+    or is_permutation(chain, solution[..tiles_given(solution, attempt.effort(:setup).help)])
+    or (attempt.help_tiles is some(tiles) and is_permutation(chain, tiles))
+}
+
+pub fn Attempt.check_setup(edit self) -> setup.Verdict {
+  claim match result {
+    :right => records(old self, self, :setup, none)
+    :wrong(found) => records(old self, self, :setup, found.slip)
+    :unfinished => self == old self
+  }
+
+  claim (result == :unfinished) == (is_pages_chain(old self) and not solves(@chain, @problem))
+  claim if result is :wrong(found) { found.slip.mark is :mistake | :dangerous }
   claim if old @stage == :setup { @has_passed(:setup) == @problem.is_solved_by(@chain) }
   claim if old @stage == :setup and (old self).effort(:setup).mark != :dangerous {
-    (@effort(:setup).mark == :dangerous) == is_thousandfold_slip(@chain, @problem)
+    (@effort(:setup).mark == :dangerous)
+      == (is_thousandfold_slip(@chain, @problem) and not is_pages_chain(old self))
+  }
+
+  // If she has done nothing to a problem, checking it can't count against her.
+  claim if old @stage == :setup and not (old self).has_work_to_lose() {
+    @effort(:setup).mark == :clean
   }
 
   // The chain that's judged is the one that she laid.
   claim @chain == old @chain
 
   diagnosis = setup.judge(@problem, @chain)
+  if diagnosis is not none and @has_no_tile_of_hers() { return :unfinished }
   @record(:setup, diagnosis?.slip)
-  diagnosis
+  if diagnosis is some(found) { :wrong(found) } else { :right }
+}
+
+fn Attempt.has_no_tile_of_hers(self) -> Bool {
+  dealt = @problem.solution[..tiles_given(@problem.solution, @effort(:setup).help)]
+  @chain.is_empty()
+    or has_same_tiles(@chain, dealt)
+    or (@help_tiles is some(tiles) and has_same_tiles(@chain, tiles))
 }
 
 pub fn Attempt.check_arithmetic(edit self, working: Working) -> Verdict {
@@ -304,9 +338,10 @@ pub fn Attempt.ask_for_help(edit self) {
   claim if solves(laid, @problem) { @chain == laid }
   claim every tile in laid { @chain.has(tile) or not her_route.has(tile) }
 
-  // She's never blamed for a chain in which help laid every tile.
-  claim if every tile in @chain { not laid.has(tile) } {
-    checked(self).effort(:setup) == @effort(:setup)
+  // She's never blamed for a chain in which help laid every tile, and only those tiles are let off.
+  claim if @stage == :setup and every tile in @chain { not laid.has(tile) } { is_pages_chain(self) }
+  claim if @stage == :setup and @help_tiles is some(tiles) {
+    tiles == her_route[..tiles_given(her_route, @effort(:setup).help)]
   }
 
   stage = @stage else return
@@ -323,27 +358,18 @@ pub fn Attempt.ask_for_help(edit self) {
   help = effort.help.more()
   effort.help = help
   effort.lower_to(:helped)
+  @help_tiles = none
   if needs_tiles { @give_tiles(help) }
 }
 
 // Lays the first tiles of the route that she's on, and keeps any of its others that she had placed.
 fn Attempt.give_tiles(edit self, help: Help) {
-  proved require @stage == :setup
+  proved require @stage == :setup and @effort(:setup).mark != :clean
 
   route = nearest_route(@problem, @chain)
   count = tiles_given(route, help)
   if count == 0 { return }
   placed = route[count..].filter(tile => @chain.has(tile))
   @chain = route[..count] + placed
-}
-
-spec fn checked(attempt: Attempt) -> Attempt {
-  var next = copy attempt
-  _ = next.check_setup()
-  next
-}
-
-// She's never blamed for the chain that she was dealt.
-pub proof fn dealt_chain_is_not_her_slip(problem: Problem, helps: [Help; 3]) {
-  claim checked(Attempt(problem, helps)).effort(:setup).mark == :clean
+  @help_tiles = route[..count]
 }

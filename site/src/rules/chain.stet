@@ -18,6 +18,13 @@ pub fn Tile.bottom(self) -> Quantity {
   if @is_flipped { @fact.top } else { @fact.bottom }
 }
 
+// The order of tiles never matters.
+pub fn has_same_tiles(chain: [Tile], other: [Tile]) -> Bool {
+  claim result == is_permutation(chain, other)
+
+  (chain + other).all(tile => chain.count(it => it == tile) == other.count(it => it == tile))
+}
+
 // The spec functions say what a chain means, for the claims. They call none of the code that's
 // checked against them, so that one slip can't change both.
 spec fn above_line(tile: Tile) -> Quantity {

@@ -7,7 +7,7 @@ import ./generate { generate }
 import ./medicines { Medicine }
 import ./problem { Kind }
 import ./queue { Queue }
-import ./setup { Diagnosis }
+import ./setup
 import ./slips { Mark, Slip }
 import ./support { Help, Stage, Standing }
 import ./topic { RightsOwed, Topic, rights_to_settle }
@@ -174,7 +174,12 @@ pub fn Drill.add_tile(edit self, fact: Fact) { @attempt.add_tile(fact) }
 pub fn Drill.flip_tile(edit self, at: Size) { @attempt.flip_tile(at) }
 pub fn Drill.remove_tile(edit self, at: Size) { @attempt.remove_tile(at) }
 pub fn Drill.ask_for_help(edit self) { @attempt.ask_for_help() }
-pub fn Drill.check_setup(edit self) -> Diagnosis? { @attempt.check_setup() }
+
+pub fn Drill.check_setup(edit self) -> setup.Verdict {
+  claim if result == :unfinished { self == old self }
+
+  @attempt.check_setup()
+}
 
 pub fn Drill.check_arithmetic(edit self, working: Working) -> Verdict {
   claim if result is :already_rounded | :undivided { self == old self }

@@ -1,4 +1,5 @@
 import ./arithmetic { Working }
+import ./facts { hours, liters }
 import ./fraction { Fraction }
 import ./writing { read_answer }
 
@@ -14,13 +15,16 @@ pub fn drill_on(attempt: Attempt) -> Drill {
   Drill { before, attempt }
 }
 
-fn set_up(edit attempt: Attempt) {
+fn lay_the_rest(edit attempt: Attempt) {
   solution = copy attempt.problem.solution
   for at in attempt.chain.size..solution.size {
     attempt.add_tile(solution[at].fact)
     if solution[at].is_flipped { attempt.flip_tile(at) }
   }
+}
 
+fn set_up(edit attempt: Attempt) {
+  lay_the_rest(edit attempt)
   _ = attempt.check_setup()
 }
 
@@ -221,8 +225,17 @@ fn pass_stage(edit attempt: Attempt) {
   }
 }
 
+// She checks a whole chain with a spare conversion, which is dangerous if it's a metric one.
+fn slip_in_setup(edit attempt: Attempt, is_dangerous: Bool) {
+  laid = attempt.chain.size
+  lay_the_rest(edit attempt)
+  attempt.add_tile(if is_dangerous { liters } else { hours })
+  expect attempt.check_setup() is :wrong(found) and (found.slip.mark == :dangerous) == is_dangerous
+  while attempt.chain.size > laid { attempt.remove_tile(laid) }
+}
+
 fn slip_up(edit attempt: Attempt, off_by: Int) {
-  if attempt.stage == :setup { _ = attempt.check_setup() }
+  if attempt.stage == :setup { slip_in_setup(edit attempt, off_by >= 10) }
   multiply(edit attempt, off_by: off_by)
   number = attempt.problem.rounded().times(Fraction(off_by)).written()
   answer = read_answer("{number} {attempt.problem.answer_unit()}") else panic("it's unreadable")

@@ -13,7 +13,18 @@ import ./writing { Answer }
 // `slip` is none for a nudge that costs nothing, and `fact` is the one whose tiles are at fault.
 pub data Feedback { slip: Slip? = none, fact: Fact? = none, text: Text }
 
-pub fn on_setup(diagnosis: Diagnosis, problem: Problem, chain: [Tile]) -> Feedback {
+pub fn on_setup(verdict: setup.Verdict, problem: Problem, chain: [Tile]) -> Feedback? {
+  match verdict {
+    :right => none
+    :unfinished if chain.is_empty() => Feedback {
+      text: "Pick a fact from the order or the label first.",
+    }
+    :unfinished => Feedback { text: "The chain isn't finished. Fill the gap first." }
+    :wrong(diagnosis) => on_wrong_chain(diagnosis, problem, chain)
+  }
+}
+
+fn on_wrong_chain(diagnosis: Diagnosis, problem: Problem, chain: [Tile]) -> Feedback {
   Diagnosis { slip, fact, upside_down } = diagnosis
   quoted = "“{fact.written()}”"
   text = match slip {

@@ -35,7 +35,8 @@ test "the wrong metric conversion is irrelevant, since the number comes out righ
 }
 
 fn advice_on(chain: [Tile]) -> Text {
-  on_setup(judge(liquid(), chain) else panic("it's right"), liquid(), chain).text
+  diagnosis = judge(liquid(), chain) else panic("it's right")
+  on_setup(:wrong(diagnosis), liquid(), chain)?.text else panic("a slip has advice")
 }
 
 test "a thousandfold slip's advice has its true size and direction" {

@@ -75,7 +75,7 @@ test "a topic is due from its first mark, and after a skip and a reload" {
   tab = open_tab("/")
   tab.click("Progress")
   expect tab.count(css(".topic .badge")) == 0
-  for step in ["Practice", "Check the chain", "Progress"] { tab.click(step) }
+  for step in ["Practice", "Weight: 56 kg", "Check the chain", "Progress"] { tab.click(step) }
   expect tab.texts(css(".due > *")) == ["Tablets", "Due"]
   for step in ["Practice", "Skip"] { tab.click(step) }
   tab.reload()
@@ -85,7 +85,16 @@ test "a topic is due from its first mark, and after a skip and a reload" {
 
 test "requests for help are listed even if a slip outranks them, or she skips" {
   tab = open_on(liquid(), setup: :partly_worked)
-  for step in ["Check the chain", "More help", "Show me"] { tab.click(step) }
+  for step in [
+    "Conversion: 1 g = 1,000 mg",
+    "Flip 1 g over 1,000 mg",
+    "Check the chain",
+    "More help",
+    "Show me",
+  ] {
+    tab.click(step)
+  }
+
   tab.reload()
   for step in ["Skip", "More help", "Skip", "Progress"] { tab.click(step) }
   expect tab.texts(css(".history td:last-child"))

@@ -158,3 +158,44 @@ test "nor does it when More help followed her through the whole bottle" {
   expect tab.texts(css(".tile .term")) == ["100 mL", "1 bottle", "1 bottle", "15 g"]
   expect_free_check(tab)
 }
+
+test "the page's tiles are still its own once she has put one back, in any order" {
+  tab = open_on(amount_given(), setup: :mostly_worked)
+  for step in ["Remove 2.3 mL over 1", "Given: 2.3 mL"] { tab.click(step) }
+  expect tab.texts(css(".tile .term")) == ["350 mcg", "2 mL", "2.3 mL", "1"]
+  expect_free_check(tab)
+}
+
+test "a chain that she has flipped, cut short or begun another way is hers" {
+  for (steps, title) in [
+    ("Flip 1,000 mg over 1 g", "Inverted factor"),
+    ("Remove 1,000 mg over 1 g", "Missing link"),
+    ("Dose: 0.37 g", "Repeated fact"),
+    (
+      "Remove 1,000 mg over 1 g|Remove 0.37 g over 1|Contents: 100 mL per bottle|Total: 15 g per bottle|Flip 15 g over 1 bottle",
+      "Missing link",
+    ),
+  ] {
+    tab = open_on(liquid(), setup: :mostly_worked)
+    for step in steps.split('|') { tab.click(step) }
+    tab.click("Check the chain")
+    expect tab.texts(css(".note strong")) == [title]
+    tab.close()
+  }
+}
+
+test "a tile of hers that More help kept makes the chain hers, until she takes it back" {
+  tab = open_on(liquid(), setup: :hints)
+  for step in [
+    "Total: 15 g per bottle",
+    "Flip 15 g over 1 bottle",
+    "More help",
+    "Check the chain",
+  ] {
+    tab.click(step)
+  }
+
+  expect tab.texts(css(".note strong")) == ["Missing link"]
+  tab.click("Remove 1 bottle over 15 g")
+  expect_free_check(tab)
+}
