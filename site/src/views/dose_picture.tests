@@ -1,7 +1,7 @@
 import test_tabs { BrowserTab, css }
 import ../rules/chain { flipped, upright }
 import ../rules/facts { Fact, Quantity }
-import ../rules/samples { drip, liquid, solved_by, strength }
+import ../rules/samples { amount_given, drip, liquid, sevenths, solved_by, strength }
 import ../scenes { open_at_writing }
 
 with test_tabs
@@ -26,6 +26,25 @@ test "an amount that was given is drawn as the volume that held it" {
   expect tab.texts(css(".answer")) == ["90 mg"]
   expect tab.texts(css(".scale")) == ["0", "0.2", "0.4", "0.6", "0.8", "1"]
   expect tab.attribute(css("rect.liquid"), "width") == "144"
+}
+
+fn name_of_picture(tab: BrowserTab) -> Text {
+  tab.attribute(css(".outcome svg"), "aria-label") else ""
+}
+
+test "the syringe beside an amount in mg says that it holds the mL given" {
+  tab = finished(amount_given())
+  expect tab.texts(css(".answer")) == ["0.4 mg"]
+    and tab.attribute(css("rect.liquid"), "width") == "184"
+  expect tab.texts(css(".outcome text")) == ["0", "1", "2", "3", "mL", "2.3 mL given"]
+  expect name_of_picture(tab) == "A drawing of 2.3 mL given"
+}
+
+test "the syringe for a dose shows that its scale is in mL, and doesn't say that it was given" {
+  tab = finished(sevenths())
+  expect tab.attribute(css("rect.liquid"), "width") == "153.6"
+  expect tab.texts(css(".outcome text")) == ["0", "2", "4", "6", "8", "10", "mL"]
+  expect name_of_picture(tab) == "A drawing of 6.4 mL"
 }
 
 test "a tablet and a half is three halves" {
