@@ -1,6 +1,8 @@
 import test_tabs { BrowserTab, css }
 import ../rules/chain { flipped, upright }
 import ../rules/facts { Fact, Quantity }
+import ../rules/generate { generate }
+import ../rules/problem { Kind }
 import ../rules/samples { amount_given, drip, liquid, sevenths, solved_by, strength }
 import ../scenes { open_at_writing }
 
@@ -64,4 +66,28 @@ test "drops fall at the rate that she worked out" {
   tab = finished(drip())
   expect tab.texts(css(".pace")) == ["A drop about every 1.4 s"]
   expect tab.attribute(css(".drop"), "style")?.contains("1.428") == true
+}
+
+fn number_in(text: Str?) -> F64 { text?.to_float() else panic("it's a number") }
+
+test "every syringe is in mL, and its level is named as the answer or as what was given" {
+  set_time_limit(120s)
+  for kind in Kind.all.filter(kind => kind.goal is :volume | :mass) {
+    for seed in 0..8 {
+      tab = finished(generate(kind, seed))
+      capacity = number_in(tab.texts(css(".scale")).last())
+      level = capacity * number_in(tab.attribute(css("rect.liquid"), "width")) / F64(scale_length)
+      held = "{level.to_fixed(2).without_trailing_zeros()} mL"
+      words = tab.texts(css(".outcome text:not(.scale)"))
+      if tab.texts(css(".answer")) == [held] {
+        expect words == ["mL"] and name_of_picture(tab) == "A drawing of {held}"
+      } else {
+        expect words == ["mL", "{held} given"]
+          and name_of_picture(tab) == "A drawing of {held} given"
+        expect tab.is_visible("Given: {held}")
+      }
+
+      tab.close()
+    }
+  }
 }
