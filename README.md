@@ -88,6 +88,8 @@ The proofs cover how your work is judged and marked, and what that does to your 
 
 **Slips are told apart.** An inverted factor, an irrelevant fact, a thousandfold slip, faulty rounding and a dozen others each get their own name and advice. An ordinary mistake in a chain is named by comparing it with the valid route that it's closest to. This is only tested, apart from which chains are thousandfold slips and which answers are typing slips. A number that's ten times out is proved to be dangerous. The mark for one that's seven to ten times out is only tested, and so is whether a number's error is called tenfold or thousandfold.
 
+**A picture never contradicts the answer.** This is only tested. Every syringe shows that its scale is in mL. In Amount given, where the answer is in mg, it holds the liquid that was given, and says so, both in the picture and to a screen reader.
+
 **No real medicine is named.** This is only tested. Names come from a fixed list of twelve, and each has to be two words from a short list of storybook ones. Every file that the page is built from in this project is searched for about 380 common generic and brand names, and for the endings of drug classes. Those were listed from memory and not from a register of medicines, so a rarer name in a sentence could get past. The twelve names haven't been checked against a register either. A nudge may quote your own words back to you, whatever they are.
 
 **Choosing a topic never loses work on an unfinished problem.**

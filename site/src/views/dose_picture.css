@@ -7,6 +7,7 @@ line { stroke: currentColor; stroke-width: 0.8 }
 .plastic { fill: var(--desk) }
 .stopper { fill: currentColor }
 .scale { text-anchor: middle }
+.caption { font-weight: 650 }
 .pace { text-anchor: end; font-size: 15px }
 
 .screen { fill: #10241f }

@@ -1,14 +1,19 @@
 // Shows what an answer looks like at the bedside, to build a feel for the size of a sensible dose.
+import ../rules/facts { Fact }
 import ../rules/fraction { Fraction }
 import ../rules/problem { Problem }
 
 pub view DosePicture(problem: Problem) {
   amount = problem.rounded()
 
+  // A mass is drawn as the liquid that held it, so the picture has to say that it isn't the answer.
+  given: read Fact? = problem.facts.first_where(fact => fact.role == :given)
+  subject = if given is some(fact) { "{fact.written()} given" } else { problem.answer() }
+
   <svg
     viewBox="0 0 340 90"
     role="img"
-    aria-label="A drawing of {problem.answer()}"
+    aria-label="A drawing of {subject}"
     style.--hue={problem.medicine.hue}
   >
     match problem.kind.goal {
@@ -16,8 +21,9 @@ pub view DosePicture(problem: Problem) {
       :volume => <Syringe ml={amount}/>
       :pump_rate => <Pump rate={amount}/>
       :drip_rate => <DripChamber drops_a_minute={amount.count_of_steps(0)}/>
-      :mass => if problem.facts.first_where(fact => fact.role == :given) is some(given) {
-        <Syringe ml={given.top.value()}/>
+      :mass => if given is some(fact) {
+        <Syringe ml={fact.top.value()}/>
+        <text class="caption" x="20" y="13">{subject}</text>
       }
     }
   </svg>
@@ -43,7 +49,7 @@ view Syringe(ml: Fraction) {
   (capacity, parts) = syringes.first_where(((size, _)) => hundredths <= size * 100) else return
   filled = F64(scale_length * hundredths) / F64(capacity * 100)
 
-  <g transform="translate(20 20)">
+  <g transform="translate(20 26)">
     <rect class="liquid" width={filled} height="34"/>
     <g transform="translate({filled} 0)">
       <path class="plastic outlined" d="M8 12H{296.0 - filled}v-14h6v38h-6v-14H8z"/>
@@ -54,9 +60,10 @@ view Syringe(ml: Fraction) {
       x = F64(scale_length * tick) / F64(parts * 10)
       <line x1={x} x2={x} y1="34" y2={if tick % 5 == 0 { 20 } else { 27 }}/>
       if tick % 10 == 0 {
-        <text class="scale" x={x} y="52">{Fraction(capacity * tick, parts * 10).written()}</text>
+        <text class="scale" x={x} y="57">{Fraction(capacity * tick, parts * 10).written()}</text>
       }
     }
+    <text x="253" y="57">"mL"</text>
   </g>
 }
 

@@ -1,4 +1,4 @@
-import test_tabs { BrowserTab, css }
+import test_tabs { BoundingBox, BrowserTab, css }
 import ../rules/chain { flipped, upright }
 import ../rules/facts { Fact, Quantity }
 import ../rules/generate { generate }
@@ -89,5 +89,29 @@ test "every syringe is in mL, and its level is named as the answer or as what wa
 
       tab.close()
     }
+  }
+}
+
+fn are_apart(a: BoundingBox, b: BoundingBox) -> Bool {
+  a.x + a.width <= b.x or b.x + b.width <= a.x or a.y + a.height <= b.y or b.y + b.height <= a.y
+}
+
+test "on a phone, nothing on a syringe overlaps or is cut off" {
+  set_time_limit(120s)
+  for problem in [amount_given(), sevenths()] {
+    tab = finished(problem)
+    tab.resize(390, 800)
+    picture = tab.bounding_box(css(".outcome svg"))
+    expect not tab.overflows_horizontally(css("html"))
+    expect are_apart(picture, tab.bounding_box(css(".answer")))
+    shapes = tab.bounding_boxes(css(".outcome path"))
+    boxes = tab.bounding_boxes(css(".outcome text"))
+    for at, box in boxes {
+      expect picture.x <= box.x and box.x + box.width <= picture.x + picture.width
+      expect picture.y <= box.y and box.y + box.height <= picture.y + picture.height
+      expect (shapes + boxes[..at]).all(other => are_apart(box, other))
+    }
+
+    tab.close()
   }
 }
