@@ -329,6 +329,11 @@ test "the guide takes the problem's place, and covers every stage" {
   expect tab.texts(css(".stages h2")) == ["1. Setup", "2. Arithmetic", "3. Writing"]
   expect tab.is_visible("A dangerous error follows you") and tab.is_visible("Weak topics come back")
   expect tab.is_visible("A typing slip costs nothing")
+  expect tab.is_visible("Extra words don't hide a dangerous error")
+  for rule in ["tiles that the page laid", "doesn't pass until you divide", "the mL given"] {
+    expect tab.has_text(css(".stages"), rule)
+  }
+
   expect tab.has_text(css(".guide"), "“Show me” doesn't end that.")
   expect not tab.is_visible("Check the chain")
 }

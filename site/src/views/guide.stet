@@ -37,7 +37,13 @@ pub view Guide() {
     <section class="sheet">
       <h2>"A typing slip costs nothing"</h2>
       <p>
-        "If your written answer has the right unit, and its number is plainly written but has one character left out, one typed twice or two neighbors swapped, you're just asked to check it. It doesn't pass, and it neither leaves a mark nor wipes one out. A number that the exact answer rounds to is still judged as rounding, and a tenfold error, such as 64 for 6.4, is still dangerous. The arithmetic has no typing slips."
+        "If your written answer has the right unit, and its number is plainly written but has one character left out, one typed twice or two neighbors swapped, you're just asked to check it. It doesn't pass, and it neither leaves a mark nor wipes one out. A number that the exact answer rounds to is still judged as rounding, and one that's seven times out or more, such as 64 for 6.4, is still dangerous. The arithmetic has no typing slips."
+      </p>
+    </section>
+    <section class="sheet">
+      <h2>"Extra words don't hide a dangerous error"</h2>
+      <p>
+        "A result with words after it never passes, and nor does an answer whose words can't all be read. But it's still sized. If the words begin with a unit of the kind that's asked for, the amount is taken in that unit, so “6.4 L PO” for 6.4 mL is a thousandfold slip. Otherwise the number is taken as it stands, unless more digits follow. Seven times out or more is dangerous, and anything less costs nothing."
       </p>
     </section>
     <section class="sheet">
@@ -62,9 +68,9 @@ pub view Guide() {
 }
 
 table method(stage: Stage) -> Str {
-  :setup      => "Turn facts into tiles, and flip them until only the unit that you want is left. Any order and any true route will do. Some facts aren't needed."
-  :arithmetic => "Multiply across the top and across the bottom, and divide once. Use paper or a calculator, and don't round on the way."
-  :writing    => "Round once, at the very end, with a half going up. Write the number so that it can't be misread, and add its unit. “mls” or “hrs” will do, and so will “per dose” if you're asked for one dose."
+  :setup      => "Turn facts into tiles, and flip them until only the unit that you want is left. Any order and any true route will do. Some facts aren't needed. Checking just the tiles that the page laid for you costs nothing."
+  :arithmetic => "Multiply across the top and across the bottom, and divide once. Use paper or a calculator, and don't round on the way. Enter just a decimal or a whole number. A fraction that's exactly right costs nothing, but doesn't pass until you divide."
+  :writing    => "Round once, at the very end, with a half going up. Write the number so that it can't be misread, and add its unit. “mls” or “hrs” will do, and so will “per dose” if you're asked for one dose. Then you're shown what it looks like. A syringe is marked in mL, so beside an answer in mg it shows the mL given."
 }
 
 table what_is_given(stage: Stage, help: Help) -> Str {
@@ -89,6 +95,6 @@ fn consequence(mark: Mark) -> Text {
     :helped => "You get more help for this problem, and your streak starts again."
     :shown => "The stage is done for you, and one step of help comes back."
     :mistake => "An upside-down strength, say, or an irrelevant fact. One step of help comes back."
-    :dangerous => "A tenfold error or a thousandfold slip is never a near miss. A chain is a thousandfold slip if only its metric conversions are wrong, and it's at least 1,000 times out. All of that stage's help comes back, and follows you into other topics."
+    :dangerous => "A tenfold error or a thousandfold slip is never a near miss. A chain of your own is a thousandfold slip if only its metric conversions are wrong, and it's at least 1,000 times out. All of that stage's help comes back, and follows you into other topics."
   }
 }
