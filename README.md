@@ -15,13 +15,9 @@ There are eight topics, from tablets to mcg/kg/min. Each stage of each topic has
     stet prove
     stet release        # writes the site to site/dist
 
-## Questions for the owner
-
-- **Should a tenfold error be forgiven when it's one keystroke from the right number?** It isn't here. "64 mL" for 6.4 mL has just its point left out, but the rule that a tenfold error is always dangerous outranks forgiving it. That goes for all that the page counts as tenfold, which is seven times out or more, such as "22.5" for 2.5. Anything less is forgiven, even "11.9" for 1.9.
-
 ## The rules that it keeps
 
-The proofs cover how your work is judged and marked, and what that does to your progress. The page around them is only tested: that it passes on what you click and type, that it shows the right thing, that it throws your progress away only when you start over, and that it never crashes. REVIEWS.md lists the cases where it's known to break a rule.
+The proofs cover how your work is judged and marked, and what that does to your progress. The page around them is only tested: that it passes on what you click and type, that it shows the right thing, that it throws your progress away only when you start over, and that it never crashes.
 
 **Any chain of true facts that gives the right quantity and unit is accepted.**
 - Proved: a chain passes exactly when all its tiles are the problem's facts, its units cancel to the ones asked for, and its value equals the answer. Its length, order and route don't matter. Every unit counts, including both of those below the line in mcg/kg/min.
@@ -46,7 +42,7 @@ The proofs cover how your work is judged and marked, and what that does to your 
 - Proved: a stage's mark never gets better within a problem, whether a right answer, a near miss or a request for help comes next. A stage that's marked dangerous has all its help back in the next problem, even after a skip.
 - Proved: whatever is called a near miss is less than 10% from the exact answer, and a wrong chain is never one.
 - Only tested: no spelling that the page reads hides a slipped point, or a unit of the wrong size. A unit that measures something else, as in "42 mL/min" for 42 gtt/min, is an ordinary mistake.
-- Only tested, in both the arithmetic and the writing: words that can't be read after a unit of the right kind never hide a tenfold error, and never make the right amount dangerous. "Extra words" below has the rule and its limits.
+- Only tested, in both the arithmetic and the writing: words that can't be read after a unit of the right kind never hide a tenfold error, and never make the right amount dangerous. "Extra words" below has the rule and its limits. It's proved that what can't be read whole is judged only if it was sized at seven times out or more.
 
 **You're never blamed for the page's own chain.**
 - Proved: checking a chain leaves your problem and your progress just as they were exactly when it's unsolved, and is empty or has just the tiles that the page lays at your present step of help, in any order. Those are the ones that the problem would be dealt with at that step, or that "More help" laid for the route that you were on. Any other chain is your own, even if some of its tiles were laid for you.
@@ -55,7 +51,7 @@ The proofs cover how your work is judged and marked, and what that does to your 
 
 **A typing slip costs nothing, and never passes.**
 - Proved: once it's been read, a written answer is a typing slip if it has the right unit, and its number is plainly written and one keystroke from the right one. A keystroke is one character left out, one typed twice, or two neighbors swapped. The unit may be left off where the page prints it, and "cc" isn't the right unit.
-- Proved: there are just two exceptions, which are a number that the exact answer rounds to, and one that's seven times out or more. Nothing else is a typing slip.
+- Proved: there are just two exceptions, which are a number that the exact answer rounds to, and one that's seven times out or more. Nothing else is a typing slip. So "22.5" for 2.5 isn't one, and "11.9" for 1.9 is.
 - Proved: a typing slip leaves your problem and your progress just as they were. So however often it happens, it never passes the stage, leaves no mark, wipes none out, adds nothing to Recent problems and doesn't make the topic due.
 - Only tested: printing the right number to compare yours with, and telling whether the exact answer rounds to yours. So is that the page asks you to check your typing, leaves it in the field, and doesn't give the right number.
 
@@ -118,9 +114,9 @@ A nursing program may teach some of these differently.
 - Oral liquids and dose rates round to the tenth, injections and mg to the hundredth, and drops and plain pump rates to whole numbers. Tablets come in halves, and 1 kg is 2.2 lb.
 - A unit may be spelled out, or written as "mls", "mgs", "hrs" or "mins", and one full stop after it is ignored. So is "/dose" or "per dose" where the question asks for one dose: in Tablets, Oral liquids, Injections and Doses by weight. The full stop may come before that or after it, but not inside a rate, as in "mL./hr".
 - The decimal mark is a point. "2,5" isn't guessed at, and like any typo that can't be read, it costs nothing. When a written answer's number was read and its words weren't, and it isn't dangerous, the nudge quotes those words.
-- A number is faulty rounding if the exact answer rounds to it, up or down and at any place. In the arithmetic, so is any result that's less than 3% out, since a factor may have been rounded, and any that's 10% out or more is at least a miscalculation.
+- A number is faulty rounding if the exact answer rounds to it, up or down, to a whole number or a decimal place. So "40 gtt/min" for 41.666… is a wrong number. In the arithmetic, so is any result that's less than 3% out, since a factor may have been rounded, and any that's 10% out or more is at least a miscalculation.
 - A keystroke is counted in the number as it was typed, so a point or a comma is a character, and "4.6" isn't a typing slip for 6.4.
-- A number that's out by seven times or more counts as a tenfold error, and by 700 to 1,500 times as a thousandfold slip.
+- A number that's out by seven times or more counts as a tenfold error, and by 700 to 1,500 times as a thousandfold slip. It's dangerous even if it's one keystroke from the right one.
 - Recent problems includes one that you skipped after a slip or a request for help, and "What trips you up" counts out of those listed.
 - The conversion card stays when all the help is gone, since tiles are picked from it. It's the same for every problem.
 

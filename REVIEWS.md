@@ -1,5 +1,7 @@
 # Reviews
 
+The owner has settled all that's below. The first bug and questions 2, 3, 7, 9 and 10 led to fixes. For the second bug, README.md was corrected. Everything else stays as it is.
+
 ## 2027-01-08, at a54af1b
 
 I found two bugs, in which the page doesn't do what README.md says. No wrong answer passed, no right answer in a documented form was refused, and nothing panicked.

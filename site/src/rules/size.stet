@@ -87,7 +87,7 @@ pub fn agrees_to(places: Places, value: Fraction, exact: Fraction) -> Bool {
   value.distance_to(exact).is_below(Fraction(0).next_above(places))
 }
 
-// Whether `exact` can be rounded to this value, up or down and at any place.
+// Whether `exact` can be rounded to this value, up or down, to a whole number or a decimal place.
 pub fn is_a_rounding(value: Fraction, exact: Fraction) -> Bool {
   for places in 0..trusted_places {
     if value.equals(value.cut_to(places)) { return agrees_to(places, value, exact) }

@@ -25,7 +25,7 @@ test "faulty rounding is a near miss only while it's small" {
 }
 
 test "a wrong number that happens to be close isn't faulty rounding" {
-  expect drip(each("42.6 gtt/min", "40.7 gtt/min")) == :wrong(:miscopied)
+  expect drip(each("42.6 gtt/min", "40.7 gtt/min", "40 gtt/min")) == :wrong(:miscopied)
   expect judged("15.09 mL/hr", Fraction(15), :pump_rate, 1) == :wrong(:miscopied)
 }
 
