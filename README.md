@@ -5,7 +5,7 @@ A dosage and drip rate drill for nursing students. It's a web page with no serve
 Each problem has an order, a label and a conversion card, and is worked in three stages.
 
 1. **Setup.** Pick facts to lay them as tiles, and flip them until the unwanted units cancel.
-2. **Arithmetic.** Multiply out your chain. Divide, and enter a decimal, with a place to spare if its digits run on.
+2. **Arithmetic.** Multiply out your chain, and divide. Enter a whole number or a decimal, with a place to spare if its digits run on.
 3. **Writing.** Round once, and write the answer with its unit, a leading zero and no trailing one.
 
 There are eight topics, from tablets to mcg/kg/min. Each stage of each topic has its own help, which goes from mostly worked to partly worked, to hints, to none. A topic that goes wrong comes back for review. Your progress and the problem that you're on are saved in the browser.
@@ -45,7 +45,8 @@ The proofs cover how your work is judged and marked, and what that does to your 
 - Only tested, in both the arithmetic and the writing: words that can't be read after a unit of the right kind never hide a tenfold error, and never make the right amount dangerous. "Extra words" below has the rule and its limits. It's proved that what can't be read whole is judged only if it was sized at seven times out or more.
 
 **You're never blamed for the page's own chain.**
-- Proved: checking a chain leaves your problem and your progress just as they were exactly when it's unsolved, and is empty or has just the tiles that the page lays at your present step of help, in any order. Those are the ones that the problem would be dealt with at that step, or that "More help" laid for the route that you were on. Any other chain is your own, even if some of its tiles were laid for you.
+- Proved: an unfinished chain is let off exactly when it's empty, or has just the tiles that the page lays at your present step of help, in any order. Those are the ones that the problem would be dealt with at that step, or that "More help" laid for the route that you were on. Any other chain is your own, even if some of its tiles were laid for you.
+- Proved: a check that's let off doesn't pass, and leaves your problem and your progress just as they were.
 - Proved: the chain that you're dealt costs nothing to check, and nor does one in which help laid every tile.
 - Only tested: how many tiles each step lays, that all this outlasts a reload, and that you're asked to fill the gap.
 
@@ -114,7 +115,7 @@ A nursing program may teach some of these differently.
 - Oral liquids and dose rates round to the tenth, injections and mg to the hundredth, and drops and plain pump rates to whole numbers. Tablets come in halves, and 1 kg is 2.2 lb.
 - A unit may be spelled out, or written as "mls", "mgs", "hrs" or "mins", and one full stop after it is ignored. So is "/dose" or "per dose" where the question asks for one dose: in Tablets, Oral liquids, Injections and Doses by weight. The full stop may come before that or after it, but not inside a rate, as in "mL./hr".
 - The decimal mark is a point. "2,5" isn't guessed at, and like any typo that can't be read, it costs nothing. When a written answer's number was read and its words weren't, and it isn't dangerous, the nudge quotes those words.
-- A number is faulty rounding if the exact answer rounds to it, up or down, to a whole number or a decimal place. So "40 gtt/min" for 41.666… is a wrong number. In the arithmetic, so is any result that's less than 3% out, since a factor may have been rounded, and any that's 10% out or more is at least a miscalculation.
+- A number is faulty rounding if the exact answer rounds to it, up or down, to a whole number or a decimal place. In the arithmetic, so is any result that's less than 3% out, since a factor may have been rounded, and any that's 10% out or more is at least a miscalculation. Rounding to the nearest ten doesn't count, so "40 gtt/min" for 41.666… is a wrong number.
 - A keystroke is counted in the number as it was typed, so a point or a comma is a character, and "4.6" isn't a typing slip for 6.4.
 - A number that's out by seven times or more counts as a tenfold error, and by 700 to 1,500 times as a thousandfold slip. It's dangerous even if it's one keystroke from the right one.
 - Recent problems includes one that you skipped after a slip or a request for help, and "What trips you up" counts out of those listed.
