@@ -155,6 +155,12 @@ fn next_drill(take before: Progress, topic: Kind?, number: Int, seed: Int) -> Dr
     is_neediest(result.before, result.attempt.problem.kind, result.before.queue.kinds.last())
   }
 
+  claim every stage: Stage {
+    own = result.before.topic(result.attempt.problem.kind).standing(stage).help
+    result.attempt.effort(stage).help
+      == if result.before.has_danger(stage) { :mostly_worked } else { own }
+  }
+
   can_review = topic is none and number % 2 == 0
   review = if can_review { before.neediest(except: before.queue.kinds.last()) } else { none }
   attempt = deal(before, topic else review else before.queue.kinds[0], seed)
