@@ -42,7 +42,7 @@ The proofs cover how your work is judged and marked, and what that does to your 
 - Proved: a stage's mark never gets better within a problem, whether a right answer, a near miss or a request for help comes next. A stage that's marked dangerous has all its help back in the next problem, even after a skip.
 - Proved: whatever is called a near miss is less than 10% from the exact answer, and a wrong chain is never one.
 - Only tested: no spelling that the page reads hides a slipped point, or a unit of the wrong size. A unit that measures something else, as in "42 mL/min" for 42 gtt/min, is an ordinary mistake.
-- Only tested, in both the arithmetic and the writing: words that can't be read after a unit of the right kind never hide a tenfold error, and never make the right amount dangerous. "Extra words" below has the rule and its limits. It's proved that what can't be read whole is judged only if it was sized at seven times out or more.
+- Only tested, in both the arithmetic and the writing: words that can't be read after a unit of the right kind never hide a tenfold error, and never make the right amount dangerous. "Extra words" below has the rule. It's proved that what can't be read whole is judged only if it was sized at seven times out or more.
 
 **You're never blamed for the page's own chain.**
 - Proved: an unfinished chain is let off exactly when it's empty, or has just the tiles that the page lays at your present step of help, in any order. Those are the ones that the problem would be dealt with at that step, or that "More help" laid for the route that you were on. Any other chain is your own, even if some of its tiles were laid for you.
@@ -79,34 +79,24 @@ The proofs cover how your work is judged and marked, and what that does to your 
 **Earlier saves load whole.**
 - Proved: once such a save has been read, every topic has its three standings, none is due from earlier problems, and the history and the count of finished problems stay.
 - Only tested: reading it, that its problem, marks and chosen topic stay, and that only that problem's topic counts as dealt.
-- Earlier saves didn't record requests for help, so their past problems list none. Their current problem lists them, apart from a "Show me" in a stage that also has a mistake.
-- Earlier saves didn't record the tiles that "More help" laid. If those were on another route than the problem's own, they count as yours, in that one problem.
-- An earlier release of the page can't read what this one saves.
 
 **Slips are told apart.** An inverted factor, an irrelevant fact, a thousandfold slip, faulty rounding and a dozen others each get their own name and advice. An ordinary mistake in a chain is named by comparing it with the valid route that it's closest to. This is only tested, apart from which chains are thousandfold slips and which answers are typing slips. A number that's ten times out is proved to be dangerous. The mark for one that's seven to ten times out is only tested, and so is whether a number's error is called tenfold or thousandfold.
 
 **A picture never contradicts the answer.** This is only tested. Every syringe shows that its scale is in mL. In Amount given, where the answer is in mg, it holds the liquid that was given, and says so, both in the picture and to a screen reader.
 
-**No real medicine is named.** This is only tested. Names come from a fixed list of twelve, and each has to be two words from a short list of storybook ones. Every file that the page is built from in this project is searched for about 380 common generic and brand names, and for the endings of drug classes. Those were listed from memory and not from a register of medicines, so a rarer name in a sentence could get past. The twelve names haven't been checked against a register either. A nudge may quote your own words back to you, whatever they are.
+**No real medicine is named.** This is only tested. Names come from a fixed list of twelve, and each has to be two words from a short list of storybook ones. Every file that the page is built from in this project is searched for about 380 common generic and brand names, and for the endings of drug classes.
 
 **Choosing a topic never loses work on an unfinished problem.**
 - Proved: the problem is kept exactly when it's unfinished, and its chain differs from the one that was dealt, or it has a slip, a request for help or a passed stage. Otherwise it's replaced at once, and counted as it would be by moving on.
 - Only tested: your typing and feedback stay too, the topic is saved, and the page says that it starts with the next problem.
-- "Skip" drops a problem without asking first, though its marks still count. A reload drops typing that hasn't been checked.
 
-**Saved work is checked as it's loaded.** If its problem fails the check above, or its chain has a tile that isn't one of the facts, or is past the setup without canceling, that problem is dropped along with its marks, and the next is dealt. The dropped problem still counts as dealt, if its topic can be read. The proofs about help, dangerous errors and the mix leave out the problem that takes its place. Your earlier progress is kept, unless it can't be read either, and then the page starts afresh and tells you so. Work that was edited by hand and still passes is trusted, such as a changed mark, or a dose that was changed everywhere. It's only tested that honest work always loads, that progress outlasts a refused problem, and that you're told of a fresh start, but not on a first visit. It's proved that "Start over" asks first, if pages behave as Stet's experimental model says.
+**Saved work is checked as it's loaded.** If its problem fails the check above, or its chain has a tile that isn't one of the facts, or is past the setup without canceling, that problem is dropped along with its marks, and the next is dealt. The dropped problem still counts as dealt, if its topic can be read. The proofs about help, dangerous errors and the mix leave out the problem that takes its place. Your earlier progress is kept, unless it can't be read either, and then the page starts afresh and tells you so. It's only tested that honest work always loads, that progress outlasts a refused problem, and that you're told of a fresh start, but not on a first visit. It's proved that "Start over" asks first, if pages behave as Stet's experimental model says.
 
 ## Extra words
 
 An answer that can't be read whole is still sized, and so is any result in the arithmetic that has words after it, whether it's a decimal or a fraction. If its words begin with a known unit that measures what the question asks for, the amount is sized in that unit, whatever follows. Otherwise the number is sized as it stands, unless more digits follow. What's seven times out or more is dangerous. Anything less costs nothing and doesn't pass.
 
-So for 6.4 mL, "6.4 L PO", "64 mL q4h" and "64 mills" are dangerous, and "6.4 mL PO" and "6.4 lots" cost nothing. These are the limits.
-
-- The unit has to come first, as a whole word, which ends at anything but a letter. "6.4 LPO" and "6.4 oral L" are sized as 6.4 mL, and cost nothing.
-- A unit that the page doesn't know, or that measures something else, isn't counted. So "6.4 µL" costs nothing, and "6,400 µL" is dangerous though it's the right amount. With digits after it, as in "64 mills q4h", nothing is sized, and it costs nothing.
-- A rate needs both of its units, joined by "/" or "per". For 125 mL/hr, "125 L/hr IV" is dangerous, but "125 L an hour" and "1000 mL over 8 hr" cost nothing.
-- Nothing after the unit is understood. "64 mL over 10 doses" and "6.4 L/day" are dangerous, and "6.4 mL x 10" costs nothing.
-- A number that can't be read isn't sized, so "64. mL" and "64,3 mL" cost nothing. Nor is a fraction in the writing, or one that's half typed in the arithmetic, such as "2250/".
+So for 6.4 mL, "6.4 L PO", "64 mL q4h" and "64 mills" are dangerous, and "6.4 mL PO" and "6.4 lots" cost nothing.
 
 ## Choices where the brief is silent
 
@@ -120,6 +110,36 @@ A nursing program may teach some of these differently.
 - A number that's out by seven times or more counts as a tenfold error, and by 700 to 1,500 times as a thousandfold slip. It's dangerous even if it's one keystroke from the right one.
 - Recent problems includes one that you skipped after a slip or a request for help, and "What trips you up" counts out of those listed.
 - The conversion card stays when all the help is gone, since tiles are picked from it. It's the same for every problem.
+
+## Limits
+
+Reading what you type:
+
+- "6,429" is read as thousands, and "2250 mL/350" is sized as 2,250 mL.
+- "drops a minute" and "1 1/2 tablets" can't be read as written.
+- The unit has to come first, as a whole word, which ends at anything but a letter. "6.4 LPO" and "6.4 oral L" are sized as 6.4 mL, and cost nothing.
+- A unit that the page doesn't know, or that measures something else, isn't counted. So "6.4 µL" costs nothing, and "6,400 µL" is dangerous though it's the right amount. With digits after it, as in "64 mills q4h", nothing is sized, and it costs nothing.
+- A rate needs both of its units, joined by "/" or "per". For 125 mL/hr, "125 L/hr IV" is dangerous, but "125 L an hour" and "1000 mL over 8 hr" cost nothing.
+- Nothing after the unit is understood. "64 mL over 10 doses" and "6.4 L/day" are dangerous, and "6.4 mL x 10" costs nothing.
+- A number that can't be read isn't sized, so "64. mL" and "64,3 mL" cost nothing. Nor is a fraction in the writing, or one that's half typed in the arithmetic, such as "2250/".
+
+Using the page:
+
+- A double tap on "More help" at "Partly worked" presses "Show me".
+- The glowing fact isn't marked out for a screen reader or in high contrast.
+- "Skip" drops a problem without asking first, though its marks still count. A reload drops typing that hasn't been checked.
+
+Saved work:
+
+- A damaged problem is dropped with no notice, and a browser that's killed may lose the last few seconds of work.
+- Work that was edited by hand and still passes is trusted, such as a changed mark, or a dose that was changed everywhere.
+- Earlier saves didn't record requests for help, so their past problems list none. Their current problem lists them, apart from a "Show me" in a stage that also has a mistake.
+- Earlier saves didn't record the tiles that "More help" laid. If those were on another route than the problem's own, they count as yours, in that one problem.
+- An earlier release of the page can't read what this one saves.
+
+Medicines:
+
+- The real names that are searched for were listed from memory and not from a register of medicines, so a rarer name in a sentence could get past. The twelve names haven't been checked against a register either. A nudge may quote your own words back to you, whatever they are.
 
 ## The code
 
