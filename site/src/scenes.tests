@@ -13,8 +13,9 @@ pub fn open_on(
   setup: Help = :alone,
   arithmetic: Help = :alone,
   writing: Help = :alone,
+  number: Int = 1,
 ) -> BrowserTab {
-  drill = drill_on(Attempt(problem, [setup, arithmetic, writing]))
+  drill = drill_on(Attempt(problem, [setup, arithmetic, writing]), number: number)
   tab = open_blank_tab()
   tab.store(:local, "drill", json.encode(drill))
   tab.visit("/")

@@ -1,10 +1,11 @@
 // How help, reviews and progress go from one topic to the next, as she sees them on the page.
 import test_tabs { BrowserTab, css, open_tab, wait }
 import ./rules/drill { Drill }
+import ./rules/samples { amount_given }
 import ./rules/support { Standing }
 import ./scenes {
-  enter, helps, on_progress, open_earlier_save, pass_setup, result_times, saved_drill, solve,
-  work_up_to_writing, write_answer,
+  enter, helps, on_progress, open_earlier_save, open_on, pass_setup, result_times, saved_drill,
+  solve, work_up_to_writing, write_answer,
 }
 
 with test_tabs
@@ -228,6 +229,27 @@ test "an earlier save's streak and near miss count in the topic that she goes on
 }
 
 const topic_notice = "Your chosen topic starts with the next problem."
+
+test "a check that cost nothing doesn't make a topic wait" {
+  tab = open_on(amount_given(), setup: :mostly_worked, number: 5)
+  tab.click("Check the chain")
+  expect tab.count(css(".note")) == 1
+  tab.type("Topic", "Pump rates")
+  expect heading(tab) == "Problem 6 · Pump rates"
+  expect not tab.is_visible(topic_notice) and tab.count(css(".note")) == 0
+  expect due_topics(tab) == [] and slips_and_help(tab) == []
+}
+
+test "a topic waits for the page's tiles in another order, though checking them costs nothing" {
+  tab = open_on(amount_given(), setup: :mostly_worked, number: 5)
+  for step in ["Remove 2.3 mL over 1", "Given: 2.3 mL", "Check the chain"] { tab.click(step) }
+  tab.type("Topic", "Pump rates")
+  expect heading(tab) == "Problem 5 · Amount given" and tab.is_visible(topic_notice)
+  expect tab.texts(css(".note")) == ["The chain isn't finished. Fill the gap first."]
+  tab.click("Skip")
+  expect heading(tab) == "Problem 6 · Pump rates"
+  expect due_topics(tab) == [] and slips_and_help(tab) == []
+}
 
 test "Practice on the Progress screen waits for the problem that she has begun" {
   tab = open_tab("/")

@@ -4,7 +4,7 @@ import ./fraction { Fraction }
 import ./writing { read_answer }
 
 // Her standing in each stage of every topic is the help that the attempt has.
-pub fn drill_on(attempt: Attempt) -> Drill {
+pub fn drill_on(attempt: Attempt, number: Int = 1) -> Drill {
   var before = Progress {}
   for stage in Stage.all {
     for edit topic in before.topics {
@@ -12,7 +12,7 @@ pub fn drill_on(attempt: Attempt) -> Drill {
     }
   }
 
-  Drill { before, attempt }
+  Drill { before, number, attempt }
 }
 
 fn lay_the_rest(edit attempt: Attempt) {

@@ -199,3 +199,14 @@ test "a tile of hers that More help kept makes the chain hers, until she takes i
   tab.click("Remove 1 bottle over 15 g")
   expect_free_check(tab)
 }
+
+test "an emptied chain costs nothing, but the one that less help would lay is hers" {
+  tab = open_on(amount_given(), setup: :mostly_worked)
+  for step in ["Remove 2.3 mL over 1", "Remove 350 mcg over 2 mL"] { tab.click(step) }
+  emptied = saved_drill(tab)
+  tab.click("Check the chain")
+  expect tab.texts(css(".note")) == ["Pick a fact from the order or the label first."]
+  expect saved_drill(tab) == emptied
+  for step in ["Given: 2.3 mL", "Check the chain"] { tab.click(step) }
+  expect tab.texts(css(".note strong")) == ["Missing link"]
+}
