@@ -4,7 +4,7 @@ import ./rules/drill { Drill, read_saved }
 import ./rules/problem { Kind }
 import ./rules/samples { sevenths }
 import ./rules/support { Standing }
-import ./rules/topic { Topic }
+import ./rules/topic_standing { TopicStanding }
 import ./scenes { enter, helps, open_on, saved_drill, solve, work_up_to_writing }
 
 with test_tabs
@@ -255,7 +255,7 @@ test "in an earlier save, only the current problem is dealt, due or dangerous" {
   drill = read_saved(older.replace(`"topic":"dose_rate",`, "")) else panic("it's unreadable")
   progress = drill.progress()
   expect progress.history.map(outcome => outcome.slips.size) == [1, 0, 1]
-  expect Kind.all.filter(kind => progress.topic(kind).is_due()) == [:dose_rate]
+  expect Kind.all.filter(kind => progress.in_topic(kind).is_due()) == [:dose_rate]
   expect progress.dangers == [false, true, false] and progress.queue.kinds == Kind.all
 }
 
@@ -271,9 +271,9 @@ test "a save from before close calls were counted loads whole, with none" {
   older = first_release_save.utf8_lossy().trim().replace(`"streak":0`, `"streak":1`)
   drill = read_saved(older) else panic("it's unreadable")
   standing = Standing { help: :partly_worked, streak: 1, close_calls: 0 }
-  expect drill.before.topics.all(topic => topic == Topic { standings: [standing; 3] })
+  expect drill.before.topics.all(own => own == TopicStanding { standings: [standing; 3] })
   expect drill.before.finished == 2 and drill.before.dangers == [false; 3]
-  expect drill.number == 3 and drill.topic == :dose_rate and not drill.is_topic_waiting
+  expect drill.number == 3 and drill.chosen_topic == :dose_rate and not drill.is_topic_waiting
   expect older.contains(
     `"history":` + json.encode(drill.before.history).replace(`,"requests":[]`, "")
   )

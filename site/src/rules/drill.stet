@@ -10,7 +10,7 @@ import ./queue { Queue }
 import ./setup
 import ./slips { Mark, Slip }
 import ./support { Help, Stage, Standing }
-import ./topic { RightsOwed, Topic, rights_to_settle }
+import ./topic_standing { RightsOwed, TopicStanding, rights_to_settle }
 import ./writing { Answer }
 
 // Only this many problems are remembered, so that old slips stop counting.
@@ -33,7 +33,7 @@ pub data Outcome is Json {
 // `topics` has an entry for each kind of problem. `dangers` has one for each stage, which is true
 // while a dangerous error in that stage is following her.
 pub data Progress {
-  topics: [Topic; 8] = [Topic {}; 8],
+  topics: [TopicStanding; 8] = [TopicStanding {}; 8],
   dangers: [Bool; 3] = [false; 3],
   queue: Queue = Queue(),
   finished: Int = 0,
@@ -45,13 +45,13 @@ pub Progress is Json {
 
   fn upgrade(take old: ProgressV1) -> Progress {
     claim every kind: Kind {
-      result.topic(kind).standings == old.standings and not result.topic(kind).is_due()
+      result.in_topic(kind).standings == old.standings and not result.in_topic(kind).is_due()
     }
 
     claim result.finished == old.finished and result.history == old.history
 
-    topic = Topic { standings: old.standings }
-    Progress { topics: [topic; 8], finished: old.finished, history: old.history }
+    each_topic = TopicStanding { standings: old.standings }
+    Progress { topics: [each_topic; 8], finished: old.finished, history: old.history }
   }
 }
 
@@ -64,22 +64,22 @@ data ProgressV1 {
 
 pub ProgressV1 is Json
 
-pub fn Progress.topic(self, kind: Kind) -> Topic { @topics[Int(kind)] }
+pub fn Progress.in_topic(self, kind: Kind) -> TopicStanding { @topics[Int(kind)] }
 
-pub fn Progress.has_danger(self, stage: Stage) -> Bool { @dangers[Int(stage)] }
+pub fn Progress.is_followed_by_danger(self, stage: Stage) -> Bool { @dangers[Int(stage)] }
 
 // The help that a problem is dealt with.
 fn Progress.help_for(self, kind: Kind, stage: Stage) -> Help {
-  if @has_danger(stage) { :mostly_worked } else { @topic(kind).standing(stage).help }
+  if @is_followed_by_danger(stage) { :mostly_worked } else { @in_topic(kind).standing(stage).help }
 }
 
 spec fn is_neediest(progress: Progress, found: Kind, except: Kind?) -> Bool {
-  most = progress.topic(found).steps_of_help()
-  found != except and progress.topic(found).rights_owed > 0 and every kind: Kind {
-    steps = progress.topic(kind).steps_of_help()
+  most = progress.in_topic(found).steps_of_help()
+  found != except and progress.in_topic(found).rights_owed > 0 and every kind: Kind {
+    steps = progress.in_topic(kind).steps_of_help()
     is_behind = progress.queue.place(kind) >= progress.queue.place(found)
     kind == except
-      or progress.topic(kind).rights_owed == 0
+      or progress.in_topic(kind).rights_owed == 0
       or steps < most
       or (steps == most and is_behind)
   }
@@ -87,11 +87,11 @@ spec fn is_neediest(progress: Progress, found: Kind, except: Kind?) -> Bool {
 
 // The due topic with the most help. A tie goes to the one that she has gone longest without.
 pub fn Progress.neediest(self, except: Kind? = none) -> Kind? {
-  claim (result is none) == every kind: Kind { kind == except or @topic(kind).rights_owed == 0 }
+  claim (result is none) == every kind: Kind { kind == except or @in_topic(kind).rights_owed == 0 }
   claim if result is some(found) { is_neediest(self, found, except) }
 
-  due = @queue.kinds.filter(kind => kind != except and @topic(kind).is_due())
-  due.min_by(kind => -@topic(kind).steps_of_help())
+  due = @queue.kinds.filter(kind => kind != except and @in_topic(kind).is_due())
+  due.min_by(kind => -@in_topic(kind).steps_of_help())
 }
 
 // How many of the recent problems had each slip, with the commonest first.
@@ -100,11 +100,11 @@ pub fn Progress.slip_counts(self) -> List<(Slip, Int)> {
   counts.filter(((_, count)) => count > 0).sorted_by(((_, count)) => -count)
 }
 
-// `before` is her progress when the problem was dealt, and `topic` is none for a mix of kinds.
+// `before` is her progress when the problem was dealt, and `chosen_topic` is none for the mix.
 // A topic is waiting if she chose it after she had begun this problem.
 pub type Drill {
   pub readonly before: Progress = Progress {},
-  pub readonly topic: Kind? = none,
+  pub readonly chosen_topic: Kind? = none,
   pub readonly is_topic_waiting: Bool = false,
   pub readonly number: Int = 1,
   pub readonly is_review: Bool = false,
@@ -119,12 +119,15 @@ pub type Drill {
   claim every method except [move_on, choose_topic] { @number == old @number }
   // A change of topic never loses her work.
   claim every method {
-    if @topic != old @topic and (old @attempt).has_work_to_lose() {
+    if @chosen_topic != old @chosen_topic and (old @attempt).has_work_to_lose() {
       @attempt == old @attempt and @number == old @number
     }
   }
 
-pub Drill is Json { is_saved = true }
+pub Drill is Json {
+  is_saved = true
+  chosen_topic as "topic"
+}
 
 pub fn Drill.new() -> Drill { Drill { attempt: deal(Progress {}, :tablets, first_seed) } }
 
@@ -156,15 +159,22 @@ fn next_drill(take before: Progress, topic: Kind?, number: Int, seed: Int) -> Dr
   }
 
   claim every stage: Stage {
-    own = result.before.topic(result.attempt.problem.kind).standing(stage).help
+    own = result.before.in_topic(result.attempt.problem.kind).standing(stage).help
     result.attempt.effort(stage).help
-      == if result.before.has_danger(stage) { :mostly_worked } else { own }
+      == if result.before.is_followed_by_danger(stage) { :mostly_worked } else { own }
   }
 
   can_review = topic is none and number % 2 == 0
   review = if can_review { before.neediest(except: before.queue.kinds.last()) } else { none }
   attempt = deal(before, topic else review else before.queue.kinds[0], seed)
-  Drill { before, topic, is_topic_waiting: false, number, is_review: review is not none, attempt }
+  Drill {
+    before,
+    chosen_topic: topic,
+    is_topic_waiting: false,
+    number,
+    is_review: review is not none,
+    attempt,
+  }
 }
 
 fn deal(progress: Progress, kind: Kind, seed: Int) -> Attempt {
@@ -203,12 +213,12 @@ pub fn Drill.check_writing(edit self, answer: Answer) -> writing.Verdict {
 // Whether a dangerous error got this stage dealt with more help than the topic's own.
 pub fn Drill.has_extra_help(self, stage: Stage) -> Bool {
   kind = @attempt.problem.kind
-  @before.help_for(kind, stage) != @before.topic(kind).standing(stage).help
+  @before.help_for(kind, stage) != @before.in_topic(kind).standing(stage).help
 }
 
 // A stage earns nothing if it's unfinished or had extra help, but a slip in it still counts.
 fn Drill.standing(self, stage: Stage) -> Standing {
-  standing = @before.topic(@attempt.problem.kind).standing(stage)
+  standing = @before.in_topic(@attempt.problem.kind).standing(stage)
   mark = @attempt.effort(stage).mark
   can_earn = @attempt.has_passed(stage) and not @has_extra_help(stage)
   if can_earn or mark != :clean { standing.after(mark) } else { standing }
@@ -216,14 +226,14 @@ fn Drill.standing(self, stage: Stage) -> Standing {
 
 fn Drill.rights_owed(self) -> RightsOwed {
   if Stage.all.any(stage => @attempt.effort(stage).mark != :clean) { return rights_to_settle }
-  owed = @before.topic(@attempt.problem.kind).rights_owed
+  owed = @before.in_topic(@attempt.problem.kind).rights_owed
   if @attempt.is_finished() and owed > 0 { owed - 1 } else { owed }
 }
 
-fn Drill.has_danger(self, stage: Stage) -> Bool {
+fn Drill.leaves_danger(self, stage: Stage) -> Bool {
   has_passed_herself = @attempt.has_passed(stage) and not @was_shown(stage)
   @attempt.effort(stage).mark == :dangerous
-    or (@before.has_danger(stage) and not has_passed_herself)
+    or (@before.is_followed_by_danger(stage) and not has_passed_herself)
 }
 
 // Her progress, with the current problem counted as far as it has gone.
@@ -232,7 +242,7 @@ pub fn Drill.progress(self) -> Progress {
   if @outcome() is some(outcome) { history.insert(0, outcome) }
   if history.size > history_size { history.truncate(history_size) }
   var topics = @before.topics
-  topics[Int(@attempt.problem.kind)] = Topic {
+  topics[Int(@attempt.problem.kind)] = TopicStanding {
     standings: [@standing(:setup), @standing(:arithmetic), @standing(:writing)],
     rights_owed: @rights_owed(),
   }
@@ -240,7 +250,7 @@ pub fn Drill.progress(self) -> Progress {
   Progress {
     topics,
     queue: @before.queue.with_at_back(@attempt.problem.kind),
-    dangers: [@has_danger(:setup), @has_danger(:arithmetic), @has_danger(:writing)],
+    dangers: [@leaves_danger(:setup), @leaves_danger(:arithmetic), @leaves_danger(:writing)],
     finished: @before.finished + if @attempt.is_finished() { 1 } else { 0 },
     history,
   }
@@ -286,41 +296,42 @@ pub fn Drill.move_on(edit self, seed: Int) {
 
   // A mark in one topic never moves another topic's standing.
   claim every kind: Kind {
-    kind == left or @before.topic(kind) == (old @before).topic(kind)
+    kind == left or @before.in_topic(kind) == (old @before).in_topic(kind)
   }
 
   // Each stage's standing moves by that stage's own mark, if it moves at all.
   claim every stage: Stage {
-    standing = (old @before).topic(left).standing(stage)
+    standing = (old @before).in_topic(left).standing(stage)
     mark = (old @attempt).effort(stage).mark
-    had_extra_help = (old @before).has_danger(stage) and standing.help != :mostly_worked
+    had_extra_help = (old @before).is_followed_by_danger(stage) and standing.help != :mostly_worked
     is_uncounted = mark == :clean and (had_extra_help or not (old @attempt).has_passed(stage))
-    @before.topic(left).standing(stage)
+    @before.in_topic(left).standing(stage)
       == if is_uncounted { standing } else { standing.after(mark) }
   }
 
   // Any mark makes the topic due, until she finishes two of its problems running without one.
   spec is_marked = any stage: Stage { (old @attempt).effort(stage).mark != :clean }
-  spec owed = (old @before).topic(left).rights_owed
-  claim @before.topic(left).rights_owed
+  spec owed = (old @before).in_topic(left).rights_owed
+  claim @before.in_topic(left).rights_owed
     == if is_marked { 2 } else if (old @attempt).stage is none { max(owed - 1, 0) } else { owed }
 
   // A dangerous error follows her until she passes that stage herself, without another.
   claim every stage: Stage {
     effort = (old @attempt).effort(stage)
-    @before.has_danger(stage)
+    @before.is_followed_by_danger(stage)
       == if effort.mark == :dangerous {
         true
       } else if effort.was_shown or effort.mark == :shown {
-        (old @before).has_danger(stage)
+        (old @before).is_followed_by_danger(stage)
       } else {
-        (old @before).has_danger(stage) and not (old @attempt).has_passed(stage)
+        (old @before).is_followed_by_danger(stage) and not (old @attempt).has_passed(stage)
       }
   }
 
   claim every stage: Stage {
-    own = @before.topic(@attempt.problem.kind).standing(stage).help
-    @attempt.effort(stage).help == if @before.has_danger(stage) { :mostly_worked } else { own }
+    own = @before.in_topic(@attempt.problem.kind).standing(stage).help
+    @attempt.effort(stage).help
+      == if @before.is_followed_by_danger(stage) { :mostly_worked } else { own }
   }
 
   // Skipping the problem is no way out of a dangerous error.
@@ -332,15 +343,15 @@ pub fn Drill.move_on(edit self, seed: Int) {
 
   // Nor is skipping the problems that come after it.
   claim every stage: Stage {
-    if (old @before).has_danger(stage) and not (old @attempt).has_passed(stage) {
-      @before.has_danger(stage) and @attempt.effort(stage).help == :mostly_worked
+    if (old @before).is_followed_by_danger(stage) and not (old @attempt).has_passed(stage) {
+      @before.is_followed_by_danger(stage) and @attempt.effort(stage).help == :mostly_worked
     }
   }
 
   // Nor is being shown the stage, whatever its mark.
   claim every stage: Stage {
-    if (old @before).has_danger(stage) and (old @attempt).effort(stage).was_shown {
-      @before.has_danger(stage) and @attempt.effort(stage).help == :mostly_worked
+    if (old @before).is_followed_by_danger(stage) and (old @attempt).effort(stage).was_shown {
+      @before.is_followed_by_danger(stage) and @attempt.effort(stage).help == :mostly_worked
     }
   }
 
@@ -349,11 +360,11 @@ pub fn Drill.move_on(edit self, seed: Int) {
 
   // A chosen topic is dealt as it is, and the mix deals a review or the topic at the front.
   spec is_another_due = any kind: Kind {
-    kind != left and (old @before).topic(kind).rights_owed > 0
+    kind != left and (old @before).in_topic(kind).rights_owed > 0
   }
 
-  claim @is_review == (@topic is none and @number % 2 == 0 and is_another_due)
-  claim if @topic is some(chosen) {
+  claim @is_review == (@chosen_topic is none and @number % 2 == 0 and is_another_due)
+  claim if @chosen_topic is some(chosen) {
     @attempt.problem.kind == chosen
   } else if @is_review {
     is_neediest(@before, @attempt.problem.kind, left)
@@ -362,15 +373,15 @@ pub fn Drill.move_on(edit self, seed: Int) {
   }
 
   // In the mix, no topic comes twice running.
-  claim if @topic is none { @attempt.problem.kind != left }
-  claim if @topic is none { is_next_in_mix(old self, self) }
+  claim if @chosen_topic is none { @attempt.problem.kind != left }
+  claim if @chosen_topic is none { is_next_in_mix(old self, self) }
 
   claim @before.finished
     == (old @before).finished + if (old @attempt).stage is none { 1 } else { 0 }
 
-  claim @topic == old @topic and not @is_topic_waiting
+  claim @chosen_topic == old @chosen_topic and not @is_topic_waiting
 
-  self = next_drill(@progress(), @topic, @number + 1, seed)
+  self = next_drill(@progress(), @chosen_topic, @number + 1, seed)
 }
 
 spec fn moved_on(drill: Drill, seed: Int) -> Drill {
@@ -382,12 +393,12 @@ spec fn moved_on(drill: Drill, seed: Int) -> Drill {
 pub fn Drill.choose_topic(edit self, topic: Kind?, seed: Int) {
   claim self
     == if (old @attempt).has_work_to_lose() {
-      Drill { ..old self, topic, is_topic_waiting: true }
+      Drill { ..old self, chosen_topic: topic, is_topic_waiting: true }
     } else {
-      moved_on(Drill { ..old self, topic }, seed)
+      moved_on(Drill { ..old self, chosen_topic: topic }, seed)
     }
 
-  @topic = topic
+  @chosen_topic = topic
   if @attempt.has_work_to_lose() { @is_topic_waiting = true } else { @move_on(seed) }
 }
 

@@ -7,9 +7,7 @@ import ./writing { read_answer }
 pub fn drill_on(attempt: Attempt, number: Int = 1) -> Drill {
   var before = Progress {}
   for stage in Stage.all {
-    for edit topic in before.topics {
-      topic.standings[Int(stage)].help = attempt.effort(stage).help
-    }
+    for edit own in before.topics { own.standings[Int(stage)].help = attempt.effort(stage).help }
   }
 
   Drill { before, number, attempt }
@@ -82,7 +80,7 @@ test "a topic replaces a problem just when it's as it was dealt, or finished" (
 
     var chosen = copy drill
     chosen.choose_topic(topic, seed)
-    expect chosen.topic == topic
+    expect chosen.chosen_topic == topic
     if drill.attempt == dealt or drill.attempt.is_finished() {
       expect chosen.number == drill.number + 1 and chosen.attempt.problem.kind == topic
     } else {
@@ -94,7 +92,7 @@ test "a topic replaces a problem just when it's as it was dealt, or finished" (
 fn helps(drill: Drill) -> List<Help> { Stage.all.map(stage => drill.attempt.effort(stage).help) }
 
 test "only the weak stage keeps its help" (seed: u32) {
-  var drill = Drill { ..Drill(), topic: :tablets }
+  var drill = Drill { ..Drill(), chosen_topic: :tablets }
   for round in 0..6 {
     set_up(edit drill.attempt)
     multiply(edit drill.attempt, off_by: 2)
@@ -103,7 +101,8 @@ test "only the weak stage keeps its help" (seed: u32) {
   }
 
   expect helps(drill) == [:alone, :mostly_worked, :alone]
-  expect Stage.all.filter(stage => drill.progress().topic(:tablets).is_weak(stage)) == [:arithmetic]
+  expect Stage.all.filter(stage => drill.progress().in_topic(:tablets).is_weak(stage))
+    == [:arithmetic]
   expect drill.progress().slip_counts() == [(:miscalculated, 6)]
 }
 
@@ -147,7 +146,7 @@ test "moving the point in any problem's answer is dangerous" (kind: Kind, seed: 
 }
 
 test "any mark makes a topic due, until two of its problems running are right" {
-  var drill = Drill { ..Drill(), topic: :tablets }, dues = List<Bool>()
+  var drill = Drill { ..Drill(), chosen_topic: :tablets }, dues = List<Bool>()
   for step in ["ask", "right", "ask", "right", "set up", "skip", "right", "right"] {
     match step {
       "ask" => drill.ask_for_help()
@@ -157,7 +156,7 @@ test "any mark makes a topic due, until two of its problems running are right" {
     }
 
     drill.move_on(dues.size)
-    dues.push(drill.progress().topic(:tablets).is_due())
+    dues.push(drill.progress().in_topic(:tablets).is_due())
   }
 
   expect dues == [true, true, true, true, true, true, false, false]
@@ -281,15 +280,15 @@ test "help, due topics and the mix match a plain model" (start: Help, events: Li
 
     kind = drill.attempt.problem.kind
     expect (kind, drill.is_review)
-      == if drill.topic is some(chosen) { (chosen, false) } else { next_in_mix(log) }
+      == if drill.chosen_topic is some(chosen) { (chosen, false) } else { next_in_mix(log) }
     expect helps(drill) == Stage.all.map(stage => {
       if follows(log, stage) { Help.mostly_worked } else { own_standing(log, kind, stage).help }
     })
 
     for other in Kind.all {
-      topic = drill.before.topic(other)
-      expect topic.is_due() == is_due(log, other)
-      expect topic.standings == Stage.all.map(stage => own_standing(log, other, stage))
+      own = drill.before.in_topic(other)
+      expect own.is_due() == is_due(log, other)
+      expect own.standings == Stage.all.map(stage => own_standing(log, other, stage))
     }
   }
 }

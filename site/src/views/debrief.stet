@@ -11,8 +11,8 @@ pub view Debrief(on.next) {
     <h2 id="debrief-title">"Your help in {kind.title}"</h2>
     <dl>
       for stage in Stage.all {
-        before = session.drill.before.topic(kind).standing(stage)
-        after = session.progress.topic(kind).standing(stage)
+        before = session.drill.before.in_topic(kind).standing(stage)
+        after = session.progress.in_topic(kind).standing(stage)
         <div class.advanced={Int(after.help) > Int(before.help)}>
           <dt class="eyebrow">{stage.title}</dt>
           <dd><b>{after.help.title}</b><small>{news(before, after)}</small></dd>
@@ -28,7 +28,7 @@ pub view Debrief(on.next) {
 
 // A topic's own help isn't all that she'll be dealt while a dangerous error is following her.
 pub view Dangers(progress: Progress) {
-  for stage in Stage.all.filter(stage => progress.has_danger(stage)) {
+  for stage in Stage.all.filter(stage => progress.is_followed_by_danger(stage)) {
     <p class="following">
       "After a dangerous error, the {stage.name} is mostly worked in every topic until you pass it yourself in a later problem without another. “Show me” doesn't end that."
     </p>

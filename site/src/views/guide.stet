@@ -1,7 +1,7 @@
 // The screen that explains the method, and how help comes and goes.
 import ../rules/slips { Mark }
 import ../rules/support { Help, Stage, close_calls_to_fall_back, streak_to_advance }
-import ../rules/topic { rights_to_settle }
+import ../rules/topic_standing { rights_to_settle }
 import ./step { MarkBadge }
 
 pub view Guide() {

@@ -46,7 +46,7 @@ fn next_problem() {
 view TopicPicker() {
   <select
     aria-label="Topic"
-    value={Text(session.drill.topic?.name else "mix")}
+    value={Text(session.drill.chosen_topic?.name else "mix")}
     on.change={session.choose_topic(Kind.from_name(value))}
   >
     <option value="mix">"A mix of topics"</option>

@@ -5,7 +5,7 @@ import widgets/dialog
 import ../rules/drill { Outcome, Progress }
 import ../rules/problem { Kind }
 import ../rules/support { Help, Stage }
-import ../rules/topic { Topic }
+import ../rules/topic_standing { TopicStanding }
 import ../session
 import ./debrief { Dangers, outlook }
 
@@ -24,7 +24,7 @@ pub view Report(progress: Progress, on.practice: Kind) {
 
 fn headline(progress: Progress) -> Text {
   if progress.neediest() is some(kind) { return "Your top topic to review is {kind.title}." }
-  count = progress.topics.count(topic => topic.is_from_label_alone())
+  count = progress.topics.count(own => own.is_from_label_alone())
   "You work {count} of {Kind.all.size} topics from the label alone."
 }
 
@@ -61,17 +61,17 @@ view Topics(progress: Progress, on.practice: Kind) {
     <Dangers progress={progress}/>
     <data_table.Table table={@table} label="Topics">
       view cell(row, field) {
-        topic = progress.topic(row.kind)
+        own = progress.in_topic(row.kind)
         if Stage.from_name(field) is some(stage) {
-          <Ladder stage={stage} topic={topic}/>
+          <Ladder stage={stage} own={own}/>
         } else if field == "actions" {
           <button aria-label="Practice {row.topic}" on.click={on.practice(row.kind)}>
             "Practice"
           </button>
         } else {
-          <div class="topic" class.due={topic.is_due()}>
+          <div class="topic" class.due={own.is_due()}>
             <strong>{row.topic}</strong>
-            if topic.is_due() { <span class="badge primary">"Due"</span> }
+            if own.is_due() { <span class="badge primary">"Due"</span> }
           </div>
         }
       }
@@ -79,15 +79,15 @@ view Topics(progress: Progress, on.practice: Kind) {
   </section>
 }
 
-view Ladder(stage: Stage, topic: Topic) {
-  standing = topic.standing(stage)
+view Ladder(stage: Stage, own: TopicStanding) {
+  standing = own.standing(stage)
 
   <div class="ladder">
     <div class="rungs">
       for help in Help.all { <i class.reached={Int(help) <= Int(standing.help)}></i> }
     </div>
     <b>{standing.help.title}</b>
-    if topic.is_weak(stage) { <span class="badge warning">"Your focus"</span> }
+    if own.is_weak(stage) { <span class="badge warning">"Your focus"</span> }
     <small class="prompt">{outlook(standing)}</small>
   </div>
 }
