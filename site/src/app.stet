@@ -1,6 +1,6 @@
 import widgets/dialog
 import widgets/tabs
-import ./rules/problem { Kind }
+import ./rules/problem { Topic }
 import ./session
 import ./views/guide { Guide }
 import ./views/practice { Practice }
@@ -18,8 +18,8 @@ table Screen | title: Str {
 view Page() {
   var screen = Screen.practice
 
-  fn practice(kind: Kind) {
-    session.choose_topic(kind)
+  fn practice(topic: Topic) {
+    session.choose_topic(topic)
     @screen = :practice
     Window.focus("question")
 

@@ -1,7 +1,7 @@
 import json
 import test_tabs { BrowserTab, css, open_blank_tab, open_tab, wait }
 import ./rules/drill { Drill, read_saved }
-import ./rules/problem { Kind }
+import ./rules/problem { Topic }
 import ./rules/samples { sevenths }
 import ./rules/support { Standing }
 import ./rules/topic_standing { TopicStanding }
@@ -255,8 +255,8 @@ test "in an earlier save, only the current problem is dealt, due or dangerous" {
   drill = read_saved(older.replace(`"topic":"dose_rate",`, "")) else panic("it's unreadable")
   progress = drill.progress()
   expect progress.history.map(outcome => outcome.slips.size) == [1, 0, 1]
-  expect Kind.all.filter(kind => progress.in_topic(kind).is_due()) == [:dose_rate]
-  expect progress.dangers == [false, true, false] and progress.queue.kinds == Kind.all
+  expect Topic.all.filter(topic => progress.in_topic(topic).is_due()) == [:dose_rate]
+  expect progress.dangers == [false, true, false] and progress.queue.topics == Topic.all
 }
 
 test "a problem that was shown or helped before this was recorded still says so" {

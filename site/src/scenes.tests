@@ -5,7 +5,7 @@ import ./rules/attempt { Attempt }
 import ./rules/drill { Drill, drill_on }
 import ./rules/fraction { Fraction }
 import ./rules/generate { generate }
-import ./rules/problem { Kind, Problem }
+import ./rules/problem { Topic, Problem }
 import ./rules/support { Help, Standing }
 
 pub fn open_on(
@@ -23,9 +23,9 @@ pub fn open_on(
 }
 
 // Opens an untouched problem in the mix, as it was saved when all the topics shared their help.
-pub fn open_earlier_save(number: Int, kind: Kind, standings: [Standing; 3]) -> BrowserTab {
+pub fn open_earlier_save(number: Int, topic: Topic, standings: [Standing; 3]) -> BrowserTab {
   [setup, arithmetic, writing] = standings
-  attempt = Attempt(generate(kind, 1), [setup.help, arithmetic.help, writing.help])
+  attempt = Attempt(generate(topic, 1), [setup.help, arithmetic.help, writing.help])
   saved = json.fill(`{"before":{"standings":?},"number":?,"attempt":?}`, standings, number, attempt)
   tab = open_blank_tab()
   tab.store(:local, "drill", saved.replace(`,"was_shown":false`, ""))

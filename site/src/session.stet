@@ -5,7 +5,7 @@ import ./rules/chain { Tile }
 import ./rules/drill { Drill, read_saved }
 import ./rules/facts { Fact }
 import ./rules/feedback { Feedback, on_arithmetic, on_setup, on_typo, on_writing }
-import ./rules/problem { Kind }
+import ./rules/problem { Topic }
 import ./rules/routes { missing_from, nearest_route }
 import ./rules/writing { answer_to_judge }
 
@@ -41,7 +41,7 @@ pub fn move_on() {
 }
 
 // If her problem stays, so does the feedback on it.
-pub fn choose_topic(topic: Kind?) {
+pub fn choose_topic(topic: Topic?) {
   seed = new_seed()
   @saved.change(drill => drill.choose_topic(topic, seed))
   if not @drill.is_topic_waiting { @last_feedback = none }

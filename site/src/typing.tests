@@ -2,7 +2,7 @@
 import test_tabs { BrowserTab, css, open_tab }
 import ./rules/chain { flipped, upright }
 import ./rules/facts { Amount, Fact, Quantity }
-import ./rules/problem { Kind, Problem }
+import ./rules/problem { Topic, Problem }
 import ./rules/samples { drip, pump, sevenths, solved_by }
 import ./rules/support { Help }
 import ./scenes { enter, on_progress, open_on, pass_setup, saved_drill, work_up_to_writing }
@@ -18,9 +18,9 @@ fn open_to_write(problem: Problem, help: Help = :alone) -> BrowserTab {
   tab
 }
 
-fn dose_of(kind: Kind, mg: Amount, strength_mg: Amount, per_ml: Amount) -> Problem {
+fn dose_of(topic: Topic, mg: Amount, strength_mg: Amount, per_ml: Amount) -> Problem {
   strength = Fact(:strength, Quantity(strength_mg, :mg), Quantity(per_ml, :ml))
-  solved_by(kind, [upright(Fact(:dose, Quantity(mg, :mg))), flipped(strength)])
+  solved_by(topic, [upright(Fact(:dose, Quantity(mg, :mg))), flipped(strength)])
 }
 
 // Enters an answer, and returns the name of its slip, or the whole note if it names none.

@@ -48,8 +48,8 @@ pub fn working_to_judge(text: Str, problem: Problem) -> Working? {
   // A fraction that's only half typed, such as "2250/", has no size yet.
   if words.trim().starts_with("/") and not words.bytes.any(c => c.is_letter()) { return none }
 
-  (unit, per) = try unit_to_size_by(words, problem.kind.goal)
-  value = number.times(try problem.kind.goal.size_of(unit, per))
+  (unit, per) = try unit_to_size_by(words, problem.topic.goal)
+  value = number.times(try problem.topic.goal.size_of(unit, per))
   if slip_of_size(value, problem.exact()) is none { return none }
   Working { value, places: none, is_converted: not value.equals(number) }
 }

@@ -1,5 +1,5 @@
 import ./generate { generate }
-import ./problem { Kind, Problem }
+import ./problem { Topic, Problem }
 import ./samples { Thousandths, comes_from_rounding, pump, sevenths }
 import ./wordings { Wording, entries_for }
 
@@ -60,15 +60,15 @@ test "a fraction is read as its top over its bottom" (top: u16, tenths: u16) {
 
 // What the page makes of a result. It's none for one that isn't judged, which costs nothing.
 fn outcome_of(text: Str, problem: Problem) -> Verdict? {
-  judge(try working_to_judge(text, problem), problem.exact(), problem.kind.places)
+  judge(try working_to_judge(text, problem), problem.exact(), problem.topic.places)
 }
 
 test "whatever follows a unit of the right kind, a decimal or a fraction is sized in that unit" (
-  kind: Kind,
+  topic: Topic,
   seed: Int,
   wording: Wording,
 ) {
-  problem = generate(kind, seed)
+  problem = generate(topic, seed)
   for entry in entries_for(problem, wording) {
     (top, bottom) = (entry.number.top.decimal(), entry.number.bottom.decimal())
     expected: Verdict? = entry.slip.map(slip => Verdict.wrong(slip))

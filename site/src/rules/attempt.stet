@@ -231,7 +231,7 @@ pub fn Attempt.check_arithmetic(edit self, working: Working) -> Verdict {
     :already_rounded | :undivided => self == old self
   }
 
-  claim (result == :right) == arithmetic.is_right(working, @problem.exact(), @problem.kind.places)
+  claim (result == :right) == arithmetic.is_right(working, @problem.exact(), @problem.topic.places)
   claim (result == :undivided)
     == (working.places is none and working.value.equals(@problem.exact()))
   claim is_near(working.value, @problem.exact())
@@ -243,7 +243,7 @@ pub fn Attempt.check_arithmetic(edit self, working: Working) -> Verdict {
   // She never gets past the arithmetic without doing the dividing.
   claim if working.places is none { @stage == old @stage }
 
-  verdict = arithmetic.judge(working, @problem.exact(), @problem.kind.places)
+  verdict = arithmetic.judge(working, @problem.exact(), @problem.topic.places)
   match verdict {
     :right => @record(:arithmetic, none)
     :wrong(slip) => @record(:arithmetic, slip)
@@ -268,7 +268,7 @@ pub fn Attempt.check_writing(edit self, answer: Answer) -> writing.Verdict {
     and if answer.unit is none {
       (old self).effort(:writing).help == :mostly_worked
     } else {
-      answer.unit == asked.kind.goal.unit and answer.per == asked.kind.goal.per
+      answer.unit == asked.topic.goal.unit and answer.per == asked.topic.goal.per
     }
 
   spec is_right = has_right_unit
@@ -277,24 +277,24 @@ pub fn Attempt.check_writing(edit self, answer: Answer) -> writing.Verdict {
   claim if result == :right { is_right }
   claim if is_right and answer.numeral.value.top.value() > 0 { result == :right }
   claim (result == :typing_slip)
-    == (has_right_unit and is_typing_slip(answer.numeral, asked.exact(), asked.kind.places))
+    == (has_right_unit and is_typing_slip(answer.numeral, asked.exact(), asked.topic.places))
   claim if result is :wrong(slip) and slip.mark == :near_miss {
     has_right_unit and is_near(answer.numeral.value, asked.exact())
   }
 
   claim if old @stage == :writing
-      and is_tenfold_off(answer.amount_in(@problem.kind.goal), @problem.exact()) {
+      and is_tenfold_off(answer.amount_in(@problem.topic.goal), @problem.exact()) {
     @stage == :writing and @effort(:writing).mark == :dangerous
   }
 
-  goal = @problem.kind.goal
+  goal = @problem.topic.goal
   as_shown = if @is_unit_given() and answer.unit is none {
     Answer { ..answer, unit: goal.unit, per: goal.per }
   } else {
     answer
   }
 
-  verdict = writing.judge(as_shown, @problem.exact(), goal, @problem.kind.places)
+  verdict = writing.judge(as_shown, @problem.exact(), goal, @problem.topic.places)
   match verdict {
     :right => @record(:writing, none)
     :wrong(slip) => @record(:writing, slip)

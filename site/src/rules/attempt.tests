@@ -1,6 +1,6 @@
 import ./facts { hours }
 import ./generate { generate }
-import ./problem { Kind }
+import ./problem { Topic }
 import ./samples { drip, liquid, strength, tubing, weight }
 
 fn working(text: Str) -> Working { arithmetic.read_working(text) else panic("it's unreadable") }
@@ -57,12 +57,12 @@ test "asking for help keeps her right tiles, and ends in showing the chain" {
 }
 
 test "whichever route she tries, the tiles that help lays cost nothing to check, once saved" (
-  kind: Kind,
+  topic: Topic,
   seed: Int,
   help: Help,
   picks: List<u8>,
 ) {
-  problem = generate(kind, seed)
+  problem = generate(topic, seed)
   var attempt = Attempt(problem, [help, :alone, :alone])
   for pick in picks { attempt.add_tile(problem.facts[pick % problem.facts.size]) }
   while attempt.effort(:setup).help != :mostly_worked and not problem.is_solved_by(attempt.chain) {

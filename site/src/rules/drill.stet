@@ -5,7 +5,7 @@ import ./attempt { Attempt }
 import ./facts { Fact }
 import ./generate { generate }
 import ./medicines { Medicine }
-import ./problem { Kind }
+import ./problem { Topic }
 import ./queue { Queue }
 import ./setup
 import ./slips { Mark, Slip }
@@ -21,16 +21,18 @@ const first_seed = 7
 
 // `answer` is none for a problem that was left unfinished. `requests` has `helped` if she pressed
 // "More help", and `shown` if she pressed "Show me".
-pub data Outcome is Json {
+pub data Outcome {
   number: Int,
-  kind: Kind,
+  topic: Topic,
   medicine: Medicine,
   answer: Text?,
   slips: List<Slip>,
   requests: List<Mark> = [],
 }
 
-// `topics` has an entry for each kind of problem. `dangers` has one for each stage, which is true
+pub Outcome is Json { topic as "kind" }
+
+// `topics` has an entry for each topic. `dangers` has one for each stage, which is true
 // while a dangerous error in that stage is following her.
 pub data Progress {
   topics: [TopicStanding; 8] = [TopicStanding {}; 8],
@@ -44,8 +46,8 @@ pub Progress is Json {
   version = 2
 
   fn upgrade(take old: ProgressV1) -> Progress {
-    claim every kind: Kind {
-      result.in_topic(kind).standings == old.standings and not result.in_topic(kind).is_due()
+    claim every topic: Topic {
+      result.in_topic(topic).standings == old.standings and not result.in_topic(topic).is_due()
     }
 
     claim result.finished == old.finished and result.history == old.history
@@ -64,34 +66,35 @@ data ProgressV1 {
 
 pub ProgressV1 is Json
 
-pub fn Progress.in_topic(self, kind: Kind) -> TopicStanding { @topics[Int(kind)] }
+pub fn Progress.in_topic(self, topic: Topic) -> TopicStanding { @topics[Int(topic)] }
 
 pub fn Progress.is_followed_by_danger(self, stage: Stage) -> Bool { @dangers[Int(stage)] }
 
 // The help that a problem is dealt with.
-fn Progress.help_for(self, kind: Kind, stage: Stage) -> Help {
-  if @is_followed_by_danger(stage) { :mostly_worked } else { @in_topic(kind).standing(stage).help }
+fn Progress.help_for(self, topic: Topic, stage: Stage) -> Help {
+  if @is_followed_by_danger(stage) { :mostly_worked } else { @in_topic(topic).standing(stage).help }
 }
 
-spec fn is_neediest(progress: Progress, found: Kind, except: Kind?) -> Bool {
+spec fn is_neediest(progress: Progress, found: Topic, except: Topic?) -> Bool {
   most = progress.in_topic(found).steps_of_help()
-  found != except and progress.in_topic(found).rights_owed > 0 and every kind: Kind {
-    steps = progress.in_topic(kind).steps_of_help()
-    is_behind = progress.queue.place(kind) >= progress.queue.place(found)
-    kind == except
-      or progress.in_topic(kind).rights_owed == 0
+  found != except and progress.in_topic(found).rights_owed > 0 and every topic: Topic {
+    steps = progress.in_topic(topic).steps_of_help()
+    is_behind = progress.queue.place(topic) >= progress.queue.place(found)
+    topic == except
+      or progress.in_topic(topic).rights_owed == 0
       or steps < most
       or (steps == most and is_behind)
   }
 }
 
 // The due topic with the most help. A tie goes to the one that she has gone longest without.
-pub fn Progress.neediest(self, except: Kind? = none) -> Kind? {
-  claim (result is none) == every kind: Kind { kind == except or @in_topic(kind).rights_owed == 0 }
+pub fn Progress.neediest(self, except: Topic? = none) -> Topic? {
+  claim (result is none)
+    == every topic: Topic { topic == except or @in_topic(topic).rights_owed == 0 }
   claim if result is some(found) { is_neediest(self, found, except) }
 
-  due = @queue.kinds.filter(kind => kind != except and @in_topic(kind).is_due())
-  due.min_by(kind => -@in_topic(kind).steps_of_help())
+  due = @queue.topics.filter(topic => topic != except and @in_topic(topic).is_due())
+  due.min_by(topic => -@in_topic(topic).steps_of_help())
 }
 
 // How many of the recent problems had each slip, with the commonest first.
@@ -104,7 +107,7 @@ pub fn Progress.slip_counts(self) -> List<(Slip, Int)> {
 // A topic is waiting if she chose it after she had begun this problem.
 pub type Drill {
   pub readonly before: Progress = Progress {},
-  pub readonly chosen_topic: Kind? = none,
+  pub readonly chosen_topic: Topic? = none,
   pub readonly is_topic_waiting: Bool = false,
   pub readonly number: Int = 1,
   pub readonly is_review: Bool = false,
@@ -132,41 +135,45 @@ pub Drill is Json {
 pub fn Drill.new() -> Drill { Drill { attempt: deal(Progress {}, :tablets, first_seed) } }
 
 // What's left of saved work without its problem.
-data Remains { before: Progress, topic: Kind?, number: Int }
-Remains is Json { is_saved = true }
+data Remains { before: Progress, chosen_topic: Topic?, number: Int }
+
+Remains is Json {
+  is_saved = true
+  chosen_topic as "topic"
+}
 
 // A saved problem that's refused is skipped, marks and all, so that it doesn't cost her the rest.
 pub fn read_saved(text: Str) -> Drill? {
   if json.try_decode<Drill>(text) is some(drill) { return drill }
-  Remains { before, topic, number } = try json.try_decode<Remains>(text)
+  Remains { before, chosen_topic, number } = try json.try_decode<Remains>(text)
   var progress = before
-  if saved_kind(text) is some(kind) { progress.queue = progress.queue.with_at_back(kind) }
+  if saved_topic(text) is some(topic) { progress.queue = progress.queue.with_at_back(topic) }
 
   // The seed is fixed, since the same text is read again when she makes her first change.
-  next_drill(progress, topic, try number.checked_add(1), number)
+  next_drill(progress, chosen_topic, try number.checked_add(1), number)
 }
 
 // A refused problem still counts as dealt, if its topic can be read.
-fn saved_kind(text: Str) -> Kind? {
+fn saved_topic(text: Str) -> Topic? {
   saved = json.parse(text) catch _ { return none }
-  Kind.from_name(try saved.at("attempt").at("problem").at("kind").as_text())
+  Topic.from_name(try saved.at("attempt").at("problem").at("kind").as_text())
 }
 
 // Deals problem `number`. The topic that she has just left is at the back of the queue.
-fn next_drill(take before: Progress, topic: Kind?, number: Int, seed: Int) -> Drill {
+fn next_drill(take before: Progress, topic: Topic?, number: Int, seed: Int) -> Drill {
   claim if result.is_review {
-    is_neediest(result.before, result.attempt.problem.kind, result.before.queue.kinds.last())
+    is_neediest(result.before, result.attempt.problem.topic, result.before.queue.topics.last())
   }
 
   claim every stage: Stage {
-    own = result.before.in_topic(result.attempt.problem.kind).standing(stage).help
+    own = result.before.in_topic(result.attempt.problem.topic).standing(stage).help
     result.attempt.effort(stage).help
       == if result.before.is_followed_by_danger(stage) { :mostly_worked } else { own }
   }
 
   can_review = topic is none and number % 2 == 0
-  review = if can_review { before.neediest(except: before.queue.kinds.last()) } else { none }
-  attempt = deal(before, topic else review else before.queue.kinds[0], seed)
+  review = if can_review { before.neediest(except: before.queue.topics.last()) } else { none }
+  attempt = deal(before, topic else review else before.queue.topics[0], seed)
   Drill {
     before,
     chosen_topic: topic,
@@ -177,11 +184,11 @@ fn next_drill(take before: Progress, topic: Kind?, number: Int, seed: Int) -> Dr
   }
 }
 
-fn deal(progress: Progress, kind: Kind, seed: Int) -> Attempt {
-  Attempt(generate(kind, seed), [
-    progress.help_for(kind, :setup),
-    progress.help_for(kind, :arithmetic),
-    progress.help_for(kind, :writing),
+fn deal(progress: Progress, topic: Topic, seed: Int) -> Attempt {
+  Attempt(generate(topic, seed), [
+    progress.help_for(topic, :setup),
+    progress.help_for(topic, :arithmetic),
+    progress.help_for(topic, :writing),
   ])
 }
 
@@ -212,13 +219,13 @@ pub fn Drill.check_writing(edit self, answer: Answer) -> writing.Verdict {
 
 // Whether a dangerous error got this stage dealt with more help than the topic's own.
 pub fn Drill.has_extra_help(self, stage: Stage) -> Bool {
-  kind = @attempt.problem.kind
-  @before.help_for(kind, stage) != @before.in_topic(kind).standing(stage).help
+  topic = @attempt.problem.topic
+  @before.help_for(topic, stage) != @before.in_topic(topic).standing(stage).help
 }
 
 // A stage earns nothing if it's unfinished or had extra help, but a slip in it still counts.
 fn Drill.standing(self, stage: Stage) -> Standing {
-  standing = @before.in_topic(@attempt.problem.kind).standing(stage)
+  standing = @before.in_topic(@attempt.problem.topic).standing(stage)
   mark = @attempt.effort(stage).mark
   can_earn = @attempt.has_passed(stage) and not @has_extra_help(stage)
   if can_earn or mark != :clean { standing.after(mark) } else { standing }
@@ -226,7 +233,7 @@ fn Drill.standing(self, stage: Stage) -> Standing {
 
 fn Drill.rights_owed(self) -> RightsOwed {
   if Stage.all.any(stage => @attempt.effort(stage).mark != :clean) { return rights_to_settle }
-  owed = @before.in_topic(@attempt.problem.kind).rights_owed
+  owed = @before.in_topic(@attempt.problem.topic).rights_owed
   if @attempt.is_finished() and owed > 0 { owed - 1 } else { owed }
 }
 
@@ -242,14 +249,14 @@ pub fn Drill.progress(self) -> Progress {
   if @outcome() is some(outcome) { history.insert(0, outcome) }
   if history.size > history_size { history.truncate(history_size) }
   var topics = @before.topics
-  topics[Int(@attempt.problem.kind)] = TopicStanding {
+  topics[Int(@attempt.problem.topic)] = TopicStanding {
     standings: [@standing(:setup), @standing(:arithmetic), @standing(:writing)],
     rights_owed: @rights_owed(),
   }
 
   Progress {
     topics,
-    queue: @before.queue.with_at_back(@attempt.problem.kind),
+    queue: @before.queue.with_at_back(@attempt.problem.topic),
     dangers: [@leaves_danger(:setup), @leaves_danger(:arithmetic), @leaves_danger(:writing)],
     finished: @before.finished + if @attempt.is_finished() { 1 } else { 0 },
     history,
@@ -265,7 +272,7 @@ fn Drill.requests(self) -> List<Mark> {
 
 // Only asking gives a stage more help than it was dealt with.
 fn Drill.was_helped(self, stage: Stage) -> Bool {
-  Int(@attempt.effort(stage).help) < Int(@before.help_for(@attempt.problem.kind, stage))
+  Int(@attempt.effort(stage).help) < Int(@before.help_for(@attempt.problem.topic, stage))
 }
 
 // A problem from an earlier save has only its mark to go by.
@@ -282,7 +289,7 @@ fn Drill.outcome(self) -> Outcome? {
   if slips.is_empty() and requests.is_empty() and answer is none { return none }
   Outcome {
     number: @number,
-    kind: problem.kind,
+    topic: problem.topic,
     medicine: problem.medicine,
     answer,
     slips,
@@ -292,11 +299,11 @@ fn Drill.outcome(self) -> Outcome? {
 
 // Moves on to a new problem, whether or not this one was finished.
 pub fn Drill.move_on(edit self, seed: Int) {
-  spec left = (old @attempt).problem.kind
+  spec left = (old @attempt).problem.topic
 
   // A mark in one topic never moves another topic's standing.
-  claim every kind: Kind {
-    kind == left or @before.in_topic(kind) == (old @before).in_topic(kind)
+  claim every topic: Topic {
+    topic == left or @before.in_topic(topic) == (old @before).in_topic(topic)
   }
 
   // Each stage's standing moves by that stage's own mark, if it moves at all.
@@ -329,7 +336,7 @@ pub fn Drill.move_on(edit self, seed: Int) {
   }
 
   claim every stage: Stage {
-    own = @before.in_topic(@attempt.problem.kind).standing(stage).help
+    own = @before.in_topic(@attempt.problem.topic).standing(stage).help
     @attempt.effort(stage).help
       == if @before.is_followed_by_danger(stage) { :mostly_worked } else { own }
   }
@@ -359,21 +366,21 @@ pub fn Drill.move_on(edit self, seed: Int) {
   claim @before.queue == (old @before).queue.with_at_back(left) and @number == old @number + 1
 
   // A chosen topic is dealt as it is, and the mix deals a review or the topic at the front.
-  spec is_another_due = any kind: Kind {
-    kind != left and (old @before).in_topic(kind).rights_owed > 0
+  spec is_another_due = any topic: Topic {
+    topic != left and (old @before).in_topic(topic).rights_owed > 0
   }
 
   claim @is_review == (@chosen_topic is none and @number % 2 == 0 and is_another_due)
   claim if @chosen_topic is some(chosen) {
-    @attempt.problem.kind == chosen
+    @attempt.problem.topic == chosen
   } else if @is_review {
-    is_neediest(@before, @attempt.problem.kind, left)
+    is_neediest(@before, @attempt.problem.topic, left)
   } else {
-    @before.queue.place(@attempt.problem.kind) == 0
+    @before.queue.place(@attempt.problem.topic) == 0
   }
 
   // In the mix, no topic comes twice running.
-  claim if @chosen_topic is none { @attempt.problem.kind != left }
+  claim if @chosen_topic is none { @attempt.problem.topic != left }
   claim if @chosen_topic is none { is_next_in_mix(old self, self) }
 
   claim @before.finished
@@ -390,7 +397,7 @@ spec fn moved_on(drill: Drill, seed: Int) -> Drill {
   next
 }
 
-pub fn Drill.choose_topic(edit self, topic: Kind?, seed: Int) {
+pub fn Drill.choose_topic(edit self, topic: Topic?, seed: Int) {
   claim self
     == if (old @attempt).has_work_to_lose() {
       Drill { ..old self, chosen_topic: topic, is_topic_waiting: true }
@@ -403,31 +410,31 @@ pub fn Drill.choose_topic(edit self, topic: Kind?, seed: Int) {
 }
 
 spec fn queue_after(drill: Drill) -> Queue {
-  drill.before.queue.with_at_back(drill.attempt.problem.kind)
+  drill.before.queue.with_at_back(drill.attempt.problem.topic)
 }
 
 // This is true of each problem that the mix deals, and stays true while she works on it.
 spec fn is_next_in_mix(earlier: Drill, later: Drill) -> Bool {
   later.number == earlier.number + 1
     and later.before.queue == queue_after(earlier)
-    and (later.number % 2 == 0 or later.before.queue.place(later.attempt.problem.kind) == 0)
+    and (later.number % 2 == 0 or later.before.queue.place(later.attempt.problem.topic) == 0)
 }
 
 // However many reviews there are, any 16 problems running in the mix include every topic.
-pub proof fn mix_leaves_no_topic_out(run: [Drill], kind: Kind) {
+pub proof fn mix_leaves_no_topic_out(run: [Drill], topic: Topic) {
   require run.size == 16, every at in 1..run.size { is_next_in_mix(run[at - 1], run[at]) }
-  claim any drill in run { drill.attempt.problem.kind == kind }
+  claim any drill in run { drill.attempt.problem.topic == topic }
 
-  waiting_moves_up(run, kind, 15)
+  waiting_moves_up(run, topic, 15)
 }
 
 // A topic that hasn't been dealt moves up one place at every odd-numbered problem.
-proof fn waiting_moves_up(run: [Drill], kind: Kind, last: Size) {
+proof fn waiting_moves_up(run: [Drill], topic: Topic, last: Size) {
   require last < run.size, every at in 1..run.size { is_next_in_mix(run[at - 1], run[at]) }
 
   spec slack = if run[last].number % 2 == 0 { 1 } else { 0 }
-  claim (any at in 0..=last { run[at].attempt.problem.kind == kind })
-    or 2 * queue_after(run[last]).place(kind) + last <= 12 + slack
+  claim (any at in 0..=last { run[at].attempt.problem.topic == topic })
+    or 2 * queue_after(run[last]).place(topic) + last <= 12 + slack
 
-  if last > 0 { waiting_moves_up(run, kind, last - 1) }
+  if last > 0 { waiting_moves_up(run, topic, last - 1) }
 }

@@ -70,7 +70,7 @@ test "whatever she does, her work can be read back" (moves: List<Move>) {
 
 test "a topic replaces a problem just when it's as it was dealt, or finished" (
   moves: List<Move>,
-  topic: Kind,
+  topic: Topic,
   seed: Int,
 ) {
   var drill = Drill(), dealt = copy drill.attempt
@@ -82,7 +82,7 @@ test "a topic replaces a problem just when it's as it was dealt, or finished" (
     chosen.choose_topic(topic, seed)
     expect chosen.chosen_topic == topic
     if drill.attempt == dealt or drill.attempt.is_finished() {
-      expect chosen.number == drill.number + 1 and chosen.attempt.problem.kind == topic
+      expect chosen.number == drill.number + 1 and chosen.attempt.problem.topic == topic
     } else {
       expect chosen.number == drill.number and chosen.attempt == drill.attempt
     }
@@ -106,8 +106,8 @@ test "only the weak stage keeps its help" (seed: u32) {
   expect drill.progress().slip_counts() == [(:miscalculated, 6)]
 }
 
-test "the answer that the page shows is always one that it accepts" (kind: Kind, seed: Int) {
-  var attempt = deal(Progress {}, kind, seed)
+test "the answer that the page shows is always one that it accepts" (topic: Topic, seed: Int) {
+  var attempt = deal(Progress {}, topic, seed)
   finish(edit attempt)
   expect attempt.is_finished()
 }
@@ -119,7 +119,7 @@ test "skipping earns nothing" {
   expect progress == Progress { queue: progress.queue }
 }
 
-test "a mix goes through every kind, and only recent problems are kept" {
+test "a mix goes through every topic, and only recent problems are kept" {
   var drill = Drill()
   for seed in 0..32 {
     finish(edit drill.attempt)
@@ -128,18 +128,18 @@ test "a mix goes through every kind, and only recent problems are kept" {
 
   progress = drill.progress()
   expect progress.finished == 32 and progress.history.size == 20
-  expect progress.history[..8].map(outcome => outcome.kind) == Kind.all.reversed()
+  expect progress.history[..8].map(outcome => outcome.topic) == Topic.all.reversed()
   expect json.try_decode<Drill>(json.encode(drill)) == drill
 }
 
-test "moving the point in any problem's answer is dangerous" (kind: Kind, seed: Int) {
-  var attempt = deal(Progress {}, kind, seed)
+test "moving the point in any problem's answer is dangerous" (topic: Topic, seed: Int) {
+  var attempt = deal(Progress {}, topic, seed)
   set_up(edit attempt)
   multiply(edit attempt)
   for (factor, slip) in [(10, Slip.tenfold), (100, Slip.tenfold), (1000, Slip.thousandfold)] {
     for shift in [Fraction(factor), Fraction(1, factor)] {
       number = attempt.problem.rounded().times(shift).written(places: 5)
-      answer = read_answer("{number} {kind.goal.written()}") else panic("it's unreadable")
+      answer = read_answer("{number} {topic.goal.written()}") else panic("it's unreadable")
       expect attempt.check_writing(answer) == :wrong(slip)
     }
   }
@@ -165,7 +165,7 @@ test "any mark makes a topic due, until two of its problems running are right" {
 test "if she's always right, the topics come round in order, and help fades every 16 problems" {
   var drill = Drill()
   for index in 0..49 {
-    expect drill.attempt.problem.kind == Kind.all[index % 8] and not drill.is_review
+    expect drill.attempt.problem.topic == Topic.all[index % 8] and not drill.is_review
     expect drill.number == index + 1 and helps(drill) == [Help.all[index / 16]; 3]
     finish(edit drill.attempt)
     drill.move_on(index)
@@ -174,17 +174,17 @@ test "if she's always right, the topics come round in order, and help fades ever
 
 // A plain model of help, due topics and the mix. It keeps a log of the problems that she has left,
 // and works everything out from that afresh.
-data Left { kind: Kind, marks: List<Mark>, passed: Int, shown: List<Stage> }
+data Left { topic: Topic, marks: List<Mark>, passed: Int, shown: List<Stage> }
 
 fn follows(log: [Left], stage: Stage) -> Bool {
   at = log.find_last_where(left => left.marks[Int(stage)] == :dangerous) else return false
   log[at + 1..].all(left => left.passed <= Int(stage) or left.shown.has(stage))
 }
 
-fn own_standing(log: [Left], kind: Kind, stage: Stage) -> Standing {
+fn own_standing(log: [Left], topic: Topic, stage: Stage) -> Standing {
   var standing = Standing {}
   for at, left in log {
-    if left.kind != kind { continue }
+    if left.topic != topic { continue }
     mark = left.marks[Int(stage)]
     if mark == :clean and left.passed <= Int(stage) { continue }
     if mark == :clean and follows(log[..at], stage) and standing.help != :mostly_worked { continue }
@@ -194,27 +194,27 @@ fn own_standing(log: [Left], kind: Kind, stage: Stage) -> Standing {
   standing
 }
 
-fn is_due(log: [Left], kind: Kind) -> Bool {
-  own = log.filter(left => left.kind == kind)
+fn is_due(log: [Left], topic: Topic) -> Bool {
+  own = log.filter(left => left.topic == topic)
   at = own.find_last_where(left => left.marks.any(mark => mark != :clean)) else return false
   own[at + 1..].count(left => left.passed == 3) < 2
 }
 
-fn last_dealt(log: [Left], kind: Kind) -> Int {
-  log.find_last_where(left => left.kind == kind) else -1
+fn last_dealt(log: [Left], topic: Topic) -> Int {
+  log.find_last_where(left => left.topic == topic) else -1
 }
 
-fn next_in_mix(log: [Left]) -> (Kind, Bool) {
-  due = Kind.all.filter(kind => kind != log.last()?.kind and is_due(log, kind))
-  by_need = due.sorted_by(kind => {
-    (Stage.all.sum(stage => Int(own_standing(log, kind, stage).help)), last_dealt(log, kind))
+fn next_in_mix(log: [Left]) -> (Topic, Bool) {
+  due = Topic.all.filter(topic => topic != log.last()?.topic and is_due(log, topic))
+  by_need = due.sorted_by(topic => {
+    (Stage.all.sum(stage => Int(own_standing(log, topic, stage).help)), last_dealt(log, topic))
   })
 
-  if (log.size + 1) % 2 == 0 and by_need.first() is some(kind) { return (kind, true) }
-  (Kind.all.sorted_by(kind => last_dealt(log, kind))[0], false)
+  if (log.size + 1) % 2 == 0 and by_need.first() is some(topic) { return (topic, true) }
+  (Topic.all.sorted_by(topic => last_dealt(log, topic))[0], false)
 }
 
-type Event = pass | pass_all | wrong | tenfold | ask | skip | choose(Kind) | mix | reload
+type Event = pass | pass_all | wrong | tenfold | ask | skip | choose(Topic) | mix | reload
 
 fn pass_stage(edit attempt: Attempt) {
   match attempt.stage {
@@ -247,8 +247,8 @@ test "help, due topics and the mix match a plain model" (start: Help, events: Li
 
   // She first earns her way to `start` in two topics, so that there's help to bring back.
   var warm_up = List<Event>()
-  for kind in [Kind.liquid, Kind.drip] {
-    for _ in 0..2 * Int(start) { warm_up.extend([:choose(kind), :pass_all]) }
+  for topic in [Topic.liquid, Topic.drip] {
+    for _ in 0..2 * Int(start) { warm_up.extend([:choose(topic), :pass_all]) }
   }
 
   for seed, event in warm_up + [Event.mix] + events {
@@ -260,7 +260,7 @@ test "help, due topics and the mix match a plain model" (start: Help, events: Li
       :tenfold => slip_up(edit drill.attempt, 10)
       :ask => drill.ask_for_help()
       :skip => drill.move_on(seed)
-      :choose(kind) => drill.choose_topic(kind, seed)
+      :choose(topic) => drill.choose_topic(topic, seed)
       :mix => drill.choose_topic(none, seed)
       :reload => drill = read_saved(json.encode(drill)) else panic("it's unreadable")
     }
@@ -272,20 +272,20 @@ test "help, due topics and the mix match a plain model" (start: Help, events: Li
 
     if drill.number == number { continue }
     log.push(Left {
-      kind: attempt.problem.kind,
+      topic: attempt.problem.topic,
       marks: Stage.all.map(stage => attempt.effort(stage).mark),
       passed: Stage.all.count(stage => attempt.has_passed(stage)),
       shown: replace(edit shown, []),
     })
 
-    kind = drill.attempt.problem.kind
-    expect (kind, drill.is_review)
+    topic = drill.attempt.problem.topic
+    expect (topic, drill.is_review)
       == if drill.chosen_topic is some(chosen) { (chosen, false) } else { next_in_mix(log) }
     expect helps(drill) == Stage.all.map(stage => {
-      if follows(log, stage) { Help.mostly_worked } else { own_standing(log, kind, stage).help }
+      if follows(log, stage) { Help.mostly_worked } else { own_standing(log, topic, stage).help }
     })
 
-    for other in Kind.all {
+    for other in Topic.all {
       own = drill.before.in_topic(other)
       expect own.is_due() == is_due(log, other)
       expect own.standings == Stage.all.map(stage => own_standing(log, other, stage))
@@ -293,14 +293,14 @@ test "help, due topics and the mix match a plain model" (start: Help, events: Li
   }
 }
 
-test "whichever topics go wrong, any 16 problems in the mix include all eight" (weak: Set<Kind>) {
-  var drill = Drill(), dealt = List<Kind>()
+test "whichever topics go wrong, any 16 problems in the mix include all eight" (weak: Set<Topic>) {
+  var drill = Drill(), dealt = List<Topic>()
   for seed in 0..40 {
-    kind = drill.attempt.problem.kind
-    expect kind != dealt.last()
-    dealt.push(kind)
+    topic = drill.attempt.problem.topic
+    expect topic != dealt.last()
+    dealt.push(topic)
     if dealt.size >= 16 { expect Set.of(dealt[dealt.size - 16..]).size == 8 }
-    if weak.has(kind) { drill.ask_for_help() }
+    if weak.has(topic) { drill.ask_for_help() }
     drill.move_on(seed)
   }
 }

@@ -3,7 +3,7 @@ import ./arithmetic { Verdict, Working }
 import ./chain { Tile, units_left, value_of }
 import ./facts { Fact }
 import ./fraction { Fraction }
-import ./problem { Kind, Problem }
+import ./problem { Topic, Problem }
 import ./setup { Diagnosis }
 import ./slips { Slip }
 import ./words { number_and_words }
@@ -46,7 +46,7 @@ fn on_wrong_chain(diagnosis: Diagnosis, problem: Problem, chain: [Tile]) -> Feed
     else => "You still need a fact that tells you {meaning_of(fact)}."
   }
 
-  units = "Your chain leaves {units_left(chain)}, and you want {problem.kind.goal.written()}."
+  units = "Your chain leaves {units_left(chain)}, and you want {problem.topic.goal.written()}."
   Feedback { slip, fact, text: "{text} {units}" }
 }
 
@@ -96,8 +96,8 @@ pub fn on_writing(verdict: writing.Verdict, answer: Answer, problem: Problem) ->
     :wrong(slip) => slip
   }
 
-  (goal, exact) = (problem.kind.goal, problem.exact())
-  rule = rounding_rule(problem.kind)
+  (goal, exact) = (problem.topic.goal, problem.exact())
+  rule = rounding_rule(problem.topic)
   amount = answer.amount_in(goal)
   suspect = if amount.equals(answer.numeral.value) { "the decimal point" } else { "your unit" }
   text: Text = match slip {
@@ -107,7 +107,7 @@ pub fn on_writing(verdict: writing.Verdict, answer: Answer, problem: Problem) ->
     :no_unit => "A number alone isn't an answer. Write its unit after it."
     :wrong_unit => "The question asks for {goal.written()}, which is what your chain left."
     :abbreviation => "Write mL. In handwriting, cc can be read as 00, or as U for units."
-    :misrounded if answer.numeral.places == problem.kind.places => "You rounded the wrong way. Look only at the next digit: 5 or more rounds up, and 4 or less rounds down."
+    :misrounded if answer.numeral.places == problem.topic.places => "You rounded the wrong way. Look only at the next digit: 5 or more rounds up, and 4 or less rounds down."
     :misrounded => "You rounded to the wrong place. {rule}"
     :over_rounded => "That changes the amount by a tenth or more. {rule}"
     else => "The chain came to {exact.written()}, so start from that. {rule}"
@@ -123,12 +123,12 @@ pub fn on_typo(text: Str) -> Text {
   "“{words.trim()}” couldn't be read as a unit. {how}"
 }
 
-pub fn rounding_rule(kind: Kind) -> Str {
-  if kind == :tablets {
+pub fn rounding_rule(topic: Topic) -> Str {
+  if topic == :tablets {
     return "These tablets are scored, so a half is written as 0.5."
   }
 
-  match kind.places {
+  match topic.places {
     0 => "Round to the nearest whole number."
     1 => "Round to the nearest tenth."
     else => "Round to the nearest hundredth."

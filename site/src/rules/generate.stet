@@ -4,29 +4,29 @@ import ./chain { Tile, flipped, upright }
 import ./facts { Amount, Fact, Quantity, conversions, grams, hours, kilograms, liters, milligrams }
 import ./fraction { Fraction }
 import ./medicines { Medicine }
-import ./problem { Kind, Problem }
+import ./problem { Topic, Problem }
 import ./units { Unit }
 
 // A solution, and the facts that are printed beside it but that it doesn't use.
 data Draft { solution: List<Tile>, others: List<Fact> }
 
-pub fn generate(kind: Kind, seed: Int) -> Problem {
+pub fn generate(topic: Topic, seed: Int) -> Problem {
   var rng = random.new(seed)
   medicine = pick(edit rng, Medicine.all)
   loop {
-    Draft { solution, others } = draft(kind, edit rng)
+    Draft { solution, others } = draft(topic, edit rng)
     printed = solution.map(tile => tile.fact).filter(fact => fact.role.source != :card) + others
 
     // Sorting hides which of the facts came from the solution.
     facts = printed.sorted_by(fact => Int(fact.role)) + copy conversions
-    problem = Problem(kind, medicine, facts, solution) else panic("a draft's solution solves it")
-    (least, most) = plausible_answers(kind)
+    problem = Problem(topic, medicine, facts, solution) else panic("a draft's solution solves it")
+    (least, most) = plausible_answers(topic)
     if not problem.exact().is_below(least) and problem.exact().is_below(most) { return problem }
   }
 }
 
 // An answer is one that a nurse could measure, and is large enough that rounding barely changes it.
-table plausible_answers(kind: Kind) -> (Fraction, Fraction) {
+table plausible_answers(topic: Topic) -> (Fraction, Fraction) {
   :tablets              => (Fraction(1, 2), Fraction(4))
   :liquid or :by_weight => (Fraction(1), Fraction(20))
   :injection            => (Fraction(1, 5), Fraction(1))
@@ -36,8 +36,8 @@ table plausible_answers(kind: Kind) -> (Fraction, Fraction) {
   :dose_rate            => (Fraction(3), Fraction(100))
 }
 
-fn draft(kind: Kind, edit rng: Rng) -> Draft {
-  match kind {
+fn draft(topic: Topic, edit rng: Rng) -> Draft {
+  match topic {
     :tablets => tablets(edit rng)
     :liquid => liquid(edit rng)
     :injection => injection(edit rng)
@@ -82,7 +82,7 @@ fn injection(edit rng: Rng) -> Draft {
   }
 }
 
-// This kind reads the strength the other way up, so that flipping it can't become a reflex.
+// This topic reads the strength the other way up, so that flipping it can't become a reflex.
 fn amount_given(edit rng: Rng) -> Draft {
   given = Fact(:given, Quantity(Amount.units(100 * rng.between(6, 38)), :ml))
   each = pick<Amount>(edit rng, [125, 250, 350, 400, 750])

@@ -25,7 +25,7 @@ fn read(problem: Problem, role: Role) -> F64 {
 
 // The formulas from a nursing textbook, which use no chain.
 fn by_formula(problem: Problem) -> F64 {
-  match problem.kind {
+  match problem.topic {
     :tablets | :liquid | :injection => read(problem, :dose) / read(problem, :strength)
     :amount_given => read(problem, :given) * read(problem, :strength)
     :by_weight => read(problem, :dose) * read(problem, :weight) / read(problem, :strength)
@@ -42,8 +42,8 @@ fn by_formula(problem: Problem) -> F64 {
 fn agree(a: F64, b: F64) -> Bool { (a - b).abs() < 0.000001 }
 
 test "every answer agrees with the textbook's formula" (seed: Int) {
-  for kind in Kind.all {
-    problem = generate(kind, seed)
+  for topic in Topic.all {
+    problem = generate(topic, seed)
     exact = problem.exact().cut_to(8).written(places: 8).to_float() else panic("it's a number")
     expect agree(exact, by_formula(problem))
     expect problem.is_solved_by(problem.solution)
@@ -51,12 +51,12 @@ test "every answer agrees with the textbook's formula" (seed: Int) {
 }
 
 test "a label's facts agree with each other" (seed: Int) {
-  problem = generate(each(Kind.liquid, Kind.injection, Kind.amount_given, Kind.by_weight), seed)
+  problem = generate(each(Topic.liquid, Topic.injection, Topic.amount_given, Topic.by_weight), seed)
   expect agree(read(problem, :total), read(problem, :strength) * read(problem, :contents))
 }
 
-test "rounding moves an answer by no more than a twentieth" (kind: Kind, seed: Int) {
-  problem = generate(kind, seed)
+test "rounding moves an answer by no more than a twentieth" (topic: Topic, seed: Int) {
+  problem = generate(topic, seed)
   change = problem.rounded().distance_to(problem.exact())
   expect not problem.exact().is_below(change.times(Fraction(20)))
 }
@@ -71,7 +71,7 @@ test "tablets come in wholes and halves" (seed: Int) {
 fn chains_that_cancel(problem: Problem, start: List<Tile>, facts: [Fact]) -> List<List<Tile>> {
   for unit in Unit.all {
     can_change = facts.any(fact => fact.top.units.has(unit) or fact.bottom.units.has(unit))
-    if not can_change and power_of(unit, start) != problem.kind.goal.power_of(unit) { return [] }
+    if not can_change and power_of(unit, start) != problem.topic.goal.power_of(unit) { return [] }
   }
 
   fact = facts.first() else return [start]
@@ -81,17 +81,17 @@ fn chains_that_cancel(problem: Problem, start: List<Tile>, facts: [Fact]) -> Lis
 
 // If two facts disagreed, a chain could be refused though she'd done nothing wrong.
 test "every route through a problem's facts gives its answer" (seed: Int) {
-  for kind in Kind.all {
-    problem = generate(kind, seed)
+  for topic in Topic.all {
+    problem = generate(topic, seed)
     chains = chains_that_cancel(problem, [], problem.facts)
-    has_second_route = kind is :liquid | :injection | :amount_given | :by_weight
+    has_second_route = topic is :liquid | :injection | :amount_given | :by_weight
     expect chains.size == if has_second_route { 2 } else { 1 }
     for chain in chains { expect problem.is_solved_by(chain) }
   }
 }
 
-test "help keeps any part of any route" (kind: Kind, seed: Int, picks: u8) {
-  problem = generate(kind, seed)
+test "help keeps any part of any route" (topic: Topic, seed: Int, picks: u8) {
+  problem = generate(topic, seed)
   for route in chains_that_cancel(problem, [], problem.facts) {
     var attempt = Attempt(problem, [:alone, :alone, :alone])
     for at, tile in route {

@@ -52,36 +52,38 @@ fn Goal.is_left_by(self, chain: [Tile]) -> Bool {
   Unit.all.all(unit => power_of(unit, chain) == @power_of(unit))
 }
 
-// The kinds of problem, from the easiest. An answer is rounded to `places`.
-pub table Kind | title: Str        | goal: Goal | places: Places | container: Unit {
-  tablets      | "Tablets"         | :tablets   | 1              | :bottle
-  liquid       | "Oral liquids"    | :volume    | 1              | :bottle
-  pump         | "Pump rates"      | :pump_rate | 0              | :bag
-  injection    | "Injections"      | :volume    | 2              | :vial
-  drip         | "Gravity drips"   | :drip_rate | 0              | :bag
-  amount_given | "Amount given"    | :mass      | 2              | :vial
-  by_weight    | "Doses by weight" | :volume    | 1              | :bottle
-  dose_rate    | "Dose rates"      | :pump_rate | 1              | :bag
+// The topics, from the easiest. An answer is rounded to `places`.
+pub table Topic | title: Str        | goal: Goal | places: Places | container: Unit {
+  tablets       | "Tablets"         | :tablets   | 1              | :bottle
+  liquid        | "Oral liquids"    | :volume    | 1              | :bottle
+  pump          | "Pump rates"      | :pump_rate | 0              | :bag
+  injection     | "Injections"      | :volume    | 2              | :vial
+  drip          | "Gravity drips"   | :drip_rate | 0              | :bag
+  amount_given  | "Amount given"    | :mass      | 2              | :vial
+  by_weight     | "Doses by weight" | :volume    | 1              | :bottle
+  dose_rate     | "Dose rates"      | :pump_rate | 1              | :bag
 }
 
-pub Kind is Json
+pub Topic is Json
 
-pub fn Kind.asks_for_one_dose(self) -> Bool { self is :tablets | :liquid | :injection | :by_weight }
+pub fn Topic.asks_for_one_dose(self) -> Bool {
+  self is :tablets | :liquid | :injection | :by_weight
+}
 
 // Every one of the facts is true, and `solution` is one of the chains that solve it. A saved
 // problem that breaks one of these claims can't be read, so it's never put in front of her.
 pub type Problem {
-  pub readonly kind: Kind,
+  pub readonly topic: Topic,
   pub readonly medicine: Medicine,
   pub readonly facts: List<Fact>,
   pub readonly solution: List<Tile>,
 }
   // allow(slow-guard): A problem has about ten facts.
   claim uses_only(@facts, @solution)
-  claim @kind.goal.is_left_by(@solution)
+  claim @topic.goal.is_left_by(@solution)
   claim has_true_conversions(@facts)
 
-pub Problem is Json
+pub Problem is Json { topic as "kind" }
 
 pub spec fn uses_only(facts: [Fact], chain: [Tile]) -> Bool {
   every tile in chain { facts.has(tile.fact) }
@@ -93,20 +95,20 @@ spec fn has_true_conversions(facts: [Fact]) -> Bool {
 
 // Returns none unless `solution` really is one.
 pub fn Problem.new(
-  kind: Kind,
+  topic: Topic,
   medicine: Medicine,
   facts: List<Fact>,
   solution: List<Tile>,
 ) -> Problem? {
   claim (result is not none)
     == (uses_only(facts, solution)
-      and cancels_to(kind.goal, solution)
+      and cancels_to(topic.goal, solution)
       and has_true_conversions(facts))
 
   if facts.any(fact => fact.role.source == :card and not conversions.has(fact)) { return none }
   if solution.any(tile => not facts.has(tile.fact)) { return none }
-  if not kind.goal.is_left_by(solution) { return none }
-  Problem { kind, medicine, facts, solution }
+  if not topic.goal.is_left_by(solution) { return none }
+  Problem { topic, medicine, facts, solution }
 }
 
 // So "Show me" always has a chain to lay that would be accepted.
@@ -121,16 +123,16 @@ pub fn Problem.exact(self) -> Fraction {
 
 pub fn Problem.rounded(self) -> Fraction {
   spec exact = @exact()
-  claim result.bottom.value() == 10.power(@kind.places)
+  claim result.bottom.value() == 10.power(@topic.places)
   claim -exact.bottom.value()
     < 2 * (result.against(exact) - exact.against(result))
     <= exact.bottom.value()
 
-  @exact().rounded(@kind.places)
+  @exact().rounded(@topic.places)
 }
 
 pub fn Problem.answer_unit(self) -> Text {
-  @kind.goal.written(is_plural: Fraction(1).is_below(@rounded()))
+  @topic.goal.written(is_plural: Fraction(1).is_below(@rounded()))
 }
 
 pub fn Problem.answer(self) -> Text { "{@rounded().written()} {@answer_unit()}" }
@@ -138,7 +140,7 @@ pub fn Problem.answer(self) -> Text { "{@rounded().written()} {@answer_unit()}" 
 pub spec fn solves(chain: [Tile], problem: Problem) -> Bool {
   solution = problem.solution
   has_true_facts = uses_only(problem.facts, chain)
-  has_right_unit = cancels_to(problem.kind.goal, chain)
+  has_right_unit = cancels_to(problem.topic.goal, chain)
   has_right_quantity =
     numerator(chain) * denominator(solution) == numerator(solution) * denominator(chain)
   has_true_facts and has_right_unit and has_right_quantity
@@ -152,4 +154,4 @@ pub fn Problem.is_solved_by(self, chain: [Tile]) -> Bool {
     and value_of(chain).equals(@exact())
 }
 
-pub fn Problem.has_goal_units(self, chain: [Tile]) -> Bool { @kind.goal.is_left_by(chain) }
+pub fn Problem.has_goal_units(self, chain: [Tile]) -> Bool { @topic.goal.is_left_by(chain) }

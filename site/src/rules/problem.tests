@@ -63,7 +63,7 @@ test "a problem can't be made with a false conversion" {
 
 // The claims take these from the table, so they can't notice a slip in it.
 test "each topic asks for the unit and the rounding that README.md gives" {
-  expect Kind.all.map(kind => "{kind.name}: {kind.goal.written()} to {kind.places}") == [
+  expect Topic.all.map(topic => "{topic.name}: {topic.goal.written()} to {topic.places}") == [
     "tablets: tablets to 1", "liquid: mL to 1", "pump: mL/hr to 0", "injection: mL to 2",
     "drip: gtt/min to 0", "amount_given: mg to 2", "by_weight: mL to 1", "dose_rate: mL/hr to 1",
   ]

@@ -42,7 +42,7 @@ fn routes_from(problem: Problem, start: List<Tile>) -> List<List<Tile>> {
 }
 
 fn shortfall(problem: Problem, chain: [Tile], unit: Unit) -> Int {
-  problem.kind.goal.power_of(unit) - Int(power_of(unit, chain))
+  problem.topic.goal.power_of(unit) - Int(power_of(unit, chain))
 }
 
 // How many tiles would have to be added, removed or flipped.

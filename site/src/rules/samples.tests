@@ -1,7 +1,7 @@
 // Problems that were worked out by hand, for other tests to share.
 import ./chain { Tile, flipped, upright }
 import ./facts { Fact, Quantity, conversions, grams, hours, kilograms, liters, milligrams }
-import ./problem { Kind, Problem }
+import ./problem { Topic, Problem }
 
 pub const dose = Fact(:dose, Quantity(0.37, :g))
 pub const weight = Fact(:weight, Quantity(70, :kg))
@@ -74,7 +74,7 @@ pub fn comes_from_rounding(number: Int, exact: Int) -> Bool {
 
 pub type Thousandths = Int where 300 <= it <= 50_000
 
-pub fn solved_by(kind: Kind, solution: List<Tile>) -> Problem {
-  Problem(kind, :noodlewick, solution.map(tile => tile.fact), solution)
+pub fn solved_by(topic: Topic, solution: List<Tile>) -> Problem {
+  Problem(topic, :noodlewick, solution.map(tile => tile.fact), solution)
     else panic("that doesn't solve it")
 }

@@ -4,7 +4,7 @@ import ./facts { grams, hours, liters, milligrams }
 import ./feedback { on_setup }
 import ./fraction { Fraction }
 import ./generate { generate }
-import ./problem { Kind }
+import ./problem { Topic }
 import ./samples { contents, dose, drip, liquid, strength, total, weight }
 
 fn found(slip: Slip, fact: Fact) -> Diagnosis { Diagnosis { slip, fact } }
@@ -67,8 +67,8 @@ test "a pair of tiles that cancel each other isn't blamed" {
   expect judge(liquid(), chain) == found(:missing, strength)
 }
 
-test "any one tile that's upside down is found" (kind: Kind, seed: Int) {
-  problem = generate(kind, seed)
+test "any one tile that's upside down is found" (topic: Topic, seed: Int) {
+  problem = generate(topic, seed)
   for at, tile in problem.solution {
     var chain = copy problem.solution
     chain[at].is_flipped = not tile.is_flipped
@@ -81,24 +81,24 @@ test "any one tile that's upside down is found" (kind: Kind, seed: Int) {
   }
 }
 
-test "any one extra fact from the order or the label is irrelevant" (kind: Kind, seed: Int) {
-  problem = generate(kind, seed)
+test "any one extra fact from the order or the label is irrelevant" (topic: Topic, seed: Int) {
+  problem = generate(topic, seed)
   for fact in problem.facts {
     if fact.role.source == :card or uses_of(fact, problem.solution) != 0 { continue }
     expect judge(problem, problem.solution + [upright(fact)]) == found(:irrelevant, fact)
   }
 }
 
-test "any metric conversion that's left out is a thousandfold slip" (kind: Kind, seed: Int) {
-  problem = generate(kind, seed)
+test "any metric conversion that's left out is a thousandfold slip" (topic: Topic, seed: Int) {
+  problem = generate(topic, seed)
   for skipped in problem.solution.filter(tile => tile.fact.role == :metric) {
     chain = problem.solution.filter(tile => tile != skipped)
     expect judge(problem, chain) == found(:thousandfold, skipped.fact)
   }
 }
 
-test "taking the advice mends any jumble of tiles" (kind: Kind, seed: Int) {
-  problem = generate(kind, seed)
+test "taking the advice mends any jumble of tiles" (topic: Topic, seed: Int) {
+  problem = generate(topic, seed)
   var rng = random.new(seed), chain = List<Tile>()
   for _ in 0..rng.below(8) {
     chain.push(Tile {
@@ -140,11 +140,11 @@ type Edit = drop(u8) | flip(u8) | add(u8, Bool) | convert(u8, Bool)
 type Edits = List<Edit> where it.size <= 4
 
 test "a chain is dangerous just when its metric tiles alone put it 1,000 times out" (
-  kind: Kind,
+  topic: Topic,
   seed: Int,
   edits: Edits,
 ) {
-  problem = generate(kind, seed)
+  problem = generate(topic, seed)
   var chain = copy problem.solution
   for change in edits {
     match change {

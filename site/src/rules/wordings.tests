@@ -44,7 +44,7 @@ pub data Entry { number: Fraction, words: Text, slip: Slip? }
 
 // Amounts from a thousandth of the right one to a thousand times it, all in the same words.
 pub fn entries_for(problem: Problem, wording: Wording) -> List<Entry> {
-  (words, size) = wording.written(problem.kind.goal)
+  (words, size) = wording.written(problem.topic.goal)
   right = problem.exact().over(size) else panic("a unit has a size")
   errors: List<(Int, Slip?)> = [
     (100, none), (200, none), (699, none), (701, :tenfold), (1000, :tenfold),

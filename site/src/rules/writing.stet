@@ -47,22 +47,22 @@ fn without_dose(words: Str) -> Str {
 // Returns none for a typo, which costs nothing. But words that can't be read mustn't hide an amount
 // that's dangerous, as in "25 mills" or "2.5 L PO" for 2.5 mL, so that's returned without them.
 pub fn answer_to_judge(text: Str, problem: Problem) -> Answer? {
-  spec as_read = read_answer(text, is_one_dose: problem.kind.asks_for_one_dose())
+  spec as_read = read_answer(text, is_one_dose: problem.topic.asks_for_one_dose())
   claim if as_read is not none { result == as_read }
 
   // So a guess never passes, and is never a near miss.
   claim if as_read is none and result is some(guess) {
-    guess.unit is not none and is_off_by(7, guess.amount_in(problem.kind.goal), problem.exact())
+    guess.unit is not none and is_off_by(7, guess.amount_in(problem.topic.goal), problem.exact())
   }
 
-  if read_answer(text, is_one_dose: problem.kind.asks_for_one_dose()) is some(answer) {
+  if read_answer(text, is_one_dose: problem.topic.asks_for_one_dose()) is some(answer) {
     return answer
   }
 
   (numeral, words) = try number_and_words(text)
-  (unit, per) = try unit_to_size_by(words, problem.kind.goal)
+  (unit, per) = try unit_to_size_by(words, problem.topic.goal)
   guess = Answer { numeral, unit, per }
-  if slip_of_size(guess.amount_in(problem.kind.goal), problem.exact()) is none { return none }
+  if slip_of_size(guess.amount_in(problem.topic.goal), problem.exact()) is none { return none }
   guess
 }
 

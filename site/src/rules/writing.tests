@@ -1,5 +1,5 @@
 import ./generate { generate }
-import ./problem { Kind }
+import ./problem { Topic }
 import ./samples { Thousandths, comes_from_rounding }
 import ./units { spellings_of }
 import ./wordings { Wording, entries_for }
@@ -140,14 +140,14 @@ test "a comma is a keystroke, and the right number may have been meant with one 
 }
 
 test "no slip of the thumb passes, hides a tenfold error or is a wrong number" (
-  kind: Kind,
+  topic: Topic,
   seed: Int,
 ) {
-  problem = generate(kind, seed)
+  problem = generate(topic, seed)
   exact = problem.exact().written(places: 9).replace("…", "").to_float() else panic("it's a number")
   for text in mistypings(problem.rounded().written()) {
     answer = answer_to_judge("{text} {problem.answer_unit()}", problem) else continue
-    verdict = judge(answer, problem.exact(), kind.goal, kind.places)
+    verdict = judge(answer, problem.exact(), topic.goal, topic.places)
     times = ("0{text}".to_float() else panic("it's a number")) / exact
     expect verdict != :right
     if times >= 10.0 or times <= 0.1 { expect verdict is :wrong(slip) and slip.mark == :dangerous }
@@ -174,20 +174,20 @@ const dose_endings: List<Text> = [
   "/dose", " / Dose", " per dose", " PER DOSE.", "/dose.", "./dose", ". per dose",
 ]
 
-fn endings_for(kind: Kind) -> List<Text> {
-  if kind is :tablets | :liquid | :injection | :by_weight { stops + dose_endings } else { stops }
+fn endings_for(topic: Topic) -> List<Text> {
+  if topic is :tablets | :liquid | :injection | :by_weight { stops + dose_endings } else { stops }
 }
 
-// Every way to write `unit` in place of the first unit that this kind of problem asks for.
-fn ways_to_write(unit: Unit, kind: Kind) -> List<Text> {
-  pers: List<Text> = if kind.goal.per is some(per) {
+// Every way to write `unit` in place of the first unit that this topic asks for.
+fn ways_to_write(unit: Unit, topic: Topic) -> List<Text> {
+  pers: List<Text> = if topic.goal.per is some(per) {
     spellings_of(per).flat_map(word => ["/{word}", " per {word}"])
   } else {
     [""]
   }
 
   spellings_of(unit).flat_map(word => {
-    pers.flat_map(per => endings_for(kind).map(ending => "{word}{per}{ending}"))
+    pers.flat_map(per => endings_for(topic).map(ending => "{word}{per}{ending}"))
   })
 }
 
@@ -200,47 +200,47 @@ fn outcome_of(number: Fraction, words: Str, problem: Problem) -> Outcome {
 
 fn outcome_of_text(text: Str, problem: Problem) -> Outcome {
   answer = answer_to_judge(text, problem) else return :typo
-  match judge(answer, problem.exact(), problem.kind.goal, problem.kind.places) {
+  match judge(answer, problem.exact(), problem.topic.goal, problem.topic.places) {
     :right => :right
     :typing_slip => :typing_slip
     :wrong(slip) => :wrong(slip)
   }
 }
 
-test "the right answer passes however it's spelled, apart from cc" (kind: Kind, seed: Int) {
-  problem = generate(kind, seed)
-  for words in ways_to_write(kind.goal.unit, kind) {
+test "the right answer passes however it's spelled, apart from cc" (topic: Topic, seed: Int) {
+  problem = generate(topic, seed)
+  for words in ways_to_write(topic.goal.unit, topic) {
     expected: Outcome = if words.starts_with("cc") { :wrong(:abbreviation) } else { :right }
     expect (words, outcome_of(problem.rounded(), words, problem)) == (words, expected)
   }
 }
 
-test "no spelling hides a slipped point, or a unit of the wrong size" (kind: Kind, seed: Int) {
-  problem = generate(kind, seed)
-  for words in ways_to_write(kind.goal.unit, kind) {
+test "no spelling hides a slipped point, or a unit of the wrong size" (topic: Topic, seed: Int) {
+  problem = generate(topic, seed)
+  for words in ways_to_write(topic.goal.unit, topic) {
     for shift in [Fraction(10), Fraction(1, 10)] {
       outcome = outcome_of(problem.rounded().times(shift), words, problem)
       expect (words, outcome) == (words, :wrong(:tenfold))
     }
   }
 
-  wrong_sizes: List<Unit> = match kind.goal.unit {
+  wrong_sizes: List<Unit> = match topic.goal.unit {
     :ml => [:liter]
     :mg => [:mcg, :g]
     else => []
   }
 
-  for words in wrong_sizes.flat_map(unit => ways_to_write(unit, kind)) {
+  for words in wrong_sizes.flat_map(unit => ways_to_write(unit, topic)) {
     expect (words, outcome_of(problem.rounded(), words, problem)) == (words, :wrong(:thousandfold))
   }
 }
 
 test "any other ending is a typo" {
   others: List<Text> = ["..", "./dose.", "/doses", "/dose/dose", " dose", "per dose", " q4h", "!"]
-  for kind in Kind.all {
-    problem = generate(kind, 0)
-    for ending in (others + dose_endings).filter(it => not endings_for(kind).has(it)) {
-      words = "{kind.goal.written()}{ending}"
+  for topic in Topic.all {
+    problem = generate(topic, 0)
+    for ending in (others + dose_endings).filter(it => not endings_for(topic).has(it)) {
+      words = "{topic.goal.written()}{ending}"
       expect (words, outcome_of(problem.rounded(), words, problem)) == (words, :typo)
     }
 
@@ -252,14 +252,14 @@ test "any other ending is a typo" {
 }
 
 test "whatever follows a unit of the right kind, the amount is sized in that unit" (
-  kind: Kind,
+  topic: Topic,
   seed: Int,
   wording: Wording,
 ) {
-  problem = generate(kind, seed)
+  problem = generate(topic, seed)
   for entry in entries_for(problem, wording) {
     text = "{entry.number.cut_to(18).written(places: 18)}{entry.words}"
-    if read_answer(text, is_one_dose: kind.asks_for_one_dose()) is not none { continue }
+    if read_answer(text, is_one_dose: topic.asks_for_one_dose()) is not none { continue }
     expected: Outcome = if entry.slip is some(slip) { :wrong(slip) } else { :typo }
     expect (text, outcome_of_text(text, problem)) == (text, expected)
   }

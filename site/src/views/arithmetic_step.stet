@@ -10,7 +10,7 @@ import ./step { Step }
 pub view ArithmeticStep(attempt: Attempt) {
   var typed = ""
   live help = attempt.effort(:arithmetic).help
-  live unit = attempt.problem.kind.goal.written()
+  live unit = attempt.problem.topic.goal.written()
 
   <Step
     stage={:arithmetic}
@@ -45,7 +45,7 @@ pub view ArithmeticStep(attempt: Attempt) {
 
 view Prompt(problem: Problem, help: Help) {
   (low, high) = decade_of(problem.exact())
-  places = Int(problem.kind.places) + 1
+  places = Int(problem.topic.places) + 1
 
   <p class="prompt">
     if help != :alone {

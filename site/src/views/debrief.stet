@@ -5,14 +5,14 @@ import ../rules/support { Stage, Standing, streak_to_advance }
 import ../session
 
 pub view Debrief(on.next) {
-  kind = session.problem.kind
+  topic = session.problem.topic
 
   <section class="sheet debrief" aria-labelledby="debrief-title">
-    <h2 id="debrief-title">"Your help in {kind.title}"</h2>
+    <h2 id="debrief-title">"Your help in {topic.title}"</h2>
     <dl>
       for stage in Stage.all {
-        before = session.drill.before.in_topic(kind).standing(stage)
-        after = session.progress.in_topic(kind).standing(stage)
+        before = session.drill.before.in_topic(topic).standing(stage)
+        after = session.progress.in_topic(topic).standing(stage)
         <div class.advanced={Int(after.help) > Int(before.help)}>
           <dt class="eyebrow">{stage.title}</dt>
           <dd><b>{after.help.title}</b><small>{news(before, after)}</small></dd>

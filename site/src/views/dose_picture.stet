@@ -16,7 +16,7 @@ pub view DosePicture(problem: Problem) {
     aria-label="A drawing of {subject}"
     style.--hue={problem.medicine.hue}
   >
-    match problem.kind.goal {
+    match problem.topic.goal {
       :tablets => <Tablets halves={amount.count_of_steps(1) / 5}/>
       :volume => <Syringe ml={amount}/>
       :pump_rate => <Pump rate={amount}/>

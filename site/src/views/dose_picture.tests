@@ -2,7 +2,7 @@ import test_tabs { BoundingBox, BrowserTab, css }
 import ../rules/chain { flipped, upright }
 import ../rules/facts { Fact, Quantity }
 import ../rules/generate { generate }
-import ../rules/problem { Kind }
+import ../rules/problem { Topic }
 import ../rules/samples { amount_given, drip, liquid, sevenths, solved_by, strength }
 import ../scenes { open_at_writing }
 
@@ -72,9 +72,9 @@ fn number_in(text: Str?) -> F64 { text?.to_float() else panic("it's a number") }
 
 test "every syringe is in mL, and its level is named as the answer or as what was given" {
   set_time_limit(120s)
-  for kind in Kind.all.filter(kind => kind.goal is :volume | :mass) {
+  for topic in Topic.all.filter(topic => topic.goal is :volume | :mass) {
     for seed in 0..8 {
-      tab = finished(generate(kind, seed))
+      tab = finished(generate(topic, seed))
       capacity = number_in(tab.texts(css(".scale")).last())
       level = capacity * number_in(tab.attribute(css("rect.liquid"), "width")) / F64(scale_length)
       held = "{level.to_fixed(2).without_trailing_zeros()} mL"

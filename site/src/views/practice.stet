@@ -1,5 +1,5 @@
 // The main screen: a question, the facts to pick from, and the three stages of the work.
-import ../rules/problem { Kind, Problem }
+import ../rules/problem { Topic, Problem }
 import ../session
 import ./arithmetic_step { ArithmeticStep }
 import ./debrief { Debrief }
@@ -12,7 +12,7 @@ pub view Practice() {
     <header>
       <hgroup>
         <p class="eyebrow">
-          "Problem {session.drill.number} · {session.problem.kind.title}"
+          "Problem {session.drill.number} · {session.problem.topic.title}"
           if session.drill.is_review { " · " <span class="review">"Review"</span> }
         </p>
         <h1 id="question" tabindex="-1">{question(session.problem)}</h1>
@@ -47,16 +47,16 @@ view TopicPicker() {
   <select
     aria-label="Topic"
     value={Text(session.drill.chosen_topic?.name else "mix")}
-    on.change={session.choose_topic(Kind.from_name(value))}
+    on.change={session.choose_topic(Topic.from_name(value))}
   >
     <option value="mix">"A mix of topics"</option>
-    for kind in Kind.all { <option value={kind.name}>{kind.title}</option> }
+    for topic in Topic.all { <option value={topic.name}>{topic.title}</option> }
   </select>
 }
 
 fn question(problem: Problem) -> Text {
   name = problem.medicine.title
-  match problem.kind {
+  match problem.topic {
     :tablets => "How many {name} tablets make one dose?"
     :liquid => "How many mL of {name} make one dose?"
     :injection => "How many mL of {name} do you draw up for one dose?"

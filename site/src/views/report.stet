@@ -3,13 +3,13 @@ import fields
 import extra/data_table
 import widgets/dialog
 import ../rules/drill { Outcome, Progress }
-import ../rules/problem { Kind }
+import ../rules/problem { Topic }
 import ../rules/support { Help, Stage }
 import ../rules/topic_standing { TopicStanding }
 import ../session
 import ./debrief { Dangers, outlook }
 
-pub view Report(progress: Progress, on.practice: Kind) {
+pub view Report(progress: Progress, on.practice: Topic) {
   <div class="report">
     <hgroup>
       <p class="eyebrow">"{progress.finished.with_noun("problem", "problems")} finished"</p>
@@ -23,9 +23,9 @@ pub view Report(progress: Progress, on.practice: Kind) {
 }
 
 fn headline(progress: Progress) -> Text {
-  if progress.neediest() is some(kind) { return "Your top topic to review is {kind.title}." }
+  if progress.neediest() is some(topic) { return "Your top topic to review is {topic.title}." }
   count = progress.topics.count(own => own.is_from_label_alone())
-  "You work {count} of {Kind.all.size} topics from the label alone."
+  "You work {count} of {Topic.all.size} topics from the label alone."
 }
 
 action start_over() {
@@ -42,35 +42,35 @@ action start_over() {
   }
 }
 
-data TopicRow { kind: Kind, topic: Text }
+data TopicRow { topic: Topic, title: Text }
 TopicRow is fields.Fields
 
-view Topics(progress: Progress, on.practice: Kind) {
+view Topics(progress: Progress, on.practice: Topic) {
   live stages = Stage.all.map(stage => {
     data_table.column(stage.name, stage.title, sortable: false, has_data: false)
   })
 
-  live columns = [data_table.column("topic", "Topic", sortable: false)]
+  live columns = [data_table.column("title", "Topic", sortable: false)]
     + @stages
     + [data_table.actions_column("Choose a topic", width: 110)]
-  live rows = Kind.all.map(kind => TopicRow { kind, topic: kind.title })
-  live table = data_table.table(@rows, row => row.topic, @columns)
+  live rows = Topic.all.map(topic => TopicRow { topic, title: topic.title })
+  live table = data_table.table(@rows, row => row.title, @columns)
 
   <section class="sheet topics">
     <h2>"Your help in each topic"</h2>
     <Dangers progress={progress}/>
     <data_table.Table table={@table} label="Topics">
       view cell(row, field) {
-        own = progress.in_topic(row.kind)
+        own = progress.in_topic(row.topic)
         if Stage.from_name(field) is some(stage) {
           <Ladder stage={stage} own={own}/>
         } else if field == "actions" {
-          <button aria-label="Practice {row.topic}" on.click={on.practice(row.kind)}>
+          <button aria-label="Practice {row.title}" on.click={on.practice(row.topic)}>
             "Practice"
           </button>
         } else {
           <div class="topic" class.due={own.is_due()}>
-            <strong>{row.topic}</strong>
+            <strong>{row.title}</strong>
             if own.is_due() { <span class="badge primary">"Due"</span> }
           </div>
         }
@@ -119,7 +119,7 @@ fn row_for(outcome: Outcome) -> HistoryRow {
     outcome.slips.map(slip => Text(slip.title)) + outcome.requests.map(mark => Text(mark.title))
   HistoryRow {
     number: outcome.number,
-    topic: outcome.kind.title,
+    topic: outcome.topic.title,
     medicine: outcome.medicine.title,
     answer: outcome.answer else "Not finished",
     slips: if titles.is_empty() { "None" } else { titles.join(", ") },

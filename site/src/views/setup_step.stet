@@ -23,7 +23,7 @@ pub view SetupStep(attempt: Attempt) {
     if @has_hints {
       <p class="tally" class.matched={attempt.problem.has_goal_units(attempt.chain)} role="status">
         <span>"Units left " <b>{units_left(attempt.chain)}</b></span>
-        <span>"You want " <b>{attempt.problem.kind.goal.written()}</b></span>
+        <span>"You want " <b>{attempt.problem.topic.goal.written()}</b></span>
       </p>
     }
   </Step>

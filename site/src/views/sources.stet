@@ -1,6 +1,6 @@
 // The order, the label and the conversion card. Each fact on them is a button that makes a tile.
 import ../rules/facts { Fact, Source }
-import ../rules/problem { Kind, Problem }
+import ../rules/problem { Topic, Problem }
 import ../rules/units { Unit }
 import ../session
 
@@ -8,9 +8,9 @@ pub view Sources(problem: Problem) {
   <div class="sources">
     <section class="sheet order" aria-label="Order">
       <h2 class="eyebrow">
-        if problem.kind == :amount_given { "Record" } else { "Order" }
+        if problem.topic == :amount_given { "Record" } else { "Order" }
       </h2>
-      <p><strong>{problem.medicine.title}</strong>", {route(problem.kind)}"</p>
+      <p><strong>{problem.medicine.title}</strong>", {route(problem.topic)}"</p>
       <Facts problem={problem} source={:order}/>
     </section>
     <Label problem={problem}/>
@@ -26,10 +26,10 @@ view Label(problem: Problem) {
     <header>
       <div>
         <h2>{problem.medicine.title}</h2>
-        <p>{form(problem.kind)}</p>
+        <p>{form(problem.topic)}</p>
       </div>
       <svg viewBox="0 0 48 64" aria-hidden="true">
-        <path class="outline" d={outline(problem.kind.container)}/>
+        <path class="outline" d={outline(problem.topic.container)}/>
         <path d="M24 29v12M18 35h12"/>
       </svg>
     </header>
@@ -62,14 +62,14 @@ view FactButton(fact: Fact) {
   </button>
 }
 
-table route(kind: Kind) -> Str {
+table route(topic: Topic) -> Str {
   :tablets or :liquid or :by_weight => "by mouth"
   :injection or :amount_given       => "by injection"
   :pump or :dose_rate               => "IV, on a pump"
   :drip                             => "IV, by gravity"
 }
 
-table form(kind: Kind) -> Str {
+table form(topic: Topic) -> Str {
   :tablets                     => "Scored tablets"
   :liquid or :by_weight        => "Oral solution"
   :injection or :amount_given  => "Solution for injection"

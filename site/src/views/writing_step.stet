@@ -24,7 +24,7 @@ pub view WritingStep(attempt: Attempt) {
       </div>
     } else {
       <p class="prompt">
-        <b>{rounding_rule(attempt.problem.kind)}</b>
+        <b>{rounding_rule(attempt.problem.topic)}</b>
         if not attempt.is_unit_given() { " Write it with its unit, as you would on a chart." }
       </p>
       if @help is :mostly_worked | :partly_worked {
@@ -41,7 +41,7 @@ pub view WritingStep(attempt: Attempt) {
           value={edit @typed}
         />
         if attempt.is_unit_given() {
-          <span class="given-unit">{attempt.problem.kind.goal.written()}</span>
+          <span class="given-unit">{attempt.problem.topic.goal.written()}</span>
         }
         if @help != :alone { <Reminders/> }
       </div>
@@ -51,7 +51,7 @@ pub view WritingStep(attempt: Attempt) {
 
 // A number line between the two numbers that the result could round to.
 view Ruler(problem: Problem, gives_direction: Bool) {
-  if bracket_of(problem.exact(), problem.kind.places) is some(bracket) {
+  if bracket_of(problem.exact(), problem.topic.places) is some(bracket) {
     <div class="ruler">
       <b class="pointer" style.left="{bracket.percent}%">{problem.exact().written()}</b>
       <span>{bracket.low.written()}</span>
