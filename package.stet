@@ -5,5 +5,7 @@ limits site
   may connect to self
   // A fresh attempt has clean marks, so only the drill may make one, after it has counted the last.
   only site/src/rules/drill may use site/src/rules/attempt.Attempt.new
+  // Apart from moving on, only a damaged save gets her a new problem.
+  only site/src/rules/drill, site/src/rules/rescue may use site/src/rules/drill.next_drill
 
 ui site/

@@ -1,7 +1,8 @@
 import json
 import test_tabs { BrowserTab, css, open_blank_tab, open_tab, wait }
-import ./rules/drill { Drill, read_saved }
+import ./rules/drill { Drill }
 import ./rules/problem { Topic }
+import ./rules/rescue { read_saved }
 import ./rules/samples { sevenths }
 import ./rules/support { Standing }
 import ./rules/topic_standing { TopicStanding }

@@ -2,10 +2,11 @@
 import storage
 import ./rules/arithmetic { working_to_judge }
 import ./rules/chain { Tile }
-import ./rules/drill { Drill, read_saved }
+import ./rules/drill { Drill }
 import ./rules/facts { Fact }
 import ./rules/feedback { Feedback, on_arithmetic, on_setup, on_typo, on_writing }
 import ./rules/problem { Topic }
+import ./rules/rescue { read_saved }
 import ./rules/routes { missing_from, nearest_route }
 import ./rules/writing { answer_to_judge }
 

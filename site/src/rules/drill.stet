@@ -4,8 +4,8 @@ import ./arithmetic { Verdict, Working }
 import ./attempt { Attempt }
 import ./facts { Fact }
 import ./generate { generate }
-import ./medicines { Medicine }
 import ./problem { Topic }
+import ./progress { Outcome, Progress, is_neediest }
 import ./queue { Queue }
 import ./setup
 import ./slips { Mark, Slip }
@@ -18,90 +18,6 @@ const history_size = 20
 
 // Everyone's first problem is this one, which is short but still has a unit to convert.
 const first_seed = 7
-
-// `answer` is none for a problem that was left unfinished. `requests` has `helped` if she pressed
-// "More help", and `shown` if she pressed "Show me".
-pub data Outcome {
-  number: Int,
-  topic: Topic,
-  medicine: Medicine,
-  answer: Text?,
-  slips: List<Slip>,
-  requests: List<Mark> = [],
-}
-
-pub Outcome is Json { topic as "kind" }
-
-// `topics` has an entry for each topic. `dangers` has one for each stage, which is true
-// while a dangerous error in that stage is following her.
-pub data Progress {
-  topics: [TopicStanding; 8] = [TopicStanding {}; 8],
-  dangers: [Bool; 3] = [false; 3],
-  queue: Queue = Queue(),
-  finished: Int = 0,
-  history: List<Outcome> = [],
-}
-
-pub Progress is Json {
-  version = 2
-
-  fn upgrade(take old: ProgressV1) -> Progress {
-    claim every topic: Topic {
-      result.in_topic(topic).standings == old.standings and not result.in_topic(topic).is_due()
-    }
-
-    claim result.finished == old.finished and result.history == old.history
-
-    each_topic = TopicStanding { standings: old.standings }
-    Progress { topics: [each_topic; 8], finished: old.finished, history: old.history }
-  }
-}
-
-// This is how progress was saved when all the topics shared their help.
-data ProgressV1 {
-  standings: [Standing; 3] = [Standing {}, Standing {}, Standing {}],
-  finished: Int = 0,
-  history: List<Outcome> = [],
-}
-
-pub ProgressV1 is Json
-
-pub fn Progress.in_topic(self, topic: Topic) -> TopicStanding { @topics[Int(topic)] }
-
-pub fn Progress.is_followed_by_danger(self, stage: Stage) -> Bool { @dangers[Int(stage)] }
-
-// The help that a problem is dealt with.
-fn Progress.help_for(self, topic: Topic, stage: Stage) -> Help {
-  if @is_followed_by_danger(stage) { :mostly_worked } else { @in_topic(topic).standing(stage).help }
-}
-
-spec fn is_neediest(progress: Progress, found: Topic, except: Topic?) -> Bool {
-  most = progress.in_topic(found).steps_of_help()
-  found != except and progress.in_topic(found).rights_owed > 0 and every topic: Topic {
-    steps = progress.in_topic(topic).steps_of_help()
-    is_behind = progress.queue.place(topic) >= progress.queue.place(found)
-    topic == except
-      or progress.in_topic(topic).rights_owed == 0
-      or steps < most
-      or (steps == most and is_behind)
-  }
-}
-
-// The due topic with the most help. A tie goes to the one that she has gone longest without.
-pub fn Progress.neediest(self, except: Topic? = none) -> Topic? {
-  claim (result is none)
-    == every topic: Topic { topic == except or @in_topic(topic).rights_owed == 0 }
-  claim if result is some(found) { is_neediest(self, found, except) }
-
-  due = @queue.topics.filter(topic => topic != except and @in_topic(topic).is_due())
-  due.min_by(topic => -@in_topic(topic).steps_of_help())
-}
-
-// How many of the recent problems had each slip, with the commonest first.
-pub fn Progress.slip_counts(self) -> List<(Slip, Int)> {
-  counts = Slip.all.map(slip => (slip, Int(@history.count(outcome => outcome.slips.has(slip)))))
-  counts.filter(((_, count)) => count > 0).sorted_by(((_, count)) => -count)
-}
 
 // `before` is her progress when the problem was dealt, and `chosen_topic` is none for the mix.
 // A topic is waiting if she chose it after she had begun this problem.
@@ -134,33 +50,8 @@ pub Drill is Json {
 
 pub fn Drill.new() -> Drill { Drill { attempt: deal(Progress {}, :tablets, first_seed) } }
 
-// What's left of saved work without its problem.
-data Remains { before: Progress, chosen_topic: Topic?, number: Int }
-
-Remains is Json {
-  is_saved = true
-  chosen_topic as "topic"
-}
-
-// A saved problem that's refused is skipped, marks and all, so that it doesn't cost her the rest.
-pub fn read_saved(text: Str) -> Drill? {
-  if json.try_decode<Drill>(text) is some(drill) { return drill }
-  Remains { before, chosen_topic, number } = try json.try_decode<Remains>(text)
-  var progress = before
-  if saved_topic(text) is some(topic) { progress.queue = progress.queue.with_at_back(topic) }
-
-  // The seed is fixed, since the same text is read again when she makes her first change.
-  next_drill(progress, chosen_topic, try number.checked_add(1), number)
-}
-
-// A refused problem still counts as dealt, if its topic can be read.
-fn saved_topic(text: Str) -> Topic? {
-  saved = json.parse(text) catch _ { return none }
-  Topic.from_name(try saved.at("attempt").at("problem").at("kind").as_text())
-}
-
 // Deals problem `number`. The topic that she has just left is at the back of the queue.
-fn next_drill(take before: Progress, topic: Topic?, number: Int, seed: Int) -> Drill {
+pub fn next_drill(take before: Progress, topic: Topic?, number: Int, seed: Int) -> Drill {
   claim if result.is_review {
     is_neediest(result.before, result.attempt.problem.topic, result.before.queue.topics.last())
   }
@@ -217,10 +108,8 @@ pub fn Drill.check_writing(edit self, answer: Answer) -> writing.Verdict {
   @attempt.check_writing(answer)
 }
 
-// Whether a dangerous error got this stage dealt with more help than the topic's own.
 pub fn Drill.has_extra_help(self, stage: Stage) -> Bool {
-  topic = @attempt.problem.topic
-  @before.help_for(topic, stage) != @before.in_topic(topic).standing(stage).help
+  @before.has_extra_help(@attempt.problem.topic, stage)
 }
 
 // A stage earns nothing if it's unfinished or had extra help, but a slip in it still counts.

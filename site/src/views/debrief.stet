@@ -1,6 +1,6 @@
 // After a problem, this says what becomes of each stage's help in its topic.
 import icons { Icon }
-import ../rules/drill { Progress }
+import ../rules/progress { Progress }
 import ../rules/support { Stage, Standing, streak_to_advance }
 import ../session
 

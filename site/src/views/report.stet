@@ -2,8 +2,8 @@
 import fields
 import extra/data_table
 import widgets/dialog
-import ../rules/drill { Outcome, Progress }
 import ../rules/problem { Topic }
+import ../rules/progress { Outcome, Progress }
 import ../rules/support { Help, Stage }
 import ../rules/topic_standing { TopicStanding }
 import ../session
