@@ -5,16 +5,12 @@ import ./attempt { Attempt }
 import ./facts { Fact }
 import ./generate { generate }
 import ./problem { Topic }
-import ./progress { Outcome, Progress, is_neediest }
+import ./progress { Progress, is_neediest }
 import ./queue { Queue }
+import ./scoring { progress_after }
 import ./setup
-import ./slips { Mark, Slip }
-import ./support { Help, Stage, Standing }
-import ./topic_standing { RightsOwed, TopicStanding, rights_to_settle }
+import ./support { Stage }
 import ./writing { Answer }
-
-// Only this many problems are remembered, so that old slips stop counting.
-const history_size = 20
 
 // Everyone's first problem is this one, which is short but still has a unit to convert.
 const first_seed = 7
@@ -112,147 +108,22 @@ pub fn Drill.has_extra_help(self, stage: Stage) -> Bool {
   @before.has_extra_help(@attempt.problem.topic, stage)
 }
 
-// A stage earns nothing if it's unfinished or had extra help, but a slip in it still counts.
-fn Drill.standing(self, stage: Stage) -> Standing {
-  standing = @before.in_topic(@attempt.problem.topic).standing(stage)
-  mark = @attempt.effort(stage).mark
-  can_earn = @attempt.has_passed(stage) and not @has_extra_help(stage)
-  if can_earn or mark != :clean { standing.after(mark) } else { standing }
-}
-
-fn Drill.rights_owed(self) -> RightsOwed {
-  if Stage.all.any(stage => @attempt.effort(stage).mark != :clean) { return rights_to_settle }
-  owed = @before.in_topic(@attempt.problem.topic).rights_owed
-  if @attempt.is_finished() and owed > 0 { owed - 1 } else { owed }
-}
-
-fn Drill.leaves_danger(self, stage: Stage) -> Bool {
-  has_passed_herself = @attempt.has_passed(stage) and not @was_shown(stage)
-  @attempt.effort(stage).mark == :dangerous
-    or (@before.is_followed_by_danger(stage) and not has_passed_herself)
-}
-
 // Her progress, with the current problem counted as far as it has gone.
-pub fn Drill.progress(self) -> Progress {
-  var history = @before.history
-  if @outcome() is some(outcome) { history.insert(0, outcome) }
-  if history.size > history_size { history.truncate(history_size) }
-  var topics = @before.topics
-  topics[Int(@attempt.problem.topic)] = TopicStanding {
-    standings: [@standing(:setup), @standing(:arithmetic), @standing(:writing)],
-    rights_owed: @rights_owed(),
-  }
-
-  Progress {
-    topics,
-    queue: @before.queue.with_at_back(@attempt.problem.topic),
-    dangers: [@leaves_danger(:setup), @leaves_danger(:arithmetic), @leaves_danger(:writing)],
-    finished: @before.finished + if @attempt.is_finished() { 1 } else { 0 },
-    history,
-  }
-}
-
-fn Drill.requests(self) -> List<Mark> {
-  var requests = List<Mark>()
-  if Stage.all.any(stage => @was_helped(stage)) { requests.push(:helped) }
-  if Stage.all.any(stage => @was_shown(stage)) { requests.push(:shown) }
-  requests
-}
-
-// Only asking gives a stage more help than it was dealt with.
-fn Drill.was_helped(self, stage: Stage) -> Bool {
-  Int(@attempt.effort(stage).help) < Int(@before.help_for(@attempt.problem.topic, stage))
-}
-
-// A problem from an earlier save has only its mark to go by.
-fn Drill.was_shown(self, stage: Stage) -> Bool {
-  @attempt.effort(stage).was_shown or @attempt.effort(stage).mark == :shown
-}
-
-// A problem that has no slips, no requests and no answer isn't worth remembering.
-fn Drill.outcome(self) -> Outcome? {
-  problem = @attempt.problem
-  slips = Slip.all.filter(slip => Stage.all.any(stage => @attempt.effort(stage).slips.has(slip)))
-  answer = if @attempt.is_finished() { some(problem.answer()) } else { none }
-  requests = @requests()
-  if slips.is_empty() and requests.is_empty() and answer is none { return none }
-  Outcome {
-    number: @number,
-    topic: problem.topic,
-    medicine: problem.medicine,
-    answer,
-    slips,
-    requests,
-  }
-}
+pub fn Drill.progress(self) -> Progress { progress_after(@before, @attempt, @number) }
 
 // Moves on to a new problem, whether or not this one was finished.
 pub fn Drill.move_on(edit self, seed: Int) {
   spec left = (old @attempt).problem.topic
 
-  // A mark in one topic never moves another topic's standing.
-  claim every topic: Topic {
-    topic == left or @before.in_topic(topic) == (old @before).in_topic(topic)
-  }
-
-  // Each stage's standing moves by that stage's own mark, if it moves at all.
-  claim every stage: Stage {
-    standing = (old @before).in_topic(left).standing(stage)
-    mark = (old @attempt).effort(stage).mark
-    had_extra_help = (old @before).is_followed_by_danger(stage) and standing.help != :mostly_worked
-    is_uncounted = mark == :clean and (had_extra_help or not (old @attempt).has_passed(stage))
-    @before.in_topic(left).standing(stage)
-      == if is_uncounted { standing } else { standing.after(mark) }
-  }
-
-  // Any mark makes the topic due, until she finishes two of its problems running without one.
-  spec is_marked = any stage: Stage { (old @attempt).effort(stage).mark != :clean }
-  spec owed = (old @before).in_topic(left).rights_owed
-  claim @before.in_topic(left).rights_owed
-    == if is_marked { 2 } else if (old @attempt).stage is none { max(owed - 1, 0) } else { owed }
-
-  // A dangerous error follows her until she passes that stage herself, without another.
-  claim every stage: Stage {
-    effort = (old @attempt).effort(stage)
-    @before.is_followed_by_danger(stage)
-      == if effort.mark == :dangerous {
-        true
-      } else if effort.was_shown or effort.mark == :shown {
-        (old @before).is_followed_by_danger(stage)
-      } else {
-        (old @before).is_followed_by_danger(stage) and not (old @attempt).has_passed(stage)
-      }
-  }
+  // The problem that she leaves is scored, and she can't get round that.
+  claim @before == progress_after(old @before, old @attempt, old @number)
+  claim @number == old @number + 1
 
   claim every stage: Stage {
     own = @before.in_topic(@attempt.problem.topic).standing(stage).help
     @attempt.effort(stage).help
       == if @before.is_followed_by_danger(stage) { :mostly_worked } else { own }
   }
-
-  // Skipping the problem is no way out of a dangerous error.
-  claim every stage: Stage {
-    if (old @attempt).effort(stage).mark == :dangerous {
-      @attempt.effort(stage).help == :mostly_worked
-    }
-  }
-
-  // Nor is skipping the problems that come after it.
-  claim every stage: Stage {
-    if (old @before).is_followed_by_danger(stage) and not (old @attempt).has_passed(stage) {
-      @before.is_followed_by_danger(stage) and @attempt.effort(stage).help == :mostly_worked
-    }
-  }
-
-  // Nor is being shown the stage, whatever its mark.
-  claim every stage: Stage {
-    if (old @before).is_followed_by_danger(stage) and (old @attempt).effort(stage).was_shown {
-      @before.is_followed_by_danger(stage) and @attempt.effort(stage).help == :mostly_worked
-    }
-  }
-
-  // Every problem counts as dealt, however she leaves it.
-  claim @before.queue == (old @before).queue.with_at_back(left) and @number == old @number + 1
 
   // A chosen topic is dealt as it is, and the mix deals a review or the topic at the front.
   spec is_another_due = any topic: Topic {
@@ -271,9 +142,6 @@ pub fn Drill.move_on(edit self, seed: Int) {
   // In the mix, no topic comes twice running.
   claim if @chosen_topic is none { @attempt.problem.topic != left }
   claim if @chosen_topic is none { is_next_in_mix(old self, self) }
-
-  claim @before.finished
-    == (old @before).finished + if (old @attempt).stage is none { 1 } else { 0 }
 
   claim @chosen_topic == old @chosen_topic and not @is_topic_waiting
 

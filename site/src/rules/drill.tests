@@ -2,6 +2,8 @@ import ./arithmetic { Working }
 import ./facts { hours, liters }
 import ./fraction { Fraction }
 import ./rescue { read_saved }
+import ./slips { Mark, Slip }
+import ./support { Help, Standing }
 import ./writing { read_answer }
 
 // Her standing in each stage of every topic is the help that the attempt has.
