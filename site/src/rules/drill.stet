@@ -1,12 +1,12 @@
-// A student's whole practice: where she stands, what she's done, and the problem in front of her.
+// A student's whole practice, which is what's saved: her progress, and the problem in front of her.
 import json { Json }
 import ./arithmetic { Verdict, Working }
 import ./attempt { Attempt }
+import ./dealing { Turn, deal, has_right_help, next_turn }
 import ./facts { Fact }
-import ./generate { generate }
+import ./mix { is_next_in_mix }
 import ./problem { Topic }
-import ./progress { Progress, is_neediest }
-import ./queue { Queue }
+import ./progress { Progress }
 import ./scoring { progress_after }
 import ./setup
 import ./support { Stage }
@@ -46,37 +46,11 @@ pub Drill is Json {
 
 pub fn Drill.new() -> Drill { Drill { attempt: deal(Progress {}, :tablets, first_seed) } }
 
-// Deals problem `number`. The topic that she has just left is at the back of the queue.
-pub fn next_drill(take before: Progress, topic: Topic?, number: Int, seed: Int) -> Drill {
-  claim if result.is_review {
-    is_neediest(result.before, result.attempt.problem.topic, result.before.queue.topics.last())
-  }
-
-  claim every stage: Stage {
-    own = result.before.in_topic(result.attempt.problem.topic).standing(stage).help
-    result.attempt.effort(stage).help
-      == if result.before.is_followed_by_danger(stage) { :mostly_worked } else { own }
-  }
-
-  can_review = topic is none and number % 2 == 0
-  review = if can_review { before.neediest(except: before.queue.topics.last()) } else { none }
-  attempt = deal(before, topic else review else before.queue.topics[0], seed)
-  Drill {
-    before,
-    chosen_topic: topic,
-    is_topic_waiting: false,
-    number,
-    is_review: review is not none,
-    attempt,
-  }
-}
-
-fn deal(progress: Progress, topic: Topic, seed: Int) -> Attempt {
-  Attempt(generate(topic, seed), [
-    progress.help_for(topic, :setup),
-    progress.help_for(topic, :arithmetic),
-    progress.help_for(topic, :writing),
-  ])
+// Starts problem `number`, once the one before it has been counted in `before`.
+pub fn next_drill(take before: Progress, chosen_topic: Topic?, number: Int, seed: Int) -> Drill {
+  Turn { topic, is_review } = next_turn(before, chosen_topic, number)
+  attempt = deal(before, topic, seed)
+  Drill { before, chosen_topic, is_topic_waiting: false, number, is_review, attempt }
 }
 
 // Other modules work on the attempt only through these, so they can't swap it for another.
@@ -113,37 +87,16 @@ pub fn Drill.progress(self) -> Progress { progress_after(@before, @attempt, @num
 
 // Moves on to a new problem, whether or not this one was finished.
 pub fn Drill.move_on(edit self, seed: Int) {
-  spec left = (old @attempt).problem.topic
-
-  // The problem that she leaves is scored, and she can't get round that.
+  // The problem that she leaves is scored, and the next is dealt from the result.
   claim @before == progress_after(old @before, old @attempt, old @number)
-  claim @number == old @number + 1
+  claim @number == old @number + 1 and @chosen_topic == old @chosen_topic and not @is_topic_waiting
+  claim next_turn(@before, @chosen_topic, @number)
+    == Turn { topic: @attempt.problem.topic, is_review: @is_review }
+  claim has_right_help(@attempt, @before)
 
-  claim every stage: Stage {
-    own = @before.in_topic(@attempt.problem.topic).standing(stage).help
-    @attempt.effort(stage).help
-      == if @before.is_followed_by_danger(stage) { :mostly_worked } else { own }
-  }
-
-  // A chosen topic is dealt as it is, and the mix deals a review or the topic at the front.
-  spec is_another_due = any topic: Topic {
-    topic != left and (old @before).in_topic(topic).rights_owed > 0
-  }
-
-  claim @is_review == (@chosen_topic is none and @number % 2 == 0 and is_another_due)
-  claim if @chosen_topic is some(chosen) {
-    @attempt.problem.topic == chosen
-  } else if @is_review {
-    is_neediest(@before, @attempt.problem.topic, left)
-  } else {
-    @before.queue.place(@attempt.problem.topic) == 0
-  }
-
-  // In the mix, no topic comes twice running.
-  claim if @chosen_topic is none { @attempt.problem.topic != left }
+  // In the mix, no topic comes twice running, and none is left out.
+  claim if @chosen_topic is none { @attempt.problem.topic != (old @attempt).problem.topic }
   claim if @chosen_topic is none { is_next_in_mix(old self, self) }
-
-  claim @chosen_topic == old @chosen_topic and not @is_topic_waiting
 
   self = next_drill(@progress(), @chosen_topic, @number + 1, seed)
 }
@@ -164,34 +117,4 @@ pub fn Drill.choose_topic(edit self, topic: Topic?, seed: Int) {
 
   @chosen_topic = topic
   if @attempt.has_work_to_lose() { @is_topic_waiting = true } else { @move_on(seed) }
-}
-
-spec fn queue_after(drill: Drill) -> Queue {
-  drill.before.queue.with_at_back(drill.attempt.problem.topic)
-}
-
-// This is true of each problem that the mix deals, and stays true while she works on it.
-spec fn is_next_in_mix(earlier: Drill, later: Drill) -> Bool {
-  later.number == earlier.number + 1
-    and later.before.queue == queue_after(earlier)
-    and (later.number % 2 == 0 or later.before.queue.place(later.attempt.problem.topic) == 0)
-}
-
-// However many reviews there are, any 16 problems running in the mix include every topic.
-pub proof fn mix_leaves_no_topic_out(run: [Drill], topic: Topic) {
-  require run.size == 16, every at in 1..run.size { is_next_in_mix(run[at - 1], run[at]) }
-  claim any drill in run { drill.attempt.problem.topic == topic }
-
-  waiting_moves_up(run, topic, 15)
-}
-
-// A topic that hasn't been dealt moves up one place at every odd-numbered problem.
-proof fn waiting_moves_up(run: [Drill], topic: Topic, last: Size) {
-  require last < run.size, every at in 1..run.size { is_next_in_mix(run[at - 1], run[at]) }
-
-  spec slack = if run[last].number % 2 == 0 { 1 } else { 0 }
-  claim (any at in 0..=last { run[at].attempt.problem.topic == topic })
-    or 2 * queue_after(run[last]).place(topic) + last <= 12 + slack
-
-  if last > 0 { waiting_moves_up(run, topic, last - 1) }
 }

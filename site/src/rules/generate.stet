@@ -11,6 +11,8 @@ import ./units { Unit }
 data Draft { solution: List<Tile>, others: List<Fact> }
 
 pub fn generate(topic: Topic, seed: Int) -> Problem {
+  claim result.topic == topic
+
   var rng = random.new(seed)
   medicine = pick(edit rng, Medicine.all)
   loop {

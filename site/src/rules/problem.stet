@@ -104,6 +104,7 @@ pub fn Problem.new(
     == (uses_only(facts, solution)
       and cancels_to(topic.goal, solution)
       and has_true_conversions(facts))
+  claim if result is some(problem) { problem.topic == topic }
 
   if facts.any(fact => fact.role.source == :card and not conversions.has(fact)) { return none }
   if solution.any(tile => not facts.has(tile.fact)) { return none }

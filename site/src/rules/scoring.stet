@@ -50,7 +50,7 @@ pub fn progress_after(before: Progress, attempt: Attempt, number: Int) -> Progre
   }
 
   // Every problem counts as dealt, however she leaves it.
-  claim result.queue == before.queue.with_at_back(worked)
+  claim result.queue == before.queue.with_at_back(worked) and result.queue.topics.last() == worked
   claim result.finished == before.finished + if is_finished { 1 } else { 0 }
 
   var history = before.history
