@@ -53,8 +53,8 @@ test "a fraction is read as its top over its bottom" (top: u16, tenths: u16) {
   if tenths == 0 {
     expect working is none
   } else {
-    expect working?.value.equals(Fraction(10 * Int(top), tenths)) == true
-    expect working?.places is none
+    expect working?.number.equals(Fraction(10 * Int(top), tenths)) == true
+    expect working?.form is some(:fraction)
   }
 }
 

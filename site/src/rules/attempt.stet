@@ -233,15 +233,15 @@ pub fn Attempt.check_arithmetic(edit self, working: Working) -> Verdict {
 
   claim (result == :right) == arithmetic.is_right(working, @problem.exact(), @problem.topic.places)
   claim (result == :undivided)
-    == (working.places is none and working.value.equals(@problem.exact()))
-  claim is_near(working.value, @problem.exact())
+    == (working.form is :fraction and working.number.equals(@problem.exact()))
+  claim is_near(working.amount(), @problem.exact())
     or (result is :wrong(slip) and slip.mark is :mistake | :dangerous)
-  claim if old @stage == :arithmetic and is_tenfold_off(working.value, @problem.exact()) {
+  claim if old @stage == :arithmetic and is_tenfold_off(working.amount(), @problem.exact()) {
     @stage == :arithmetic and @effort(:arithmetic).mark == :dangerous
   }
 
   // She never gets past the arithmetic without doing the dividing.
-  claim if working.places is none { @stage == old @stage }
+  claim if working.form is not :decimal(_) { @stage == old @stage }
 
   verdict = arithmetic.judge(working, @problem.exact(), @problem.topic.places)
   match verdict {

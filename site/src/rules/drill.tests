@@ -31,8 +31,8 @@ fn set_up(edit attempt: Attempt) {
 
 fn multiply(edit attempt: Attempt, off_by: Int = 1) {
   _ = attempt.check_arithmetic(Working {
-    value: attempt.problem.exact().times(Fraction(off_by)).cut_to(6),
-    places: 6,
+    number: attempt.problem.exact().times(Fraction(off_by)).cut_to(6),
+    form: :decimal(6),
   })
 }
 

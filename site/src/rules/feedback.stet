@@ -75,13 +75,16 @@ pub fn on_arithmetic(verdict: Verdict, working: Working, exact: Fraction) -> Fee
     :wrong(slip) => slip
   }
 
-  value = working.value
   text: Text = match slip {
-    :tenfold | :thousandfold if working.is_converted =>
-      "{size_of_error(value, exact)} Look at your unit."
-    :thousandfold => "{size_of_error(value, exact)} Check that each 1,000 was used once, on its own side of the line."
-    :tenfold =>
-      "{size_of_error(value, exact)} Check the decimal point, and that you used every number."
+    :tenfold | :thousandfold => {
+      advice = if slip == :thousandfold {
+        "Check that each 1,000 was used once, on its own side of the line."
+      } else {
+        "Check the decimal point, and that you used every number."
+      }
+
+      on_size(working.number, working.amount(), exact, advice)
+    }
     :rounded_early => "That's close, but not exact. Did you round on the way? Multiply everything first, and divide once."
     else => "That isn't what the chain comes to. Multiply across the top, then across the bottom, and divide the top by the bottom."
   }
@@ -98,10 +101,9 @@ pub fn on_writing(verdict: writing.Verdict, answer: Answer, problem: Problem) ->
 
   (goal, exact) = (problem.topic.goal, problem.exact())
   rule = rounding_rule(problem.topic)
-  amount = answer.amount_in(goal)
-  suspect = if amount.equals(answer.numeral.value) { "the decimal point" } else { "your unit" }
   text: Text = match slip {
-    :tenfold | :thousandfold => "{size_of_error(amount, exact)} Look at {suspect}."
+    :tenfold | :thousandfold =>
+      on_size(answer.numeral.value, answer.amount_in(goal), exact, "Look at the decimal point.")
     :bare_point => "Put a zero before the point. If the point is missed, .5 is read as 5."
     :stray_zero => "Leave off a zero that isn't needed. If the point is missed, 5.0 is read as 50."
     :no_unit => "A number alone isn't an answer. Write its unit after it."
@@ -133,6 +135,12 @@ pub fn rounding_rule(topic: Topic) -> Str {
     1 => "Round to the nearest tenth."
     else => "Round to the nearest hundredth."
   }
+}
+
+// Her unit is to blame if it made the amount differ from the number that she typed.
+fn on_size(number: Fraction, amount: Fraction, exact: Fraction, advice_on_number: Str) -> Text {
+  advice = if amount.equals(number) { advice_on_number } else { "Look at your unit." }
+  "{size_of_error(amount, exact)} {advice}"
 }
 
 fn size_of_error(value: Fraction, exact: Fraction) -> Text {

@@ -26,6 +26,14 @@ pub fn Goal.size_of(self, unit: Unit?, per: Unit?) -> Fraction? {
   (try conversion(unit, @unit)).times(try conversion(@per, per))
 }
 
+// What `number` of `unit` per `per` comes to in the goal's unit.
+pub fn Goal.amount_of(self, number: Fraction, unit: Unit?, per: Unit?) -> Fraction {
+  if unit == @unit and per == @per { return number }
+
+  // If one unit can't be turned into the other, the number is judged as it stands.
+  number.times(@size_of(unit, per) else return number)
+}
+
 fn conversion(from: Unit?, to: Unit?) -> Fraction? {
   if from == to { Fraction(1) } else { (try from).in_terms_of(try to) }
 }

@@ -9,7 +9,7 @@ import ./size {
 }
 import ./slips { Slip }
 import ./units { Unit, read_unit }
-import ./words { number_and_words, unit_to_size_by }
+import ./words { dangerous_guess, number_and_words }
 
 pub data Answer { numeral: Numeral, unit: Unit? = none, per: Unit? = none, says_cc: Bool = false }
 
@@ -60,10 +60,8 @@ pub fn answer_to_judge(text: Str, problem: Problem) -> Answer? {
   }
 
   (numeral, words) = try number_and_words(text)
-  (unit, per) = try unit_to_size_by(words, problem.topic.goal)
-  guess = Answer { numeral, unit, per }
-  if slip_of_size(guess.amount_in(problem.topic.goal), problem.exact()) is none { return none }
-  guess
+  guess = try dangerous_guess(numeral.value, words, problem)
+  Answer { numeral, unit: guess.unit, per: guess.per }
 }
 
 // A unit as so many of the smallest one that measures the same thing. There's no `else`, so a new
@@ -95,10 +93,7 @@ pub fn Answer.amount_in(self, goal: Goal) -> Fraction {
   spec scale = scale_of(self, goal)
   claim result.against(@numeral.value) * scale.1 == @numeral.value.against(result) * scale.0
 
-  if @unit == goal.unit and @per == goal.per { return @numeral.value }
-
-  // If one unit can't be turned into the other, the number is judged as it stands.
-  @numeral.value.times(goal.size_of(@unit, @per) else return @numeral.value)
+  goal.amount_of(@numeral.value, @unit, @per)
 }
 
 // Whether a number is a typing slip, given that its unit is right. Being seven times out is a
