@@ -4,7 +4,7 @@ import ./rules/arithmetic { working_to_judge }
 import ./rules/chain { Tile }
 import ./rules/drill { Drill }
 import ./rules/facts { Fact }
-import ./rules/feedback { Feedback, on_arithmetic, on_setup, on_typo, on_writing }
+import ./rules/feedback { Feedback, on_arithmetic, on_setup, on_unread_answer, on_unread_result, on_writing }
 import ./rules/problem { Topic }
 import ./rules/rescue { read_saved }
 import ./rules/routes { missing_from, nearest_route }
@@ -63,17 +63,15 @@ pub fn check_setup() {
 }
 
 pub fn check_arithmetic(text: Str) {
-  working =
-    working_to_judge(text, @problem) else return nudge("Enter just a number, such as 12.75.")
-
+  working = working_to_judge(text, @problem) else return nudge(on_unread_result())
   verdict = @saved.change(drill => drill.check_arithmetic(working))
   @last_feedback = on_arithmetic(verdict, working, @problem.exact())
 }
 
 pub fn check_writing(text: Str) {
-  answer = answer_to_judge(text, @problem) else return nudge(on_typo(text))
+  answer = answer_to_judge(text, @problem) else return nudge(on_unread_answer(text))
   verdict = @saved.change(drill => drill.check_writing(answer))
   @last_feedback = on_writing(verdict, answer, @problem)
 }
 
-fn nudge(text: Str) { @last_feedback = Feedback { text } }
+fn nudge(feedback: Feedback) { @last_feedback = feedback }

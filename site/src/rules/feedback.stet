@@ -118,11 +118,13 @@ pub fn on_writing(verdict: writing.Verdict, answer: Answer, problem: Problem) ->
   Feedback { slip, text }
 }
 
-// The nudge for a written answer that can't be read.
-pub fn on_typo(text: Str) -> Text {
+// These are the nudges for a result or an answer that can't be read, and isn't dangerous.
+pub fn on_unread_result() -> Feedback { Feedback { text: "Enter just a number, such as 12.75." } }
+
+pub fn on_unread_answer(text: Str) -> Feedback {
   how = "Write a decimal number and then its unit, such as 12.5 mg."
-  (_, words) = number_and_words(text) else return how
-  "“{words.trim()}” couldn't be read as a unit. {how}"
+  (_, words) = number_and_words(text) else return Feedback { text: how }
+  Feedback { text: "“{words.trim()}” couldn't be read as a unit. {how}" }
 }
 
 pub fn rounding_rule(topic: Topic) -> Str {
