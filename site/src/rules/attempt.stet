@@ -44,10 +44,12 @@ pub type Attempt {
   efforts: [Effort; 3],
   help_tiles: List<Tile>? = none,
 }
-  // These three are also tested when saved work is read.
+  // The next three claims are also tested when saved work is read.
   // allow(slow-guard): A problem has about ten facts.
   claim uses_only(@problem.facts, @chain)
   claim @stage == :setup or @problem.has_goal_units(@chain)
+  // Asking for help leaves a mark. So an unmarked attempt has no `help_tiles` to set it apart from
+  // a fresh one, and `has_work_to_lose` can't take them for her work.
   claim @help_tiles is none or @efforts[Int(Stage.setup)].mark != :clean
   // The chain that she multiplies out is one that solves the problem, even if it was laid for her.
   claim every pub method {
@@ -112,8 +114,19 @@ pub fn Attempt.new(problem: Problem, helps: [Help; 3]) -> Attempt {
   claim result.problem == problem and result.stage == :setup
 
   efforts = [Effort { help: helps[0] }, Effort { help: helps[1] }, Effort { help: helps[2] }]
-  chain = problem.solution[..tiles_given(problem.solution, helps[Int(Stage.setup)])]
+  chain = dealt_chain(problem, helps[Int(Stage.setup)])
   Attempt { problem, stage: :setup, chain, efforts }
+}
+
+// The tiles that a problem starts with, at this step of help.
+fn dealt_chain(problem: Problem, help: Help) -> [Tile] {
+  problem.solution[..tiles_given(problem.solution, help)]
+}
+
+// The claims' own version of `dealt_chain`, at her present step of help.
+spec fn as_dealt(attempt: Attempt) -> [Tile] {
+  solution = attempt.problem.solution
+  solution[..tiles_given(solution, attempt.effort(:setup).help)]
 }
 
 fn tiles_given(route: [Tile], help: Help) -> Int {
@@ -134,14 +147,17 @@ pub fn Attempt.has_passed(self, stage: Stage) -> Bool {
 }
 
 // Whether it's unfinished, and she has worked on it. She can only type once she has passed a stage.
+// Unlike `has_free_chain`, this minds the order of tiles. The dealt ones in another order cost
+// nothing to check, but she has moved them, so a change of topic waits.
 pub fn Attempt.has_work_to_lose(self) -> Bool {
-  spec dealt = @problem.solution[..tiles_given(@problem.solution, @effort(:setup).help)]
   spec is_marked = any stage: Stage {
     @effort(stage).mark != :clean or @effort(stage).slips.size > 0
   }
 
-  claim result == (@stage is not none and (@chain != dealt or is_marked or @has_passed(:setup)))
+  spec has_moved_tiles = @chain != as_dealt(self)
+  claim result == (@stage is not none and (has_moved_tiles or is_marked or @has_passed(:setup)))
 
+  // Any difference from a fresh attempt is work, so a field that's added later can't be overlooked.
   [setup, arithmetic, writing] = @efforts
   not @is_finished() and self != Attempt(@problem, [setup.help, arithmetic.help, writing.help])
 }
@@ -182,10 +198,18 @@ spec fn records(before: Attempt, after: Attempt, stage: Stage, slip: Slip?) -> B
 
 // Whether the chain is empty, or has just the tiles that the page lays at her present step of help.
 spec fn is_pages_chain(attempt: Attempt) -> Bool {
-  (chain, solution) = (attempt.chain, attempt.problem.solution)
+  chain = attempt.chain
   chain.size == 0
-    or is_permutation(chain, solution[..tiles_given(solution, attempt.effort(:setup).help)])
+    or is_permutation(chain, as_dealt(attempt))
     or (attempt.help_tiles is some(tiles) and is_permutation(chain, tiles))
+}
+
+// A chain is free to check if it's empty, or has all of the page's tiles and no others, in any
+// order. One that she has only cut short is hers.
+fn Attempt.has_free_chain(self) -> Bool {
+  @chain.is_empty()
+    or has_same_tiles(@chain, dealt_chain(@problem, @effort(:setup).help))
+    or (@help_tiles is some(tiles) and has_same_tiles(@chain, tiles))
 }
 
 pub fn Attempt.check_setup(edit self) -> setup.Verdict {
@@ -212,16 +236,9 @@ pub fn Attempt.check_setup(edit self) -> setup.Verdict {
   claim @chain == old @chain
 
   diagnosis = setup.judge(@problem, @chain)
-  if diagnosis is not none and @has_no_tile_of_hers() { return :unfinished }
+  if diagnosis is not none and @has_free_chain() { return :unfinished }
   @record(:setup, diagnosis?.slip)
   if diagnosis is some(found) { :wrong(found) } else { :right }
-}
-
-fn Attempt.has_no_tile_of_hers(self) -> Bool {
-  dealt = @problem.solution[..tiles_given(@problem.solution, @effort(:setup).help)]
-  @chain.is_empty()
-    or has_same_tiles(@chain, dealt)
-    or (@help_tiles is some(tiles) and has_same_tiles(@chain, tiles))
 }
 
 pub fn Attempt.check_arithmetic(edit self, working: Working) -> Verdict {

@@ -9,7 +9,7 @@ import ./slips { Slip }
 // A slip, and the fact that it's about. `upside_down` is a tile that caused a thousandfold slip.
 pub data Diagnosis { slip: Slip, fact: Fact, upside_down: Tile? = none }
 
-// A chain that's `:unfinished` has none of her own work in it, so it isn't held against her.
+// A chain that's `:unfinished` is empty or is the page's own, so it isn't held against her.
 pub type Verdict = right | unfinished | wrong(Diagnosis)
 
 // When a chain has several ordinary slips, the one that's earliest here is reported.
