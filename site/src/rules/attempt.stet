@@ -1,6 +1,6 @@
 // One student's work on one problem, from the first tile to the written answer.
 import json { Json }
-import ./arithmetic { Verdict, Working }
+import ./arithmetic { Working }
 import ./chain { Tile, has_same_tiles, upright }
 import ./facts { Fact }
 import ./metric { is_thousandfold_slip }
@@ -235,13 +235,17 @@ pub fn Attempt.check_setup(edit self) -> setup.Verdict {
   // The chain that's judged is the one that she laid.
   claim @chain == old @chain
 
-  diagnosis = setup.judge(@problem, @chain)
-  if diagnosis is not none and @has_free_chain() { return :unfinished }
-  @record(:setup, diagnosis?.slip)
-  if diagnosis is some(found) { :wrong(found) } else { :right }
+  verdict = setup.judge(@problem, @chain, is_free: @has_free_chain())
+  match verdict {
+    :right => @record(:setup, none)
+    :wrong(found) => @record(:setup, found.slip)
+    :unfinished => {}
+  }
+
+  verdict
 }
 
-pub fn Attempt.check_arithmetic(edit self, working: Working) -> Verdict {
+pub fn Attempt.check_arithmetic(edit self, working: Working) -> arithmetic.Verdict {
   claim match result {
     :right => records(old self, self, :arithmetic, none)
     :wrong(slip) => records(old self, self, :arithmetic, slip)

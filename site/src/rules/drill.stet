@@ -1,6 +1,6 @@
 // A student's whole practice, which is what's saved: her progress, and the problem in front of her.
 import json { Json }
-import ./arithmetic { Verdict, Working }
+import ./arithmetic { Working }
 import ./attempt { Attempt }
 import ./dealing { Turn, deal, has_right_help, next_turn }
 import ./facts { Fact }
@@ -65,7 +65,7 @@ pub fn Drill.check_setup(edit self) -> setup.Verdict {
   @attempt.check_setup()
 }
 
-pub fn Drill.check_arithmetic(edit self, working: Working) -> Verdict {
+pub fn Drill.check_arithmetic(edit self, working: Working) -> arithmetic.Verdict {
   claim if result is :already_rounded | :undivided { self == old self }
 
   @attempt.check_arithmetic(working)

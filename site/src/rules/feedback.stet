@@ -1,5 +1,5 @@
 // What the page says about work that it doesn't accept.
-import ./arithmetic { Verdict, Working }
+import ./arithmetic { Working }
 import ./chain { Tile, units_left, value_of }
 import ./facts { Fact }
 import ./fraction { Fraction }
@@ -65,7 +65,7 @@ fn meaning_of(fact: Fact) -> Text {
   }
 }
 
-pub fn on_arithmetic(verdict: Verdict, working: Working, exact: Fraction) -> Feedback? {
+pub fn on_arithmetic(verdict: arithmetic.Verdict, working: Working, exact: Fraction) -> Feedback? {
   slip = match verdict {
     :right => return none
     :already_rounded => return Feedback {

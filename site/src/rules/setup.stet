@@ -15,14 +15,21 @@ pub type Verdict = right | unfinished | wrong(Diagnosis)
 // When a chain has several ordinary slips, the one that's earliest here is reported.
 const by_priority: List<Slip> = [:inverted, :irrelevant, :repeated, :missing]
 
-// Returns none if the chain is accepted.
-pub fn judge(problem: Problem, chain: [Tile]) -> Diagnosis? {
-  claim (result is none) == problem.is_solved_by(chain)
-  claim if result is some(found) { found.slip.mark is :mistake | :dangerous }
-  claim (result?.slip == :thousandfold) == is_thousandfold_slip(chain, problem)
-  claim (result?.slip.mark == :dangerous) == is_thousandfold_slip(chain, problem)
+// `is_free` is true if the chain is empty or is the page's own.
+pub fn judge(problem: Problem, chain: [Tile], is_free: Bool = false) -> Verdict {
+  claim (result == :right) == problem.is_solved_by(chain)
+  claim (result == :unfinished) == (is_free and not problem.is_solved_by(chain))
+  claim if result is :wrong(found) { found.slip.mark is :mistake | :dangerous }
 
-  if problem.is_solved_by(chain) { return none }
+  spec is_dangerous = not is_free and is_thousandfold_slip(chain, problem)
+  claim (result is :wrong(found) and found.slip == :thousandfold) == is_dangerous
+  claim (result is :wrong(found) and found.slip.mark == :dangerous) == is_dangerous
+
+  if problem.is_solved_by(chain) { return :right }
+  if is_free { :unfinished } else { :wrong(diagnose(problem, chain)) }
+}
+
+fn diagnose(problem: Problem, chain: [Tile]) -> Diagnosis {
   if mend_thousandfold_slip(problem, chain) is some(mended) {
     return blame_conversion(chain, mended)
   }

@@ -7,7 +7,7 @@ import ./generate { generate }
 import ./problem { Topic }
 import ./samples { contents, dose, drip, liquid, strength, total, weight }
 
-fn found(slip: Slip, fact: Fact) -> Diagnosis { Diagnosis { slip, fact } }
+fn found(slip: Slip, fact: Fact) -> Verdict { :wrong(Diagnosis { slip, fact }) }
 
 test "a chain is judged by the route that it was taking" {
   expect judge(liquid(), [upright(dose), flipped(total)]) == found(:missing, contents)
@@ -35,8 +35,7 @@ test "the wrong metric conversion is irrelevant, since the number comes out righ
 }
 
 fn advice_on(chain: [Tile]) -> Text {
-  diagnosis = judge(liquid(), chain) else panic("it's right")
-  on_setup(:wrong(diagnosis), liquid(), chain)?.text else panic("a slip has advice")
+  on_setup(judge(liquid(), chain), liquid(), chain)?.text else panic("a slip has advice")
 }
 
 test "a thousandfold slip's advice has its true size and direction" {
@@ -55,7 +54,7 @@ test "the conversion that's upside down is named, even after a spare one" {
 test "a metric slip is dangerous on a roundabout chain too" {
   twice = [upright(dose), flipped(strength), flipped(strength), upright(total), flipped(contents)]
   expect judge(liquid(), twice + [flipped(grams)]) == found(:thousandfold, grams)
-  expect judge(liquid(), twice + [flipped(grams), flipped(grams)]) is none
+  expect judge(liquid(), twice + [flipped(grams), flipped(grams)]) == :right
 }
 
 test "hours that are never turned into minutes are a missing link" {
@@ -74,7 +73,7 @@ test "any one tile that's upside down is found" (topic: Topic, seed: Int) {
     chain[at].is_flipped = not tile.is_flipped
     expect judge(problem, chain)
       == if tile.fact.role == :metric {
-        Diagnosis { slip: :thousandfold, fact: tile.fact, upside_down: chain[at] }
+        :wrong(Diagnosis { slip: :thousandfold, fact: tile.fact, upside_down: chain[at] })
       } else {
         found(:inverted, tile.fact)
       }
@@ -108,7 +107,7 @@ test "taking the advice mends any jumble of tiles" (topic: Topic, seed: Int) {
   }
 
   for _ in 0..30 {
-    advice = judge(problem, chain) else break
+    :wrong(advice) = judge(problem, chain) else break
     should_flip = advice.slip == :inverted or advice.upside_down is not none
     match chain.find_where(
       tile => tile.fact == advice.fact and tile == (advice.upside_down else tile)
@@ -163,6 +162,6 @@ test "a chain is dangerous just when its metric tiles alone put it 1,000 times o
     is_close =
       value.is_below(exact.times(Fraction(1000))) and exact.is_below(value.times(Fraction(1000)))
     is_dangerous = not is_close and is_mended_by_metric_tiles(problem, chain)
-    expect (judge(problem, chain)?.slip.mark == :dangerous) == is_dangerous
+    expect (judge(problem, chain) is :wrong(it) and it.slip.mark == :dangerous) == is_dangerous
   }
 }
