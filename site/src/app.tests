@@ -1,12 +1,14 @@
 import json
-import test_tabs { BrowserTab, css, open_blank_tab, open_tab, wait }
-import ./rules/drill { Drill }
+import test_tabs { css, open_blank_tab, open_tab, wait }
 import ./rules/problem { Topic }
 import ./rules/rescue { read_saved }
 import ./rules/samples { sevenths }
 import ./rules/support { Standing }
 import ./rules/topic_standing { TopicStanding }
-import ./scenes { enter, helps, open_on, saved_drill, solve, work_up_to_writing }
+import ./scenes {
+  enter, helps, load_save, open_altered, open_on, open_save, saved_drill, solve, topic_notice,
+  work_up_to_writing,
+}
 
 with test_tabs
 
@@ -75,8 +77,6 @@ test "a topic lasts until it's changed" {
   tab.type("Topic", "A mix of topics")
   expect tab.is_visible("Problem 4 · Oral liquids")
 }
-
-const topic_notice = "Your chosen topic starts with the next problem."
 
 test "a topic waits for the problem that she has worked on" {
   tab = open_tab("/")
@@ -147,9 +147,7 @@ const loss_notice = "Your saved progress couldn't be read, so you're starting af
 test "saved work that's damaged gives a fresh start, and she's told" {
   bad_progress = first_release_save.utf8_lossy().replace(`"streak":0`, `"streak":9`)
   for text in [`{"attempt": 3}`, "not a save", "", bad_progress] {
-    tab = open_blank_tab()
-    tab.store(:local, "drill", text)
-    tab.visit("/")
+    tab = open_save(text)
     expect tab.is_visible("Problem 1 · Tablets") and tab.is_visible(loss_notice)
     tab.click("Show me")
     tab.reload()
@@ -160,16 +158,6 @@ test "saved work that's damaged gives a fresh start, and she's told" {
 
 test "a first visit says nothing of lost progress" {
   expect not open_tab("/").is_visible(loss_notice)
-}
-
-// Opens the page on the first problem, with one piece of its saved text changed throughout.
-fn open_altered(from: Str, to: Str) -> BrowserTab {
-  saved = json.encode(Drill())
-  expect saved.contains(from)
-  tab = open_blank_tab()
-  tab.store(:local, "drill", saved.replace(from, to))
-  tab.visit("/")
-  tab
 }
 
 test "a saved problem whose solution doesn't solve it is never shown" {
@@ -239,9 +227,7 @@ test "an upside-down metric conversion brings back all the help with the setup" 
 const first_release_save: [u8] = embed "first_release_save.json"
 
 test "work that the first release saved is picked up where it was left" {
-  tab = open_blank_tab()
-  tab.store(:local, "drill", first_release_save.utf8_lossy())
-  tab.visit("/")
+  tab = open_save(first_release_save.utf8_lossy())
   expect tab.is_visible("Problem 3 · Dose rates")
 
   // 5 mcg/kg/min for 70 kg is 21 mg/hr, and there are 0.3 mg in each mL.
@@ -283,9 +269,7 @@ test "a save from before close calls were counted loads whole, with none" {
 }
 
 test "a saved problem that's refused doesn't take her progress with it" {
-  tab = open_blank_tab()
-  tab.store(:local, "drill", first_release_save.utf8_lossy().replace(`:2.2`, `:2.3`))
-  tab.visit("/")
+  tab = open_save(first_release_save.utf8_lossy().replace(`:2.2`, `:2.3`))
   expect tab.is_visible("Check the chain") and tab.is_visible("1 kg = 2.2 lb")
   expect not tab.is_visible(loss_notice)
   expect helps(tab) == ["Partly worked", "Partly worked", "Partly worked"]
@@ -309,8 +293,7 @@ test "her progress outlasts damage to any part of the problem that she's on" {
 
     // Text that's no longer JSON has no parts to tell apart.
     if json.try_decode<json.Tree>(damaged.utf8_lossy()) is none { continue }
-    tab.store(:local, "drill", damaged.utf8_lossy())
-    tab.visit("/")
+    load_save(tab, damaged.utf8_lossy())
     tab.click("Progress")
     expect (at, tab.texts(css(".report hgroup p"))) == (at, ["2 problems finished"])
   }

@@ -8,6 +8,27 @@ import ./rules/generate { generate }
 import ./rules/problem { Topic, Problem }
 import ./rules/support { Help, Standing }
 
+pub const topic_notice = "Your chosen topic starts with the next problem."
+
+// Visits the page with this text as her saved work.
+pub fn load_save(tab: BrowserTab, saved: Str) {
+  tab.store(:local, "drill", saved)
+  tab.visit("/")
+}
+
+pub fn open_save(saved: Str) -> BrowserTab {
+  tab = open_blank_tab()
+  load_save(tab, saved)
+  tab
+}
+
+// Opens the page on the first problem, with one piece of its saved text changed throughout.
+pub fn open_altered(from: Str, to: Str) -> BrowserTab {
+  saved = json.encode(Drill())
+  expect saved.contains(from)
+  open_save(saved.replace(from, to))
+}
+
 pub fn open_on(
   problem: Problem,
   setup: Help = :alone,
@@ -16,10 +37,7 @@ pub fn open_on(
   number: Int = 1,
 ) -> BrowserTab {
   drill = drill_on(Attempt(problem, [setup, arithmetic, writing]), number: number)
-  tab = open_blank_tab()
-  tab.store(:local, "drill", json.encode(drill))
-  tab.visit("/")
-  tab
+  open_save(json.encode(drill))
 }
 
 // Opens an untouched problem in the mix, as it was saved when all the topics shared their help.
@@ -27,10 +45,7 @@ pub fn open_earlier_save(number: Int, topic: Topic, standings: [Standing; 3]) ->
   [setup, arithmetic, writing] = standings
   attempt = Attempt(generate(topic, 1), [setup.help, arithmetic.help, writing.help])
   saved = json.fill(`{"before":{"standings":?},"number":?,"attempt":?}`, standings, number, attempt)
-  tab = open_blank_tab()
-  tab.store(:local, "drill", saved.replace(`,"was_shown":false`, ""))
-  tab.visit("/")
-  tab
+  open_save(saved.replace(`,"was_shown":false`, ""))
 }
 
 // Gets past the setup by asking to be shown it.
@@ -50,6 +65,25 @@ pub fn open_at_writing(problem: Problem, help: Help = :alone) -> BrowserTab {
 pub fn enter(tab: BrowserTab, field: Str, text: Str) {
   tab.type(field, text)
   tab.press_in(field, "enter")
+}
+
+// Enters a result or an answer, whichever she's asked for. Returns the name of its slip and then
+// the advice, or just the nudge if it names none.
+pub fn reply_to(tab: BrowserTab, text: Str) -> List<Text> {
+  enter(
+    tab,
+    if tab.is_visible("Check the result") { "Unrounded result" } else { "Your answer" },
+    text,
+  )
+  tab.texts(css(".note strong, .note p"))
+}
+
+// The same, for what should leave her saved work just as it was.
+pub fn free_reply_to(tab: BrowserTab, text: Str) -> List<Text> {
+  untouched = saved_drill(tab)
+  reply = reply_to(tab, text)
+  expect saved_drill(tab) == untouched
+  reply
 }
 
 pub fn saved_drill(tab: BrowserTab) -> Drill {
@@ -98,3 +132,8 @@ pub fn on_progress(tab: BrowserTab, selector: Str) -> List<Text> {
   tab.click("Practice")
   texts
 }
+
+pub fn heading(tab: BrowserTab) -> Text { tab.texts(css(".practice hgroup p")).join("") }
+pub fn headline(tab: BrowserTab) -> Text { on_progress(tab, ".report h1").join("") }
+pub fn due_topics(tab: BrowserTab) -> List<Text> { on_progress(tab, ".due strong") }
+pub fn slips_and_help(tab: BrowserTab) -> List<Text> { on_progress(tab, ".history td:last-child") }

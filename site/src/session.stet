@@ -4,7 +4,9 @@ import ./rules/arithmetic { working_to_judge }
 import ./rules/chain { Tile }
 import ./rules/drill { Drill }
 import ./rules/facts { Fact }
-import ./rules/feedback { Feedback, on_arithmetic, on_setup, on_unread_answer, on_unread_result, on_writing }
+import ./rules/feedback {
+  Feedback, on_arithmetic, on_setup, on_unread_answer, on_unread_result, on_writing,
+}
 import ./rules/problem { Topic }
 import ./rules/rescue { read_saved }
 import ./rules/routes { missing_from, nearest_route }

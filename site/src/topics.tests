@@ -4,8 +4,8 @@ import ./rules/drill { Drill }
 import ./rules/samples { amount_given }
 import ./rules/support { Standing }
 import ./scenes {
-  enter, helps, on_progress, open_earlier_save, open_on, pass_setup, result_times, saved_drill,
-  solve, work_up_to_writing, write_answer,
+  due_topics, enter, heading, headline, helps, on_progress, open_earlier_save, open_on, pass_setup,
+  result_times, saved_drill, slips_and_help, solve, topic_notice, work_up_to_writing, write_answer,
 }
 
 with test_tabs
@@ -14,10 +14,6 @@ const mostly = "Mostly worked"
 const partly = "Partly worked"
 const hints = "Hints only"
 const alone = "On your own"
-
-fn heading(tab: BrowserTab) -> Text { tab.texts(css(".practice hgroup p")).join("") }
-
-fn headline(tab: BrowserTab) -> Text { on_progress(tab, ".report h1").join("") }
 
 test "working tablets takes no help from a topic that she hasn't seen" {
   set_time_limit(120s)
@@ -121,8 +117,6 @@ test "the summary and Progress say that an error is following her, until she pas
   expect tab.texts(css(".debrief small")) == List.filled(3, Text("1 more right to move up"))
 }
 
-fn due_topics(tab: BrowserTab) -> List<Text> { on_progress(tab, ".due strong") }
-
 test "a topic that she got wrong is reviewed until two of its problems are right" {
   set_time_limit(120s)
   tab = open_tab("/")
@@ -210,8 +204,6 @@ test "the due topic with the most help is reviewed first" {
   }
 }
 
-fn slips_and_help(tab: BrowserTab) -> List<Text> { on_progress(tab, ".history td:last-child") }
-
 test "an earlier save's streak and near miss count in the topic that she goes on to work" {
   tab = open_earlier_save(12, :drip, [
     Standing { help: :alone },
@@ -227,8 +219,6 @@ test "an earlier save's streak and near miss count in the topic that she goes on
   expect heading(tab) == "Problem 14 · Gravity drips · Review"
   expect helps(tab) == [alone, alone, mostly] and slips_and_help(tab) == ["Asked for help"]
 }
-
-const topic_notice = "Your chosen topic starts with the next problem."
 
 test "a check that cost nothing doesn't make a topic wait" {
   tab = open_on(amount_given(), setup: :mostly_worked, number: 5)

@@ -52,14 +52,6 @@ test "each slip in an answer is named" {
   expect tab.texts(css(".step-writing .badge, .answer")) == ["Dangerous error", "42 gtt/min"]
 }
 
-const typing_slip = "That looks like a typing slip. Check what you typed."
-
-test "a typing slip gets a nudge that doesn't give the number, and stays in the field" {
-  tab = open_at_writing(drip())
-  enter(tab, "Your answer", "24 gtt/min")
-  expect tab.texts(css(".note")) == [typing_slip] and tab.value("Your answer") == "24 gtt/min"
-}
-
 test "an overdose is dangerous even if its unit is spelled another way" {
   tab = open_at_writing(liquid())
   enter(tab, "Your answer", "25 mL/dose")
