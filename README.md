@@ -143,6 +143,6 @@ Medicines:
 
 ## The code
 
-site/src/rules/ has the rules and their claims, with no vars or views. session.stet holds the saved state, and views/ draws it. site/wording.tests searches the page's files for real medicines.
+site/src/rules/ has the rules and their claims, with no vars or views. session.stet holds the saved state, and views/ draws it. site/no_real_medicines.tests searches the page's files for real medicines.
 
 It uses Stet's look, icons, tabs, dialog and data table. It leaves out extra/sortable, since the order of tiles never matters and dragging would suggest that it does. It leaves out toasts, since feedback has to stay beside the work.

@@ -2,8 +2,8 @@
 import test_tabs { BrowserTab, css, open_tab }
 import ./rules/samples { amount_given, drip, pump, sevenths }
 import ./scenes {
-  enter, free_reply_to, helps, open_at_arithmetic, open_at_writing, reply_to, work_up_to_writing,
-  write_answer,
+  enter, free_reply_to, helps, open_shown_to_arithmetic, open_shown_to_writing, reply_to,
+  work_up_to_writing, write_answer,
 }
 
 with test_tabs
@@ -16,7 +16,7 @@ const unit_too_large = "That's about 1,000 times too large. Look at your unit."
 const just_a_number = "Enter just a number, such as 12.75."
 
 test "an extra word doesn't hide a slip in a liquid's unit or its point" {
-  tab = open_at_writing(sevenths())
+  tab = open_shown_to_writing(sevenths())
   expect reply_to(tab, "6.4 L PO") == ["Thousandfold slip", unit_too_large]
   expect reply_to(tab, each("64 mL q4h", "64 mills"))
     == ["Tenfold error", "That's about 10 times too large. Look at the decimal point."]
@@ -29,14 +29,14 @@ test "an extra word doesn't make the right amount dangerous" {
     (amount_given(), "400 mcg given"),
     (amount_given(), "400 mcg/dose"),
   ] {
-    tab = open_at_writing(problem)
+    tab = open_shown_to_writing(problem)
     expect_unread_answer(tab, answer)
     tab.close()
   }
 }
 
 test "an amount that was given is sized in her unit, with an extra word or without" {
-  tab = open_at_writing(amount_given())
+  tab = open_shown_to_writing(amount_given())
   expect reply_to(tab, "400 mcg")[0] == "Wrong unit"
   expect reply_to(tab, "0.4 g given") == ["Thousandfold slip", unit_too_large]
   expect reply_to(tab, "0.4 mcg given")
@@ -44,27 +44,27 @@ test "an amount that was given is sized in her unit, with an extra word or witho
 }
 
 test "a rate is sized in her unit only if that's a rate too" {
-  tab = open_at_writing(pump())
+  tab = open_shown_to_writing(pump())
   expect_unread_answer(tab, each("0.125 L/hr IV", "1000 mL over 8 hr"))
   expect reply_to(tab, "125 L/hr IV") == ["Thousandfold slip", unit_too_large]
 }
 
 test "words after a result don't hide a slip in its point or its unit" {
-  tab = open_at_arithmetic(sevenths())
+  tab = open_shown_to_arithmetic(sevenths())
   expect reply_to(tab, each("64.29 mL", "450/7 mL"))[0] == "Tenfold error"
   expect reply_to(tab, "6429 mills")[0] == "Thousandfold slip"
   expect reply_to(tab, "6.43 L") == ["Thousandfold slip", unit_too_large]
 }
 
 test "a result with words after it costs nothing if it isn't dangerous, and doesn't pass" {
-  tab = open_at_arithmetic(sevenths())
+  tab = open_shown_to_arithmetic(sevenths())
   for result in ["6.43 mL", "7.5 mL", "45/7 mL", "0.00643 L"] {
     expect free_reply_to(tab, result) == [just_a_number]
   }
 }
 
 test "a tenfold result with a unit after it brings back all the help with the arithmetic" {
-  tab = open_at_arithmetic(sevenths())
+  tab = open_shown_to_arithmetic(sevenths())
   for result in ["64.29 mL", "6.43"] { enter(tab, "Unrounded result", result) }
   expect tab.texts(css(".step-arithmetic .badge")) == ["Dangerous error"]
   write_answer(tab)
@@ -73,7 +73,7 @@ test "a tenfold result with a unit after it brings back all the help with the ar
 }
 
 test "a comma only groups thousands, and nothing may come before a result or after it" {
-  tab = open_at_arithmetic(sevenths())
+  tab = open_shown_to_arithmetic(sevenths())
   expect free_reply_to(tab, each("6,43", "= 6.43", "6.43…")) == [just_a_number]
   expect reply_to(tab, "6,429")[0] == "Thousandfold slip"
   expect reply_to(tab, "2250 mL/350") == [
@@ -83,7 +83,7 @@ test "a comma only groups thousands, and nothing may come before a result or aft
 }
 
 test "a result's unit is blamed only if it changed the amount" {
-  tab = open_at_arithmetic(amount_given())
+  tab = open_shown_to_arithmetic(amount_given())
   expect reply_to(tab, each("402.5", "402.5 mg")) == [
     "Thousandfold slip",
     "That's about 1,000 times too large. Check that each 1,000 was used once, on its own side of the line.",
@@ -92,7 +92,7 @@ test "a result's unit is blamed only if it changed the amount" {
 }
 
 test "the right result in another unit costs nothing, as a decimal or as a fraction" {
-  tab = open_at_arithmetic(amount_given())
+  tab = open_shown_to_arithmetic(amount_given())
   expect free_reply_to(tab, each("402.5 mcg", "805/2 mcg")) == [just_a_number]
   expect free_reply_to(tab, "0.40") == ["Don't round yet. Give at least one more decimal place."]
   enter(tab, "Unrounded result", "0.402")
@@ -100,7 +100,7 @@ test "the right result in another unit costs nothing, as a decimal or as a fract
 }
 
 test "a drip's rate is blamed on its unit only if that changed the amount" {
-  tab = open_at_writing(drip())
+  tab = open_shown_to_writing(drip())
   expect_unread_answer(tab, each("42 drops a minute", "2500 gtt/hr IV"))
   expect reply_to(tab, "2500 gtt/hr")[0] == "Wrong unit"
   expect reply_to(tab, "420 drops a minute")
@@ -110,7 +110,7 @@ test "a drip's rate is blamed on its unit only if that changed the amount" {
 }
 
 test "a word after the number is still an extra word where the page prints the unit" {
-  tab = open_at_writing(sevenths(), help: :mostly_worked)
+  tab = open_shown_to_writing(sevenths(), help: :mostly_worked)
   expect tab.texts(css(".given-unit")) == ["mL"]
   expect free_reply_to(tab, "6.4 PO")[0].starts_with("“PO” couldn't be read")
   expect reply_to(tab, "64 PO")[0] == "Tenfold error"

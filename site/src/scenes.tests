@@ -49,16 +49,24 @@ pub fn open_earlier_save(number: Int, topic: Topic, standings: [Standing; 3]) ->
 }
 
 // Gets past the setup by asking to be shown it.
-pub fn open_at_arithmetic(problem: Problem, help: Help = :alone) -> BrowserTab {
+pub fn open_shown_to_arithmetic(problem: Problem, help: Help = :alone) -> BrowserTab {
   tab = open_on(problem, setup: :mostly_worked, arithmetic: help)
   tab.click("Show me")
   tab
 }
 
-pub fn open_at_writing(problem: Problem, help: Help = :alone) -> BrowserTab {
+// Gets past the arithmetic that way too, so both stages are marked as shown.
+pub fn open_shown_to_writing(problem: Problem, help: Help = :alone) -> BrowserTab {
   tab = open_on(problem, setup: :mostly_worked, arithmetic: :mostly_worked, writing: help)
   tab.click("Show me")
   tab.click("Show me")
+  tab
+}
+
+// She has passed the setup and the arithmetic right first time.
+pub fn open_worked_to_writing(problem: Problem, help: Help = :alone) -> BrowserTab {
+  tab = open_on(problem, writing: help)
+  work_up_to_writing(tab)
   tab
 }
 

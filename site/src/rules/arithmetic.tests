@@ -1,7 +1,7 @@
+import ./amounts_with_words { Wording, entries_for }
 import ./generate { generate }
 import ./problem { Topic, Problem }
 import ./samples { Thousandths, comes_from_rounding, pump, sevenths }
-import ./wordings { Wording, entries_for }
 
 // The chain comes to 2.4666…, and will be rounded to the tenth.
 fn verdict_on(text: Str) -> Verdict? { judge(try read_working(text), Fraction(37, 15), 1) }

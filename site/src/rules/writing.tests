@@ -1,31 +1,31 @@
+import ./amounts_with_words { Wording, entries_for }
 import ./generate { generate }
 import ./problem { Topic }
-import ./samples { Thousandths, comes_from_rounding }
+import ./samples { Thousandths, comes_from_rounding, pump, sevenths }
 import ./units { spellings_of }
-import ./wordings { Wording, entries_for }
 
 fn judged(text: Str, exact: Fraction, goal: Goal, places: Places) -> Verdict {
   judge(read_answer(text) else panic("it couldn't be read"), exact, goal, places)
 }
 
 // These are 2.4666… mL, 0.4666… mL and 41.666… gtt/min.
-fn liquid(text: Str) -> Verdict { judged(text, Fraction(37, 15), :volume, 1) }
-fn injection(text: Str) -> Verdict { judged(text, Fraction(7, 15), :volume, 2) }
-fn drip(text: Str) -> Verdict { judged(text, Fraction(125, 3), :drip_rate, 0) }
+fn judge_liquid(text: Str) -> Verdict { judged(text, Fraction(37, 15), :volume, 1) }
+fn judge_injection(text: Str) -> Verdict { judged(text, Fraction(7, 15), :volume, 2) }
+fn judge_drip(text: Str) -> Verdict { judged(text, Fraction(125, 3), :drip_rate, 0) }
 
-expect liquid(each("2.5 mL", "2.5ml", " 2.5 Milliliters ")) == :right
-expect drip(each("42 gtt/min", "42 drops per minute", "42 gtts / min")) == :right
+expect judge_liquid(each("2.5 mL", "2.5ml", " 2.5 Milliliters ")) == :right
+expect judge_drip(each("42 gtt/min", "42 drops per minute", "42 gtts / min")) == :right
 expect read_answer(each("", "mL", "2.5 spoons", "2,5 mL", "1/2 tablet", "42 gtt/", "-2 mL")) is none
 
 test "faulty rounding is a near miss only while it's small" {
-  expect liquid(each("2.4 mL", "2.47 mL", "2.4666 mL")) == :wrong(:misrounded)
-  expect drip(each("41 gtt/min", "41.7 gtt/min")) == :wrong(:misrounded)
-  expect liquid("2 mL") == :wrong(:over_rounded)
-  expect liquid("2.6 mL") == :wrong(:miscopied)
+  expect judge_liquid(each("2.4 mL", "2.47 mL", "2.4666 mL")) == :wrong(:misrounded)
+  expect judge_drip(each("41 gtt/min", "41.7 gtt/min")) == :wrong(:misrounded)
+  expect judge_liquid("2 mL") == :wrong(:over_rounded)
+  expect judge_liquid("2.6 mL") == :wrong(:miscopied)
 }
 
 test "a wrong number that happens to be close isn't faulty rounding" {
-  expect drip(each("42.6 gtt/min", "40.7 gtt/min", "40 gtt/min")) == :wrong(:miscopied)
+  expect judge_drip(each("42.6 gtt/min", "40.7 gtt/min", "40 gtt/min")) == :wrong(:miscopied)
   expect judged("15.09 mL/hr", Fraction(15), :pump_rate, 1) == :wrong(:miscopied)
 }
 
@@ -69,13 +69,13 @@ test "rounding is blamed just when it explains the number" (thousandths: Thousan
 }
 
 test "a tenfold error is reported ahead of anything else that's wrong" {
-  expect liquid(each("25 mL", "0.25 mL", "24 mL", ".25 mL", "25.0 mL", "25", "25 mg", "0 mL"))
+  expect judge_liquid(each("25 mL", "0.25 mL", "24 mL", ".25 mL", "25.0 mL", "25", "25 mg", "0 mL"))
     == :wrong(:tenfold)
-  expect injection(each("0 mL", "0.047 mL", "5 mL")) == :wrong(:tenfold)
+  expect judge_injection(each("0 mL", "0.047 mL", "5 mL")) == :wrong(:tenfold)
 }
 
 test "a unit can make the right number dangerous" {
-  expect liquid(each("2.5 L", "2500 mL")) == :wrong(:thousandfold)
+  expect judge_liquid(each("2.5 L", "2500 mL")) == :wrong(:thousandfold)
   expect judged("0.3 mcg", Fraction(3, 10), :mass, 2) == :wrong(:thousandfold)
   expect judged("125 mL/min", Fraction(125), :pump_rate, 0) == :wrong(:tenfold)
 }
@@ -85,50 +85,50 @@ test "kg for mg is a million times too much" {
 }
 
 test "the right amount can still be written wrongly" {
-  expect injection(".47 mL") == :wrong(:bare_point)
-  expect liquid(each("2.50 mL", "02.5 mL")) == :wrong(:stray_zero)
-  expect liquid("2.5") == :wrong(:no_unit)
-  expect liquid(each("2.5 mg", "2.5 mL/hr", "0.0025 L")) == :wrong(:wrong_unit)
-  expect liquid("2.5 cc") == :wrong(:abbreviation)
+  expect judge_injection(".47 mL") == :wrong(:bare_point)
+  expect judge_liquid(each("2.50 mL", "02.5 mL")) == :wrong(:stray_zero)
+  expect judge_liquid("2.5") == :wrong(:no_unit)
+  expect judge_liquid(each("2.5 mg", "2.5 mL/hr", "0.0025 L")) == :wrong(:wrong_unit)
+  expect judge_liquid("2.5 cc") == :wrong(:abbreviation)
 }
 
 test "faulty rounding doesn't hide unsafe writing" {
-  expect injection(".46 mL") == :wrong(:bare_point)
-  expect liquid("2.40 mL") == :wrong(:stray_zero)
+  expect judge_injection(".46 mL") == :wrong(:bare_point)
+  expect judge_liquid("2.40 mL") == :wrong(:stray_zero)
 }
 
 // These are 6.4285… mL, 0.3142… mL and 125 mL/hr.
-fn sevenths(text: Str) -> Verdict { judged(text, Fraction(45, 7), :volume, 1) }
-fn small_dose(text: Str) -> Verdict { judged(text, Fraction(11, 35), :volume, 2) }
-fn pump(text: Str) -> Verdict { judged(text, Fraction(125), :pump_rate, 0) }
+fn judge_sevenths(text: Str) -> Verdict { judged(text, Fraction(45, 7), :volume, 1) }
+fn judge_small_dose(text: Str) -> Verdict { judged(text, Fraction(11, 35), :volume, 2) }
+fn judge_pump(text: Str) -> Verdict { judged(text, Fraction(125), :pump_rate, 0) }
 
 test "a number that's one keystroke from the right one is a typing slip" {
-  expect drip(each("24 gtt/min", " 24 drops per minute.")) == :typing_slip
-  expect sevenths("6.44 mL") == :typing_slip
-  expect sevenths(each("4.6 mL", "6.7 mL", "6.444 mL")) == :wrong(:miscopied)
-  expect small_dose(each("0.13 mL", "0.1 mL", "0.331 mL")) == :typing_slip
-  expect pump(each("152 mL/hr", "215 mL/hr", "25 mL/hr")) == :typing_slip
+  expect judge_drip(each("24 gtt/min", " 24 drops per minute.")) == :typing_slip
+  expect judge_sevenths("6.44 mL") == :typing_slip
+  expect judge_sevenths(each("4.6 mL", "6.7 mL", "6.444 mL")) == :wrong(:miscopied)
+  expect judge_small_dose(each("0.13 mL", "0.1 mL", "0.331 mL")) == :typing_slip
+  expect judge_pump(each("152 mL/hr", "215 mL/hr", "25 mL/hr")) == :typing_slip
 }
 
 test "a typing slip has the right unit, and is plainly written" {
-  expect pump("152 mL") == :wrong(:wrong_unit) and pump("152") == :wrong(:no_unit)
-  expect sevenths(each("6.44 cc", "6.440 mL", "06.44 mL")) == :wrong(:miscopied)
-  expect small_dose(".31 mL") == :wrong(:bare_point)
-  expect small_dose("00.31 mL") == :wrong(:stray_zero)
+  expect judge_pump("152 mL") == :wrong(:wrong_unit) and judge_pump("152") == :wrong(:no_unit)
+  expect judge_sevenths(each("6.44 cc", "6.440 mL", "06.44 mL")) == :wrong(:miscopied)
+  expect judge_small_dose(".31 mL") == :wrong(:bare_point)
+  expect judge_small_dose("00.31 mL") == :wrong(:stray_zero)
   expect judged("1.50 mg", Fraction(105, 100), :mass, 2) == :wrong(:miscopied)
 }
 
 test "rounding is still rounding when it's one keystroke from the right number" {
-  expect small_dose("0.3 mL") == :wrong(:misrounded)
+  expect judge_small_dose("0.3 mL") == :wrong(:misrounded)
   expect judged("3.33 mL", Fraction(10, 3), :volume, 1) == :wrong(:misrounded)
-  expect injection("0.4 mL") == :wrong(:over_rounded)
+  expect judge_injection("0.4 mL") == :wrong(:over_rounded)
 }
 
 test "a tenfold error is still dangerous when it's one keystroke from the right number" {
-  expect sevenths(each("64 mL", "66.4 mL", ".64 mL")) == :wrong(:tenfold)
-  expect pump(each("12 mL/hr", "15 mL/hr", "1125 mL/hr", "1255 mL/hr")) == :wrong(:tenfold)
-  expect drip(each("4 gtt/min", "422 gtt/min")) == :wrong(:tenfold)
-  expect liquid("22.5 mL") == :wrong(:tenfold)
+  expect judge_sevenths(each("64 mL", "66.4 mL", ".64 mL")) == :wrong(:tenfold)
+  expect judge_pump(each("12 mL/hr", "15 mL/hr", "1125 mL/hr", "1255 mL/hr")) == :wrong(:tenfold)
+  expect judge_drip(each("4 gtt/min", "422 gtt/min")) == :wrong(:tenfold)
+  expect judge_liquid("22.5 mL") == :wrong(:tenfold)
   expect judged("11.9 mL", Fraction(19, 10), :volume, 1) == :typing_slip
 }
 
@@ -270,16 +270,13 @@ test "a unit counts only as the first whole word, and a rate only with both of i
     "6.4 LPO", "6.4 Lé", "6.4 oral L", "6.4 µL", "64 mills q4h", "6.4 mL x 10", "64. mL", "64,3 mL",
     "450/7 mL",
   ] {
-    expect (text, outcome_of_text(text, samples.sevenths())) == (text, :typo)
+    expect (text, outcome_of_text(text, sevenths())) == (text, :typo)
   }
 
-  expect outcome_of_text(each("6,400 µL", "6.4 L/day", "6.4\u{a0}L"), samples.sevenths())
+  expect outcome_of_text(each("6,400 µL", "6.4 L/day", "6.4\u{a0}L"), sevenths())
     == :wrong(:thousandfold)
-  expect outcome_of_text(each("64 mL over 10 doses", "64 mg PO"), samples.sevenths())
-    == :wrong(:tenfold)
-  expect outcome_of_text(
-    each("125 L an hour", "125 L/hrIV", "125 L IV", "1000 mL/8 hr"),
-    samples.pump(),
-  ) == :typo
-  expect outcome_of_text(each("1250 mL IV", "125 mL/min IV"), samples.pump()) == :wrong(:tenfold)
+  expect outcome_of_text(each("64 mL over 10 doses", "64 mg PO"), sevenths()) == :wrong(:tenfold)
+  expect outcome_of_text(each("125 L an hour", "125 L/hrIV", "125 L IV", "1000 mL/8 hr"), pump())
+    == :typo
+  expect outcome_of_text(each("1250 mL IV", "125 mL/min IV"), pump()) == :wrong(:tenfold)
 }

@@ -1,12 +1,12 @@
 import test_tabs { css }
 import ../rules/samples { drip, liquid, pump, sevenths }
 import ../rules/support { Help }
-import ../scenes { enter, open_at_arithmetic, open_on, saved_drill }
+import ../scenes { enter, open_shown_to_arithmetic, open_on, saved_drill }
 
 with test_tabs
 
 test "each step of help shows more of the working" {
-  tab = open_at_arithmetic(drip())
+  tab = open_shown_to_arithmetic(drip())
   expect tab.is_focused("Unrounded result") and tab.count(css(".quotient, .prompt b")) == 0
   expect tab.has_text(css(".prompt"), "keep 1 decimal place or more")
   tab.click("More help")
@@ -29,7 +29,7 @@ test "the working is that of her own chain" {
 }
 
 test "a wrong result is told apart by its size" {
-  tab = open_at_arithmetic(liquid())
+  tab = open_shown_to_arithmetic(liquid())
   enter(tab, "Unrounded result", "2.479")
   expect tab.texts(css(".note strong, .note .badge")) == ["Rounded too early", "Near miss"]
   enter(tab, "Unrounded result", "24.67")
@@ -43,7 +43,7 @@ test "a wrong result is told apart by its size" {
 }
 
 test "a blank, a typo, a rounded result or an undivided one costs nothing" {
-  tab = open_at_arithmetic(liquid())
+  tab = open_shown_to_arithmetic(liquid())
   for text in ["", "2..4", "2,47", "2.5", "37/15"] {
     enter(tab, "Unrounded result", text)
     expect tab.count(css(".note")) == 1 and tab.count(css(".note .badge")) == 0
@@ -57,7 +57,7 @@ test "a blank, a typo, a rounded result or an undivided one costs nothing" {
 const now_divide = "That's right so far. Now divide, and enter a decimal."
 
 test "the exact fraction costs nothing and doesn't pass, at every step of help" {
-  tab = open_at_arithmetic(
+  tab = open_shown_to_arithmetic(
     sevenths(),
     help: each(Help.alone, :hints, :partly_worked, :mostly_worked),
   )
@@ -72,7 +72,7 @@ test "the exact fraction costs nothing and doesn't pass, at every step of help" 
 }
 
 test "any other fraction is judged by its value" {
-  tab = open_at_arithmetic(sevenths(), help: each(Help.alone, :mostly_worked))
+  tab = open_shown_to_arithmetic(sevenths(), help: each(Help.alone, :mostly_worked))
   for (fraction, title) in [("50/7", "Miscalculation"), ("450/7", "Tenfold error")] {
     enter(tab, "Unrounded result", fraction)
     expect tab.texts(css(".note strong")) == [title]
@@ -80,7 +80,7 @@ test "any other fraction is judged by its value" {
 }
 
 test "a whole number passes, but not over 1" {
-  tab = open_at_arithmetic(pump())
+  tab = open_shown_to_arithmetic(pump())
   enter(tab, "Unrounded result", "125/1")
   expect tab.texts(css(".note")) == [now_divide]
   enter(tab, "Unrounded result", "125")
@@ -88,7 +88,7 @@ test "a whole number passes, but not over 1" {
 }
 
 test "a typo isn't told that a fraction would do" {
-  tab = open_at_arithmetic(sevenths())
+  tab = open_shown_to_arithmetic(sevenths())
   enter(tab, "Unrounded result", "six")
   expect tab.texts(css(".note")) == ["Enter just a number, such as 12.75."]
 }

@@ -4,12 +4,12 @@ import ../rules/facts { Fact, Quantity }
 import ../rules/generate { generate }
 import ../rules/problem { Topic }
 import ../rules/samples { amount_given, drip, liquid, sevenths, solved_by, strength }
-import ../scenes { open_at_writing }
+import ../scenes { open_shown_to_writing }
 
 with test_tabs
 
 fn finished(problem: Problem) -> BrowserTab {
-  tab = open_at_writing(problem, help: :mostly_worked)
+  tab = open_shown_to_writing(problem, help: :mostly_worked)
   tab.click("Show me")
   tab
 }

@@ -4,12 +4,12 @@ import ../rules/chain { flipped, upright }
 import ../rules/facts { Amount, Fact, Quantity }
 import ../rules/samples { drip, liquid, pump, sevenths, solved_by }
 import ../rules/support { Help }
-import ../scenes { enter, open_at_writing }
+import ../scenes { enter, open_shown_to_writing }
 
 with test_tabs
 
 test "each step of help says more about how to write it" {
-  tab = open_at_writing(liquid())
+  tab = open_shown_to_writing(liquid())
   expect tab.is_focused("Your answer") and tab.count(css(".reminders, .ruler")) == 0
   expect tab.is_visible("Round to the nearest tenth.")
   tab.click("More help")
@@ -24,7 +24,7 @@ test "each step of help says more about how to write it" {
 }
 
 test "a unit that's given needn't be typed, but one that's typed is judged" {
-  tab = open_at_writing(liquid(), help: :mostly_worked)
+  tab = open_shown_to_writing(liquid(), help: :mostly_worked)
   enter(tab, "Your answer", "2.5 L")
   expect tab.texts(css(".note p")) == ["That's about 1,000 times too large. Look at your unit."]
   enter(tab, "Your answer", "2.5")
@@ -32,7 +32,7 @@ test "a unit that's given needn't be typed, but one that's typed is judged" {
 }
 
 test "each slip in an answer is named" {
-  tab = open_at_writing(drip())
+  tab = open_shown_to_writing(drip())
   for (answer, title, mark, advice) in [
     ("41 gtt/min", "Faulty rounding", "Near miss", "the wrong way"),
     ("41.7 gtt/min", "Faulty rounding", "Near miss", "nearest whole number"),
@@ -53,7 +53,7 @@ test "each slip in an answer is named" {
 }
 
 test "an overdose is dangerous even if its unit is spelled another way" {
-  tab = open_at_writing(liquid())
+  tab = open_shown_to_writing(liquid())
   enter(tab, "Your answer", "25 mL/dose")
   expect tab.texts(css(".note strong, .note .badge")) == ["Tenfold error", "Dangerous error"]
   enter(tab, "Your answer", "2.5 litres")
@@ -64,7 +64,7 @@ test "an overdose is dangerous even if its unit is spelled another way" {
 
 test "a dose is right first time as nurses write it" {
   for text in ["6.4 mL/dose", "6.4 mls per dose", "6.4 mL."] {
-    tab = open_at_writing(sevenths())
+    tab = open_shown_to_writing(sevenths())
     enter(tab, "Your answer", text)
     expect tab.texts(css(".step-writing .badge, .answer")) == ["Right first time", "6.4 mL"]
     tab.close()
@@ -72,7 +72,7 @@ test "a dose is right first time as nurses write it" {
 }
 
 test "a slip is named as usual in a dose that's written as nurses do" {
-  tab = open_at_writing(sevenths())
+  tab = open_shown_to_writing(sevenths())
   for (text, title) in [
     ("6.4 L/dose", "Thousandfold slip"),
     ("6.4 liters.", "Thousandfold slip"),
@@ -86,7 +86,7 @@ test "a slip is named as usual in a dose that's written as nurses do" {
 }
 
 test "a rate isn't per dose, and words that can't be read are quoted as she typed them" {
-  tab = open_at_writing(pump())
+  tab = open_shown_to_writing(pump())
   how = "Write a decimal number and then its unit, such as 12.5 mg."
   for (text, nudge) in [
     ("125 mL/dose", "“mL/dose” couldn't be read as a unit. {how}"),
@@ -108,7 +108,7 @@ test "a rate isn't per dose, and words that can't be read are quoted as she type
 test "a slipped point is dangerous, whatever words follow it" {
   set_time_limit(120s)
   keys = "abcdefghijklmnopqrstuvwxyz ./()"
-  tab = open_at_writing(liquid())
+  tab = open_shown_to_writing(liquid())
   var rng = random.new(1)
   for round in 0..100 {
     words = List.filled_by(round % 8, _ => keys[rng.below(keys.size)]).utf8_lossy()
@@ -120,7 +120,7 @@ test "a slipped point is dangerous, whatever words follow it" {
 }
 
 test "a typo costs nothing, unless its number is clearly dangerous" {
-  tab = open_at_writing(liquid(), help: :mostly_worked)
+  tab = open_shown_to_writing(liquid(), help: :mostly_worked)
   for text in [
     "",
     "2.5 mk",
@@ -144,7 +144,7 @@ test "a typo costs nothing, unless its number is clearly dangerous" {
 fn advice_for_injecting(mg: Amount) -> List<Text> {
   strength = Fact(:strength, Quantity(1000, :mg), Quantity(1, :ml))
   problem = solved_by(:injection, [upright(Fact(:dose, Quantity(mg, :mg))), flipped(strength)])
-  open_at_writing(problem, help: :mostly_worked).texts(css(".prompt"))
+  open_shown_to_writing(problem, help: :mostly_worked).texts(css(".prompt"))
 }
 
 test "the advice on rounding is right on either side of a tie" {
@@ -156,7 +156,7 @@ test "the advice on rounding is right on either side of a tie" {
 
 test "a bare number is accepted just when the unit is printed beside it" {
   for help in Help.all {
-    tab = open_at_writing(drip(), help: help)
+    tab = open_shown_to_writing(drip(), help: help)
     is_printed = tab.texts(css(".given-unit")) == ["gtt/min"]
     enter(tab, "Your answer", "42")
     expect is_printed == (help == :mostly_worked)
