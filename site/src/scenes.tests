@@ -8,6 +8,11 @@ import ./rules/generate { generate }
 import ./rules/problem { Topic, Problem }
 import ./rules/support { Help, Standing }
 
+pub const mostly = "Mostly worked"
+pub const partly = "Partly worked"
+pub const hints = "Hints only"
+pub const alone = "On your own"
+
 pub const topic_notice = "Your chosen topic starts with the next problem."
 
 // Visits the page with this text as her saved work.

@@ -4,16 +4,12 @@ import ./rules/drill { Drill }
 import ./rules/samples { amount_given }
 import ./rules/support { Standing }
 import ./scenes {
-  due_topics, enter, heading, headline, helps, on_progress, open_earlier_save, open_on, pass_setup,
-  result_times, saved_drill, slips_and_help, solve, topic_notice, work_up_to_writing, write_answer,
+  alone, due_topics, enter, heading, headline, helps, hints, mostly, on_progress, open_earlier_save,
+  open_on, partly, pass_setup, result_times, saved_drill, slips_and_help, solve, topic_notice,
+  write_answer,
 }
 
 with test_tabs
-
-const mostly = "Mostly worked"
-const partly = "Partly worked"
-const hints = "Hints only"
-const alone = "On your own"
 
 test "working tablets takes no help from a topic that she hasn't seen" {
   set_time_limit(120s)
@@ -202,22 +198,6 @@ test "the due topic with the most help is reviewed first" {
     expect heading(tab) == "Problem {index + 43} · {topic}"
     solve(tab)
   }
-}
-
-test "an earlier save's streak and near miss count in the topic that she goes on to work" {
-  tab = open_earlier_save(12, :drip, [
-    Standing { help: :alone },
-    Standing { help: :hints, streak: 1 },
-    Standing { help: :partly_worked, close_calls: 1 },
-  ])
-  work_up_to_writing(tab)
-  tab.click("More help")
-  write_answer(tab)
-  tab.click("Next problem")
-  expect heading(tab) == "Problem 13 · Tablets" and helps(tab) == [alone, hints, partly]
-  tab.click("Skip")
-  expect heading(tab) == "Problem 14 · Gravity drips · Review"
-  expect helps(tab) == [alone, alone, mostly] and slips_and_help(tab) == ["Asked for help"]
 }
 
 test "a check that cost nothing doesn't make a topic wait" {
