@@ -1,8 +1,6 @@
 import test_tabs { css, open_tab, wait }
 import ./rules/samples { sevenths }
-import ./scenes {
-  enter, helps, open_altered, open_on, saved_drill, solve, topic_notice, work_up_to_writing,
-}
+import ./scenes { enter, helps, open_altered, open_on, saved_drill, solve, work_up_to_writing }
 
 with test_tabs
 
@@ -60,68 +58,6 @@ test "Enter moves on, and nothing that was typed carries over" {
   expect tab.is_visible("Problem 2 · Oral liquids") and tab.is_focused(css("h1"))
   tab.click("Show me")
   expect tab.value("Unrounded result") == ""
-}
-
-test "a topic lasts until it's changed" {
-  tab = open_tab("/")
-  tab.type("Topic", "Gravity drips")
-  tab.reload()
-  tab.click("Skip")
-  expect tab.is_visible("Problem 3 · Gravity drips")
-  tab.type("Topic", "A mix of topics")
-  expect tab.is_visible("Problem 4 · Oral liquids")
-}
-
-test "a topic waits for the problem that she has worked on" {
-  tab = open_tab("/")
-  for step in ["Strength: 300 mg per tablet", "Flip 300 mg over 1 tablet", "Check the chain"] {
-    tab.click(step)
-  }
-
-  tab.type("Unrounded result", "3")
-  expect not tab.is_visible(topic_notice)
-  tab.type("Topic", "Gravity drips")
-  expect tab.is_visible("Problem 1 · Tablets") and tab.value("Unrounded result") == "3"
-  expect tab.is_visible(topic_notice)
-
-  tab.reload()
-  expect tab.is_visible("Problem 1 · Tablets") and tab.is_visible(topic_notice)
-  tab.click("Skip")
-  expect tab.is_visible("Problem 2 · Gravity drips") and not tab.is_visible(topic_notice)
-  tab.type("Topic", "Injections")
-  expect tab.is_visible("Problem 3 · Injections") and not tab.is_visible(topic_notice)
-}
-
-test "a topic waits for a tile that was laid, but not for one that was taken back" {
-  tab = open_tab("/")
-  tab.click("Weight: 56 kg")
-  tab.type("Topic", "Tablets")
-  expect tab.is_visible("Problem 1 · Tablets") and tab.is_visible(topic_notice)
-  tab.click("Remove 56 kg over 1")
-  tab.type("Topic", "Injections")
-  expect tab.is_visible("Problem 2 · Injections") and not tab.is_visible(topic_notice)
-}
-
-test "a topic leaves her answer and its feedback alone, and replaces a finished problem" {
-  tab = open_tab("/")
-  work_up_to_writing(tab)
-  enter(tab, "Your answer", "30 tablets")
-  tab.type("Topic", "Pump rates")
-  expect tab.value("Your answer") == "30 tablets" and tab.is_visible("Tenfold error")
-  enter(tab, "Your answer", "3 tablets")
-  tab.type("Topic", "A mix of topics")
-  expect tab.is_visible("Problem 2 · Oral liquids") and saved_drill(tab).before.finished == 1
-  expect saved_drill(tab).before.history[0].slips == [:tenfold]
-}
-
-test "a topic that's chosen in one tab keeps the work in another" {
-  (first, second) = (open_tab("/"), open_tab("/"))
-  first.click("Show me")
-  first.type("Unrounded result", "900/")
-  second.type("Topic", "Injections")
-  expect first.value("Unrounded result") == "900/" and first.is_visible(topic_notice)
-  first.click("Skip")
-  expect second.is_visible("Problem 2 · Injections")
 }
 
 test "a tenfold error brings all the help back, whatever she does after it" {

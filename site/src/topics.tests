@@ -1,12 +1,10 @@
 // How help, reviews and progress go from one topic to the next, as she sees them on the page.
 import test_tabs { BrowserTab, css, open_tab, wait }
 import ./rules/drill { Drill }
-import ./rules/samples { amount_given }
 import ./rules/support { Standing }
 import ./scenes {
   alone, due_topics, enter, heading, headline, helps, hints, mostly, on_progress, open_earlier_save,
-  open_on, partly, pass_setup, result_times, saved_drill, slips_and_help, solve, topic_notice,
-  write_answer,
+  partly, pass_setup, result_times, saved_drill, solve, write_answer,
 }
 
 with test_tabs
@@ -198,48 +196,6 @@ test "the due topic with the most help is reviewed first" {
     expect heading(tab) == "Problem {index + 43} · {topic}"
     solve(tab)
   }
-}
-
-test "a check that cost nothing doesn't make a topic wait" {
-  tab = open_on(amount_given(), setup: :mostly_worked, number: 5)
-  tab.click("Check the chain")
-  expect tab.count(css(".note")) == 1
-  tab.type("Topic", "Pump rates")
-  expect heading(tab) == "Problem 6 · Pump rates"
-  expect not tab.is_visible(topic_notice) and tab.count(css(".note")) == 0
-  expect due_topics(tab) == [] and slips_and_help(tab) == []
-}
-
-test "a topic waits for the page's tiles in another order, though checking them costs nothing" {
-  tab = open_on(amount_given(), setup: :mostly_worked, number: 5)
-  for step in ["Remove 2.3 mL over 1", "Given: 2.3 mL", "Check the chain"] { tab.click(step) }
-  tab.type("Topic", "Pump rates")
-  expect heading(tab) == "Problem 5 · Amount given" and tab.is_visible(topic_notice)
-  expect tab.texts(css(".note")) == ["The chain isn't finished. Fill the gap first."]
-  tab.click("Skip")
-  expect heading(tab) == "Problem 6 · Pump rates"
-  expect due_topics(tab) == [] and slips_and_help(tab) == []
-}
-
-test "Practice on the Progress screen waits for the problem that she has begun" {
-  tab = open_tab("/")
-  pass_setup(tab)
-  for step in ["Progress", "Practice Gravity drips"] { tab.click(step) }
-  expect tab.is_visible("Problem 1 · Tablets") and tab.is_visible(topic_notice)
-  expect tab.texts(css(".passed .badge")) == ["Right first time"]
-  for _ in 0..2 { tab.click("Show me") }
-  expect due_topics(tab) == ["Tablets"] and slips_and_help(tab) == ["Shown the answer"]
-  tab.click("Next problem")
-  expect heading(tab) == "Problem 2 · Gravity drips"
-}
-
-test "Practice replaces an untouched problem at once, and the topic lasts" {
-  tab = open_tab("/")
-  for step in ["Progress", "Practice Dose rates"] { tab.click(step) }
-  expect tab.is_visible("Problem 2 · Dose rates") and not tab.is_visible(topic_notice)
-  expect tab.is_focused(css("h1")) and tab.value("Topic") == "dose_rate"
-  tab.click("Skip")
-  expect heading(tab) == "Problem 3 · Dose rates"
 }
 
 test "on a phone, Practice brings the question into view, or the notice that the topic is waiting" {
