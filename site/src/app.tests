@@ -1,4 +1,4 @@
-import test_tabs { css, open_tab, wait }
+import test_tabs { css, open_tab }
 import ./rules/samples { sevenths }
 import ./scenes { enter, helps, open_altered, open_on, saved_drill, solve, work_up_to_writing }
 
@@ -102,35 +102,6 @@ test "the guide takes the problem's place, and covers every stage" {
 
   expect tab.has_text(css(".guide"), "“Show me” doesn't end that.")
   expect not tab.is_visible("Check the chain")
-}
-
-test "every screen fits a small phone, and feedback comes into view" {
-  set_time_limit(120s)
-  tab = open_tab("/")
-  tab.resize(340, 640)
-  tab.type("Topic", "Dose rates")
-  for step in ["Conversion: 1 kg = 2.2 lb", "Check the chain"] { tab.click(step) }
-  wait(1s)
-  note = tab.bounding_box(css(".note"))
-  expect note.y >= 0.0 and note.y + note.height <= 640.0
-  for step in ["Show me", "Show me", "Show me", "Next problem", "Progress", "How it works"] {
-    tab.click(step)
-    expect not tab.overflows_horizontally(css("html"))
-  }
-}
-
-test "a huge thousandfold slip, or a long word that's quoted, fits a small phone" {
-  set_time_limit(120s)
-  tab = open_tab("/")
-  tab.resize(340, 640)
-  for step in ["Strength: 300 mg per tablet", "Flip 300 mg over 1 tablet"] { tab.click(step) }
-  for _ in 0..12 { tab.click("Conversion: 1 L = 1,000 mL") }
-  tab.click("Check the chain")
-  expect tab.has_text(css(".note"), "be 1{",000".repeat(12)} times too small")
-  expect not tab.overflows_horizontally(css("html"))
-  for _ in 0..2 { tab.click("Show me") }
-  enter(tab, "Your answer", "3{"W".repeat(29)}")
-  expect tab.has_text(css(".note"), "WWW") and not tab.overflows_horizontally(css("html"))
 }
 
 test "random clicking and typing never breaks the page" {

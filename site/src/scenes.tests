@@ -75,6 +75,18 @@ pub fn open_worked_to_writing(problem: Problem, help: Help = :alone) -> BrowserT
   tab
 }
 
+// Tablets is due and has a weak stage, a dangerous error is following her, and problem 4 is a
+// review.
+pub fn open_at_review() -> BrowserTab {
+  tab = open_earlier_save(1, :tablets, [Standing { help: :hints }; 3])
+  slip_in_setup(tab)
+  tab.click("More help")
+  pass_setup(tab)
+  enter(tab, "Unrounded result", result_times(tab, 10))
+  for _ in 0..3 { tab.click("Skip") }
+  tab
+}
+
 pub fn enter(tab: BrowserTab, field: Str, text: Str) {
   tab.type(field, text)
   tab.press_in(field, "enter")
@@ -126,6 +138,15 @@ pub fn pass_setup(tab: BrowserTab) {
   }
 
   tab.click("Check the chain")
+}
+
+// She lays the dose, which is either too little or one too many, checks it, and takes it back.
+pub fn slip_in_setup(tab: BrowserTab) {
+  last = saved_drill(tab).attempt.chain.size + 1
+  tab.click(css(".order .fact", showing: "Dose"))
+  tab.click("Check the chain")
+  expect tab.texts(css(".note .badge")) == ["Mistake"]
+  tab.click(css(".chain li:nth-child({last}) .remove"))
 }
 
 pub fn result_times(tab: BrowserTab, factor: Int) -> Text {

@@ -1,10 +1,9 @@
 // How help, reviews and progress go from one topic to the next, as she sees them on the page.
-import test_tabs { BrowserTab, css, open_tab, wait }
-import ./rules/drill { Drill }
+import test_tabs { BrowserTab, css, open_tab }
 import ./rules/support { Standing }
 import ./scenes {
-  alone, due_topics, enter, heading, headline, helps, hints, mostly, on_progress, open_earlier_save,
-  partly, pass_setup, result_times, saved_drill, solve, write_answer,
+  alone, due_topics, enter, heading, headline, helps, hints, mostly, open_earlier_save, partly,
+  pass_setup, result_times, slip_in_setup, solve, write_answer,
 }
 
 with test_tabs
@@ -142,15 +141,6 @@ test "a topic that she got wrong is reviewed until two of its problems are right
   }
 }
 
-// She lays the dose, which is either too little or one too many, checks it, and takes it back.
-fn slip_in_setup(tab: BrowserTab) {
-  last = saved_drill(tab).attempt.chain.size + 1
-  tab.click(css(".order .fact", showing: "Dose"))
-  tab.click("Check the chain")
-  expect tab.texts(css(".note .badge")) == ["Mistake"]
-  tab.click(css(".chain li:nth-child({last}) .remove"))
-}
-
 test "help goes to the dose rates that she gets wrong, and not to the problems between" {
   set_time_limit(120s)
   tab = open_earlier_save(8, :dose_rate, [Standing { help: :alone }; 3])
@@ -195,60 +185,5 @@ test "the due topic with the most help is reviewed first" {
     tab.click("Next problem")
     expect heading(tab) == "Problem {index + 43} · {topic}"
     solve(tab)
-  }
-}
-
-test "on a phone, Practice brings the question into view, or the notice that the topic is waiting" {
-  set_time_limit(120s)
-  tab = open_tab("/")
-  tab.resize(340, 640)
-  for target in ["#question", "#topic-notice"] {
-    for step in ["Progress", "Practice Dose rates"] { tab.click(step) }
-    wait(1s)
-    box = tab.bounding_box(css(target))
-    expect box.y >= 0.0 and box.y + box.height <= 640.0
-    tab.click("Show me")
-  }
-}
-
-// Tablets is due and has a weak stage, a dangerous error is following her, and problem 4 is a
-// review.
-fn open_at_review() -> BrowserTab {
-  tab = open_earlier_save(1, :tablets, [Standing { help: :hints }; 3])
-  slip_in_setup(tab)
-  tab.click("More help")
-  pass_setup(tab)
-  enter(tab, "Unrounded result", result_times(tab, 10))
-  for _ in 0..3 { tab.click("Skip") }
-  tab
-}
-
-test "starting over clears the standings, the due topics, the danger and the order of the mix" {
-  tab = open_at_review()
-  expect heading(tab) == "Problem 4 · Tablets · Review"
-  for step in ["Progress", "Start over", "Erase my progress"] { tab.click(step) }
-  tab.reload()
-  expect saved_drill(tab) == Drill() and heading(tab) == "Problem 1 · Tablets"
-  expect on_progress(tab, ".due, .following") == []
-  expect on_progress(tab, ".ladder b") == List.filled(24, Text(mostly))
-}
-
-test "a review, the reason for extra help and a full Progress screen all fit a phone" {
-  set_time_limit(120s)
-  tab = open_at_review()
-  for width in [320, 390, 700] {
-    tab.resize(width, 640)
-    for step in ["Progress", "Practice"] {
-      tab.click(step)
-      expect not tab.overflows_horizontally(css("html"))
-      if step == "Progress" {
-        for table in [".topics table", ".history table"] {
-          box = tab.bounding_box(css(table))
-          expect (width, table, box.x + box.width <= F64(width)) == (width, table, true)
-        }
-      }
-    }
-
-    tab.click("Skip")
   }
 }

@@ -1,6 +1,7 @@
 import test_tabs { BrowserTab, css, open_tab }
+import ../rules/drill { Drill }
 import ../rules/samples { liquid }
-import ../scenes { enter, open_on }
+import ../scenes { enter, heading, mostly, on_progress, open_at_review, open_on, saved_drill }
 
 with test_tabs
 
@@ -99,4 +100,14 @@ test "requests for help are listed even if a slip outranks them, or she skips" {
   for step in ["Skip", "More help", "Skip", "Progress"] { tab.click(step) }
   expect tab.texts(css(".history td:last-child"))
     == ["Asked for help", "Missing link, Asked for help, Shown the answer"]
+}
+
+test "starting over clears the standings, the due topics, the danger and the order of the mix" {
+  tab = open_at_review()
+  expect heading(tab) == "Problem 4 · Tablets · Review"
+  for step in ["Progress", "Start over", "Erase my progress"] { tab.click(step) }
+  tab.reload()
+  expect saved_drill(tab) == Drill() and heading(tab) == "Problem 1 · Tablets"
+  expect on_progress(tab, ".due, .following") == []
+  expect on_progress(tab, ".ladder b") == List.filled(24, Text(mostly))
 }
