@@ -1,12 +1,52 @@
-// How help, reviews and progress go from one topic to the next, as she sees them on the page.
+// How each stage's help fades and comes back, and how a dangerous error follows her.
 import test_tabs { BrowserTab, css, open_tab }
+import ./rules/samples { sevenths }
 import ./rules/support { Standing }
 import ./scenes {
-  alone, due_topics, enter, heading, headline, helps, hints, mostly, open_earlier_save, partly,
-  pass_setup, result_times, slip_in_setup, solve, write_answer,
+  alone, enter, heading, headline, helps, hints, mostly, open_altered, open_earlier_save, open_on,
+  pass_setup, result_times, saved_drill, solve, work_up_to_writing, write_answer,
 }
 
 with test_tabs
+
+test "help fades until she works from the label alone, and comes back for just one stage" {
+  set_time_limit(120s)
+  tab = open_tab("/")
+  tab.type("Topic", "Tablets")
+  for level in ["Mostly worked", "Partly worked", "Hints only"] {
+    for news in ["1 more right to move up", "You need less help now"] {
+      expect helps(tab) == [level, level, level]
+      solve(tab)
+      expect tab.texts(css(".debrief small")) == [news, news, news]
+      tab.click("Next problem")
+    }
+  }
+
+  expect helps(tab) == ["On your own", "On your own", "On your own"]
+  solve(tab, wrong_result: "999")
+  expect tab.texts(css(".debrief b")) == ["On your own", "Mostly worked", "On your own"]
+  expect tab.is_visible("Help is back for a while")
+  tab.click("Next problem")
+  expect helps(tab) == ["On your own", "Mostly worked", "On your own"]
+}
+
+test "a near miss and then a request for help bring a step back, whatever comes between" {
+  tab = open_on(sevenths())
+  work_up_to_writing(tab)
+  for answer in ["6.5 mL", "6.4 mL"] { enter(tab, "Your answer", answer) }
+  tab.type("Topic", "Tablets")
+  solve(tab)
+  tab.type("Topic", "Oral liquids")
+  expect helps(tab) == ["On your own", "On your own", "On your own"]
+  tab.click("Skip")
+  tab.reload()
+  work_up_to_writing(tab)
+  tab.click("More help")
+  enter(tab, "Your answer", saved_drill(tab).attempt.problem.answer())
+  expect tab.texts(css(".debrief small")).last() == "Help is back for a while"
+  tab.click("Next problem")
+  expect helps(tab) == ["On your own", "On your own", "Hints only"]
+}
 
 test "working tablets takes no help from a topic that she hasn't seen" {
   set_time_limit(120s)
@@ -25,6 +65,34 @@ test "working tablets takes no help from a topic that she hasn't seen" {
   tab.type("Topic", "Tablets")
   expect heading(tab) == "Problem 8 · Tablets" and helps(tab) == [alone, alone, alone]
   expect headline(tab) == "You work 1 of 8 topics from the label alone."
+}
+
+test "a tenfold error brings all the help back, whatever she does after it" {
+  set_time_limit(120s)
+  for way_out in ["Next problem", "Skip", "Topic"] {
+    tab = open_altered("mostly_worked", "alone")
+    for step in ["Strength: 300 mg per tablet", "Flip 300 mg over 1 tablet", "Check the chain"] {
+      tab.click(step)
+    }
+
+    enter(tab, "Unrounded result", "3")
+    for answer in ["30 tablets", "2.9999999 tablets"] { enter(tab, "Your answer", answer) }
+    expect tab.texts(css(".note .badge")) == ["Near miss"]
+    tab.click("More help")
+    tab.reload()
+    if way_out == "Next problem" { enter(tab, "Your answer", "3 tablets") }
+    if way_out == "Topic" { tab.type("Topic", "Injections") }
+    tab.click(if way_out == "Topic" { "Skip" } else { way_out })
+    expect helps(tab) == ["On your own", "On your own", "Mostly worked"]
+    tab.close()
+  }
+}
+
+test "an upside-down metric conversion brings back all the help with the setup" {
+  tab = open_altered("mostly_worked", "alone")
+  for step in ["Flip 1,000 mg over 1 g", "Strength: 300 mg per tablet"] { tab.click(step) }
+  for step in ["Flip 300 mg over 1 tablet", "Check the chain", "Skip"] { tab.click(step) }
+  expect helps(tab) == ["Mostly worked", "On your own", "On your own"]
 }
 
 const reason = "The arithmetic has more help because of an earlier dangerous error. That lasts, in every topic, until you pass this stage yourself without another. “Show me” doesn't end it."
@@ -108,82 +176,4 @@ test "the summary and Progress say that an error is following her, until she pas
   solve(tab)
   expect tab.count(css(".following")) == 0
   expect tab.texts(css(".debrief small")) == List.filled(3, Text("1 more right to move up"))
-}
-
-test "a topic that she got wrong is reviewed until two of its problems are right" {
-  set_time_limit(120s)
-  tab = open_tab("/")
-  for step in ["Strength: 300 mg per tablet", "Check the chain"] { tab.click(step) }
-  expect tab.is_visible("Inverted factor")
-  tab.click("Flip 300 mg over 1 tablet")
-  for index, topic in [
-    "Oral liquids",
-    "Pump rates",
-    "Tablets · Review",
-    "Injections",
-    "Tablets · Review",
-    "Gravity drips",
-    "Amount given",
-    "Doses by weight",
-    "Dose rates",
-    "Oral liquids",
-  ] {
-    number = index + 2
-    solve(tab)
-    expect due_topics(tab).join(", ") == if number <= 6 { "Tablets" } else { "" }
-    tab.click("Next problem")
-    if number == 6 {
-      tab.reload()
-      expect helps(tab) == [mostly, partly, partly] and due_topics(tab) == ["Tablets"]
-    }
-
-    expect heading(tab) == "Problem {number} · {topic}"
-  }
-}
-
-test "help goes to the dose rates that she gets wrong, and not to the problems between" {
-  set_time_limit(120s)
-  tab = open_earlier_save(8, :dose_rate, [Standing { help: :alone }; 3])
-  for index, (topic, setup) in [
-    ("Tablets", alone),
-    ("Dose rates · Review", hints),
-    ("Oral liquids", alone),
-    ("Dose rates · Review", partly),
-    ("Pump rates", alone),
-    ("Dose rates · Review", mostly),
-    ("Injections", alone),
-  ] {
-    if heading(tab).contains("Dose rates") { slip_in_setup(tab) }
-    solve(tab)
-    tab.click("Next problem")
-    expect heading(tab) == "Problem {index + 9} · {topic}" and helps(tab) == [setup, alone, alone]
-  }
-
-  expect headline(tab) == "Your top topic to review is Dose rates."
-}
-
-test "the due topic with the most help is reviewed first" {
-  set_time_limit(120s)
-  tab = open_earlier_save(41, :tablets, [Standing { help: :alone }; 3])
-  slip_in_setup(tab)
-  solve(tab)
-  tab.click("Next problem")
-  expect heading(tab) == "Problem 42 · Oral liquids"
-  slip_in_setup(tab)
-  pass_setup(tab)
-  for factor in [2, 1] { enter(tab, "Unrounded result", result_times(tab, factor)) }
-  write_answer(tab)
-  expect headline(tab) == "Your top topic to review is Oral liquids."
-  for index, topic in [
-    "Pump rates",
-    "Oral liquids · Review",
-    "Injections",
-    "Oral liquids · Review",
-    "Gravity drips",
-    "Tablets · Review",
-  ] {
-    tab.click("Next problem")
-    expect heading(tab) == "Problem {index + 43} · {topic}"
-    solve(tab)
-  }
 }
