@@ -1,6 +1,7 @@
 // What it costs her to type more than the page can read, as she sees it on the page.
+import random
 import test_tabs { BrowserTab, css, open_tab }
-import ./rules/samples { amount_given, drip, pump, sevenths }
+import ./rules/samples { amount_given, drip, liquid, pump, sevenths }
 import ./scenes {
   enter, free_reply_to, helps, open_shown_to_arithmetic, open_shown_to_writing, reply_to,
   work_up_to_writing, write_answer,
@@ -127,4 +128,60 @@ test "tablets that are written as a fraction or a word cost nothing, and don't p
 
   enter(tab, "Your answer", "3 tabs")
   expect tab.texts(css(".step-writing .badge, .answer")) == ["Right first time", "3 tablets"]
+}
+
+test "a rate isn't per dose, and words that can't be read are quoted as she typed them" {
+  tab = open_shown_to_writing(pump())
+  how = "Write a decimal number and then its unit, such as 12.5 mg."
+  for (text, nudge) in [
+    ("125 mL/dose", "“mL/dose” couldn't be read as a unit. {how}"),
+    ("125 mills an hour", "“mills an hour” couldn't be read as a unit. {how}"),
+    (" 125 Mills per Hour ", "“Mills per Hour” couldn't be read as a unit. {how}"),
+    ("25 mL q4h", "“mL q4h” couldn't be read as a unit. {how}"),
+    ("125. mL/hr", how),
+    ("mills", how),
+  ] {
+    enter(tab, "Your answer", text)
+    expect tab.texts(css(".note")) == [nudge]
+  }
+
+  enter(tab, "Your answer", "125 mls/hrs")
+  expect tab.texts(css(".step-writing .badge, .answer")) == ["Right first time", "125 mL/hr"]
+}
+
+// The words are made of letters, spaces and punctuation, and needn't mean anything.
+test "a slipped point is dangerous, whatever words follow it" {
+  set_time_limit(120s)
+  keys = "abcdefghijklmnopqrstuvwxyz ./()"
+  tab = open_shown_to_writing(liquid())
+  var rng = random.new(1)
+  for round in 0..100 {
+    words = List.filled_by(round % 8, _ => keys[rng.below(keys.size)]).utf8_lossy()
+    for start in ["25 mL", "0.25ml", "250 x"] {
+      enter(tab, "Your answer", "{start}{words}")
+      expect tab.texts(css(".note .badge")) == ["Dangerous error"]
+    }
+  }
+}
+
+test "a typo costs nothing, unless its number is clearly dangerous" {
+  tab = open_shown_to_writing(liquid(), help: :mostly_worked)
+  for text in [
+    "",
+    "2.5 mk",
+    "2.4 mk",
+    "2,5 mL",
+    "0 .25 mL",
+    "37/15 mL",
+    "370 mg/150 = 2.5 mL",
+    "25. mL",
+    "2.5 mL q4h",
+    "25 mills q4h",
+  ] {
+    enter(tab, "Your answer", text)
+    expect tab.count(css(".note")) == 1 and tab.count(css(".note .badge")) == 0
+  }
+
+  enter(tab, "Your answer", "2.5 mL")
+  expect tab.texts(css(".step-writing .badge")) == ["Right first time"]
 }
