@@ -5,7 +5,7 @@ import ./rules/attempt { Attempt }
 import ./rules/drill { Drill, drill_on }
 import ./rules/fraction { Fraction }
 import ./rules/generate { generate }
-import ./rules/problem { Topic, Problem }
+import ./rules/problem { Problem, Topic }
 import ./rules/support { Help, Standing }
 
 pub const mostly = "Mostly worked"
@@ -95,11 +95,8 @@ pub fn enter(tab: BrowserTab, field: Str, text: Str) {
 // Enters a result or an answer, whichever she's asked for. Returns the name of its slip and then
 // the advice, or just the nudge if it names none.
 pub fn reply_to(tab: BrowserTab, text: Str) -> List<Text> {
-  enter(
-    tab,
-    if tab.is_visible("Check the result") { "Unrounded result" } else { "Your answer" },
-    text,
-  )
+  field = if tab.is_visible("Check the result") { "Unrounded result" } else { "Your answer" }
+  enter(tab, field, text)
   tab.texts(css(".note strong, .note p"))
 }
 

@@ -2,7 +2,7 @@
 import test_tabs { BrowserTab, css, open_tab }
 import ./rules/chain { flipped, upright }
 import ./rules/facts { Amount, Fact, Quantity }
-import ./rules/problem { Topic, Problem }
+import ./rules/problem { Problem, Topic }
 import ./rules/samples { drip, pump, sevenths, solved_by }
 import ./scenes {
   due_topics, enter, open_on, open_worked_to_writing, pass_setup, reply_to, saved_drill,

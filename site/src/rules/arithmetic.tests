@@ -1,6 +1,6 @@
 import ./amounts_with_words { Wording, entries_for }
 import ./generate { generate }
-import ./problem { Topic, Problem }
+import ./problem { Problem, Topic }
 import ./samples { Thousandths, comes_from_rounding, pump, sevenths }
 
 // The chain comes to 2.4666…, and will be rounded to the tenth.

@@ -3,7 +3,7 @@ import ./arithmetic { Working }
 import ./chain { Tile, units_left, value_of }
 import ./facts { Fact }
 import ./fraction { Fraction }
-import ./problem { Topic, Problem }
+import ./problem { Problem, Topic }
 import ./setup { Diagnosis }
 import ./slips { Slip }
 import ./words { number_and_words }

@@ -4,7 +4,7 @@ import ./chain { Tile, flipped, upright }
 import ./facts { Amount, Fact, Quantity, conversions, grams, hours, kilograms, liters, milligrams }
 import ./fraction { Fraction }
 import ./medicines { Medicine }
-import ./problem { Topic, Problem }
+import ./problem { Problem, Topic }
 import ./units { Unit }
 
 // A solution, and the facts that are printed beside it but that it doesn't use.

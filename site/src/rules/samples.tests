@@ -1,7 +1,7 @@
 // Problems that were worked out by hand, for other tests to share.
 import ./chain { Tile, flipped, upright }
 import ./facts { Fact, Quantity, conversions, grams, hours, kilograms, liters, milligrams }
-import ./problem { Topic, Problem }
+import ./problem { Problem, Topic }
 
 pub const dose = Fact(:dose, Quantity(0.37, :g))
 pub const weight = Fact(:weight, Quantity(70, :kg))

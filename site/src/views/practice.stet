@@ -1,5 +1,5 @@
 // The main screen: a question, the facts to pick from, and the three stages of the work.
-import ../rules/problem { Topic, Problem }
+import ../rules/problem { Problem, Topic }
 import ../session
 import ./arithmetic_step { ArithmeticStep }
 import ./debrief { Debrief }

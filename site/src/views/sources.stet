@@ -1,6 +1,6 @@
 // The order, the label and the conversion card. Each fact on them is a button that makes a tile.
 import ../rules/facts { Fact, Source }
-import ../rules/problem { Topic, Problem }
+import ../rules/problem { Problem, Topic }
 import ../rules/units { Unit }
 import ../session
 
