@@ -12,6 +12,26 @@ test "the first visit opens on a short problem, with its facts where they belong
   expect tab.count(css(".conversions .fact")) == 5
 }
 
+test "the example in README.md runs as shown, on a first visit and after starting over" {
+  tab = open_tab("/")
+  for _ in 0..2 {
+    expect tab.texts(css(".tile .term")) == ["0.9 g", "1", "1,000 mg", "1 g"]
+    expect tab.texts(css(".label .suggested span")) == ["300 mg per tablet"]
+    for step in ["Strength: 300 mg per tablet", "Flip 300 mg over 1 tablet"] { tab.click(step) }
+    expect tab.texts(css(".tally span"))[0] == "Units left tablets"
+    tab.click("Check the chain")
+    expect tab.texts(css(".quotient span"))[2..] == ["900", "300"]
+    tab.type("Unrounded result", "3")
+    tab.click("Check the result")
+    tab.type("Your answer", "3 tablets")
+    tab.click("Check the answer")
+    expect tab.texts(css(".passed .badge")) == List.filled(3, Text("Right first time"))
+    tab.click("Next problem")
+    expect tab.is_visible("Problem 2 · Oral liquids")
+    for step in ["Progress", "Start over", "Erase my progress", "Practice"] { tab.click(step) }
+  }
+}
+
 test "Enter moves on, and nothing that was typed carries over" {
   tab = open_tab("/")
   solve(tab)
