@@ -27,8 +27,8 @@ The proofs cover how your work is judged once it's been read, and what that does
 
 - **Chains.** It's proved which chains pass, which are dangerous and which cost nothing, that you can lay any chain, and that help keeps your right tiles. Finding your closest route, how many tiles help lays, the advice, and naming an ordinary slip are only tested.
 - **Problems.** Each one's solution is checked whenever it's made or loaded, and it's proved that none gets around that check. Making them is only tested, against textbook formulas and along every route.
-- **Results and answers.** It's proved that values are exact, that rounding is right, which results and answers pass, and which are typing slips. It's also proved that a number has just the digits and point that you typed, that .5, 5.0 and 05 aren't plain, and that an exact fraction costs nothing. The rest of reading and printing numbers and units is only tested. So are each topic's unit and places, whether the exact answer rounds to your number, and what any other result costs.
-- **Tenfold errors.** It's proved that a result or an answer that's ten times out is dangerous, that a near miss is less than 10% out, and that no result that's further out is let off. The mark for seven to ten times out is only tested, as is whether the error is called tenfold or thousandfold. Words that can't be read are proved to count only at seven times out or more, but finding the unit in them is only tested.
+- **Results and answers.** It's proved that values are exact, that rounding is right, which results and answers pass, and which are typing slips. It's also proved that a number has just the digits and point that you typed, that .5, 5.0 and 05 aren't plain, and that an exact fraction costs nothing. The rest of reading and printing numbers and units is only tested. So are each topic's unit and places, whether the exact answer rounds to your number, and what a rounded result or a wrong fraction costs.
+- **Tenfold errors.** It's proved that a result or an answer that's ten times out is dangerous, that a near miss is less than 10% out, and that no result that's further out is let off as rounding. The mark for seven to ten times out is only tested, as is whether the error is called tenfold or thousandfold. Words that can't be read are proved to count only at seven times out or more, but finding the unit in them is only tested.
 - **Your progress.** The rules on marks, help, dangerous errors, reviews and choosing a topic are proved, except for the problem that replaces a damaged one. Which mark each ordinary slip gets is only tested, and so are what each step of help shows and all of Progress.
 - **Saves.** It's proved that an earlier save keeps its standings, history and count once it's been read, and that "Start over" asks first, if pages behave as Stet's experimental model says. Reading and rescuing saves are only tested.
 - **Pictures and medicines** are only tested.
