@@ -22,6 +22,7 @@ pub fn Tile.bottom(self) -> Quantity {
 pub fn has_same_tiles(chain: [Tile], other: [Tile]) -> Bool {
   claim result == is_permutation(chain, other)
 
+  if chain.size != other.size { return false }
   (chain + other).all(tile => chain.count(it => it == tile) == other.count(it => it == tile))
 }
 
